@@ -1,0 +1,45 @@
+// What "exposed" means in the rolling sphere method. These definitions never run. The code that
+// does run is proved to agree with them.
+import ./space { Point }
+
+pub type Radius = Int where 1 <= it <= 100_000
+
+// The sphere's radius, and the tip of each mast. A mast stands straight up from level ground.
+pub data Shield { radius: Radius, tips: List<Point> }
+
+pub spec fn square(length: Int) -> Int { length * length }
+
+// The mast may touch the sphere, with its tip or its side, but doesn't enter it.
+pub spec fn clears(radius: Int, centre: Point, tip: Point) -> Bool {
+  square(centre.x - tip.x) + square(centre.y - tip.y) + square(max(centre.z - tip.z, 0))
+    >= square(radius)
+}
+
+// The sphere can be here, since neither the ground nor a mast is in its way.
+pub spec fn fits(shield: Shield, centre: Point) -> Bool {
+  centre.z >= shield.radius and every tip in shield.tips { clears(shield.radius, centre, tip) }
+}
+
+pub spec fn touches(radius: Int, centre: Point, point: Point) -> Bool {
+  square(centre.x - point.x) + square(centre.y - point.y) + square(centre.z - point.z)
+    <= square(radius)
+}
+
+pub spec fn is_exposed(shield: Shield, point: Point) -> Bool {
+  any centre: Point {
+    fits(shield, centre) and touches(shield.radius, centre, point)
+  }
+}
+
+// Each mast of `weaker` is in `stronger` too, and is at least as tall there.
+pub spec fn includes(stronger: Shield, weaker: Shield) -> Bool {
+  stronger.radius == weaker.radius and every tip in weaker.tips {
+    any other in stronger.tips { other.x == tip.x and other.y == tip.y and other.z >= tip.z }
+  }
+}
+
+// Neither adding masts nor raising them exposes a point that was protected.
+pub proof fn protection_only_grows(weaker: Shield, stronger: Shield, point: Point) {
+  require includes(stronger, weaker)
+  claim if not is_exposed(weaker, point) { not is_exposed(stronger, point) }
+}

@@ -1,0 +1,186 @@
+// Looks for a place where the sphere touches a flat top. There are billions of places to try, so
+// the search rules out whole patches of them at once, and halves any patch that it can't rule out.
+import ./space { Area, Coordinate, Point, Span }
+import ./sphere { Radius, Shield, clears, fits, is_exposed, square, touches }
+
+pub type Height = Int where 0 <= it <= 100_000
+
+pub data Top { area: Area, height: Height }
+
+pub fn Top.has(self, point: Point) -> Bool { @area.has(point.x, point.y) and point.z == @height }
+
+pub fn Top.nearest_to(self, centre: Point) -> Point {
+  Point { x: @area.xs.nearest_to(centre.x), y: @area.ys.nearest_to(centre.y), z: @height }
+}
+
+spec fn strikes(shield: Shield, top: Top, centre: Point) -> Bool {
+  fits(shield, centre) and touches(shield.radius, centre, top.nearest_to(centre))
+}
+
+// Returns the centre of a sphere that touches the top, or none if all of the top is protected.
+pub fn find(shield: Shield, top: Top) -> Point? {
+  claim if result is some(centre) { strikes(shield, top, centre) }
+  claim if result is none {
+    every point: Point {
+      if top.has(point) { not is_exposed(shield, point) }
+    }
+  }
+
+  patch = top.area.widened(shield.radius)
+  prove every centre: Point {
+    every point: Point {
+      if top.has(point) and touches(shield.radius, centre, point) {
+        patch.has(centre.x, centre.y) and touches(shield.radius, centre, top.nearest_to(centre))
+      }
+    }
+  } by {
+    touches_nearest_too(shield.radius, top, centre, point)
+  }
+
+  search(shield, top, patch, deepest_dip(shield, top, patch))
+}
+
+// Tries each sphere whose centre is over the patch.
+fn search(shield: Shield, top: Top, patch: Area, dip: Int) -> Point? {
+  proved require dip == deepest_dip(shield, top, patch)
+  claim if result is some(centre) { strikes(shield, top, centre) }
+  claim if result is none {
+    every centre: Point {
+      if patch.has(centre.x, centre.y) { not strikes(shield, top, centre) }
+    }
+  }
+
+  if dip < 0 {
+    prove every centre: Point {
+      if patch.has(centre.x, centre.y) { not strikes(shield, top, centre) }
+    } by {
+      a_strike_dips(shield, top, patch, centre)
+    }
+
+    return none
+  }
+
+  if patch.is_single() {
+    centre = Point { x: patch.xs.low, y: patch.ys.low, z: highest_touch(shield.radius, top, patch) }
+    proof a_dip_strikes(shield, top, patch, centre)
+    return centre
+  }
+
+  (one, other) = patch.halves()
+  (one_dip, other_dip) = (deepest_dip(shield, top, one), deepest_dip(shield, top, other))
+  if one_dip >= other_dip {
+    search(shield, top, one, one_dip) else search(shield, top, other, other_dip)
+  } else {
+    search(shield, top, other, other_dip) else search(shield, top, one, one_dip)
+  }
+}
+
+// No sphere over the patch sinks further into the top than this. Over a single spot, it's exact.
+fn deepest_dip(shield: Shield, top: Top, patch: Area) -> Int {
+  highest_touch(shield.radius, top, patch) - lowest_rest(shield, patch)
+}
+
+// A sphere over the patch misses the top if its centre is any higher than this.
+fn highest_touch(radius: Radius, top: Top, patch: Area) -> Coordinate {
+  (east, south) = (patch.xs.gap_to(top.area.xs), patch.ys.gap_to(top.area.ys))
+  rise_squared = radius * radius - east * east - south * south
+  if rise_squared < 0 { 0 } else { top.height + rise_squared.isqrt() }
+}
+
+// The ground or a mast stops each sphere over the patch before its centre is any lower than this.
+fn lowest_rest(shield: Shield, patch: Area) -> Int {
+  claim result >= shield.radius
+  claim every tip in shield.tips { result >= lowest_rest_on(shield.radius, tip, patch) }
+  claim result == shield.radius
+    or any tip in shield.tips { result == lowest_rest_on(shield.radius, tip, patch) }
+
+  var lowest: Int = shield.radius
+  for tip in shield.tips {
+    lowest = max(lowest, lowest_rest_on(shield.radius, tip, patch))
+  }
+
+  lowest
+}
+
+fn lowest_rest_on(radius: Radius, tip: Point, patch: Area) -> Int {
+  (east, south) = (patch.xs.reach_from(tip.x), patch.ys.reach_from(tip.y))
+  rise_squared = radius * radius - east * east - south * south
+
+  // The root is rounded up, so that the tip stays out of the sphere.
+  if rise_squared <= 0 { 0 } else { tip.z + (rise_squared - 1).isqrt() + 1 }
+}
+
+proof fn square_grows(smaller: Int, larger: Int) {
+  require smaller.abs() <= larger.abs()
+  claim square(smaller) <= square(larger)
+}
+
+proof fn root_grows(smaller: Int, larger: Int) {
+  claim square(smaller) >= 0
+  claim if square(smaller) < square(larger) { smaller.abs() < larger.abs() }
+
+  if larger.abs() <= smaller.abs() { square_grows(larger, smaller) }
+}
+
+proof fn touches_nearest_too(radius: Radius, top: Top, centre: Point, point: Point) {
+  require top.has(point) and touches(radius, centre, point)
+  claim touches(radius, centre, top.nearest_to(centre))
+  claim top.area.widened(radius).has(centre.x, centre.y)
+
+  square_grows(centre.x - top.nearest_to(centre).x, centre.x - point.x)
+  square_grows(centre.y - top.nearest_to(centre).y, centre.y - point.y)
+  root_grows(centre.x - point.x, radius + 1)
+  root_grows(centre.y - point.y, radius + 1)
+}
+
+proof fn touch_is_no_higher(radius: Radius, top: Top, patch: Area, centre: Point) {
+  require patch.has(centre.x, centre.y) and touches(radius, centre, top.nearest_to(centre))
+  claim centre.z <= highest_touch(radius, top, patch)
+
+  square_grows(patch.xs.gap_to(top.area.xs), centre.x - top.nearest_to(centre).x)
+  square_grows(patch.ys.gap_to(top.area.ys), centre.y - top.nearest_to(centre).y)
+  root_grows(centre.z - top.height, highest_touch(radius, top, patch) - top.height + 1)
+}
+
+proof fn rest_is_no_lower(radius: Radius, tip: Point, patch: Area, centre: Point) {
+  require patch.has(centre.x, centre.y) and centre.z >= 0 and clears(radius, centre, tip)
+  claim centre.z >= lowest_rest_on(radius, tip, patch)
+
+  square_grows(centre.x - tip.x, patch.xs.reach_from(tip.x))
+  square_grows(centre.y - tip.y, patch.ys.reach_from(tip.y))
+}
+
+proof fn a_strike_dips(shield: Shield, top: Top, patch: Area, centre: Point) {
+  require patch.has(centre.x, centre.y)
+  claim if strikes(shield, top, centre) { deepest_dip(shield, top, patch) >= 0 }
+
+  if strikes(shield, top, centre) {
+    touch_is_no_higher(shield.radius, top, patch, centre)
+    prove every tip in shield.tips { centre.z >= lowest_rest_on(shield.radius, tip, patch) } by {
+      rest_is_no_lower(shield.radius, tip, patch, centre)
+    }
+  }
+}
+
+proof fn resting_clears(radius: Radius, tip: Point, patch: Area, centre: Point) {
+  require patch.is_single() and patch.has(centre.x, centre.y)
+  require centre.z >= lowest_rest_on(radius, tip, patch)
+  claim clears(radius, centre, tip)
+
+  square_grows(patch.xs.reach_from(tip.x), centre.x - tip.x)
+  square_grows(patch.ys.reach_from(tip.y), centre.y - tip.y)
+  root_grows(max(centre.z - tip.z, 0), lowest_rest_on(radius, tip, patch) - tip.z)
+}
+
+proof fn a_dip_strikes(shield: Shield, top: Top, patch: Area, centre: Point) {
+  require patch.is_single() and patch.has(centre.x, centre.y)
+  require centre.z == highest_touch(shield.radius, top, patch)
+    and deepest_dip(shield, top, patch) >= 0
+  claim strikes(shield, top, centre)
+
+  square_grows(centre.x - top.nearest_to(centre).x, patch.xs.gap_to(top.area.xs))
+  square_grows(centre.y - top.nearest_to(centre).y, patch.ys.gap_to(top.area.ys))
+  prove every tip in shield.tips { clears(shield.radius, centre, tip) } by {
+    resting_clears(shield.radius, tip, patch, centre)
+  }
+}
