@@ -40,6 +40,20 @@ pub fn find(shield: Shield, top: Top) -> Point? {
   search(shield, top, patch, deepest_dip(shield, top, patch))
 }
 
+// Whether this one sphere reaches every point of the top.
+pub fn engulfs(radius: Radius, centre: Point, top: Top) -> Bool {
+  claim every point: Point {
+    if result and top.has(point) { touches(radius, centre, point) }
+  } by {
+    square_grows(centre.x - point.x, top.area.xs.reach_from(centre.x))
+    square_grows(centre.y - point.y, top.area.ys.reach_from(centre.y))
+  }
+
+  (east, south) = (top.area.xs.reach_from(centre.x), top.area.ys.reach_from(centre.y))
+  rise = centre.z - top.height
+  east * east + south * south + rise * rise <= radius * radius
+}
+
 // Tries each sphere whose centre is over the patch.
 fn search(shield: Shield, top: Top, patch: Area, dip: Int) -> Point? {
   proved require dip == deepest_dip(shield, top, patch)

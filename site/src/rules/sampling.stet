@@ -1,0 +1,108 @@
+// The points at which a top is tested. They start at its north-west corner and are evenly spaced,
+// except that the last column and the last row always lie on its edges.
+import ./space { Area, Coordinate, Point, Span }
+import ./sphere { Radius, Shield, is_exposed, square, touches }
+import ./strike { Top }
+
+// The longest span has this many steps at the finest spacing.
+const max_index = 40_000
+
+pub type Spacing = Int where 100 <= it <= 10_000
+pub type Index = Int where 0 <= it <= max_index
+
+pub data Grid { top: Top, spacing: Spacing }
+
+// A rectangle of samples, given by the numbers of its columns and rows.
+pub type Block = Area
+  where it.xs.low >= 0 and it.ys.low >= 0 and it.xs.high <= max_index and it.ys.high <= max_index
+
+fn place(side: Span, spacing: Spacing, index: Index) -> Coordinate {
+  min(side.low + index * spacing, side.high)
+}
+
+fn indexes(side: Span, spacing: Spacing) -> Span {
+  Span { low: 0, high: side.length().ceil_div(spacing) }
+}
+
+// Samples reach both edges, and neighbours are never further apart than the spacing.
+pub proof fn samples_span_the_side(side: Span, spacing: Spacing, index: Index) {
+  claim place(side, spacing, 0) == side.low
+  claim place(side, spacing, indexes(side, spacing).high) == side.high
+  claim if index < indexes(side, spacing).high {
+    0 < place(side, spacing, index + 1) - place(side, spacing, index) <= spacing
+  }
+}
+
+pub fn Grid.whole(self) -> Block {
+  Area { xs: indexes(@top.area.xs, @spacing), ys: indexes(@top.area.ys, @spacing) }
+}
+
+pub fn Grid.sample(self, column: Index, row: Index) -> Point {
+  Point {
+    x: place(@top.area.xs, @spacing, column),
+    y: place(@top.area.ys, @spacing, row),
+    z: @top.height,
+  }
+}
+
+pub fn sample_count(block: Block) -> Int { (block.xs.length() + 1) * (block.ys.length() + 1) }
+
+// The part of the top that has the block's outermost samples on its edges.
+pub fn Grid.part(self, block: Block) -> Top {
+  claim every column: Index {
+    every row: Index {
+      if block.has(column, row) { result.has(@sample(column, row)) }
+    }
+  }
+
+  (first, last) = (@sample(block.xs.low, block.ys.low), @sample(block.xs.high, block.ys.high))
+  area = Area { xs: Span { low: first.x, high: last.x }, ys: Span { low: first.y, high: last.y } }
+  Top { area, height: @top.height }
+}
+
+pub spec fn all_protected(shield: Shield, grid: Grid, block: Block) -> Bool {
+  every column: Index {
+    every row: Index {
+      if block.has(column, row) { not is_exposed(shield, grid.sample(column, row)) }
+    }
+  }
+}
+
+// Each exposed sample of the block is in just one of the blocks returned, and no protected one is.
+pub fn exposed_blocks(shield: Shield, grid: Grid, block: Block) -> List<Block> {
+  claim result.is_empty() == all_protected(shield, grid, block)
+  claim every column: Index {
+    every row: Index {
+      result.count(found => found.has(column, row))
+        == if block.has(column, row) and is_exposed(shield, grid.sample(column, row)) {
+          1
+        } else {
+          0
+        }
+    }
+  }
+
+  part = grid.part(block)
+  centre = strike.find(shield, part) else return []
+  if block.is_single() or strike.engulfs(shield.radius, centre, part) {
+    prove is_exposed(shield, grid.sample(block.xs.low, block.ys.low))
+    return [block]
+  }
+
+  (one, other) = block.halves()
+  exposed_blocks(shield, grid, one) + exposed_blocks(shield, grid, other)
+}
+
+// This is quicker than `exposed_blocks`, since it stops at the first exposed sample.
+pub fn passes(shield: Shield, grid: Grid, block: Block) -> Bool {
+  claim result == all_protected(shield, grid, block)
+
+  if strike.find(shield, grid.part(block)) is none { return true }
+  if block.is_single() {
+    prove is_exposed(shield, grid.sample(block.xs.low, block.ys.low))
+    return false
+  }
+
+  (one, other) = block.halves()
+  passes(shield, grid, one) and passes(shield, grid, other)
+}
