@@ -44,6 +44,14 @@ pub fn Area.has(self, x: Int, y: Int) -> Bool { @xs.has(x) and @ys.has(y) }
 
 pub fn Area.is_single(self) -> Bool { @xs.length() == 0 and @ys.length() == 0 }
 
+// Areas that only share an edge don't overlap.
+pub fn Area.overlaps(self, other: Area) -> Bool {
+  @xs.low < other.xs.high
+    and other.xs.low < @xs.high
+    and @ys.low < other.ys.high
+    and other.ys.low < @ys.high
+}
+
 // Cuts the area across its longer side.
 pub fn Area.halves(self) -> (Area, Area) {
   require not @is_single()

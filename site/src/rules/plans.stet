@@ -1,0 +1,107 @@
+// A site and all that's on it. A plan can't be changed, or read from a file, into one that breaks
+// its claims.
+import json { Json }
+import ./metres { Metres, millimetres }
+import ./pieces { Id, Kind, Name, Piece, Position, clash }
+import ./space { Point }
+import ./sphere { Shield, is_exposed }
+
+pub type Side = Metres where 20.0 <= it <= 300.0, "Enter 20 to 300 m."
+pub type Radius = Metres where 10.0 <= it <= 100.0, "Enter 10 to 100 m."
+pub type Spacing = Metres where 0.1 <= it <= 5.0, "Enter 0.1 to 5 m."
+
+pub data Site { width: Side, depth: Side }
+pub Site is Json
+
+pub type Refusal = outside(name: Text) | blocked(by_name: Text)
+
+pub fn Site.holds(self, piece: Piece) -> Bool {
+  area = piece.footprint()
+  area.xs.low >= 0
+    and area.xs.high <= millimetres(@width)
+    and area.ys.low >= 0
+    and area.ys.high <= millimetres(@depth)
+}
+
+pub type Plan {
+  pub name: Name,
+  pub radius: Radius,
+  pub spacing: Spacing,
+  pub readonly site: Site,
+  pub readonly pieces: List<Piece>,
+}
+  claim every piece in @pieces { @site.holds(piece) }
+  // allow(slow-guard): There are only 200 ids, so a longer list fails by its 201st piece.
+  claim every later in 0..@pieces.size {
+    every earlier in 0..later { @pieces[earlier].id != @pieces[later].id }
+  }
+  // No mast stands on a road, on a foundation or on another mast's footing.
+  // allow(slow-guard): The claim above keeps the list short.
+  claim every one in @pieces {
+    every other in @pieces { one.id == other.id or not clash(one, other) }
+  }
+
+pub Plan is Json
+
+pub fn Plan.new(name: Name, site: Site) -> Plan {
+  Plan { name, radius: 30.0, spacing: 0.5, site, pieces: [] }
+}
+
+pub fn Plan.get(self, id: Id) -> Piece? { @pieces.first_where(piece => piece.id == id) }
+
+pub fn Plan.masts(self) -> List<Piece> { @pieces.filter(piece => piece.kind == :mast) }
+
+pub fn Plan.roads(self) -> List<Piece> { @pieces.filter(piece => piece.kind == :road) }
+
+pub fn Plan.equipment(self) -> List<Piece> { @pieces.filter(piece => piece.kind.is_equipment()) }
+
+// Only masts hold the sphere off. Equipment is never counted on to shelter other equipment.
+pub fn Plan.shield(self) -> Shield {
+  Shield { radius: millimetres(@radius), tips: @masts().map(mast => mast.tip()) }
+}
+
+// Why the piece can't go where it says, or none if it can.
+pub fn Plan.objection(self, piece: Piece) -> Refusal? {
+  claim (result is none)
+    == (@site.holds(piece)
+      and every other in @pieces { other.id == piece.id or not clash(other, piece) })
+
+  if not @site.holds(piece) { return :outside(piece.name) }
+  obstacle = try @pieces.first_where(other => other.id != piece.id and clash(other, piece))
+  :blocked(obstacle.name)
+}
+
+// Adds the piece, or replaces the one that has its id.
+pub fn Plan.put(edit self, piece: Piece) {
+  claim succeeds == ((old self).objection(piece) is none)
+  claim if fails { identical(self, old self) } else { @pieces.has(piece) }
+  claim every other in old @pieces { other.id == piece.id or @pieces.has(other) }
+
+  // Adding a mast, or anything else, never exposes a point that was protected.
+  claim if (old self).get(piece.id) is none {
+    every point: Point {
+      if not is_exposed((old self).shield(), point) { not is_exposed(@shield(), point) }
+    }
+  }
+
+  if @objection(piece) is some(refusal) { fail refusal }
+  if @pieces.find_where(other => other.id == piece.id) is some(position) {
+    @pieces[position] = piece
+  } else {
+    @pieces.push(piece)
+  }
+}
+
+pub fn Plan.remove(edit self, id: Id) {
+  claim @pieces == (old @pieces).filter(piece => piece.id != id)
+
+  @pieces.retain(piece => piece.id != id)
+}
+
+pub fn Plan.resize(edit self, site: Site) {
+  if @pieces.first_where(piece => not site.holds(piece)) is some(stranded) {
+    fail Refusal.outside(stranded.name)
+  }
+
+  @site = site
+}
