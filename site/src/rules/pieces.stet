@@ -58,7 +58,9 @@ pub fn Piece.footprint(self) -> Area {
   Area { xs: span_around(@x, @width), ys: span_around(@y, @depth) }
 }
 
-pub fn Piece.top(self) -> Top { Top { area: @footprint(), height: millimetres(@height) } }
+pub fn Piece.top_at(self, height: Height) -> Top {
+  Top { area: @footprint(), height: millimetres(height) }
+}
 
 pub fn Piece.tip(self) -> Point {
   Point { x: millimetres(@x), y: millimetres(@y), z: millimetres(@height) }

@@ -3,6 +3,7 @@
 import json { Json }
 import ./metres { Metres, millimetres }
 import ./pieces { Id, Kind, Name, Piece, Position, clash }
+import ./sampling { Grid }
 import ./space { Point }
 import ./sphere { Shield, is_exposed }
 
@@ -58,6 +59,10 @@ pub fn Plan.equipment(self) -> List<Piece> { @pieces.filter(piece => piece.kind.
 // Only masts hold the sphere off. Equipment is never counted on to shelter other equipment.
 pub fn Plan.shield(self) -> Shield {
   Shield { radius: millimetres(@radius), tips: @masts().map(mast => mast.tip()) }
+}
+
+pub fn Plan.grid(self, item: Piece) -> Grid {
+  Grid { top: item.top_at(item.height), spacing: millimetres(@spacing) }
 }
 
 // Why the piece can't go where it says, or none if it can.

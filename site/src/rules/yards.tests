@@ -1,0 +1,39 @@
+// Small plans whose answers can be worked out by hand.
+import ./pieces { Extent, Height, Id, Piece, Position }
+import ./plans { Plan, Site }
+
+pub fn mast(id: Id, x: Position, y: Position, height: Height) -> Piece {
+  Piece { ..Piece(id, "M{id}", :mast, x, y), height }
+}
+
+pub fn item(
+  id: Id,
+  x: Position,
+  y: Position,
+  width: Extent,
+  depth: Extent,
+  height: Height,
+) -> Piece {
+  Piece { id, name: "T{id}", kind: :transformer, x, y, width, depth, height }
+}
+
+// A yard of 100 m by 60 m, under a sphere whose radius is 25 m.
+pub fn yard(contents: [Piece]) -> Plan {
+  var plan = Plan("Test yard", Site { width: 100.0, depth: 60.0 })
+  plan.radius = 25.0
+  plan.spacing = 1.0
+  for piece in contents { plan.put(piece) }
+  plan
+}
+
+// The sphere sits on the ground 24 m from M1, so at a distance d from M1 its underside is at
+// 25 − √(25² − (24 − d)²). The far corners of T2, T3 and T4 are 5 m, 10 m and 61 m from M1, which
+// gives 8.75 m, 4.29 m and the ground.
+pub fn one_mast_yard() -> Plan {
+  yard([
+    mast(1, 30.0, 30.0, 18.0),
+    item(2, 27.0, 30.0, 2.0, 6.0, 5.0),
+    item(3, 37.0, 35.0, 2.0, 2.0, 5.0),
+    item(4, 90.0, 30.0, 2.0, 2.0, 3.0),
+  ])
+}
