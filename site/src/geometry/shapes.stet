@@ -1,0 +1,66 @@
+// Shapes in metres, and the SVG paths that draw them.
+import ../rules/findings { Finding }
+import ../rules/pieces { Piece }
+import ../rules/space { Area }
+import ./canopy { Circle }
+import ./vector { Vector }
+
+pub data Rectangle { west: F64, north: F64, east: F64, south: F64 }
+
+fn rectangle(area: Area) -> Rectangle {
+  Rectangle {
+    west: F64(area.xs.low) / 1000.0,
+    north: F64(area.ys.low) / 1000.0,
+    east: F64(area.xs.high) / 1000.0,
+    south: F64(area.ys.high) / 1000.0,
+  }
+}
+
+pub fn outline(piece: Piece) -> Rectangle { rectangle(piece.footprint()) }
+
+// Each exposed sample shades the top around it, half way to its neighbours.
+pub fn shading(finding: Finding) -> List<Rectangle> {
+  top = outline(finding.item)
+  finding.exposed.map(block => {
+    rectangle(finding.grid.part(block).area.widened(finding.grid.spacing / 2)).within(top)
+  })
+}
+
+fn Rectangle.within(self, bounds: Rectangle) -> Rectangle {
+  Rectangle {
+    west: max(@west, bounds.west),
+    north: max(@north, bounds.north),
+    east: min(@east, bounds.east),
+    south: min(@south, bounds.south),
+  }
+}
+
+// They go clockwise, from the north-west.
+pub fn Rectangle.corners(self) -> List<Vector> {
+  [
+    Vector { x: @west, y: @north },
+    Vector { x: @east, y: @north },
+    Vector { x: @east, y: @south },
+    Vector { x: @west, y: @south },
+  ]
+}
+
+fn pair(point: Vector) -> Text { "{point.x.round_to(2)} {point.y.round_to(2)}" }
+
+pub fn line_path(points: [Vector]) -> Text { "M" + points.map(pair).join("L") }
+
+pub fn polygon_path(points: [Vector]) -> Text { line_path(points) + "Z" }
+
+pub fn rectangles_path(rectangles: [Rectangle]) -> Text {
+  rectangles.map(it => polygon_path(it.corners())).join("")
+}
+
+pub fn circles_path(circles: [Circle]) -> Text {
+  circles
+    .map(circle => {
+      radius = circle.radius.round_to(2)
+      arc = "a{radius} {radius} 0 1 0"
+      "M{pair(circle.at - Vector { x: radius })}{arc} {2.0 * radius} 0{arc} {-2.0 * radius} 0"
+    })
+    .join("")
+}
