@@ -41,3 +41,9 @@
   stroke-linejoin: round;
   pointer-events: none;
 }
+
+.panel { display: grid; gap: 12px; padding: 14px 16px; border-bottom: 1px solid var(--border); }
+.panel h2 { margin: 0; font-size: 0.95rem; overflow-wrap: anywhere; }
+.panel p { margin: 0; font-size: 0.83rem; overflow-wrap: anywhere; }
+.panel label { font-size: 0.78rem; }
+.fields { display: grid; grid-template-columns: repeat(2, minmax(0, 1fr)); gap: 10px; }

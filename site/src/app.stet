@@ -1,4 +1,10 @@
+import icons
+import widgets/toasts
+import widgets/tooltips
 import ./state/work
+import ./views/icon_button { IconButton }
+import ./views/method { Method }
+import ./views/schedule { Schedule }
 import ./views/plan { PlanView }
 import ./views/verdict { Verdict }
 
@@ -8,12 +14,28 @@ view Page() {
       <img src="/icon.svg" alt="" width="32" height="32"/>
       <h1>"Lightning Mast Plan"</h1>
       <p>{work.plan.name}</p>
+      <IconButton
+        label="Undo"
+        icon={icons.undo_2}
+        disabled={not work.can_undo}
+        on.click={work.step_back()}
+      />
+      <IconButton
+        label="Redo"
+        icon={icons.redo_2}
+        disabled={not work.can_redo}
+        on.click={work.step_forward()}
+      />
     </header>
     <aside class="results" aria-label="Results">
       <Verdict/>
+      <Method/>
+      <Schedule/>
     </aside>
     <main>
       <PlanView/>
     </main>
+    <toasts.ToastList/>
+    <tooltips.Tooltips/>
   </div>
 }

@@ -5,8 +5,33 @@ with test_tabs
 test "a first visit shows the example, with its two exposed items shaded" {
   tab = open_tab("/")
   expect tab.texts(css("#verdict")) == ["2 items are exposed"]
-  expect tab.texts(css("#tally")) == ["13 of 15 protected, with tops sampled every 0.5 m"]
+  expect tab.texts(css("#tally")) == ["13 of 15 protected · sampled every 0.5 m"]
   expect tab.count(css("#plan .equipment")) == 15
   expect tab.count(css("#plan .shading")) == 2
   expect tab.texts(css("#plan .warns .name")) == ["T2", "Control room"]
+}
+
+test "a change can be undone and redone, and outlasts a reload" {
+  tab = open_tab("/")
+  tab.click("Level I")
+  tab.click("Level I")
+  tab.click("Undo")
+  expect tab.value("Sphere radius") == "45.0" and tab.is_disabled("Undo")
+  tab.click("Redo")
+  tab.reload()
+  expect tab.value("Sphere radius") == "20.0"
+}
+
+test "two tabs share the plan, and neither can undo the other's work" {
+  (first, second) = (open_tab("/"), open_tab("/"))
+  first.click("Level I")
+  second.click("Level IV")
+  expect first.value("Sphere radius") == "60.0" and first.is_disabled("Undo")
+}
+
+test "the plan can still be changed when the browser's storage is full" {
+  tab = open_tab("/")
+  tab.set_storage_full(true)
+  tab.click("Level I")
+  expect tab.value("Sphere radius") == "20.0"
 }

@@ -2,6 +2,8 @@
 
 pub type Metres = Decimal(1)
 
+pub data Limits { least: Metres, most: Metres }
+
 pub fn millimetres(length: Metres) -> Int { length.units * 100 }
 
 pub fn to_float(length: Metres) -> F64 { F64(length.units) / 10.0 }

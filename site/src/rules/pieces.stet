@@ -1,6 +1,6 @@
 // The things that stand on a site: masts, equipment and roads.
 import json { Json }
-import ./metres { Metres, millimetres }
+import ./metres { Limits, Metres, millimetres }
 import ./space { Area, Point, Span }
 import ./strike { Top }
 
@@ -8,11 +8,15 @@ pub const max_pieces = 200
 pub const max_height: Metres = 60.0
 pub const mast_footing: Metres = 2.0
 
+pub const positions = Limits { least: 0.0, most: 300.0 }
+pub const extents = Limits { least: 0.2, most: 300.0 }
+pub const heights = Limits { least: 0.0, most: max_height }
+
 pub type Id = Int where 1 <= it <= max_pieces
 pub type Name = Text where not it.is_blank() and it.char_count() <= 40, "Use 1 to 40 characters."
-pub type Position = Metres where 0.0 <= it <= 300.0, "Enter 0 to 300 m."
-pub type Extent = Metres where 0.2 <= it <= 300.0, "Enter 0.2 to 300 m."
-pub type Height = Metres where 0.0 <= it <= max_height, "Enter 0 to 60 m."
+pub type Position = Metres where positions.least <= it <= positions.most
+pub type Extent = Metres where extents.least <= it <= extents.most
+pub type Height = Metres where heights.least <= it <= heights.most
 
 // The sizes are what a new piece starts with, and are typical of a 132 kV yard.
 pub table Kind | label: Str        | prefix: Str | width: Extent | depth: Extent | height: Height {

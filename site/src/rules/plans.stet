@@ -1,15 +1,19 @@
 // A site and all that's on it. A plan can't be changed, or read from a file, into one that breaks
 // its claims.
 import json { Json }
-import ./metres { Metres, millimetres }
+import ./metres { Limits, Metres, millimetres }
 import ./pieces { Id, Kind, Name, Piece, Position, clash }
 import ./sampling { Grid }
 import ./space { Point }
 import ./sphere { Shield, is_exposed }
 
-pub type Side = Metres where 20.0 <= it <= 300.0, "Enter 20 to 300 m."
-pub type Radius = Metres where 10.0 <= it <= 100.0, "Enter 10 to 100 m."
-pub type Spacing = Metres where 0.1 <= it <= 5.0, "Enter 0.1 to 5 m."
+pub const sides = Limits { least: 20.0, most: 300.0 }
+pub const radii = Limits { least: 10.0, most: 100.0 }
+pub const spacings = Limits { least: 0.1, most: 5.0 }
+
+pub type Side = Metres where sides.least <= it <= sides.most
+pub type Radius = Metres where radii.least <= it <= radii.most
+pub type Spacing = Metres where spacings.least <= it <= spacings.most
 
 pub data Site { width: Side, depth: Side }
 pub Site is Json

@@ -1,13 +1,41 @@
-// The project that's open, and what follows from it.
+// The project that's open, and what follows from it. Each change is saved, and can be undone.
+import storage
+import extra/undo
 import ../geometry/canopy { Canopy }
 import ../rules/example
 import ../rules/findings { assess }
+import ../rules/plans { Plan }
+import ../rules/projects { Project }
 
-pub var project = example.project()
+var history = undo.History<Project>.new(200)
 
+// Undo would erase another tab's work, so its change ends this tab's history.
+live store = storage.slot("project", example.project(), on.outside_change: @history.clear())
+
+pub live project = @store.value
 pub live plan = @project.plan
 pub live masts = @plan.masts()
 live radius = @plan.radius
 pub live found = assess(@plan)
 pub live exposed = @found.filter(it => not it.is_protected()).map(it => it.item)
 pub live cover = Canopy(@masts, @radius)
+pub live can_undo = @history.can_undo()
+pub live can_redo = @history.can_redo()
+
+pub fn save(next: Project) {
+  if next == @store.value { return }
+  @history.record(@store.value)
+  @store.set(next)
+}
+
+pub fn save_plan(next: Plan) { save(Project { ..@project, plan: next }) }
+
+pub fn step_back() {
+  var current = copy @store.value
+  if @history.undo(edit current) { @store.set(current) }
+}
+
+pub fn step_forward() {
+  var current = copy @store.value
+  if @history.redo(edit current) { @store.set(current) }
+}

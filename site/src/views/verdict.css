@@ -1,6 +1,7 @@
 .verdict { display: flex; gap: 12px; align-items: center; padding: 14px 16px; background: var(--muted); }
 .verdict > :global(svg) { flex: none; width: 30px; height: 30px; }
 .safe { background: var(--success-soft); color: var(--success); }
+.doubtful { background: var(--warning-soft); color: var(--warning); }
 .unsafe { background: var(--destructive-soft); color: var(--destructive); }
 h2 { margin: 0; color: inherit; font-size: 1.15rem; }
 p { margin: 2px 0 0; color: var(--foreground); font-size: 0.8rem; }

@@ -1,41 +1,45 @@
+// The verdict on the whole site.
 import icons { Icon }
 import ../state/work
+
+type Outcome = bare | unsafe | doubtful | safe
+
+live outcome: Outcome = if work.found.is_empty() {
+  :bare
+} else if not work.exposed.is_empty() {
+  :unsafe
+} else if work.found.any(it => it.is_touched_between_samples()) {
+  :doubtful
+} else {
+  :safe
+}
+
+table icon_for(of: Outcome) -> icons.Drawing {
+  :bare     => icons.land_plot
+  :unsafe   => icons.zap
+  :doubtful => icons.triangle_alert
+  :safe     => icons.shield_check
+}
 
 pub view Verdict() {
   (total, exposed) = (work.found.size, work.exposed.size)
 
-  <section
-    class="verdict"
-    class.safe={total > 0 and exposed == 0}
-    class.unsafe={exposed > 0}
-    role="status"
-  >
-    <Icon
-      name={
-        if exposed > 0 {
-          icons.zap
-        } else if total > 0 {
-          icons.shield_check
-        } else {
-          icons.land_plot
-        }
-      }
-    />
+  <section class="verdict {@outcome.name}" role="status">
+    <Icon name={icon_for(@outcome)}/>
     <div>
       <h2 id="verdict">
-        if total == 0 {
-          "No equipment yet"
-        } else if exposed == 0 {
-          "Everything is protected"
-        } else {
-          "{exposed.with_noun("item is", "items are")} exposed"
+        match @outcome {
+          :bare => "No equipment yet"
+          :unsafe => "{exposed.with_noun("item is", "items are")} exposed"
+          :doubtful => "Sample more finely"
+          :safe => "Everything is protected"
         }
       </h2>
       <p id="tally">
         if total == 0 {
-          "Add some, and then place masts around it."
+          "Add some, then place masts around it."
         } else {
-          "{total - exposed} of {total} protected, with tops sampled every {work.plan.spacing} m"
+          "{total - exposed} of {total} protected · sampled every {work.plan.spacing} m"
         }
       </p>
     </div>

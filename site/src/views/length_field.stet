@@ -1,0 +1,30 @@
+import widgets/toasts
+import ../rules/metres { Limits, Metres }
+
+// A field for a length. It turns down whatever is outside its limits, and says why.
+pub view LengthField(label: Str, length: Metres, limits: Limits, on.change: Metres) {
+  fn accept(typed: Str) {
+    if Metres.read(typed) is some(entered) and limits.least <= entered <= limits.most {
+      on.change(entered)
+    } else {
+      toasts.show(
+        "{label}: enter {limits.least} to {limits.most} m, in steps of 0.1 m.",
+        kind: :warning,
+      )
+    }
+  }
+
+  <label>
+    {label}
+    <span class="input">
+      <input
+        type="number"
+        step="0.1"
+        aria-label={label}
+        value="{length}"
+        on.change={accept(value)}
+      />
+      <span class="muted">"m"</span>
+    </span>
+  </label>
+}

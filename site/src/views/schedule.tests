@@ -1,0 +1,46 @@
+import test_tabs { css, role }
+import ../rules/yards { item, mast, one_mast_yard, yard }
+import ../steps { enter, open_plan, schedule_rows, text_of }
+
+with test_tabs
+
+test "each item is listed once, with the exposed ones first" {
+  tab = open_plan(one_mast_yard())
+  expect schedule_rows(tab)
+    == ["T3, 5.0 m, −0.8 m, Exposed", "T4, 3.0 m, none, Exposed", "T2, 5.0 m, +3.7 m, Protected"]
+  expect text_of(tab, "#tally") == "1 of 3 protected · sampled every 1.0 m"
+
+  // This sphere stands off 36 m, so over T3's corner it's 45 − √(45² − 26²) = 8.27 m up.
+  tab.click("Level III")
+  expect tab.value("Sphere radius") == "45.0"
+  expect schedule_rows(tab)[2] == "T3, 5.0 m, +3.2 m, Protected"
+  expect text_of(tab, "#verdict") == "1 item is exposed"
+}
+
+test "a pass that depends on coarse sampling is marked" {
+  masts = [
+    mast(1, 35.0, 30.0, 18.0), mast(2, 65.0, 30.0, 18.0), mast(3, 50.0, 15.0, 18.0),
+    mast(4, 50.0, 45.0, 18.0),
+  ]
+  var plan = yard(masts)
+  plan.put(item(5, 50.0, 30.0, 5.0, 5.0, 13.1))
+  tab = open_plan(plan)
+  expect schedule_rows(tab) == ["T5, 13.1 m, −0.2 m, Exposed"]
+  enter(tab, "Sampling distance", "5")
+  expect schedule_rows(tab) == ["T5, 13.1 m, −0.2 m, Protected*"]
+  expect text_of(tab, "#verdict") == "Sample more finely"
+  expect text_of(tab, "#tally") == "1 of 1 protected · sampled every 5.0 m"
+}
+
+test "a setting that's out of range is turned down" {
+  tab = open_plan(one_mast_yard())
+  enter(tab, "Sampling distance", each("0", "5.1", "0.25", ""))
+  expect tab.is_visible("Sampling distance: enter 0.1 to 5.0 m, in steps of 0.1 m.")
+  expect tab.value("Sampling distance") == "1.0" and tab.is_disabled("Undo")
+}
+
+test "an empty yard says so" {
+  tab = open_plan(yard([]))
+  expect text_of(tab, "#verdict") == "No equipment yet"
+  expect tab.is_visible("Equipment will be listed here.")
+}
