@@ -10,7 +10,6 @@ pub fn open_plan(plan: Plan) -> BrowserTab {
   tab = open_tab("/")
   tab.resize(1440, 900)
   tab.store(:local, "project", json.encode(Project { plan, line }))
-  tab.reload()
   tab
 }
 
@@ -23,4 +22,39 @@ pub fn text_of(tab: BrowserTab, selector: Str) -> Text { tab.texts(css(selector)
 
 pub fn schedule_rows(tab: BrowserTab) -> List<Text> {
   tab.texts(css(".schedule td")).chunks(4).map(cells => cells.join(", "))
+}
+
+// The pixel of the plan that shows a place in a test yard, going by where its fence is drawn.
+pub fn pixel_of(tab: BrowserTab, x: F64, y: F64) -> (F64, F64) {
+  (frame, site) = (tab.bounding_box(css("#plan")), tab.bounding_box(css("#site")))
+  (site.x - frame.x + site.width * x / 100.0, site.y - frame.y + site.height * y / 60.0)
+}
+
+pub fn point(tab: BrowserTab, x: F64, y: F64) {
+  (left, top) = pixel_of(tab, x, y)
+  tab.point_at(css("#plan"), left, top)
+}
+
+pub fn hold(tab: BrowserTab, x: F64, y: F64) {
+  point(tab, x, y)
+  tab.pointer_down()
+}
+
+pub fn let_go(tab: BrowserTab, x: F64, y: F64) {
+  point(tab, x, y)
+  tab.pointer_up()
+}
+
+pub fn pick(tab: BrowserTab, x: F64, y: F64) {
+  hold(tab, x, y)
+  tab.pointer_up()
+}
+
+pub fn saved(tab: BrowserTab) -> Project {
+  json.decode<Project>(tab.stored(:local, "project") else "")
+}
+
+pub fn saved_place(tab: BrowserTab, name: Str) -> Text {
+  piece = saved(tab).plan.pieces.first_where(it => it.name == name) else return "nowhere"
+  "{piece.x}, {piece.y}"
 }

@@ -9,6 +9,8 @@ const margin = 34.0
 // `origin` is the pixel of the site's north-west corner, and `scale` is in pixels a metre.
 pub data Camera { origin: Vector, scale: F64 }
 
+pub fn Camera.place_under(self, pixel: Vector) -> Vector { (pixel - @origin) / @scale }
+
 pub fn size_of(site: Site) -> Vector { Vector { x: to_float(site.width), y: to_float(site.depth) } }
 
 pub fn fitted(site: Site, frame: Vector) -> Camera {

@@ -35,6 +35,19 @@ fn Rectangle.within(self, bounds: Rectangle) -> Rectangle {
   }
 }
 
+pub fn Rectangle.distance_to(self, at: Vector) -> F64 {
+  (at - Vector { x: at.x.clamp(@west, @east), y: at.y.clamp(@north, @south) }).length()
+}
+
+pub fn Rectangle.grown(self, margin: F64) -> Rectangle {
+  Rectangle {
+    west: @west - margin,
+    north: @north - margin,
+    east: @east + margin,
+    south: @south + margin,
+  }
+}
+
 // They go clockwise, from the north-west.
 pub fn Rectangle.corners(self) -> List<Vector> {
   [

@@ -4,6 +4,7 @@ import ../rules/plans { Radius, Spacing }
 import ./work
 
 pub var selected_id: Id? = none
+pub live selected = if @selected_id is some(id) { work.plan.get(id) } else { none }
 
 pub fn select(id: Id?) { @selected_id = id }
 

@@ -9,10 +9,12 @@ import ../rules/projects { Project }
 
 var history = undo.History<Project>.new(200)
 
-// Undo would erase another tab's work, so its change ends this tab's history.
-live store = storage.slot("project", example.project(), on.outside_change: @history.clear())
+live store = storage.slot("project", example.project(), on.outside_change: follow_other_tab())
 
-pub live project = @store.value
+// The project as it would be if the drag that's under way ended now.
+pub var draft: Project? = none
+
+pub live project = @draft else @store.value
 pub live plan = @project.plan
 pub live masts = @plan.masts()
 live radius = @plan.radius
@@ -22,7 +24,18 @@ pub live cover = Canopy(@masts, @radius)
 pub live can_undo = @history.can_undo()
 pub live can_redo = @history.can_redo()
 
+// Undo would erase the other tab's work, so this tab's history ends here.
+fn follow_other_tab() {
+  @history.clear()
+  drop_draft()
+}
+
+pub fn try_out(next: Project) { @draft = next }
+
+pub fn drop_draft() { @draft = none }
+
 pub fn save(next: Project) {
+  drop_draft()
   if next == @store.value { return }
   @history.record(@store.value)
   @store.set(next)
@@ -31,11 +44,13 @@ pub fn save(next: Project) {
 pub fn save_plan(next: Plan) { save(Project { ..@project, plan: next }) }
 
 pub fn step_back() {
+  drop_draft()
   var current = copy @store.value
   if @history.undo(edit current) { @store.set(current) }
 }
 
 pub fn step_forward() {
+  drop_draft()
   var current = copy @store.value
   if @history.redo(edit current) { @store.set(current) }
 }

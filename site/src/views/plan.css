@@ -1,5 +1,19 @@
-#plan { background: var(--paper); }
+#plan { background: var(--paper); cursor: grab; touch-action: none; }
 #site { fill: var(--gravel); }
 .fence { fill: none; stroke: var(--faint-ink); stroke-width: 1.2; stroke-dasharray: 9 2 2 2; }
 .grid { stroke: var(--rule); }
 text.tick { fill: var(--faint-ink); stroke: none; font-size: 10px; }
+.selection { fill: none; stroke: var(--chosen); stroke-width: 2; }
+.refused { fill: var(--exposed); fill-opacity: 0.25; stroke: var(--exposed); stroke-dasharray: 3 2; }
+text.objection { fill: var(--exposed); font-weight: 700; }
+.pieces { cursor: move; }
+
+.zoom {
+  position: absolute;
+  right: 6px;
+  bottom: 6px;
+  display: grid;
+  border: 1px solid var(--border);
+  border-radius: var(--radius);
+  background: var(--card);
+}

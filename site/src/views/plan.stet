@@ -1,14 +1,21 @@
 // The site from above.
+import icons
 import ../geometry/camera
-import ../geometry/vector { Vector }
+import ../geometry/shapes { outline, polygon_path }
+import ../geometry/vector { Vector, centre_of }
 import ../rules/plans { Site }
+import ../state/dragging
+import ../state/editing
+import ../state/plan_pointer
 import ../state/work
+import ../wording
 import ./frame { Frame }
+import ./icon_button { IconButton }
 import ./symbols { Label }
 
 pub view PlanView() {
   var size = Vector { x: 800.0, y: 500.0 }
-  live lens = camera.fitted(work.plan.site, @size)
+  live lens = plan_pointer.lens(@size)
   live pixel = 1.0 / @lens.scale
 
   <Frame size={edit @size}>
@@ -18,18 +25,63 @@ pub view PlanView() {
       viewBox="0 0 {@size.x} {@size.y}"
       role="group"
       aria-label="Site plan"
+      on.pointerdown={plan_pointer.press(event)}
+      on.pointermove={plan_pointer.move(event)}
+      on.pointerup={plan_pointer.lift(event)}
+      on.pointercancel={plan_pointer.cancel(event)}
+      on.wheel={plan_pointer.turn_wheel(event)}
     >
       <g transform="translate({@lens.origin.x} {@lens.origin.y}) scale({@lens.scale})">
         <Ground site={work.plan.site} pixel={@pixel}/>
-        for road in work.plan.roads() { <symbols.Road road={road}/> }
-        for finding in work.found key finding.item.id { <symbols.Equipment finding={finding}/> }
-        for finding in work.found key finding.item.id {
-          <symbols.EquipmentLabel finding={finding} pixel={@pixel}/>
-        }
-        for mast in work.masts { <symbols.Mast mast={mast} pixel={@pixel}/> }
+        <Pieces pixel={@pixel}/>
+        <Selection pixel={@pixel}/>
       </g>
     </svg>
+    <div class="zoom">
+      <IconButton label="Zoom in" icon={icons.plus} on.click={plan_pointer.zoom(1.5, @size)}/>
+      <IconButton
+        label="Zoom out"
+        icon={icons.minus}
+        on.click={plan_pointer.zoom(1.0 / 1.5, @size)}
+      />
+      <IconButton
+        label="Show the whole site"
+        icon={icons.maximize}
+        on.click={plan_pointer.show_all()}
+      />
+    </div>
   </Frame>
+}
+
+view Pieces(pixel: F64) {
+  // Taller equipment is drawn later, as it would be seen from above.
+  live by_height = work.found.sorted_by(finding => finding.item.height)
+
+  <g class="pieces">
+    for road in work.plan.roads() { <symbols.Road road={road}/> }
+    for finding in @by_height key finding.item.id { <symbols.Equipment finding={finding}/> }
+    for finding in work.found key finding.item.id {
+      <symbols.EquipmentLabel finding={finding} pixel={pixel}/>
+    }
+    for mast in work.masts { <symbols.Mast mast={mast} pixel={pixel}/> }
+  </g>
+}
+
+view Selection(pixel: F64) {
+  if editing.selected is some(piece) {
+    <path
+      class="selection"
+      d={polygon_path(
+        outline(piece).grown(if piece.kind == :mast { 6.0 * pixel } else { 3.0 * pixel }).corners()
+      )}
+    />
+  }
+  if dragging.refused is some(piece) and work.plan.objection(piece) is some(refusal) {
+    <path class="refused" d={polygon_path(outline(piece).corners())}/>
+    <Label at={centre_of(piece)} pixel={pixel} y="28" class="objection">
+      {wording.explain(refusal)}
+    </Label>
+  }
 }
 
 view Ground(site: Site, pixel: F64) {

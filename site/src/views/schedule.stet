@@ -6,7 +6,7 @@ import ../rules/metres { Metres }
 import ../rules/pieces { Id }
 import ../state/editing
 import ../state/work
-import ./wording { signed }
+import ../wording { signed }
 
 data Row {
   id: Id,

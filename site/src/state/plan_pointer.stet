@@ -1,0 +1,76 @@
+// What the pointer does on the plan. It drags what's under it, and otherwise pans and zooms.
+import extra/gestures
+import ../geometry/camera { Camera }
+import ../geometry/vector { Vector }
+import ./dragging
+import ./editing
+import ./work
+
+const max_zoom = 12.0
+const min_zoom = 0.5
+
+var pointers = gestures.Pointers.new()
+var placement = gestures.Placement {}
+
+// This is settled at the press, so that a drag that's called off doesn't carry on as a pan.
+var is_panning = false
+
+pub fn lens(frame: Vector) -> Camera {
+  fit = camera.fitted(work.plan.site, frame)
+  Camera {
+    origin: fit.origin * @placement.scale + Vector { x: @placement.x, y: @placement.y },
+    scale: fit.scale * @placement.scale,
+  }
+}
+
+fn lens_for(event: PointerEvent) -> Camera { lens(Vector { x: event.width, y: event.height }) }
+
+fn place_of(event: PointerEvent) -> Vector {
+  lens_for(event).place_under(Vector { x: event.x, y: event.y })
+}
+
+pub fn press(event: PointerEvent) {
+  if event.button != 0 { return }
+  @pointers.press(event)
+  if @pointers.count() > 1 {
+    // A second finger makes this a pinch.
+    dragging.cancel()
+  } else {
+    slack_pixels = if event.touch { 6.0 } else { 4.0 }
+    dragging.grab(place_of(event), slack_pixels / lens_for(event).scale)
+  }
+
+  @is_panning = not dragging.is_active
+}
+
+pub fn move(event: PointerEvent) {
+  motion = @pointers.move(event) else return
+  if dragging.is_active { dragging.move_to(place_of(event)) } else if @is_panning { follow(motion) }
+}
+
+pub fn lift(event: PointerEvent) {
+  was_tap = @pointers.lift(event)
+  if dragging.is_active {
+    dragging.finish()
+  } else if was_tap and @is_panning {
+    editing.select(none)
+  }
+}
+
+pub fn cancel(event: PointerEvent) {
+  @pointers.cancel(event)
+  dragging.cancel()
+}
+
+pub fn turn_wheel(event: PointerEvent) {
+  event.prevent_default()
+  follow(gestures.wheel(event, always_zooms: true))
+}
+
+pub fn zoom(scale: F64, frame: Vector) {
+  follow(gestures.Motion { x: frame.x / 2.0, y: frame.y / 2.0, scale })
+}
+
+pub fn show_all() { @placement = gestures.Placement {} }
+
+fn follow(motion: gestures.Motion) { @placement.follow(motion, min_zoom, max_zoom) }
