@@ -47,3 +47,12 @@
 .panel p { margin: 0; font-size: 0.83rem; overflow-wrap: anywhere; }
 .panel label { font-size: 0.78rem; }
 .fields { display: grid; grid-template-columns: repeat(2, minmax(0, 1fr)); gap: 10px; }
+
+.bar {
+  display: flex;
+  flex-wrap: wrap;
+  align-items: center;
+  gap: 6px 8px;
+  padding: 6px 12px;
+  border-bottom: 1px solid var(--border);
+}

@@ -2,6 +2,8 @@ import icons
 import widgets/toasts
 import widgets/tooltips
 import ./state/work
+import ./views/add_buttons { AddButtons }
+import ./views/details { Details }
 import ./views/icon_button { IconButton }
 import ./views/method { Method }
 import ./views/schedule { Schedule }
@@ -33,8 +35,10 @@ view Page() {
       <Schedule/>
     </aside>
     <main>
+      <div class="bar"><AddButtons/></div>
       <PlanView/>
     </main>
+    <aside class="details" aria-label="Details"><Details/></aside>
     <toasts.ToastList/>
     <tooltips.Tooltips/>
   </div>

@@ -7,6 +7,9 @@ import ./vector { Vector, centre_of }
 
 pub const grid_step: Metres = 0.5
 
+// A new piece is kept this many millimetres from the others, so that it's easy to pick up.
+const elbow_room = 2_000
+
 // The piece at a place. Masts come first and roads last, and a small item wins over a large one.
 // A press may miss by `slack`, or by three times that from a mast's centre.
 pub fn piece_at(plan: Plan, at: Vector, slack: F64) -> Piece? {
@@ -35,4 +38,25 @@ pub fn slid(plan: Plan, piece: Piece, wanted: Piece) -> Piece {
   choices = [wanted, Piece { ..piece, x: wanted.x }, Piece { ..piece, y: wanted.y }]
   free = choices.filter(choice => plan.objection(choice) is none)
   free.min_by(choice => (centre_of(choice) - centre_of(wanted)).length()) else piece
+}
+
+// The nearest place to `at` for a new piece. That's on open ground, if there's any left.
+pub fn settled(plan: Plan, piece: Piece, at: Vector) -> Piece? {
+  sized = Piece {
+    ..piece,
+    width: min(piece.width, plan.site.width),
+    depth: min(piece.depth, plan.site.depth),
+  }
+
+  var choices = List<Piece>()
+  for x in 0..=plan.site.width.units / 10 by 2 {
+    for y in 0..=plan.site.depth.units / 10 by 2 {
+      choices.push(moved(sized, Vector { x: F64(x), y: F64(y) }, plan.site))
+    }
+  }
+
+  choices.sort_by(choice => (centre_of(choice) - at).length())
+  taken = plan.pieces.map(other => other.footprint().widened(elbow_room))
+  choices.first_where(choice => not taken.any(area => area.overlaps(choice.footprint())))
+    else choices.first_where(choice => plan.objection(choice) is none)
 }

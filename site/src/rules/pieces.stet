@@ -13,7 +13,7 @@ pub const extents = Limits { least: 0.2, most: 300.0 }
 pub const heights = Limits { least: 0.0, most: max_height }
 
 pub type Id = Int where 1 <= it <= max_pieces
-pub type Name = Text where not it.is_blank() and it.char_count() <= 40, "Use 1 to 40 characters."
+pub type Name = Text where not it.is_blank() and it.char_count() <= 40
 pub type Position = Metres where positions.least <= it <= positions.most
 pub type Extent = Metres where extents.least <= it <= extents.most
 pub type Height = Metres where heights.least <= it <= heights.most

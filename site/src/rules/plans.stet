@@ -60,6 +60,22 @@ pub fn Plan.roads(self) -> List<Piece> { @pieces.filter(piece => piece.kind == :
 
 pub fn Plan.equipment(self) -> List<Piece> { @pieces.filter(piece => piece.kind.is_equipment()) }
 
+pub fn Plan.unused_id(self) -> Id? {
+  claim if result is some(id) { @get(id) is none }
+
+  for id in 1..=pieces.max_pieces {
+    if @get(id) is none { return id }
+  }
+
+  none
+}
+
+pub fn Plan.unused_name(self, kind: Kind) -> Name {
+  var number = 1
+  while @pieces.any(piece => piece.name == "{kind.prefix}{number}") { number += 1 }
+  "{kind.prefix}{number}"
+}
+
 // Only masts hold the sphere off. Equipment is never counted on to shelter other equipment.
 pub fn Plan.shield(self) -> Shield {
   Shield { radius: millimetres(@radius), tips: @masts().map(mast => mast.tip()) }

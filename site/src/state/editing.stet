@@ -1,12 +1,59 @@
 // The selection, and the changes that the page's controls make.
-import ../rules/pieces { Id }
-import ../rules/plans { Radius, Spacing }
+import widgets/toasts
+import ../geometry/placing
+import ../geometry/vector { Vector, centre_of }
+import ../rules/pieces { Id, Kind, Name, Piece }
+import ../rules/plans { Radius, Refusal, Site, Spacing }
+import ../wording
 import ./work
 
 pub var selected_id: Id? = none
 pub live selected = if @selected_id is some(id) { work.plan.get(id) } else { none }
 
 pub fn select(id: Id?) { @selected_id = id }
+
+fn refuse(reason: Str) { toasts.show(reason, kind: :warning) }
+
+// Adds or changes a piece and selects it, or else says why it can't.
+pub fn put(piece: Piece) {
+  var plan = copy work.plan
+  plan.put(piece) catch refusal { return refuse(wording.explain(refusal)) }
+  work.save_plan(plan)
+  select(piece.id)
+}
+
+pub fn add(kind: Kind, near: Vector) { add_like(Piece(1, kind.label, kind, 0.0, 0.0), near) }
+
+pub fn duplicate(piece: Piece) { add_like(piece, centre_of(piece)) }
+
+fn add_like(model: Piece, near: Vector) {
+  id = work.plan.unused_id() else return refuse("A plan holds at most {pieces.max_pieces} pieces.")
+  fresh = Piece { ..model, id, name: work.plan.unused_name(model.kind) }
+  put(placing.settled(work.plan, fresh, near) else return refuse("There's no room left for that."))
+}
+
+pub fn rotate(piece: Piece) {
+  put(Piece { ..piece, width: piece.depth, depth: piece.width })
+}
+
+pub fn remove(piece: Piece) {
+  var plan = copy work.plan
+  plan.remove(piece.id)
+  work.save_plan(plan)
+  select(none)
+}
+
+pub fn resize_site(site: Site) {
+  var plan = copy work.plan
+  plan.resize(site) catch refusal { return refuse(wording.explain(refusal)) }
+  work.save_plan(plan)
+}
+
+pub fn rename_site(name: Name) {
+  var plan = copy work.plan
+  plan.name = name
+  work.save_plan(plan)
+}
 
 pub fn set_radius(radius: Radius) {
   var plan = copy work.plan

@@ -15,29 +15,30 @@ var placement = gestures.Placement {}
 // This is settled at the press, so that a drag that's called off doesn't carry on as a pan.
 var is_panning = false
 
-pub fn lens(frame: Vector) -> Camera {
-  fit = camera.fitted(work.plan.site, frame)
-  Camera {
-    origin: fit.origin * @placement.scale + Vector { x: @placement.x, y: @placement.y },
-    scale: fit.scale * @placement.scale,
-  }
+pub var frame = Vector { x: 800.0, y: 500.0 }
+
+live fit = camera.fitted(work.plan.site, @frame)
+
+pub live lens = Camera {
+  origin: @fit.origin * @placement.scale + Vector { x: @placement.x, y: @placement.y },
+  scale: @fit.scale * @placement.scale,
 }
 
-fn lens_for(event: PointerEvent) -> Camera { lens(Vector { x: event.width, y: event.height }) }
+pub live middle = @lens.place_under(@frame / 2.0)
 
-fn place_of(event: PointerEvent) -> Vector {
-  lens_for(event).place_under(Vector { x: event.x, y: event.y })
-}
+pub fn resize(size: Vector) { @frame = size }
+
+fn place_of(event: PointerEvent) -> Vector { @lens.place_under(Vector { x: event.x, y: event.y }) }
 
 pub fn press(event: PointerEvent) {
   if event.button != 0 { return }
   @pointers.press(event)
-  if @pointers.count() > 1 {
-    // A second finger makes this a pinch.
-    dragging.cancel()
-  } else {
+
+  // A second finger calls off the drag, and makes this a pinch.
+  dragging.cancel()
+  if @pointers.count() == 1 {
     slack_pixels = if event.touch { 6.0 } else { 4.0 }
-    dragging.grab(place_of(event), slack_pixels / lens_for(event).scale)
+    dragging.grab(place_of(event), slack_pixels / @lens.scale)
   }
 
   @is_panning = not dragging.is_active
@@ -67,8 +68,8 @@ pub fn turn_wheel(event: PointerEvent) {
   follow(gestures.wheel(event, always_zooms: true))
 }
 
-pub fn zoom(scale: F64, frame: Vector) {
-  follow(gestures.Motion { x: frame.x / 2.0, y: frame.y / 2.0, scale })
+pub fn zoom(scale: F64) {
+  follow(gestures.Motion { x: @frame.x / 2.0, y: @frame.y / 2.0, scale })
 }
 
 pub fn show_all() { @placement = gestures.Placement {} }

@@ -2,7 +2,7 @@
 import ../rules/plans { Radius }
 import ../state/editing
 import ../state/work
-import ./length_field { LengthField }
+import ./inputs { LengthField }
 
 // These are the protection levels of IEC 62305, which South Africa adopts as SANS 62305.
 table Level | numeral: Str | radius: Radius {

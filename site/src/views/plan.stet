@@ -14,11 +14,11 @@ import ./icon_button { IconButton }
 import ./symbols { Label }
 
 pub view PlanView() {
-  var size = Vector { x: 800.0, y: 500.0 }
-  live lens = plan_pointer.lens(@size)
+  live size = plan_pointer.frame
+  live lens = plan_pointer.lens
   live pixel = 1.0 / @lens.scale
 
-  <Frame size={edit @size}>
+  <Frame on.resize={plan_pointer.resize(value)}>
     <svg
       id="plan"
       class="drawing"
@@ -38,12 +38,8 @@ pub view PlanView() {
       </g>
     </svg>
     <div class="zoom">
-      <IconButton label="Zoom in" icon={icons.plus} on.click={plan_pointer.zoom(1.5, @size)}/>
-      <IconButton
-        label="Zoom out"
-        icon={icons.minus}
-        on.click={plan_pointer.zoom(1.0 / 1.5, @size)}
-      />
+      <IconButton label="Zoom in" icon={icons.plus} on.click={plan_pointer.zoom(1.5)}/>
+      <IconButton label="Zoom out" icon={icons.minus} on.click={plan_pointer.zoom(1.0 / 1.5)}/>
       <IconButton
         label="Show the whole site"
         icon={icons.maximize}

@@ -1,5 +1,7 @@
+import unicode
 import widgets/toasts
 import ../rules/metres { Limits, Metres }
+import ../rules/pieces { Name }
 
 // A field for a length. It turns down whatever is outside its limits, and says why.
 pub view LengthField(label: Str, length: Metres, limits: Limits, on.change: Metres) {
@@ -27,4 +29,16 @@ pub view LengthField(label: Str, length: Metres, limits: Limits, on.change: Metr
       <span class="muted">"m"</span>
     </span>
   </label>
+}
+
+pub view NameField(label: Str, name: Str, on.change: Name) {
+  fn accept(typed: Str) {
+    if Name.of(unicode.trim(typed)) is some(entered) {
+      on.change(entered)
+    } else {
+      toasts.show("{label}: use 1 to 40 characters.", kind: :warning)
+    }
+  }
+
+  <label>{label} <input value={name} on.change={accept(value)}/></label>
 }

@@ -1,0 +1,18 @@
+import icons { Icon }
+import widgets/menus
+import ../rules/pieces { Kind }
+import ../state/editing
+import ../state/plan_pointer
+
+fn add(kind: Kind) { editing.add(kind, plan_pointer.middle) }
+
+pub view AddButtons() {
+  <button class="primary small" on.click={add(:mast)}><Icon name={icons.zap}/>"Add a mast"</button>
+  <menus.Menu class="small">
+    view label() { <Icon name={icons.plus}/>"Add equipment" }
+    for kind in Kind.all if kind != :mast {
+      if kind == :road { <hr/> }
+      <menus.MenuItem on.click={add(kind)}>{kind.label}</menus.MenuItem>
+    }
+  </menus.Menu>
+}
