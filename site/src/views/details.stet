@@ -5,6 +5,7 @@ import ../rules/pieces { Piece, extents, heights, positions }
 import ../rules/plans { Site, sides }
 import ../state/editing { put }
 import ../state/work
+import ./advice { ItemAdvice, MastAdvice }
 import ./icon_button { IconButton }
 import ./inputs { LengthField, NameField }
 
@@ -13,6 +14,9 @@ pub view Details() {
     <PieceForm key={piece.id} piece={piece}/>
     if work.found.first_where(it => it.item.id == piece.id) is some(finding) {
       <Result finding={finding}/>
+      if not finding.is_protected() { <ItemAdvice item={piece}/> }
+    } else if piece.kind == :mast {
+      <MastAdvice mast={piece}/>
     }
   } else {
     <SiteForm site={work.plan.site}/>

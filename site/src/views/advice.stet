@@ -1,0 +1,79 @@
+// How much taller a mast has to be, seen from the mast or from the exposed item.
+import ../rules/pieces { Piece, max_height }
+import ../rules/raising { Remedy, remedies }
+import ../state/editing
+import ../state/work
+import ../wording { signed }
+
+fn apply(remedy: Remedy) {
+  editing.put(Piece { ..remedy.mast, height: remedy.height else return })
+}
+
+pub view MastAdvice(mast: Piece) {
+  live all = remedies(work.plan, [mast], work.exposed)
+  live possible = @all.filter(remedy => remedy.height is not none)
+  live beyond = @all.filter(remedy => remedy.height is none).map(remedy => remedy.item.name)
+
+  <section id="advice" class="panel">
+    <h2>"How much taller?"</h2>
+    if @possible.last() is some(largest) and largest.increase() is some(increase) {
+      <p class="answer">
+        <strong>{signed(increase)}</strong>
+        " is the least that lets {mast.name} cover {share(@possible.size, @all.size)}."
+      </p>
+      <ul class="list">
+        for remedy in @possible key remedy.item.id {
+          <Choice title={remedy.item.name} remedy={remedy}/>
+        }
+      </ul>
+    } else if @all.is_empty() {
+      <p>"Nothing is exposed, so {mast.name} is tall enough."</p>
+    }
+    if not @beyond.is_empty() {
+      <p class="alert warning">
+        "No height of {mast.name} up to {max_height} m covers {@beyond.join(", ")}. Try another mast, or move this one."
+      </p>
+    }
+  </section>
+}
+
+fn share(covered: Int, exposed: Int) -> Text {
+  if covered == exposed { "all that's exposed" } else { "{covered} of the {exposed} exposed items" }
+}
+
+pub view ItemAdvice(item: Piece) {
+  live possible =
+    remedies(work.plan, work.masts, [item]).filter(remedy => remedy.height is not none)
+
+  <section id="advice" class="panel">
+    <h2>"Which mast could cover it?"</h2>
+    if @possible.is_empty() {
+      <p class="alert warning">
+        "No one mast covers it at any height up to {max_height} m. Move one closer, or add one."
+      </p>
+    } else {
+      <ul class="list">
+        for remedy in @possible key remedy.mast.id {
+          <Choice title={remedy.mast.name} remedy={remedy}/>
+        }
+      </ul>
+    }
+  </section>
+}
+
+// The next choice moves up under the pointer, so the second click of a double click is ignored.
+view Choice(title: Str, remedy: Remedy) {
+  height = remedy.height else return
+  increase = remedy.increase() else return
+
+  <li>
+    <div><b>{title}</b><small>"{signed(increase)}, to {height} m"</small></div>
+    <button
+      class="small"
+      aria-label="Raise {remedy.mast.name} to cover {remedy.item.name}"
+      on.click={if event.click_count <= 1 { apply(remedy) }}
+    >
+      "Raise"
+    </button>
+  </li>
+}
