@@ -56,3 +56,15 @@
   padding: 6px 12px;
   border-bottom: 1px solid var(--border);
 }
+
+.legend {
+  display: flex;
+  flex-wrap: wrap;
+  align-items: center;
+  justify-content: center;
+  gap: 2px 16px;
+  margin: 0;
+  padding: 5px 12px;
+  background: var(--paper);
+  font-size: 0.8rem;
+}

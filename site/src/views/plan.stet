@@ -12,6 +12,7 @@ import ../wording
 import ./frame { Frame }
 import ./icon_button { IconButton }
 import ./symbols { Label }
+import ./zone { Legend, Zone }
 
 pub view PlanView() {
   live size = plan_pointer.frame
@@ -47,6 +48,7 @@ pub view PlanView() {
       />
     </div>
   </Frame>
+  <Legend/>
 }
 
 view Pieces(pixel: F64) {
@@ -55,6 +57,7 @@ view Pieces(pixel: F64) {
 
   <g class="pieces">
     for road in work.plan.roads() { <symbols.Road road={road}/> }
+    <Zone/>
     for finding in @by_height key finding.item.id { <symbols.Equipment finding={finding}/> }
     for finding in work.found key finding.item.id {
       <symbols.EquipmentLabel finding={finding} pixel={pixel}/>

@@ -1,0 +1,46 @@
+// The part of the site that's protected at a chosen height, as it's shaded on the plan.
+import ../geometry/camera
+import ../geometry/shapes { circles_path }
+import ../rules/metres { Metres, to_float }
+import ../state/editing
+import ../state/work
+
+var level: Metres = work.exposed.first()?.height else 6.0
+
+live selected_top: Metres? = if editing.selected is some(piece) and piece.kind.is_equipment() {
+  piece.height
+} else {
+  none
+}
+
+// The zone moves to the top of the selected item, where it explains that item's verdict.
+task follow_selection {
+  restart on @selected_top, editing.selected_id
+
+  @level = @selected_top else return
+}
+
+pub view Zone() {
+  size = camera.size_of(work.plan.site)
+
+  <mask id="sheltered">
+    <path fill="white" d={circles_path(work.cover.ground_cover())}/>
+    <path fill="black" d={circles_path(work.cover.cuts_at(to_float(@level)))}/>
+  </mask>
+  <rect class="zone" width={size.x} height={size.y} mask="url(#sheltered)"/>
+}
+
+pub view Legend() {
+  <div class="legend">
+    <span><i class="exposed-swatch"></i>"Exposed top"</span>
+    <span id="level"><i class="zone-swatch"></i>"Protected at a height of {@level} m"</span>
+    <input
+      type="range"
+      aria-label="Height of the protected zone"
+      min="0"
+      max="{max(@level, 25.0)}"
+      step="0.1"
+      value={edit @level}
+    />
+  </div>
+}

@@ -1,0 +1,20 @@
+import test_tabs { BrowserTab, css, role }
+import ../rules/yards { one_mast_yard }
+import ../steps { open_plan, text_of }
+
+with test_tabs
+
+fn mask_path(tab: BrowserTab, colour: Str) -> Text {
+  tab.attribute(css("#sheltered [fill={colour}]"), "d") else ""
+}
+
+// The sphere circles the mast at 24 m. Its slice has a radius of 15 m at 5 m up, and 7 m at 1 m up.
+test "the zone is drawn at the selected item's height, or at the slider's" {
+  tab = open_plan(one_mast_yard())
+  expect mask_path(tab, "white") == "M6 30a24 24 0 1 0 48 0a24 24 0 1 0 -48 0"
+  tab.click(role(:button, "T3"))
+  expect text_of(tab, "#level") == "Protected at a height of 5.0 m"
+  expect mask_path(tab, "black").contains("M39 30a15 15 ")
+  tab.type("Height of the protected zone", "1")
+  expect mask_path(tab, "black").contains("M47 30a7 7 ")
+}
