@@ -61,7 +61,6 @@ pub view ItemAdvice(item: Piece) {
   </section>
 }
 
-// The next choice moves up under the pointer, so the second click of a double click is ignored.
 view Choice(title: Str, remedy: Remedy) {
   height = remedy.height else return
   increase = remedy.increase() else return
@@ -71,7 +70,7 @@ view Choice(title: Str, remedy: Remedy) {
     <button
       class="small"
       aria-label="Raise {remedy.mast.name} to cover {remedy.item.name}"
-      on.click={if event.click_count <= 1 { apply(remedy) }}
+      on.click={apply(remedy)}
     >
       "Raise"
     </button>
