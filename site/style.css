@@ -57,6 +57,8 @@
   border-bottom: 1px solid var(--border);
 }
 
+.bar h2 { margin: 0; font-size: 0.95rem; }
+
 .legend {
   display: flex;
   flex-wrap: wrap;

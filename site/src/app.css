@@ -25,7 +25,8 @@ header p {
   white-space: nowrap;
 }
 
-main { grid-area: main; display: flex; flex-direction: column; }
+main { grid-area: main; }
+.sheet { display: flex; flex-direction: column; height: 100%; }
 aside { position: relative; overflow-y: auto; }
 .results { grid-area: results; display: flex; flex-direction: column; border-right: 1px solid var(--border); }
 .details { grid-area: details; border-left: 1px solid var(--border); }

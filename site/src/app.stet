@@ -1,4 +1,5 @@
 import icons
+import extra/panes { Pane, Panes }
 import widgets/toasts
 import widgets/tooltips
 import ./state/work
@@ -8,7 +9,14 @@ import ./views/icon_button { IconButton }
 import ./views/method { Method }
 import ./views/schedule { Schedule }
 import ./views/plan { PlanView }
+import ./views/section { SectionView }
+import ./views/section_bar { SectionBar }
 import ./views/verdict { Verdict }
+
+const drawings = [
+  Pane { label: "Site", least: 220 },
+  Pane { label: "Section", size: 270, least: 170 },
+]
 
 view Page() {
   <div class="app">
@@ -35,8 +43,19 @@ view Page() {
       <Schedule/>
     </aside>
     <main>
-      <div class="bar"><AddButtons/></div>
-      <PlanView/>
+      <Panes panes={drawings} is_stacked={true}>
+        view pane(index) {
+          <div class="sheet">
+            if index == 0 {
+              <div class="bar"><AddButtons/></div>
+              <PlanView/>
+            } else {
+              <SectionBar/>
+              <SectionView/>
+            }
+          </div>
+        }
+      </Panes>
     </main>
     <aside class="details" aria-label="Details"><Details/></aside>
     <toasts.ToastList/>

@@ -2,6 +2,7 @@
 import ../rules/metres { Metres, snap }
 import ../rules/pieces { Extent, Piece, Position }
 import ../rules/plans { Plan, Side, Site }
+import ../rules/projects { Spot }
 import ./shapes { outline }
 import ./vector { Vector, centre_of }
 
@@ -59,4 +60,8 @@ pub fn settled(plan: Plan, piece: Piece, at: Vector) -> Piece? {
   taken = plan.pieces.map(other => other.footprint().widened(elbow_room))
   choices.first_where(choice => not taken.any(area => area.overlaps(choice.footprint())))
     else choices.first_where(choice => plan.objection(choice) is none)
+}
+
+pub fn spot_near(at: Vector, site: Site) -> Spot {
+  Spot { x: snap(at.x, grid_step, site.width), y: snap(at.y, grid_step, site.depth) }
 }

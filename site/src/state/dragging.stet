@@ -1,15 +1,21 @@
 // A drag on the plan. It changes a draft, which is saved as one step when the pointer is let go.
 import ../geometry/placing
+import ../geometry/sections { place_of }
 import ../geometry/vector { Vector, centre_of }
 import ../rules/pieces { Id, Piece }
+import ../rules/projects { Line, Project, Spot }
 import ./editing
 import ./work
 
-// `offset` leads from the pointer to the piece's centre, so that the piece doesn't jump.
-type Grip = piece(id: Id, offset: Vector)
+// `offset` leads from the pointer to the piece's centre, so that the piece doesn't jump. A grip
+// on one end of the section's line holds the other end, which stays put.
+type Grip = piece(id: Id, offset: Vector) | line_start(to: Spot) | line_end(from: Spot)
 
 var grip: Grip? = none
 var wanted: Piece? = none
+
+// Whether the next drag draws a new line for the section.
+pub var is_ruling = false
 
 // Anything else that changes the project drops the draft, and so ends the drag.
 pub live is_active = work.draft is not none
@@ -23,17 +29,28 @@ pub live refused: Piece? = if @is_active
   none
 }
 
+pub fn set_ruling(is_on: Bool) { @is_ruling = is_on }
+
 // Takes hold of whatever is at a place, if anything is.
 pub fn grab(at: Vector, slack: F64) {
-  piece = placing.piece_at(work.plan, at, slack) else return
-  editing.select(piece.id)
-  begin(:piece(piece.id, centre_of(piece) - at))
-}
-
-fn begin(held: Grip) {
+  held = grip_at(at, slack) else return
+  if held is :piece(id, _) { editing.select(id) }
   @grip = held
   @wanted = none
   work.try_out(work.project)
+}
+
+fn grip_at(at: Vector, slack: F64) -> Grip? {
+  if @is_ruling { return :line_end(placing.spot_near(at, work.plan.site)) }
+  under = placing.piece_at(work.plan, at, slack)
+  if under?.kind != :mast {
+    line = work.project.line
+    if (place_of(line.to) - at).length() <= 3.0 * slack { return :line_end(line.from) }
+    if (place_of(line.from) - at).length() <= 3.0 * slack { return :line_start(line.to) }
+  }
+
+  piece = try under
+  :piece(piece.id, centre_of(piece) - at)
 }
 
 pub fn move_to(at: Vector) {
@@ -41,7 +58,15 @@ pub fn move_to(at: Vector) {
   held = @grip else return
   match held {
     :piece(id, offset) => move_piece(id, at + offset)
+    :line_start(to) => move_line(placing.spot_near(at, work.plan.site), to)
+    :line_end(from) => move_line(from, placing.spot_near(at, work.plan.site))
   }
+}
+
+fn move_line(from: Spot, to: Spot) {
+  if from == to { return }
+  @is_ruling = false
+  work.try_out(Project { ..work.project, line: Line { from, to } })
 }
 
 fn move_piece(id: Id, centre: Vector) {

@@ -2,6 +2,7 @@
 import storage
 import extra/undo
 import ../geometry/canopy { Canopy }
+import ../geometry/sections { Cut }
 import ../rules/example
 import ../rules/findings { assess }
 import ../rules/plans { Plan }
@@ -21,6 +22,8 @@ live radius = @plan.radius
 pub live found = assess(@plan)
 pub live exposed = @found.filter(it => not it.is_protected()).map(it => it.item)
 pub live cover = Canopy(@masts, @radius)
+live line = @project.line
+pub live cut = Cut(@line)
 pub live can_undo = @history.can_undo()
 pub live can_redo = @history.can_redo()
 
@@ -41,7 +44,7 @@ pub fn save(next: Project) {
   @store.set(next)
 }
 
-pub fn save_plan(next: Plan) { save(Project { ..@project, plan: next }) }
+pub fn save_plan(next: Plan) { save(@project.with_plan(next)) }
 
 pub fn step_back() {
   drop_draft()

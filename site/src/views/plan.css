@@ -17,3 +17,22 @@ text.objection { fill: var(--exposed); font-weight: 700; }
   border-radius: var(--radius);
   background: var(--card);
 }
+
+.cut { stroke: var(--sphere); stroke-width: 1.5; stroke-dasharray: 12 4 2 4; pointer-events: none; }
+.handle { fill: var(--sphere); cursor: move; }
+text.handle-name { fill: var(--gravel); stroke: none; font-weight: 700; }
+#plan.ruling, .ruling .pieces { cursor: crosshair; }
+
+.prompt {
+  position: absolute;
+  top: 6px;
+  left: 50%;
+  margin: 0;
+  padding: 3px 14px;
+  border-radius: 1rem;
+  background: var(--sphere);
+  color: var(--gravel);
+  white-space: nowrap;
+  translate: -50%;
+  pointer-events: none;
+}

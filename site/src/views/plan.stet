@@ -1,7 +1,7 @@
 // The site from above.
 import icons
 import ../geometry/camera
-import ../geometry/shapes { outline, polygon_path }
+import ../geometry/shapes { line_path, outline, polygon_path }
 import ../geometry/vector { Vector, centre_of }
 import ../rules/plans { Site }
 import ../state/dragging
@@ -23,6 +23,7 @@ pub view PlanView() {
     <svg
       id="plan"
       class="drawing"
+      class.ruling={dragging.is_ruling}
       viewBox="0 0 {@size.x} {@size.y}"
       role="group"
       aria-label="Site plan"
@@ -38,6 +39,7 @@ pub view PlanView() {
         <Selection pixel={@pixel}/>
       </g>
     </svg>
+    if dragging.is_ruling { <p class="prompt">"Drag across the plan, from A to B."</p> }
     <div class="zoom">
       <IconButton label="Zoom in" icon={icons.plus} on.click={plan_pointer.zoom(1.5)}/>
       <IconButton label="Zoom out" icon={icons.minus} on.click={plan_pointer.zoom(1.0 / 1.5)}/>
@@ -62,8 +64,22 @@ view Pieces(pixel: F64) {
     for finding in work.found key finding.item.id {
       <symbols.EquipmentLabel finding={finding} pixel={pixel}/>
     }
+    <SectionLine pixel={pixel}/>
     for mast in work.masts { <symbols.Mast mast={mast} pixel={pixel}/> }
   </g>
+}
+
+view SectionLine(pixel: F64) {
+  (start, end) = (work.cut.start, work.cut.at(work.cut.length))
+
+  <path class="cut" d={line_path([start, end])}/>
+  <Handle name="A" at={start} pixel={pixel}/>
+  <Handle name="B" at={end} pixel={pixel}/>
+}
+
+view Handle(name: Str, at: Vector, pixel: F64) {
+  <circle class="handle" cx={at.x} cy={at.y} r={9.0 * pixel}/>
+  <Label at={at} pixel={pixel} class="handle-name">{name}</Label>
 }
 
 view Selection(pixel: F64) {

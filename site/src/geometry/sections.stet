@@ -1,0 +1,67 @@
+// What a vertical plane along a line cuts through. Distances are in metres from the line's start.
+import ../rules/findings { Finding }
+import ../rules/metres { to_float }
+import ../rules/pieces { Piece }
+import ../rules/projects { Line, Spot }
+import ./canopy { Canopy }
+import ./shapes { Rectangle, outline, shading }
+import ./vector { Vector }
+
+const profile_steps = 240
+
+pub data Cut { start: Vector, direction: Vector, length: F64 }
+
+pub data Stretch { from: F64, to: F64 }
+
+// An item that the line crosses, and the stretches of its top that are exposed there.
+pub data Crossed { item: Piece, is_protected: Bool, stretch: Stretch, exposed: List<Stretch> }
+
+pub fn place_of(spot: Spot) -> Vector { Vector { x: to_float(spot.x), y: to_float(spot.y) } }
+
+pub fn Cut.new(line: Line) -> Cut {
+  run = place_of(line.to) - place_of(line.from)
+  Cut { start: place_of(line.from), direction: run / run.length(), length: run.length() }
+}
+
+pub fn Cut.at(self, distance: F64) -> Vector { @start + @direction * distance }
+
+pub fn Cut.along(self, place: Vector) -> F64 { (place - @start).dot(@direction) }
+
+pub fn Cut.aside(self, place: Vector) -> F64 {
+  (place - @start).dot(@direction.quarter_turned()).abs()
+}
+
+pub fn Cut.through(self, box: Rectangle) -> Stretch? {
+  eastward = try while_between(box.west, box.east, @start.x, @direction.x)
+  southward = try while_between(box.north, box.south, @start.y, @direction.y)
+  from = max(0.0, max(eastward.from, southward.from))
+  to = min(@length, min(eastward.to, southward.to))
+  if from < to { Stretch { from, to } } else { none }
+}
+
+// The distances over which one coordinate of the line is from `low` to `high`.
+fn while_between(low: F64, high: F64, start: F64, rate: F64) -> Stretch? {
+  if rate == 0.0 {
+    return if low <= start <= high { Stretch { from: 0.0, to: F64.infinity() } } else { none }
+  }
+
+  (one, other) = ((low - start) / rate, (high - start) / rate)
+  Stretch { from: min(one, other), to: max(one, other) }
+}
+
+pub fn Cut.crossings(self, found: [Finding]) -> List<Crossed> {
+  found.filter_map(finding => Crossed {
+    item: finding.item,
+    is_protected: finding.is_protected(),
+    stretch: try @through(outline(finding.item)),
+    exposed: shading(finding).filter_map(box => @through(box)),
+  })
+}
+
+// The canopy's height along the line. It peaks beside each mast, so those places are added.
+pub fn Cut.profile(self, cover: Canopy) -> List<Vector> {
+  steps = List.filled_by(profile_steps + 1, i => @length * F64(i) / F64(profile_steps))
+  peaks = cover.field.masts.map(mast => @along(mast.at)).filter(it => 0.0 < it < @length)
+  (steps + peaks).sorted()
+    .map(distance => Vector { x: distance, y: cover.height_at(@at(distance)) })
+}

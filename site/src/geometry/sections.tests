@@ -1,0 +1,22 @@
+import ../rules/findings { assess }
+import ../rules/yards { one_mast_yard }
+
+// This runs back through T3's far corner to M1 and beyond, on a 3-4-5 slope.
+fn slanting() -> Cut {
+  Cut(Line { from: Spot { x: 46.0, y: 42.0 }, to: Spot { x: 28.4, y: 28.8 } })
+}
+
+test "a slanting line crosses only what lies between its ends" {
+  [crossed] = slanting().crossings(assess(one_mast_yard())) else panic("it should cross one item")
+  expect crossed.item.name == "T3"
+  expect crossed.stretch.from.is_near(10.0, 0.001) and crossed.stretch.to.is_near(12.5, 0.001)
+  expect crossed.exposed.all(it => 9.999 < it.from and it.to < 10.9)
+    and not crossed.exposed.is_empty()
+}
+
+test "the profile reaches the tip of a mast that's on the line" {
+  plan = one_mast_yard()
+  peak = slanting().profile(Canopy(plan.masts(), plan.radius)).max_by(it => it.y)
+    else panic("it's empty")
+  expect peak.x.is_near(20.0, 0.001) and peak.y.is_near(18.0, 0.001)
+}

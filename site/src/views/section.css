@@ -1,0 +1,16 @@
+#section { background: var(--sky); }
+.earth { fill: var(--paper); }
+.grid { stroke: var(--rule); }
+.ends { fill: none; stroke: var(--faint-ink); }
+.road { stroke: var(--faint-ink); stroke-width: 5; }
+.sheltered { fill: var(--shelter); fill-opacity: 0.17; }
+.canopy { fill: none; stroke: var(--shelter); stroke-width: 2; stroke-linejoin: round; }
+.pole path { fill: var(--ink); stroke: var(--ink); stroke-linejoin: round; }
+.beyond path { opacity: 0.3; }
+.beyond text { fill: var(--faint-ink); }
+.body { fill: var(--steel); fill-opacity: 0.9; stroke: var(--ink); }
+.exposed .body { stroke: var(--exposed); }
+.exposed text { fill: var(--exposed); }
+.struck { stroke: var(--exposed); stroke-width: 5; }
+.name { font-weight: 700; }
+text.tick { fill: var(--faint-ink); stroke: none; font-size: 10px; }

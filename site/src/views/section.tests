@@ -1,0 +1,73 @@
+import test_tabs { BrowserTab, css, role }
+import ../rules/yards { one_mast_yard, yard }
+import ../steps { enter, hold, let_go, open_plan, pick, saved_place, text_of }
+
+with test_tabs
+
+// The corners of a path that's made of straight lines, in pixels.
+fn corners(tab: BrowserTab, selector: Str) -> List<(F64, F64)> {
+  path = tab.attribute(css("#section {selector}"), "d") else ""
+  numbers = path
+    .replace("M", " ")
+    .replace("L", " ")
+    .replace("Z", "")
+    .words()
+    .list()
+    .filter_map(it => it.to_float())
+  numbers.chunks(2).map(pair => (pair[0], pair[1]))
+}
+
+// The same in metres, going by the ends of the ground line.
+fn measured(tab: BrowserTab, selector: Str, length: F64) -> List<(F64, F64)> {
+  [.., (right, _), (start, base)] = corners(tab, ".sheltered") else panic("there's no ground line")
+  metre = (right - start) / length
+  corners(tab, selector)
+    .map(((x, y)) => (((x - start) / metre).round_to(1), ((base - y) / metre).round_to(1)))
+}
+
+test "the section draws the canopy and the equipment on the line to one scale" {
+  tab = open_plan(one_mast_yard())
+  expect text_of(tab, "#section .item .name") == "T2 | T4"
+  expect measured(tab, ".item:not(.exposed) .body", 100.0)
+    == [(26.0, 5.0), (28.0, 5.0), (28.0, 0.0), (26.0, 0.0)]
+  edge = measured(tab, ".canopy", 100.0)
+  expect [(5.0, 0.0), (20.0, 4.3), (30.0, 18.0), (40.0, 4.3), (55.0, 0.0)].all(it => edge.has(it))
+}
+
+test "a cut through the selected item marks the exposed stretch of its top" {
+  tab = open_plan(one_mast_yard())
+  tab.click(role(:button, "T3"))
+  tab.click("Cut north to south through T3")
+  expect text_of(tab, "#section-length") == "60.0 m"
+  expect measured(tab, ".struck", 60.0) == [(35.5, 5.0), (36.0, 5.0)]
+  expect text_of(tab, "#section .pole text") == "M1 7 m aside"
+}
+
+test "a line is drawn from a mast without moving it, and then its end is dragged" {
+  tab = open_plan(one_mast_yard())
+  tab.click("Draw a line")
+  pick(tab, 70.0, 10.0)
+  expect tab.is_disabled("Undo") and tab.is_visible("Drag across the plan, from A to B.")
+  hold(tab, 30.0, 30.0)
+  let_go(tab, 46.0, 42.0)
+  expect text_of(tab, "#section-length") == "20.0 m"
+    and text_of(tab, "#section .item .name") == "T3"
+  expect saved_place(tab, "M1") == "30.0, 30.0"
+  hold(tab, 46.0, 42.0)
+  let_go(tab, 95.0, 30.0)
+  expect text_of(tab, "#section-length") == "65.0 m"
+    and text_of(tab, "#section .item .name") == "T4"
+
+  // The ends can't meet, and the mast can still be picked up from under one.
+  hold(tab, 95.0, 30.0)
+  let_go(tab, 30.0, 30.0)
+  hold(tab, 30.0, 30.0)
+  let_go(tab, 50.0, 10.0)
+  expect text_of(tab, "#section-length") == "65.0 m" and saved_place(tab, "M1") == "50.0, 10.0"
+}
+
+test "the line stays on a site that shrinks" {
+  tab = open_plan(yard([]))
+  enter(tab, "West to east", "40")
+  expect text_of(tab, "#section-length") == "40.0 m"
+}

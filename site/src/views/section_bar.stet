@@ -1,0 +1,41 @@
+// The controls above the section.
+import icons { Icon }
+import ../rules/projects { Line, Project, Spot }
+import ../state/dragging
+import ../state/editing
+import ../state/work
+import ./icon_button { IconButton }
+
+live subject = editing.selected?.name else "the middle"
+
+live pivot =
+  editing.selected.map(it => Spot { x: it.x, y: it.y }) else projects.middle(work.plan.site)
+
+fn cut_along(line: Line) { work.save(Project { ..work.project, line }) }
+
+pub view SectionBar() {
+  <div class="bar">
+    <h2>
+      "Section A–B "
+      <small id="section-length" class="muted">"{work.cut.length.to_fixed(1)} m"</small>
+    </h2>
+    <button
+      class="small end"
+      aria-pressed={dragging.is_ruling}
+      on.click={dragging.set_ruling(not dragging.is_ruling)}
+    >
+      <Icon name={icons.pen_line}/>
+      "Draw a line"
+    </button>
+    <IconButton
+      label="Cut west to east through {@subject}"
+      icon={icons.move_horizontal}
+      on.click={cut_along(projects.west_to_east(work.plan.site, @pivot))}
+    />
+    <IconButton
+      label="Cut north to south through {@subject}"
+      icon={icons.move_vertical}
+      on.click={cut_along(projects.north_to_south(work.plan.site, @pivot))}
+    />
+  </div>
+}
