@@ -5,6 +5,7 @@ import widgets/tooltips
 import ./state/work
 import ./views/add_buttons { AddButtons }
 import ./views/details { Details }
+import ./views/globe { Glass }
 import ./views/icon_button { IconButton }
 import ./views/method { Method }
 import ./views/schedule { Schedule }
@@ -58,6 +59,7 @@ view Page() {
       </Panes>
     </main>
     <aside class="details" aria-label="Details"><Details/></aside>
+    <Glass/>
     <toasts.ToastList/>
     <tooltips.Tooltips/>
   </div>

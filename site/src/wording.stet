@@ -11,3 +11,11 @@ pub fn explain(refusal: Refusal) -> Text {
     :blocked(name) => "{name} is in the way."
   }
 }
+
+pub fn listed(names: [Text]) -> Text {
+  if names.size < 2 { return names.join("") }
+  "{names[..names.size - 1].join(", ")} and {names[names.size - 1]}"
+}
+
+expect listed(["M1"]) == "M1"
+expect listed(["M1", "M2", "the ground"]) == "M1, M2 and the ground"

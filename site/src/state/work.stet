@@ -24,6 +24,7 @@ pub live exposed = @found.filter(it => not it.is_protected()).map(it => it.item)
 pub live cover = Canopy(@masts, @radius)
 live line = @project.line
 pub live cut = Cut(@line)
+pub live crossed = @cut.crossings(@found)
 pub live can_undo = @history.can_undo()
 pub live can_redo = @history.can_redo()
 

@@ -36,3 +36,7 @@ text.handle-name { fill: var(--gravel); stroke: none; font-weight: 700; }
   translate: -50%;
   pointer-events: none;
 }
+
+.overhead { opacity: 0.5; pointer-events: none; }
+.overhead path { stroke: var(--sphere); stroke-dasharray: 2 3; }
+.probe { fill: var(--sphere); stroke: var(--gravel); }

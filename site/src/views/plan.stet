@@ -7,9 +7,11 @@ import ../rules/plans { Site }
 import ../state/dragging
 import ../state/editing
 import ../state/plan_pointer
+import ../state/probe
 import ../state/work
 import ../wording
 import ./frame { Frame }
+import ./globe { Globe }
 import ./icon_button { IconButton }
 import ./symbols { Label }
 import ./zone { Legend, Zone }
@@ -36,6 +38,7 @@ pub view PlanView() {
       <g transform="translate({@lens.origin.x} {@lens.origin.y}) scale({@lens.scale})">
         <Ground site={work.plan.site} pixel={@pixel}/>
         <Pieces pixel={@pixel}/>
+        <SphereOverhead pixel={@pixel}/>
         <Selection pixel={@pixel}/>
       </g>
     </svg>
@@ -80,6 +83,16 @@ view SectionLine(pixel: F64) {
 view Handle(name: Str, at: Vector, pixel: F64) {
   <circle class="handle" cx={at.x} cy={at.y} r={9.0 * pixel}/>
   <Label at={at} pixel={pixel} class="handle-name">{name}</Label>
+}
+
+view SphereOverhead(pixel: F64) {
+  spokes = work.cover.masts_touching(probe.ball).map(mast => line_path([probe.ball.at, mast.at]))
+
+  <g class="overhead">
+    <Globe at={probe.ball.at} radius={work.cover.field.radius}/>
+    <path d={spokes.join("")}/>
+  </g>
+  <circle class="probe" cx={probe.place.x} cy={probe.place.y} r={4.0 * pixel}/>
 }
 
 view Selection(pixel: F64) {

@@ -1,4 +1,4 @@
-#section { background: var(--sky); }
+#section { background: var(--sky); cursor: col-resize; touch-action: pan-y; }
 .earth { fill: var(--paper); }
 .grid { stroke: var(--rule); }
 .ends { fill: none; stroke: var(--faint-ink); }
@@ -14,3 +14,8 @@
 .struck { stroke: var(--exposed); stroke-width: 5; }
 .name { font-weight: 700; }
 text.tick { fill: var(--faint-ink); stroke: none; font-size: 10px; }
+.probe { fill: var(--sphere); stroke: var(--sphere); }
+path.probe { stroke-dasharray: 2 3; }
+.legend { flex-wrap: nowrap; padding-top: 0; }
+input { flex: 0 0 7rem; min-height: 0; height: 18px; }
+#readout { flex: 1; font-variant-numeric: tabular-nums; }

@@ -1,12 +1,15 @@
 // The section along the line from A to B. It's drawn in pixels, at one scale for both directions.
 import ../geometry/camera { ticks }
-import ../geometry/rolling { Mast }
+import ../geometry/rolling { Mast, leg }
 import ../geometry/sections { Crossed, Stretch }
 import ../geometry/shapes { line_path, outline, polygon_path }
 import ../geometry/vector { Vector }
 import ../rules/metres { to_float }
+import ../state/probe
 import ../state/work
+import ../wording { listed }
 import ./frame { Frame }
+import ./globe { Globe }
 
 const side_margin = 36.0
 const top_margin = 22.0
@@ -17,7 +20,7 @@ const view_depth = 15.0
 
 var size = Vector { x: 800.0, y: 220.0 }
 
-live crossed = work.cut.crossings(work.found).sorted_by(it => -it.item.height)
+live crossed = work.crossed.sorted_by(it => -it.item.height)
 live profile = work.cut.profile(work.cover)
 
 live masts = work.cover.field.masts.filter(mast => {
@@ -44,6 +47,8 @@ fn level(stretch: Stretch, height: F64) -> List<Vector> {
   [pixel(stretch.from, height), pixel(stretch.to, height)]
 }
 
+fn point_probe(event: PointerEvent) { probe.move_to((event.x - @left) / @scale) }
+
 pub view SectionView() {
   live edge = @profile.map(it => pixel(it.x, it.y))
 
@@ -54,6 +59,8 @@ pub view SectionView() {
       viewBox="0 0 {@size.x} {@size.y}"
       role="img"
       aria-label="Section from A to B"
+      on.pointerdown={point_probe(event)}
+      on.pointermove={if not probe.is_sweeping { point_probe(event) }}
     >
       <Scales/>
       <path
@@ -67,8 +74,10 @@ pub view SectionView() {
       for i, mast in @masts key i { <Pole mast={mast}/> }
       for crossing in @crossed key crossing.item.id { <Item crossing={crossing}/> }
       <path class="canopy" d={line_path(@edge)}/>
+      <Probe/>
     </svg>
   </Frame>
+  <Readout/>
 }
 
 view Scales() {
@@ -98,7 +107,7 @@ view Pole(mast: Mast) {
     <path d="M{tip.x} {tip.y}L{tip.x + 2.5} {@ground}h-5Z"/>
     <text x={tip.x} y={tip.y - 9.0}>
       <tspan class="name">{mast.name}</tspan>
-      if aside > 1.0 { " {aside.to_fixed(0)} m aside" }
+      if aside > 1.0 { " ({aside.to_fixed(0)} m off the line)" }
     </text>
   </g>
 }
@@ -116,4 +125,33 @@ view Item(crossing: Crossed) {
       {crossing.item.name}
     </text>
   </g>
+}
+
+// The sphere's centre is usually off the line, so the plane cuts a circle smaller than the sphere.
+view Probe() {
+  (foot, head) = (pixel(probe.distance, 0.0), pixel(probe.distance, probe.height))
+  slice = leg(work.cover.field.radius, work.cut.aside(probe.ball.at))
+
+  <Globe at={pixel(work.cut.along(probe.ball.at), probe.ball.height)} radius={slice * @scale}/>
+  <path class="probe" d={line_path([foot, head])}/>
+  <circle class="probe" cx={head.x} cy={head.y} r="3.5"/>
+}
+
+view Readout() {
+  <div class="legend">
+    <input
+      type="range"
+      aria-label="Distance along the section"
+      min="0"
+      max={work.cut.length}
+      step="0.5"
+      value={probe.distance}
+      on.input={probe.move_to(value)}
+    />
+    <span id="readout">
+      "At {probe.distance.to_fixed(1)} m the sphere comes down to "
+      <b>"{probe.height.to_fixed(1)} m"</b>
+      ", resting on {listed(probe.supports)}."
+    </span>
+  </div>
 }

@@ -3,6 +3,7 @@ import icons { Icon }
 import ../rules/projects { Line, Project, Spot }
 import ../state/dragging
 import ../state/editing
+import ../state/probe
 import ../state/work
 import ./icon_button { IconButton }
 
@@ -21,6 +22,13 @@ pub view SectionBar() {
     </h2>
     <button
       class="small end"
+      on.click={if probe.is_sweeping { probe.stop() } else { probe.start() }}
+    >
+      <Icon name={if probe.is_sweeping { icons.pause } else { icons.play }}/>
+      if probe.is_sweeping { "Stop rolling" } else { "Roll the sphere" }
+    </button>
+    <button
+      class="small"
       aria-pressed={dragging.is_ruling}
       on.click={dragging.set_ruling(not dragging.is_ruling)}
     >
