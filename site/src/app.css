@@ -26,7 +26,6 @@ header p {
 }
 
 main { grid-area: main; }
-.sheet { display: flex; flex-direction: column; height: 100%; }
 aside { position: relative; overflow-y: auto; }
 .results { grid-area: results; display: flex; flex-direction: column; border-right: 1px solid var(--border); }
 .details { grid-area: details; border-left: 1px solid var(--border); }

@@ -1,23 +1,14 @@
 import icons
-import extra/panes { Pane, Panes }
 import widgets/toasts
 import widgets/tooltips
 import ./state/work
-import ./views/add_buttons { AddButtons }
 import ./views/details { Details }
+import ./views/drawings { Drawings }
 import ./views/globe { Glass }
 import ./views/icon_button { IconButton }
 import ./views/method { Method }
 import ./views/schedule { Schedule }
-import ./views/plan { PlanView }
-import ./views/section { SectionView }
-import ./views/section_bar { SectionBar }
 import ./views/verdict { Verdict }
-
-const drawings = [
-  Pane { label: "Site", least: 220 },
-  Pane { label: "Section", size: 270, least: 170 },
-]
 
 view Page() {
   <div class="app">
@@ -44,19 +35,7 @@ view Page() {
       <Schedule/>
     </aside>
     <main>
-      <Panes panes={drawings} is_stacked={true}>
-        view pane(index) {
-          <div class="sheet">
-            if index == 0 {
-              <div class="bar"><AddButtons/></div>
-              <PlanView/>
-            } else {
-              <SectionBar/>
-              <SectionView/>
-            }
-          </div>
-        }
-      </Panes>
+      <Drawings/>
     </main>
     <aside class="details" aria-label="Details"><Details/></aside>
     <Glass/>

@@ -63,6 +63,12 @@ pub fn cancel(event: PointerEvent) {
   dragging.cancel()
 }
 
+// A plan that's no longer drawn won't hear its pointers lift.
+pub fn let_go_of_all() {
+  @pointers = gestures.Pointers.new()
+  dragging.cancel()
+}
+
 pub fn turn_wheel(event: PointerEvent) {
   event.prevent_default()
   follow(gestures.wheel(event, always_zooms: true))

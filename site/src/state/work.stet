@@ -4,7 +4,8 @@ import extra/undo
 import ../geometry/canopy { Canopy }
 import ../geometry/sections { Cut }
 import ../rules/example
-import ../rules/findings { assess }
+import ../rules/findings { Finding, assess }
+import ../rules/pieces { Piece }
 import ../rules/plans { Plan }
 import ../rules/projects { Project }
 
@@ -27,6 +28,8 @@ pub live cut = Cut(@line)
 pub live crossed = @cut.crossings(@found)
 pub live can_undo = @history.can_undo()
 pub live can_redo = @history.can_redo()
+
+pub fn finding_for(piece: Piece) -> Finding? { @found.first_where(it => it.item.id == piece.id) }
 
 // Undo would erase the other tab's work, so this tab's history ends here.
 fn follow_other_tab() {

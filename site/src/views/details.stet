@@ -12,7 +12,7 @@ import ./inputs { LengthField, NameField }
 pub view Details() {
   if editing.selected is some(piece) {
     <PieceForm key={piece.id} piece={piece}/>
-    if work.found.first_where(it => it.item.id == piece.id) is some(finding) {
+    if work.finding_for(piece) is some(finding) {
       <Result finding={finding}/>
       if not finding.is_protected() { <ItemAdvice item={piece}/> }
     } else if piece.kind == :mast {

@@ -1,0 +1,72 @@
+// The middle of the page: the plan or the 3D view, with the section below it.
+import extra/panes { Pane, Panes }
+import widgets/tabs
+import ../state/dragging
+import ../state/plan_pointer
+import ./add_buttons { AddButtons }
+import ./model { ModelView }
+import ./plan { PlanView }
+import ./section { SectionView }
+import ./section_bar { SectionBar }
+
+const layout = [
+  Pane { label: "Site", least: 220 },
+  Pane { label: "Section", size: 270, least: 170 },
+]
+
+table Angle | label: Str {
+  above     | "Plan"
+  around    | "3D"
+}
+
+var angle = Angle.above
+
+// A line can only be drawn on the plan.
+task show_plan_for_ruling {
+  run while dragging.is_ruling
+
+  @angle = :above
+}
+
+fn show(chosen: Angle) {
+  @angle = chosen
+  dragging.set_ruling(false)
+  plan_pointer.let_go_of_all()
+}
+
+pub view Drawings() {
+  <Panes panes={layout} is_stacked={true}>
+    view pane(index) {
+      <div class="sheet">
+        if index == 0 {
+          <SiteSheet/>
+        } else {
+          <SectionBar/>
+          <SectionView/>
+        }
+      </div>
+    }
+  </Panes>
+}
+
+view SiteSheet() {
+  <div class="bar">
+    <AddButtons/>
+    <tabs.Tabs
+      id="angle"
+      class="end"
+      aria-label="View"
+      items={Angle.all}
+      selected={@angle}
+      on.select={show(value)}
+    >
+      view label(choice) { {choice.label} }
+    </tabs.Tabs>
+  </div>
+  <tabs.Panel id="angle" class="sheet">
+    match @angle {
+      :above => <PlanView/>
+      :around => <ModelView/>
+    }
+  </tabs.Panel>
+}

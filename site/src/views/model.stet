@@ -1,0 +1,140 @@
+// The site in 3D, under its canopy.
+import extra/gestures
+import ../geometry/camera { size_of }
+import ../geometry/mesh { Knot, Mesh, shades }
+import ../geometry/orbit { Eye, Orbit }
+import ../geometry/shapes { Rectangle, line_path, outline, polygon_path }
+import ../geometry/vector { Vector, centre_of }
+import ../rules/findings { Finding }
+import ../rules/metres { to_float }
+import ../rules/pieces { Piece }
+import ../state/editing
+import ../state/probe
+import ../state/work
+import ./frame { Frame }
+import ./globe { Globe }
+
+const radians_per_pixel = 0.006
+
+var viewpoint = Orbit {}
+var size = Vector { x: 800.0, y: 500.0 }
+
+live site = size_of(work.plan.site)
+live tallest = to_float(work.plan.pieces.map(piece => piece.height).max() else 0.0)
+live eye = Eye(@viewpoint, @site, @tallest, @size)
+
+fn turn(motion: gestures.Motion) {
+  @viewpoint = @viewpoint.moved(motion.dx * radians_per_pixel, motion.dy * radians_per_pixel)
+}
+
+fn flat(box: Rectangle, height: F64) -> Text {
+  polygon_path(box.corners().map(corner => @eye.pixel(corner, height)))
+}
+
+fn pixels(knots: [Knot]) -> List<Vector> { knots.map(knot => @eye.pixel(knot.at, knot.height)) }
+
+pub view ModelView() {
+  var pointers = gestures.Pointers.new()
+  live far_to_near = work.plan.pieces.sorted_by(piece => @eye.nearness(centre_of(piece)))
+
+  <Frame on.resize={@size = value}>
+    <svg
+      id="model"
+      class="drawing"
+      viewBox="0 0 {@size.x} {@size.y}"
+      role="img"
+      aria-label="The site in 3D"
+      on.pointerdown={if event.button == 0 { @pointers.press(event) }}
+      on.pointermove={if @pointers.move(event) is some(motion) { turn(motion) }}
+      on.pointerup={@pointers.lift(event)}
+      on.pointercancel={@pointers.cancel(event)}
+    >
+      <path
+        class="ground"
+        d={flat(Rectangle { west: 0.0, north: 0.0, east: @site.x, south: @site.y }, 0.0)}
+      />
+      for road in work.plan.roads() { <path class="road" d={flat(outline(road), 0.0)}/> }
+      <path
+        class="cut"
+        d={line_path([0.0, work.cut.length].map(it => @eye.pixel(work.cut.at(it), 0.0)))}
+      />
+      for piece in @far_to_near {
+        if piece.kind == :mast { <Pole mast={piece}/> }
+        if work.finding_for(piece) is some(finding) { <Solid finding={finding}/> }
+      }
+      <Net/>
+      <Globe
+        at={@eye.pixel(probe.ball.at, probe.ball.height)}
+        radius={work.cover.field.radius * @eye.scale}
+      />
+      for item in work.exposed { <Tag piece={item} class="warns"/> }
+    </svg>
+  </Frame>
+  <p class="legend">
+    "The sphere can't reach below the net, and red tops poke through it. Drag to look around."
+  </p>
+}
+
+fn faces_viewer(cell: [Vector]) -> Bool {
+  (cell[2] - cell[0]).quarter_turned().dot(cell[3] - cell[1]) > 0.0
+}
+
+view Net() {
+  live net = Mesh(work.cover, @site)
+
+  for shade, cells in @net.facets key shade {
+    <path
+      class="facets"
+      fill-opacity={0.03 + 0.3 * F64(shade) / F64(shades)}
+      d={
+        cells
+          .map(cell => pixels(cell))
+          .filter(it => faces_viewer(it))
+          .map(it => polygon_path(it))
+          .join("")
+      }
+    />
+  }
+  <path class="threads" d={@net.threads.map(thread => line_path(pixels(thread))).join("")}/>
+}
+
+view Solid(finding: Finding) {
+  item = finding.item
+  (corners, height) = (outline(item).corners(), to_float(item.height))
+
+  <g class="solid" class.selected={editing.selected_id == item.id}>
+    for i, corner in corners key i {
+      next = corners[(i + 1) % corners.size]
+      post = [@eye.pixel(corner, 0.0), @eye.pixel(corner, height)]
+      if item.kind is :busbar | :gantry {
+        <path d={line_path(post)}/>
+      } else if @eye.pixel(next, 0.0).x < post[0].x {
+        // Corners go clockwise, so a wall faces the viewer if it runs to the left.
+        <path
+          class="wall"
+          d={polygon_path([post[0], post[1], @eye.pixel(next, height), @eye.pixel(next, 0.0)])}
+        />
+      }
+    }
+    <path class="top" d={flat(outline(item), height)}/>
+    if not finding.is_protected() {
+      <path class="shading" d={shapes.shading(finding).map(box => flat(box, height)).join("")}/>
+    }
+  </g>
+}
+
+view Pole(mast: Piece) {
+  (foot, tip) =
+    (@eye.pixel(centre_of(mast), 0.0), @eye.pixel(centre_of(mast), to_float(mast.height)))
+
+  <g class="pole" class.selected={editing.selected_id == mast.id}>
+    <path d={polygon_path([tip, foot + Vector { x: 2.5 }, foot - Vector { x: 2.5 }])}/>
+    <circle cx={tip.x} cy={tip.y} r="3"/>
+    <Tag piece={mast}/>
+  </g>
+}
+
+view Tag(piece: Piece, ...text) {
+  top = @eye.pixel(centre_of(piece), to_float(piece.height))
+  <text x={top.x} y={top.y - 13.0} ...>{piece.name}</text>
+}

@@ -1,0 +1,30 @@
+import test_tabs { css }
+import ../rules/yards { one_mast_yard }
+import ../steps { open_plan, text_of }
+
+with test_tabs
+
+test "the 3D view marks the exposed tops, and its net hangs from the mast's tip as it turns" {
+  tab = open_plan(one_mast_yard())
+  tab.click("3D")
+  expect tab.count(css("#model .solid")) == 3 and tab.count(css("#model .shading")) == 2
+  expect text_of(tab, "#model .warns") == "T3 | T4"
+  before = tab.bounding_box(css("#model .pole"))
+  tab.point_at(css("#model"), 100.0, 100.0)
+  tab.pointer_down()
+  tab.point_at(css("#model"), 500.0, 120.0)
+  tab.pointer_up()
+  expect tab.bounding_box(css("#model .pole")).x > before.x + 100.0
+  tip = ["cx", "cy"].filter_map(name => tab.attribute(css("#model .pole circle"), name)?.to_float())
+  expect (tab.attribute(css(".threads"), "d") else "").contains(
+    "{tip[0].round_to(2)} {tip[1].round_to(2)}"
+  )
+}
+
+test "asking to draw a line goes back to the plan" {
+  tab = open_plan(one_mast_yard())
+  tab.click("3D")
+  expect not tab.is_visible(css("#plan"))
+  tab.click("Draw a line")
+  expect tab.is_visible(css("#plan"))
+}
