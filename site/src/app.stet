@@ -4,6 +4,7 @@ import widgets/tooltips
 import ./state/work
 import ./views/details { Details }
 import ./views/drawings { Drawings }
+import ./views/file_menu { FileMenu }
 import ./views/globe { Glass }
 import ./views/icon_button { IconButton }
 import ./views/method { Method }
@@ -28,6 +29,7 @@ view Page() {
         disabled={not work.can_redo}
         on.click={work.step_forward()}
       />
+      <FileMenu/>
     </header>
     <aside class="results" aria-label="Results">
       <Verdict/>

@@ -31,3 +31,8 @@ pub fn Project.with_plan(self, plan: Plan) -> Project {
   is_inside = [@line.from, @line.to].all(end => end.x <= site.width and end.y <= site.depth)
   Project { plan, line: if is_inside { @line } else { west_to_east(site, middle(site)) } }
 }
+
+pub fn empty() -> Project {
+  site = Site { width: 100.0, depth: 60.0 }
+  Project { plan: Plan("New substation", site), line: west_to_east(site, middle(site)) }
+}

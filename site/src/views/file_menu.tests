@@ -1,0 +1,46 @@
+import csv
+import test_tabs { BrowserTab, css }
+import ../rules/yards { one_mast_yard }
+import ../steps { open_plan, saved, text_of }
+
+with test_tabs
+
+fn choose(tab: BrowserTab, item: Str) {
+  tab.click("File")
+  tab.click(item)
+}
+
+fn open_text(tab: BrowserTab, text: Str) {
+  tab.add_file("yard.json", "application/json", text.bytes)
+  tab.type(css("input[type=file]"), "yard.json")
+}
+
+test "a downloaded plan opens again as it was" {
+  tab = open_plan(one_mast_yard())
+  choose(tab, "Download the plan")
+  choose(tab, "Start an empty site")
+  expect text_of(tab, "#verdict") == "No equipment yet"
+  open_text(tab, tab.downloads()[0].text())
+  expect saved(tab).plan == one_mast_yard()
+}
+
+test "a file that isn't a plan changes nothing, and loading the example can be undone" {
+  tab = open_plan(one_mast_yard())
+  open_text(tab, "[1, 2]")
+  expect tab.is_visible("yard.json isn't a valid plan, so nothing was changed.")
+  choose(tab, "Load the example")
+  expect tab.count(css("#plan .equipment")) == 15
+  tab.click("Undo")
+  expect saved(tab).plan == one_mast_yard() and tab.is_disabled("Undo")
+}
+
+test "the spreadsheet has each item once" {
+  tab = open_plan(one_mast_yard())
+  choose(tab, "Download the verdicts as CSV")
+  rows = csv.rows(tab.downloads()[0].text(), ',')
+  expect rows[1..].map(cells => cells.join(",")) == [
+    "T2,Transformer,5.0,Protected,0,21,3.7,1.0,25.0,",
+    "T3,Transformer,5.0,Exposed,3,9,-0.8,1.0,25.0,",
+    "T4,Transformer,3.0,Exposed,9,9,,1.0,25.0,",
+  ]
+}
