@@ -28,4 +28,4 @@ header p {
 main { grid-area: main; }
 aside { position: relative; overflow-y: auto; }
 .results { grid-area: results; display: flex; flex-direction: column; border-right: 1px solid var(--border); }
-.details { grid-area: details; border-left: 1px solid var(--border); }
+.details { grid-area: details; display: flex; flex-direction: column; border-left: 1px solid var(--border); }

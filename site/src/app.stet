@@ -1,18 +1,20 @@
 import icons
 import widgets/toasts
 import widgets/tooltips
+import ./state/keyboard
 import ./state/work
 import ./views/details { Details }
 import ./views/drawings { Drawings }
 import ./views/file_menu { FileMenu }
 import ./views/globe { Glass }
+import ./views/help { HelpButton, Primer }
 import ./views/icon_button { IconButton }
 import ./views/method { Method }
 import ./views/schedule { Schedule }
 import ./views/verdict { Verdict }
 
 view Page() {
-  <div class="app">
+  <div class="app" on.keydown={keyboard.press(event)}>
     <header class="dark">
       <img src="/icon.svg" alt="" width="32" height="32"/>
       <h1>"Lightning Mast Plan"</h1>
@@ -30,6 +32,7 @@ view Page() {
         on.click={work.step_forward()}
       />
       <FileMenu/>
+      <HelpButton/>
     </header>
     <aside class="results" aria-label="Results">
       <Verdict/>
@@ -39,7 +42,7 @@ view Page() {
     <main>
       <Drawings/>
     </main>
-    <aside class="details" aria-label="Details"><Details/></aside>
+    <aside class="details" aria-label="Details"><Details/><Primer/></aside>
     <Glass/>
     <toasts.ToastList/>
     <tooltips.Tooltips/>

@@ -35,3 +35,12 @@ test "the plan can still be changed when the browser's storage is full" {
   tab.click("Level I")
   expect tab.value("Sphere radius") == "20.0"
 }
+
+test "the first screen already says how much taller a mast has to be, and offers help" {
+  tab = open_tab("/")
+  expect tab.has_text(css(".answer"), "lets M7 cover all that's exposed")
+  tab.click("Help")
+  expect tab.is_visible("Duplicate it")
+  tab.press("escape")
+  expect not tab.is_visible("Duplicate it") and tab.value("Name") == "M7"
+}

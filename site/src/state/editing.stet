@@ -2,12 +2,19 @@
 import widgets/toasts
 import ../geometry/placing
 import ../geometry/vector { Vector, centre_of }
+import ../rules/example
 import ../rules/pieces { Id, Kind, Name, Piece }
 import ../rules/plans { Radius, Refusal, Site, Spacing }
 import ../wording
 import ./work
 
-pub var selected_id: Id? = none
+// The example opens with the mast selected that can cover what it leaves exposed.
+pub var selected_id: Id? = if work.project == example.project() {
+  work.masts.last()?.id
+} else {
+  none
+}
+
 pub live selected = if @selected_id is some(id) { work.plan.get(id) } else { none }
 
 pub fn select(id: Id?) { @selected_id = id }

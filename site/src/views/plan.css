@@ -1,4 +1,6 @@
 #plan { background: var(--paper); cursor: grab; touch-action: none; }
+#plan:focus { outline-offset: -2px; }
+#plan:focus:not(:focus-visible) { outline: none; }
 #site { fill: var(--gravel); }
 .fence { fill: none; stroke: var(--faint-ink); stroke-width: 1.2; stroke-dasharray: 9 2 2 2; }
 .grid { stroke: var(--rule); }

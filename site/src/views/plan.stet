@@ -6,6 +6,7 @@ import ../geometry/vector { Vector, centre_of }
 import ../rules/plans { Site }
 import ../state/dragging
 import ../state/editing
+import ../state/keyboard
 import ../state/plan_pointer
 import ../state/probe
 import ../state/work
@@ -29,6 +30,8 @@ pub view PlanView() {
       viewBox="0 0 {@size.x} {@size.y}"
       role="group"
       aria-label="Site plan"
+      tabindex="0"
+      on.keydown={keyboard.nudge(event)}
       on.pointerdown={plan_pointer.press(event)}
       on.pointermove={plan_pointer.move(event)}
       on.pointerup={plan_pointer.lift(event)}

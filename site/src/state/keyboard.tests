@@ -1,0 +1,27 @@
+import test_tabs
+import ../rules/yards { one_mast_yard }
+import ../steps { hold, let_go, open_plan, pick, point, saved, saved_place, text_of }
+
+with test_tabs
+
+test "keys move, raise and delete the selected piece, but not while a field has them" {
+  tab = open_plan(one_mast_yard())
+  pick(tab, 30.0, 30.0)
+  for key in ["right", "right", "up", "]", "]", "["] { tab.press(key) }
+  expect saved_place(tab, "M1") == "31.0, 29.5" and tab.value("Top height") == "18.1"
+  tab.press_in("Name", "delete")
+  expect saved(tab).plan.masts().size == 1
+  tab.press_in("Site plan", "delete")
+  expect saved(tab).plan.masts().is_empty()
+}
+
+test "Escape or Undo ends a drag, and the rest of that drag does nothing" {
+  tab = open_plan(one_mast_yard())
+  hold(tab, 30.0, 30.0)
+  point(tab, 60.0, 10.0)
+  expect text_of(tab, "#verdict") == "3 items are exposed"
+  tab.press(each("escape", "ctrl+z"))
+  let_go(tab, 70.0, 10.0)
+  expect text_of(tab, "#verdict") == "2 items are exposed"
+  expect saved(tab).plan == one_mast_yard() and tab.value("Name") == "M1"
+}
