@@ -1,6 +1,6 @@
 .app {
   display: grid;
-  grid-template: "header header header" auto "results main details" minmax(0, 1fr) / 344px minmax(0, 1fr) 300px;
+  grid-template: "header header header" auto "verdict main details" auto "results main details" minmax(0, 1fr) / 344px minmax(0, 1fr) 300px;
   height: 100dvh;
 }
 
@@ -29,3 +29,21 @@ main { grid-area: main; }
 aside { position: relative; overflow-y: auto; }
 .results { grid-area: results; display: flex; flex-direction: column; border-right: 1px solid var(--border); }
 .details { grid-area: details; display: flex; flex-direction: column; border-left: 1px solid var(--border); }
+
+/* In a narrower window the drawings come first, and the page scrolls down to the rest. */
+@media (max-width: 1150px) {
+  .app {
+    grid-template: "header header" auto "verdict verdict" auto "main main" max(680px, 82dvh) "results details" auto / minmax(0, 1fr) minmax(0, 1fr);
+    height: auto;
+  }
+
+  .details { border-left: 0; }
+}
+
+@media (max-width: 700px) {
+  .app { grid-template: "header" auto "verdict" auto "main" 690px "details" auto "results" auto / minmax(0, 1fr); }
+  header { gap: 0; padding-inline: 6px; }
+  header p { display: none; }
+  h1 { flex: 1; font-size: 0.9rem; white-space: normal; }
+  .results { border-top: 1px solid var(--border); border-right: 0; }
+}

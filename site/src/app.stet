@@ -34,8 +34,8 @@ view Page() {
       <FileMenu/>
       <HelpButton/>
     </header>
+    <Verdict/>
     <aside class="results" aria-label="Results">
-      <Verdict/>
       <Method/>
       <Schedule/>
     </aside>

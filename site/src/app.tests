@@ -44,3 +44,17 @@ test "the first screen already says how much taller a mast has to be, and offers
   tab.press("escape")
   expect not tab.is_visible("Duplicate it") and tab.value("Name") == "M7"
 }
+
+test "the page fits a phone and a tablet" {
+  tab = open_tab("/")
+  for width in [360, 820] {
+    tab.resize(width, 800)
+    expect not tab.overflows_horizontally(css("html"))
+    expect not tab.overflows_horizontally(css(".schedule"))
+  }
+}
+
+test "nothing panics under random use" {
+  set_time_limit(120s)
+  open_tab("/").run_random_steps(80)
+}

@@ -12,9 +12,9 @@ pub fn explain(refusal: Refusal) -> Text {
   }
 }
 
-pub fn listed(names: [Text]) -> Text {
+pub fn listed(names: [Text], last_word: Str = "and") -> Text {
   if names.size < 2 { return names.join("") }
-  "{names[..names.size - 1].join(", ")} and {names[names.size - 1]}"
+  "{names[..names.size - 1].join(", ")} {last_word} {names[names.size - 1]}"
 }
 
 expect listed(["M1"]) == "M1"

@@ -23,8 +23,8 @@ const rows: List<(Name, Kind, Position, Position, Extent, Extent, Height)> = [
   ("Switch room", :building, 36.0, 66.5, 22.0, 7.0, 4.0),
   ("Control room", :building, 96.0, 61.0, 16.0, 10.0, 4.0),
   ("M1", :mast, 14.0, 5.0, 2.0, 2.0, 18.0),
-  ("M2", :mast, 45.0, 5.0, 2.0, 2.0, 18.0),
-  ("M3", :mast, 76.0, 5.0, 2.0, 2.0, 18.0),
+  ("M2", :mast, 47.0, 5.0, 2.0, 2.0, 18.0),
+  ("M3", :mast, 80.0, 5.0, 2.0, 2.0, 18.0),
   ("M4", :mast, 14.0, 39.0, 2.0, 2.0, 21.0),
   ("M5", :mast, 81.0, 36.0, 2.0, 2.0, 18.0),
   ("M6", :mast, 37.0, 60.0, 2.0, 2.0, 24.0),

@@ -3,7 +3,7 @@ import ../rules/pieces { Piece, max_height }
 import ../rules/raising { Remedy, remedies }
 import ../state/editing
 import ../state/work
-import ../wording { signed }
+import ../wording { listed, signed }
 
 fn apply(remedy: Remedy) {
   editing.put(Piece { ..remedy.mast, height: remedy.height else return })
@@ -31,7 +31,7 @@ pub view MastAdvice(mast: Piece) {
     }
     if not @beyond.is_empty() {
       <p class="alert warning">
-        "No height of {mast.name} up to {max_height} m covers {@beyond.join(", ")}. Try another mast, or move this one."
+        "No height of {mast.name} up to {max_height} m covers {listed(@beyond, last_word: "or")}. Try another mast, or move this one."
       </p>
     }
   </section>

@@ -9,9 +9,10 @@ import ./plan { PlanView }
 import ./section { SectionView }
 import ./section_bar { SectionBar }
 
-const layout = [
+// The section starts smaller in a short window, to leave room for the plan.
+var layout = [
   Pane { label: "Site", least: 220 },
-  Pane { label: "Section", size: 270, least: 170 },
+  Pane { label: "Section", size: (Window.size().1 * 3 / 10).clamp(200, 340), least: 170 },
 ]
 
 table Angle | label: Str {
@@ -35,7 +36,7 @@ fn show(chosen: Angle) {
 }
 
 pub view Drawings() {
-  <Panes panes={layout} is_stacked={true}>
+  <Panes panes={@layout} is_stacked={true}>
     view pane(index) {
       <div class="sheet">
         if index == 0 {

@@ -42,3 +42,7 @@ text.handle-name { fill: var(--gravel); stroke: none; font-weight: 700; }
 .overhead { opacity: 0.5; pointer-events: none; }
 .overhead path { stroke: var(--sphere); stroke-dasharray: 2 3; }
 .probe { fill: var(--sphere); stroke: var(--gravel); }
+
+@media (max-width: 700px) {
+  .zoom { top: 4px; bottom: auto; grid-auto-flow: column; }
+}

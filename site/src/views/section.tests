@@ -77,7 +77,8 @@ test "the probe says how low the sphere comes, and draws it resting there" {
   tab.type("Distance along the section", "39")
   expect text_of(tab, "#readout")
     == "At 39.0 m the sphere comes down to 5.0 m, resting on M1 and the ground."
-  (under, globe) = (tab.bounding_box(css(".sheltered")), tab.bounding_box(css("#section .globe")))
+  (under, globe) =
+    (tab.bounding_box(css("#section .sheltered")), tab.bounding_box(css("#section .globe")))
   metre = under.width / 100.0
   expect (globe.width / metre).is_near(50.0, 0.3)
     and ((globe.x - under.x) / metre).is_near(29.0, 0.3)

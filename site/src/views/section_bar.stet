@@ -7,6 +7,7 @@ import ../state/probe
 import ../state/work
 import ./icon_button { IconButton }
 
+live roll_label = if probe.is_sweeping { "Stop rolling" } else { "Roll the sphere" }
 live subject = editing.selected?.name else "the middle"
 
 live pivot =
@@ -22,18 +23,20 @@ pub view SectionBar() {
     </h2>
     <button
       class="small end"
+      aria-label={@roll_label}
       on.click={if probe.is_sweeping { probe.stop() } else { probe.start() }}
     >
       <Icon name={if probe.is_sweeping { icons.pause } else { icons.play }}/>
-      if probe.is_sweeping { "Stop rolling" } else { "Roll the sphere" }
+      <span class="wide-only">{@roll_label}</span>
     </button>
     <button
       class="small"
+      aria-label="Draw a line"
       aria-pressed={dragging.is_ruling}
       on.click={dragging.set_ruling(not dragging.is_ruling)}
     >
       <Icon name={icons.pen_line}/>
-      "Draw a line"
+      <span class="wide-only">"Draw a line"</span>
     </button>
     <IconButton
       label="Cut west to east through {@subject}"
