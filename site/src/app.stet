@@ -1,4 +1,5 @@
 import icons
+import site
 import widgets/toasts
 import widgets/tooltips
 import ./state/keyboard
@@ -12,6 +13,9 @@ import ./views/icon_button { IconButton }
 import ./views/method { Method }
 import ./views/schedule { Schedule }
 import ./views/verdict { Verdict }
+
+// The search runs at every step of a drag, and Wasm doubles its speed.
+const config = site.Config { wasm: ["site/src/rules/sampling"] }
 
 view Page() {
   <div class="app" on.keydown={keyboard.press(event)}>

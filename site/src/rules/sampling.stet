@@ -1,7 +1,7 @@
 // The points at which a top is tested. They start at its north-west corner and are evenly spaced,
 // except that the last column and the last row always lie on its edges.
 import ./space { Area, Coordinate, Point, Span }
-import ./sphere { Radius, Shield, is_exposed, square, touches }
+import ./sphere { Radius, Shield, fits, is_exposed, square, touches }
 import ./strike { Top }
 
 // The longest span has this many steps at the finest spacing.
@@ -69,7 +69,25 @@ pub spec fn all_protected(shield: Shield, grid: Grid, block: Block) -> Bool {
 }
 
 // Each exposed sample of the block is in just one of the blocks returned, and no protected one is.
-pub fn exposed_blocks(shield: Shield, grid: Grid, block: Block) -> List<Block> {
+export fn exposed_blocks(shield: Shield, grid: Grid, block: Block) -> List<Block> {
+  claim result.is_empty() == all_protected(shield, grid, block)
+  claim every column: Index {
+    every row: Index {
+      result.count(found => found.has(column, row))
+        == if block.has(column, row) and is_exposed(shield, grid.sample(column, row)) {
+          1
+        } else {
+          0
+        }
+    }
+  }
+
+  subdivide(shield, grid, block, none)
+}
+
+// `known` is a sphere that was found nearby, which saves a search if it reaches this block too.
+fn subdivide(shield: Shield, grid: Grid, block: Block, known: Point?) -> List<Block> {
+  proved require if known is some(centre) { fits(shield, centre) }
   claim result.is_empty() == all_protected(shield, grid, block)
   claim every column: Index {
     every row: Index {
@@ -83,18 +101,23 @@ pub fn exposed_blocks(shield: Shield, grid: Grid, block: Block) -> List<Block> {
   }
 
   part = grid.part(block)
-  centre = strike.find(shield, part) else return []
+  centre = if known is some(nearby) and strike.reaches(shield.radius, nearby, part) {
+    nearby
+  } else {
+    strike.find(shield, part) else return []
+  }
+
   if block.is_single() or strike.engulfs(shield.radius, centre, part) {
     prove is_exposed(shield, grid.sample(block.xs.low, block.ys.low))
     return [block]
   }
 
   (one, other) = block.halves()
-  exposed_blocks(shield, grid, one) + exposed_blocks(shield, grid, other)
+  subdivide(shield, grid, one, centre) + subdivide(shield, grid, other, centre)
 }
 
 // This is quicker than `exposed_blocks`, since it stops at the first exposed sample.
-pub fn passes(shield: Shield, grid: Grid, block: Block) -> Bool {
+export fn passes(shield: Shield, grid: Grid, block: Block) -> Bool {
   claim result == all_protected(shield, grid, block)
 
   if strike.find(shield, grid.part(block)) is none { return true }

@@ -40,6 +40,15 @@ pub fn find(shield: Shield, top: Top) -> Point? {
   search(shield, top, patch, deepest_dip(shield, top, patch))
 }
 
+// Whether this one sphere reaches any point of the top.
+pub fn reaches(radius: Radius, centre: Point, top: Top) -> Bool {
+  claim result == touches(radius, centre, top.nearest_to(centre))
+
+  nearest = top.nearest_to(centre)
+  (east, south, rise) = (centre.x - nearest.x, centre.y - nearest.y, centre.z - nearest.z)
+  east * east + south * south + rise * rise <= radius * radius
+}
+
 // Whether this one sphere reaches every point of the top.
 pub fn engulfs(radius: Radius, centre: Point, top: Top) -> Bool {
   claim every point: Point {
