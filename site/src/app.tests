@@ -58,3 +58,10 @@ test "nothing panics under random use" {
   set_time_limit(120s)
   open_tab("/").run_random_steps(80)
 }
+
+test "a saved plan that's damaged is reported" {
+  tab = open_tab("/")
+  tab.store(:local, "project", "[")
+  tab.reload()
+  expect tab.is_visible("The saved plan couldn't be read, so this is the example.")
+}

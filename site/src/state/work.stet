@@ -1,6 +1,7 @@
 // The project that's open, and what follows from it. Each change is saved, and can be undone.
 import storage
 import extra/undo
+import widgets/toasts
 import ../geometry/canopy { Canopy }
 import ../geometry/sections { Cut }
 import ../rules/example
@@ -22,12 +23,23 @@ pub live masts = @plan.masts()
 live radius = @plan.radius
 pub live found = assess(@plan)
 pub live exposed = @found.filter(it => not it.is_protected()).map(it => it.item)
+pub live has_doubts = @found.any(it => it.is_touched_between_samples())
 pub live cover = Canopy(@masts, @radius)
 live line = @project.line
 pub live cut = Cut(@line)
 pub live crossed = @cut.crossings(@found)
 pub live can_undo = @history.can_undo()
 pub live can_redo = @history.can_redo()
+
+task report_unreadable_plan {
+  run while @store.is_unreadable
+
+  toasts.show(
+    "The saved plan couldn't be read, so this is the example.",
+    kind: :error,
+    duration: 0s,
+  )
+}
 
 pub fn finding_for(piece: Piece) -> Finding? { @found.first_where(it => it.item.id == piece.id) }
 

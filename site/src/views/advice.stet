@@ -26,6 +26,8 @@ pub view MastAdvice(mast: Piece) {
           <Choice title={remedy.item.name} remedy={remedy}/>
         }
       </ul>
+    } else if @all.is_empty() and work.has_doubts {
+      <p>"No sample is exposed, but the sphere gets between them. Sample more finely first."</p>
     } else if @all.is_empty() {
       <p>"Nothing is exposed, so {mast.name} is tall enough."</p>
     }

@@ -68,7 +68,7 @@ pub view Schedule() {
       }
     }
   </data_table.Table>
-  if @rows.any(row => row.is_doubtful) {
+  if work.has_doubts {
     <p class="alert warning">
       "* The sphere touches it between samples. Use a smaller sampling distance."
     </p>

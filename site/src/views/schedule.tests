@@ -31,6 +31,8 @@ test "a pass that depends on coarse sampling is marked" {
   expect schedule_rows(tab) == ["T5, 13.1 m, −0.2 m, Protected*"]
   expect text_of(tab, "#verdict") == "Sample more finely"
   expect text_of(tab, "#tally") == "1 of 1 protected · sampled every 5.0 m"
+  tab.click(role(:button, "M1"))
+  expect tab.has_text(css("#advice"), "Sample more finely first.")
 }
 
 test "a setting that's out of range is turned down" {

@@ -8,7 +8,7 @@ live outcome: Outcome = if work.found.is_empty() {
   :bare
 } else if not work.exposed.is_empty() {
   :unsafe
-} else if work.found.any(it => it.is_touched_between_samples()) {
+} else if work.has_doubts {
   :doubtful
 } else {
   :safe
