@@ -34,6 +34,6 @@ fn cells(plan: Plan, finding: Finding) -> List<Text> {
     finding.margin().map(margin => "{margin}") else "",
     "{plan.spacing}",
     "{plan.radius}",
-    if finding.is_touched_between_samples() { "Touched between samples" } else { "" },
+    if finding.is_touched_between_samples { "Touched between samples" } else { "" },
   ]
 }

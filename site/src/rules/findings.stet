@@ -14,6 +14,8 @@ pub data Finding {
   // How tall the item could be with all of its top protected, between the samples too. It's none if
   // the sphere reaches the ground there.
   safe_height: Height?,
+  // The item passes, but only because the sphere touches it where there's no sample.
+  is_touched_between_samples: Bool,
 }
 
 pub fn Finding.is_protected(self) -> Bool { @exposed.is_empty() }
@@ -24,15 +26,20 @@ pub fn Finding.exposed_samples(self) -> Int { @exposed.sum(sample_count) }
 
 pub fn Finding.margin(self) -> Metres? { (try @safe_height) - @item.height }
 
-// The item passes, but only because the sphere touches it where there's no sample.
-pub fn Finding.is_touched_between_samples(self) -> Bool {
-  @is_protected() and not (@margin() is some(margin) and margin >= 0.0)
-}
-
 pub fn assess(plan: Plan) -> List<Finding> {
   // Every item appears exactly once.
   claim result.map(finding => finding.item) == plan.equipment()
   claim every item in plan.equipment() { result.count(finding => finding.item.id == item.id) == 1 }
+  claim every piece in plan.pieces {
+    piece.kind == :mast or piece.kind == :road or result.any(finding => finding.item == piece)
+  }
+
+  // No item is listed as plainly protected while the sphere can touch any point of its top.
+  claim every finding in result {
+    if finding.is_protected() and not finding.is_touched_between_samples {
+      is_safe_at(plan.shield(), finding.item, finding.item.height)
+    }
+  }
 
   // An item passes when all of its samples do, and only then.
   claim every finding in result {
@@ -44,7 +51,13 @@ pub fn assess(plan: Plan) -> List<Finding> {
   plan.equipment().map(item => {
     grid = plan.grid(item)
     exposed = sampling.exposed_blocks(shield, grid, grid.whole())
-    Finding { item, grid, exposed, safe_height: safe_height(shield, item) }
+    Finding {
+      item,
+      grid,
+      exposed,
+      safe_height: safe_height(shield, item),
+      is_touched_between_samples: exposed.is_empty() and strike.find(shield, grid.top) is not none,
+    }
   })
 }
 

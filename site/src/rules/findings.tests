@@ -6,7 +6,7 @@ test "each item gets a verdict, a count of samples and a margin" {
   expect found.map(it => it.is_protected()) == [true, false, false]
   expect found.map(it => (it.exposed_samples(), it.samples())) == [(0, 21), (3, 9), (9, 9)]
   expect found.map(it => it.margin()) == [some(3.7), some(-0.8), none]
-  expect not found.any(it => it.is_touched_between_samples())
+  expect not found.any(it => it.is_touched_between_samples)
 }
 
 test "masts and roads aren't equipment" {
@@ -28,7 +28,7 @@ test "a touch that falls between coarse samples is pointed out, and finer sample
   var plan = yard(masts)
   plan.put(item(5, 50.0, 30.0, 5.0, 5.0, 13.1))
   plan.spacing = 5.0
-  expect assess(plan)[0].is_protected() and assess(plan)[0].is_touched_between_samples()
+  expect assess(plan)[0].is_protected() and assess(plan)[0].is_touched_between_samples
   plan.spacing = 0.5
   expect not assess(plan)[0].is_protected()
 }

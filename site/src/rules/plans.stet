@@ -78,6 +78,12 @@ pub fn Plan.unused_name(self, kind: Kind) -> Name {
 
 // Only masts hold the sphere off. Equipment is never counted on to shelter other equipment.
 pub fn Plan.shield(self) -> Shield {
+  claim every tip in result.tips {
+    any piece in @pieces { piece.kind == :mast and piece.tip() == tip }
+  }
+
+  claim every piece in @pieces { piece.kind != :mast or result.tips.has(piece.tip()) }
+
   Shield { radius: millimetres(@radius), tips: @masts().map(mast => mast.tip()) }
 }
 

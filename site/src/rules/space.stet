@@ -46,6 +46,12 @@ pub fn Area.is_single(self) -> Bool { @xs.length() == 0 and @ys.length() == 0 }
 
 // Areas that only share an edge don't overlap.
 pub fn Area.overlaps(self, other: Area) -> Bool {
+  claim every x: Coordinate {
+    every y: Coordinate {
+      if @xs.low < x < @xs.high and @ys.low < y < @ys.high and other.has(x, y) { result }
+    }
+  }
+
   @xs.low < other.xs.high
     and other.xs.low < @xs.high
     and @ys.low < other.ys.high

@@ -23,7 +23,7 @@ pub live masts = @plan.masts()
 live radius = @plan.radius
 pub live found = assess(@plan)
 pub live exposed = @found.filter(it => not it.is_protected()).map(it => it.item)
-pub live has_doubts = @found.any(it => it.is_touched_between_samples())
+pub live has_doubts = @found.any(it => it.is_touched_between_samples)
 pub live cover = Canopy(@masts, @radius)
 live line = @project.line
 pub live cut = Cut(@line)

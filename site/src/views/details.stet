@@ -98,7 +98,7 @@ view Result(finding: Finding) {
       <h2 class="danger">"Exposed"</h2>
       <p>"The sphere touches {finding.exposed_samples().with_commas()} of its {samples}."</p>
     }
-    if finding.is_touched_between_samples() {
+    if finding.is_touched_between_samples {
       <p class="warning">"But it does touch the top between them."</p>
     }
     if finding.safe_height is some(height) {

@@ -26,7 +26,7 @@ fn row_for(finding: Finding) -> Row {
     height: finding.item.height,
     margin: finding.margin(),
     is_protected: finding.is_protected(),
-    is_doubtful: finding.is_touched_between_samples(),
+    is_doubtful: finding.is_touched_between_samples,
   }
 }
 
