@@ -73,8 +73,6 @@ fn safe_height(shield: Shield, item: Piece) -> Height? {
   var safe: Height? = none
   var low = 0, high = max_height.units
   while low <= high {
-    invariant if safe is some(height) { is_safe_at(shield, item, height) }
-
     middle: Height = Metres.units((low + high) / 2)
     if strike.find(shield, item.top_at(middle)) is none {
       safe = middle

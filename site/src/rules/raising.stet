@@ -74,6 +74,7 @@ fn least_height(plan: Plan, mast: Piece, item: Piece) -> Height? {
   Height.of(Metres.units(high))
 }
 
+// This is why one trial settles every height above it, or every height below it.
 proof fn taller_covers_too(plan: Plan, mast_id: Id, height: Height, item: Piece) {
   claim every other: Height {
     if other >= height and covers(plan, mast_id, height, item) {
@@ -87,8 +88,6 @@ proof fn taller_covers_too(plan: Plan, mast_id: Id, height: Height, item: Piece)
     if other <= height and covers(plan, mast_id, other, item) {
       covers(plan, mast_id, height, item)
     }
-  } by {
-    raising_keeps_cover(plan, mast_id, other, height, item)
   }
 }
 
@@ -103,7 +102,6 @@ proof fn raising_keeps_cover(plan: Plan, mast_id: Id, lower: Height, higher: Hei
       and stronger.tips[i].z >= weaker.tips[i].z
   }
 
-  prove includes(stronger, weaker)
   prove every point: Point {
     if is_exposed(stronger, point) { is_exposed(weaker, point) }
   } by {

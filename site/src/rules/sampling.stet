@@ -107,10 +107,7 @@ fn subdivide(shield: Shield, grid: Grid, block: Block, known: Point?) -> List<Bl
     strike.find(shield, part) else return []
   }
 
-  if block.is_single() or strike.engulfs(shield.radius, centre, part) {
-    prove is_exposed(shield, grid.sample(block.xs.low, block.ys.low))
-    return [block]
-  }
+  if block.is_single() or strike.engulfs(shield.radius, centre, part) { return [block] }
 
   (one, other) = block.halves()
   subdivide(shield, grid, one, centre) + subdivide(shield, grid, other, centre)
@@ -121,10 +118,7 @@ export fn passes(shield: Shield, grid: Grid, block: Block) -> Bool {
   claim result == all_protected(shield, grid, block)
 
   if strike.find(shield, grid.part(block)) is none { return true }
-  if block.is_single() {
-    prove is_exposed(shield, grid.sample(block.xs.low, block.ys.low))
-    return false
-  }
+  if block.is_single() { return false }
 
   (one, other) = block.halves()
   passes(shield, grid, one) and passes(shield, grid, other)

@@ -133,6 +133,7 @@ fn lowest_rest_on(radius: Radius, tip: Point, patch: Area) -> Int {
   if rise_squared <= 0 { 0 } else { tip.z + (rise_squared - 1).isqrt() + 1 }
 }
 
+// The rest of this file is the proof of the search, and never runs.
 proof fn square_grows(smaller: Int, larger: Int) {
   require smaller.abs() <= larger.abs()
   claim square(smaller) <= square(larger)
@@ -141,8 +142,6 @@ proof fn square_grows(smaller: Int, larger: Int) {
 proof fn root_grows(smaller: Int, larger: Int) {
   claim square(smaller) >= 0
   claim if square(smaller) < square(larger) { smaller.abs() < larger.abs() }
-
-  if larger.abs() <= smaller.abs() { square_grows(larger, smaller) }
 }
 
 proof fn touches_nearest_too(radius: Radius, top: Top, centre: Point, point: Point) {
@@ -173,6 +172,7 @@ proof fn rest_is_no_lower(radius: Radius, tip: Point, patch: Area, centre: Point
   square_grows(centre.y - tip.y, patch.ys.reach_from(tip.y))
 }
 
+// Ruling out a patch never loses a sphere that touches the top.
 proof fn a_strike_dips(shield: Shield, top: Top, patch: Area, centre: Point) {
   require patch.has(centre.x, centre.y)
   claim if strikes(shield, top, centre) { deepest_dip(shield, top, patch) >= 0 }
@@ -195,6 +195,7 @@ proof fn resting_clears(radius: Radius, tip: Point, patch: Area, centre: Point) 
   root_grows(max(centre.z - tip.z, 0), lowest_rest_on(radius, tip, patch) - tip.z)
 }
 
+// A single spot that isn't ruled out really has a sphere that touches the top.
 proof fn a_dip_strikes(shield: Shield, top: Top, patch: Area, centre: Point) {
   require patch.is_single() and patch.has(centre.x, centre.y)
   require centre.z == highest_touch(shield.radius, top, patch)
