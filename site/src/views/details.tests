@@ -71,3 +71,11 @@ test "a mast isn't added to a yard that has no clear ground" {
   tab.click("Add a mast")
   expect tab.is_visible("There's no room left for that.") and tab.is_disabled("Undo")
 }
+
+test "the site is renamed and resized" {
+  tab = open_plan(yard([]))
+  enter(tab, "Site name", "Kelvin")
+  enter(tab, "North to south", "45")
+  expect saved(tab).plan.site == Site { width: 100.0, depth: 45.0 }
+  expect text_of(tab, "header p") == "Kelvin"
+}

@@ -99,3 +99,13 @@ test "the sphere rolls from A to B, and can be stopped on the way" {
   wait(10s)
   expect tab.has_text(css("#readout"), "At 100.0 m") and tab.is_visible("Roll the sphere")
 }
+
+test "dragging A leaves B where it is" {
+  tab = open_plan(one_mast_yard())
+  hold(tab, 0.0, 30.0)
+  let_go(tab, 80.0, 30.0)
+  expect text_of(tab, "#section-length") == "20.0 m"
+  expect measured(tab, ".struck", 20.0)
+    .all(((distance, height)) => 9.0 <= distance <= 11.0 and height == 3.0)
+  expect text_of(tab, "#section .item .name") == "T4"
+}
