@@ -56,7 +56,8 @@ pub fn settled(plan: Plan, piece: Piece, at: Vector) -> Piece? {
     }
   }
 
-  choices.sort_by(choice => (centre_of(choice) - at).length())
+  // Distances are rounded, so that a tie goes the same way whatever the window's size.
+  choices.sort_by(choice => (centre_of(choice) - at).length().round_to(3))
   taken = plan.pieces.map(other => other.footprint().widened(elbow_room))
   choices.first_where(choice => not taken.any(area => area.overlaps(choice.footprint())))
     else choices.first_where(choice => plan.objection(choice) is none)
