@@ -1,6 +1,6 @@
 .app {
   display: grid;
-  grid-template: "header header header" auto "verdict main details" auto "results main details" minmax(0, 1fr) / 344px minmax(0, 1fr) 300px;
+  grid-template: "header header header" auto "verdict main details" auto "results main details" minmax(0, 1fr) / 352px minmax(0, 1fr) 300px;
   height: 100dvh;
 }
 

@@ -12,7 +12,7 @@ import ./section_bar { SectionBar }
 // The section starts smaller in a short window, to leave room for the plan.
 var layout = [
   Pane { label: "Site", least: 220 },
-  Pane { label: "Section", size: (Window.size().1 * 3 / 10).clamp(200, 340), least: 170 },
+  Pane { label: "Section", size: (Window.size().1 * 3 / 10).clamp(230, 340), least: 170 },
 ]
 
 table Angle | label: Str {

@@ -32,10 +32,10 @@ fn row_for(finding: Finding) -> Row {
 
 pub view Schedule() {
   live columns = [
-    column("name", "Item", width: 106),
+    column("name", "Item", width: 104),
     column("height", "Height", width: 64),
     column("margin", "Margin", width: 66),
-    column("is_protected", "Verdict", width: 92),
+    column("is_protected", "Verdict", width: 86),
   ]
   live rows = work.found.map(row_for)
   live table = data_table.table(

@@ -10,6 +10,7 @@ test "each item is listed once, with the exposed ones first" {
     == ["T3, 5.0 m, −0.8 m, Exposed", "T4, 3.0 m, none, Exposed", "T2, 5.0 m, +3.7 m, Protected"]
   expect text_of(tab, "#tally") == "1 of 3 protected · sampled every 1.0 m"
   expect not tab.overflows_horizontally(css(".schedule"))
+  expect not tab.overflows_horizontally(css(".results"))
 
   // This sphere stands off 36 m, so over T3's corner it's 45 − √(45² − 26²) = 8.27 m up.
   tab.click("Level III")

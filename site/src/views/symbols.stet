@@ -92,7 +92,7 @@ pub view Mast(mast: Piece, pixel: F64) {
     <circle class="mast" r="9"/>
     <path class="bolt" d="M1 -6 -4 1H0L-1 6 4 -1H0Z"/>
   </g>
-  <Label at={at} pixel={pixel} y={-max(19.0, 1.0 / pixel + 10.0)}>
+  <Label at={at} pixel={pixel} y={-max(18.0, 1.0 / pixel + 14.0)}>
     <Caption piece={mast} pixel={pixel}/>
   </Label>
 }
