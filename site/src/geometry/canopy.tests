@@ -1,8 +1,12 @@
-import ../rules/metres { Metres }
-import ../rules/plans { Plan }
+import math { tau }
+import random
+import ../rules/metres { Metres, millimetres, snap }
+import ../rules/pieces { Height, Position }
+import ../rules/plans { Plan, Site }
 import ../rules/space { Area, Span }
 import ../rules/strike { Top }
 import ../rules/yards { mast, one_mast_yard, yard }
+import ./vector { at_angle }
 
 fn over(plan: Plan) -> Canopy { Canopy(plan.masts(), plan.radius) }
 
@@ -60,4 +64,126 @@ test "the drawn canopy is within 5 cm of what the proved search finds" (
   if below >= 0.0 {
     expect not is_struck(plan, x, y, below) and is_in_zone(canopy, at, below)
   }
+}
+
+// The largest site, with each of these masts that there's room for.
+fn under(radius: Radius, masts: [(Position, Position, Height)]) -> Plan {
+  var plan = Plan("Test field", Site { width: 300.0, depth: 300.0 })
+  plan.radius = radius
+  for i, (x, y, height) in masts {
+    piece = mast(i + 1, x, y, height)
+    if plan.objection(piece) is none { plan.put(piece) }
+  }
+
+  plan
+}
+
+fn is_struck_within(plan: Plan, area: Area, height: F64) -> Bool {
+  top = Top { area, height: (height * 1000.0).to_int_clamped(0, 100_000) }
+  strike.find(plan.shield(), top) is not none
+}
+
+// Whether the section and the zone are within 5 cm of what the proved search finds at a place.
+//
+// Beside a mast that's as tall as the radius, the canopy is a sheer wall. The search's own steps of
+// 1 mm are then worth metres of height, so the two may also be 5 mm apart each way on the plan.
+fn agrees_at(plan: Plan, canopy: Canopy, x: Position, y: Position) -> Bool {
+  leeway = if plan.masts().any(it => it.height >= plan.radius) { 5 } else { 0 }
+  at = Vector { x: to_float(x), y: to_float(y) }
+  spot = Area { xs: Span.at(millimetres(x)), ys: Span.at(millimetres(y)) }
+  shifts = [-leeway, 0, leeway].map(it => F64(it) / 1000.0)
+  nearby = shifts.flat_map(east => shifts.map(south => at + Vector { x: east, y: south }))
+  lowest = nearby.map(it => canopy.height_at(it)).min() else panic("there are nine places")
+  drawn = canopy.height_at(at)
+
+  is_struck_within(plan, spot.widened(leeway), drawn + 0.05)
+    and not is_in_zone(canopy, at, drawn + 0.05)
+    and (lowest < 0.05 or not is_struck_within(plan, spot, lowest - 0.05))
+    and (drawn < 0.05 or is_in_zone(canopy, at, drawn - 0.05))
+}
+
+// Tries the middle of the masts, and for each of them a place beside it, one on the way to another,
+// and one anywhere within a radius.
+fn expect_agreement(plan: Plan, edit rng: random.Rng) {
+  (masts, canopy) = (plan.masts(), over(plan))
+  var places: List<(Int, Int)> = [
+    (masts.sum(it => it.x.units) / masts.size, masts.sum(it => it.y.units) / masts.size),
+  ]
+  for one in masts {
+    (x, y, other) = (one.x.units, one.y.units, masts[rng.below(masts.size)])
+    for (east, south, reach) in [
+      (x, y, 10),
+      ((x + other.x.units) / 2, (y + other.y.units) / 2, 30),
+      (x, y, plan.radius.units),
+    ] {
+      places.push((east - reach + rng.below(2 * reach), south - reach + rng.below(2 * reach)))
+    }
+  }
+
+  for (east, south) in places {
+    x = Position.of(Metres.units(east)) else continue
+    y = Position.of(Metres.units(south)) else continue
+    if masts.any(it => it.x == x and it.y == y) { continue }
+    expect agrees_at(plan, canopy, x, y)
+  }
+}
+
+// The four protection levels, and the least and the greatest radius that can be typed.
+const tried_radii: List<Radius> = [20.0, 30.0, 45.0, 60.0, 10.0, 100.0]
+
+test "the drawings agree with the search at each level, with masts of any height" (seed: u64) {
+  set_time_limit(120s)
+  var rng = random.new(seed)
+  for radius in tried_radii {
+    spread = radius.units * (1 + rng.below(5)) / 2
+    var masts = List<(Position, Position, Height)>()
+    for _ in 0..=rng.below(8) {
+      (x, y) = (Metres.units(10 + rng.below(spread)), Metres.units(10 + rng.below(spread)))
+      masts.push((x, y, Metres.units(rng.below(601))))
+    }
+
+    expect_agreement(under(radius, masts), edit rng)
+  }
+}
+
+// Scattered masts seldom hold the sphere on more than three tips at nearly the same time.
+test "the drawings agree with the search at each level, inside a rough ring of masts" (seed: u64) {
+  set_time_limit(120s)
+  var rng = random.new(seed)
+  for radius in tried_radii {
+    (count, height) = (5 + rng.below(4), Metres.units(rng.below(601)))
+    size = to_float(radius) * (0.2 + 0.8 * rng.float())
+    var masts = List<(Position, Position, Height)>()
+    for i in 0..count {
+      at = Vector { x: 150.0, y: 150.0 }
+        + at_angle(tau * F64(i) / F64(count)) * (size + 0.5 * rng.float())
+      masts.push((snap(at.x, 0.1, 300.0), snap(at.y, 0.1, 300.0), height))
+    }
+
+    expect_agreement(under(radius, masts), edit rng)
+  }
+}
+
+// Three tips are 36 m from the middle, and the other three a little further. The centre rests
+// √(60² − 36²) = 48 m above the three, so the sphere sags 12 m.
+test "the sphere settles into the hollow of a ring of masts" {
+  plan = under(60.0, [
+    (86.0, 50.0, 20.0), (28.4, 78.8, 20.0), (28.4, 21.2, 20.0),
+    (13.8, 50.0, 20.0), (68.1, 81.4, 20.0), (68.1, 18.6, 20.0),
+  ])
+  (ball, height) = over(plan).lowest_over(Vector { x: 66.8, y: 50.0 })
+  expect (ball.at - Vector { x: 50.0, y: 50.0 }).length() < 0.001
+
+  // At 16.8 m from the middle, its underside is √(60² − 16.8²) = 57.6 m below its centre.
+  expect height.is_near(10.4, 0.001)
+}
+
+test "the sphere is followed down as it rolls off a tip, while it leans on a taller mast" {
+  plan = under(30.0, [(14.0, 12.0, 49.0), (2.0, 9.0, 31.0), (12.0, 7.0, 38.0)])
+  expect agrees_at(plan, over(plan), 10.1, 10.4)
+}
+
+test "the sphere is followed into the notch between two tips, while it leans on a taller mast" {
+  plan = under(20.0, [(39.0, 4.0, 35.0), (29.0, 30.0, 24.0), (2.0, 19.0, 37.0), (18.0, 7.0, 15.0)])
+  expect agrees_at(plan, over(plan), 25.9, 14.5)
 }

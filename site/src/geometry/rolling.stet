@@ -4,6 +4,8 @@ import math { tau }
 import ./vector { Vector, at_angle }
 
 const steps_per_turn = 128
+const step = tau / F64(steps_per_turn)
+const least_step = step / 1000.0
 
 // Lengths that differ by less than this are the same, apart from rounding.
 const slack = 0.000001
@@ -19,15 +21,24 @@ pub data Field { radius: F64, masts: List<Mast> }
 // tips of two masts.
 type Track = around(Mast) | between(Mast, Mast)
 
+// The sphere as it's dropped beside a tall mast, and the index of the mast that it lands on, if
+// any.
+data Landing { angle: F64, ball: Ball, holder: Int? }
+
 // Where the sphere stops when it's lowered straight down.
 pub fn Field.drop_at(self, at: Vector) -> Ball {
   var height = @radius
   for mast in @masts {
-    distance = (mast.at - at).length()
-    if distance < @radius - slack { height = max(height, mast.height + leg(@radius, distance)) }
+    if @height_on(mast, at) is some(held) { height = max(height, held) }
   }
 
   Ball { at, height }
+}
+
+// How high this one mast holds the sphere's centre, or none if the sphere passes it.
+fn Field.height_on(self, mast: Mast, at: Vector) -> F64? {
+  distance = (mast.at - at).length()
+  if distance < @radius - slack { mast.height + leg(@radius, distance) } else { none }
 }
 
 // The third side of a right-angled triangle.
@@ -42,10 +53,11 @@ pub fn Field.standoff(self, mast: Mast) -> F64 { leg(@radius, max(@radius - mast
 pub fn Field.resting_places(self) -> List<Ball> {
   var balls = List<Ball>()
   for i, mast in @masts {
-    balls.append(@roll(:around(mast)))
-    for other in @masts[..i] {
+    balls.append(if mast.height > @radius { @skirt(mast) } else { @roll(:around(mast)) })
+    for j, other in @masts[..i] {
       if tip_distance(mast, other) > 2.0 * @radius { continue }
       balls.append(@roll(:between(mast, other)))
+      balls.append(@cradles(mast, other, @masts[..j]))
     }
 
     for other in @masts {
@@ -61,7 +73,6 @@ fn tip_distance(one: Mast, other: Mast) -> F64 {
 }
 
 fn Field.roll(self, track: Track) -> List<Ball> {
-  step = tau / F64(steps_per_turn)
   var balls = List<Ball>()
   var was_free = @on_track(track, 0.0) is not none
   for i in 1..=steps_per_turn {
@@ -97,6 +108,7 @@ fn Field.on_track(self, track: Track, angle: F64) -> Ball? {
     :around(mast) => @leaning_on(mast, mast.at + at_angle(angle) * @standoff(mast))
     :between(one, other) => {
       pivoted = @pivot(one, other, angle)
+      if pivoted.height + slack < @radius { return none }
       if @drop_at(pivoted.at).height <= pivoted.height + slack { pivoted } else { none }
     }
   }
@@ -127,4 +139,58 @@ fn Field.wedge(self, one: Mast, other: Mast) -> Ball? {
   if apart <= (near - far).abs() or apart > near + far + slack { return none }
   forward = (apart * apart + near * near - far * far) / (2.0 * apart)
   @leaning_on(one, one.at + (run * forward + run.quarter_turned() * leg(near, forward)) / apart)
+}
+
+// The sphere as it sits on the tips of these two masts and of a third. Inside a ring of masts, each
+// track out of such a hollow may be blocked within a step, so that the steps would miss it.
+fn Field.cradles(self, one: Mast, other: Mast, thirds: [Mast]) -> List<Ball> {
+  (start, top, end) =
+    (@pivot(one, other, 0.0), @pivot(one, other, tau / 4.0), @pivot(one, other, tau / 2.0))
+  var balls = List<Ball>()
+  for third in thirds {
+    // As the sphere pivots, its clearance follows a sine wave, which these three places fix.
+    mean = (@clearance(start, third) + @clearance(end, third)) / 2.0
+    wave = Vector { x: @clearance(start, third) - mean, y: @clearance(top, third) - mean }
+    if mean.abs() >= wave.length() { continue }
+    (crest, to_zero) = (wave.y.atan2(wave.x), (-mean / wave.length()).acos())
+    for angle in [crest - to_zero, crest + to_zero] {
+      if @on_track(:between(one, other), angle) is some(ball) { balls.push(ball) }
+    }
+  }
+
+  balls
+}
+
+// This is in square metres, and is zero when the mast's tip is on the sphere.
+fn Field.clearance(self, ball: Ball, mast: Mast) -> F64 {
+  (run, rise) = (ball.at - mast.at, ball.height - mast.height)
+  run.dot(run) + rise * rise - @radius * @radius
+}
+
+// Takes the sphere around a mast that's taller than its radius. It leans on that mast's side, and
+// climbs over the tips of shorter ones on its way.
+fn Field.skirt(self, mast: Mast) -> List<Ball> {
+  landings = List.filled_by(steps_per_turn + 1, i => @land_beside(mast, step * F64(i)))
+  var balls = List<Ball>()
+  for i in 1..landings.size { @climb(edit balls, mast, landings[i - 1], landings[i]) }
+  balls
+}
+
+// In one step the sphere can fall many metres off a tip, or cross the notch between two. So a step
+// is halved until it does neither.
+fn Field.climb(self, edit balls: List<Ball>, mast: Mast, from: Landing, to: Landing) {
+  (lower, higher) = (min(from.ball.height, to.ball.height), max(from.ball.height, to.ball.height))
+  is_steep = lower <= mast.height and higher - lower > @radius * step / 2.0
+  if (is_steep or from.holder != to.holder) and to.angle - from.angle > least_step {
+    middle = @land_beside(mast, (from.angle + to.angle) / 2.0)
+    @climb(edit balls, mast, from, middle)
+    @climb(edit balls, mast, middle, to)
+  } else if lower <= mast.height {
+    balls.push(to.ball)
+  }
+}
+
+fn Field.land_beside(self, mast: Mast, angle: F64) -> Landing {
+  ball = @drop_at(mast.at + at_angle(angle) * @radius)
+  Landing { angle, ball, holder: @masts.find_where(it => @height_on(it, ball.at) == ball.height) }
 }
