@@ -9,7 +9,7 @@ pub fn open_plan(plan: Plan) -> BrowserTab {
   line = Line { from: Spot { x: 0.0, y: 30.0 }, to: Spot { x: 100.0, y: 30.0 } }
   tab = open_tab("/")
   tab.resize(1440, 900)
-  tab.store(:local, "project", json.encode(Project { plan, line }))
+  tab.store(:local, "project", json.encode(Project(plan, line)))
   tab
 }
 

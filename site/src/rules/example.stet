@@ -40,5 +40,5 @@ pub fn project() -> Project {
     }
   }
 
-  Project { plan, line: Line { from: Spot { x: 3.0, y: 56.5 }, to: Spot { x: 107.0, y: 56.5 } } }
+  Project(plan, Line { from: Spot { x: 3.0, y: 56.5 }, to: Spot { x: 107.0, y: 56.5 } })
 }

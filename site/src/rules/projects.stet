@@ -10,8 +10,37 @@ pub Spot is Json
 pub data Line { from: Spot, to: Spot } where from != to
 pub Line is Json
 
-pub data Project { plan: Plan, line: Line }
+fn Line.is_inside(self, site: Site) -> Bool {
+  max(@from.x, @to.x) <= site.width and max(@from.y, @to.y) <= site.depth
+}
+
+pub type Project { pub readonly plan: Plan, pub readonly line: Line }
+  // Both ends of the line are inside the fence, or on it.
+  claim @line.from.x <= @plan.site.width and @line.from.y <= @plan.site.depth
+  claim @line.to.x <= @plan.site.width and @line.to.y <= @plan.site.depth
+
 pub Project is Json
+
+// A file, or what an earlier version saved, may have its line anywhere. That's no reason to lose
+// the plan, so the line is put right as it's read.
+pub data Stored { plan: Plan, line: Line }
+pub Stored is Json
+
+pub Project is StandIn {
+  fn stand_in(self) -> Stored { Stored { plan: @plan, line: @line } }
+
+  fn from_stand_in(take stored: Stored) -> Project? { Project(stored.plan, stored.line) }
+}
+
+// A line that has an end outside the fence goes back to the middle of the site.
+pub fn Project.new(plan: Plan, line: Line) -> Project {
+  claim result.plan == plan
+  claim (result.line == line)
+    == every end in [line.from, line.to] { end.x <= plan.site.width and end.y <= plan.site.depth }
+
+  site = plan.site
+  Project { plan, line: if line.is_inside(site) { line } else { west_to_east(site, middle(site)) } }
+}
 
 pub fn middle(site: Site) -> Spot {
   Spot { x: Metres.units(site.width.units / 2), y: Metres.units(site.depth.units / 2) }
@@ -25,14 +54,7 @@ pub fn north_to_south(site: Site, through: Spot) -> Line {
   Line { from: Spot { ..through, y: 0.0 }, to: Spot { ..through, y: site.depth } }
 }
 
-// If the site has shrunk away from an end of the line, the line goes back to the middle.
-pub fn Project.with_plan(self, plan: Plan) -> Project {
-  site = plan.site
-  is_inside = [@line.from, @line.to].all(end => end.x <= site.width and end.y <= site.depth)
-  Project { plan, line: if is_inside { @line } else { west_to_east(site, middle(site)) } }
-}
-
 pub fn empty() -> Project {
   site = Site { width: 100.0, depth: 60.0 }
-  Project { plan: Plan("New substation", site), line: west_to_east(site, middle(site)) }
+  Project(Plan("New substation", site), west_to_east(site, middle(site)))
 }

@@ -66,19 +66,16 @@ pub fn move_to(at: Vector) {
 fn move_line(from: Spot, to: Spot) {
   if from == to { return }
   @is_ruling = false
-  work.try_out(Project { ..work.project, line: Line { from, to } })
+  work.try_out(Project(work.plan, Line { from, to }))
 }
 
 fn move_piece(id: Id, centre: Vector) {
-  var project = copy work.project
-  piece = project.plan.get(id) else return
-  target = placing.moved(piece, centre, project.plan.site)
+  var plan = copy work.plan
+  piece = plan.get(id) else return
+  target = placing.moved(piece, centre, plan.site)
   @wanted = target
-  project.plan.put(placing.slid(project.plan, piece, target)) catch _ {
-    panic("slid only gives free places")
-  }
-
-  work.try_out(project)
+  plan.put(placing.slid(plan, piece, target)) catch _ { panic("slid only gives free places") }
+  work.try_out(Project(plan, work.project.line))
 }
 
 pub fn finish() { work.save(work.project) }

@@ -60,7 +60,7 @@ pub fn save(next: Project) {
   @store.set(next)
 }
 
-pub fn save_plan(next: Plan) { save(@project.with_plan(next)) }
+pub fn save_plan(next: Plan) { save(Project(next, @project.line)) }
 
 pub fn step_back() {
   drop_draft()

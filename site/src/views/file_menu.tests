@@ -34,6 +34,22 @@ test "a file that isn't a plan changes nothing, and loading the example can be u
   expect saved(tab).plan == one_mast_yard() and tab.is_disabled("Undo")
 }
 
+test "a line that ends outside the fence is put back, whether it was saved or is in a file" {
+  tab = open_plan(one_mast_yard())
+  astray =
+    (tab.stored(:local, "project") else "").replace(`{"x":100.0,"y":30.0}`, `{"x":290.0,"y":280.0}`)
+  expect astray.contains("290.0")
+  choose(tab, "Load the example")
+  if each(true, false) {
+    tab.store(:local, "project", astray)
+    tab.reload()
+  } else {
+    open_text(tab, astray)
+  }
+
+  expect text_of(tab, "header p") == "Test yard" and text_of(tab, "#section-length") == "100.0 m"
+}
+
 test "the spreadsheet has each item once" {
   tab = open_plan(one_mast_yard())
   choose(tab, "Download the verdicts as CSV")

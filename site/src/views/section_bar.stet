@@ -13,7 +13,7 @@ live subject = editing.selected?.name else "the middle"
 live pivot =
   editing.selected.map(it => Spot { x: it.x, y: it.y }) else projects.middle(work.plan.site)
 
-fn cut_along(line: Line) { work.save(Project { ..work.project, line }) }
+fn cut_along(line: Line) { work.save(Project(work.plan, line)) }
 
 pub view SectionBar() {
   <div class="bar">
