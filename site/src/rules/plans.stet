@@ -102,15 +102,30 @@ pub fn Plan.objection(self, piece: Piece) -> Refusal? {
   :blocked(obstacle.name)
 }
 
+spec fn is_raised(mast: Piece, piece: Piece) -> Bool {
+  mast.kind == :mast
+    and piece.height >= mast.height
+    and piece == Piece { ..mast, height: piece.height }
+}
+
 // Adds the piece, or replaces the one that has its id.
 pub fn Plan.put(edit self, piece: Piece) {
   claim succeeds == ((old self).objection(piece) is none)
   claim if fails { identical(self, old self) } else { @pieces.has(piece) }
   claim every other in old @pieces { other.id == piece.id or @pieces.has(other) }
+  claim every other in @pieces { other == piece or (old @pieces).has(other) }
+  claim @radius == old @radius and @spacing == old @spacing and @site == old @site
 
   // Adding a mast, or anything else, never exposes a point that was protected.
   claim if (old self).get(piece.id) is none {
     every point: Point {
+      if not is_exposed((old self).shield(), point) { not is_exposed(@shield(), point) }
+    }
+  }
+
+  // A mast can always be raised, and that never exposes a point either.
+  claim if any mast in old @pieces { is_raised(mast, piece) } {
+    succeeds and every point: Point {
       if not is_exposed((old self).shield(), point) { not is_exposed(@shield(), point) }
     }
   }
@@ -121,6 +136,28 @@ pub fn Plan.put(edit self, piece: Piece) {
   } else {
     @pieces.push(piece)
   }
+
+  prove if (old self).get(piece.id) is none or any mast in old @pieces { is_raised(mast, piece) } {
+    keeps_masts(old self, self)
+  }
+
+  proof keeping_masts_exposes_nothing(old self, self)
+}
+
+spec fn keeps_masts(earlier: Plan, later: Plan) -> Bool {
+  later.radius == earlier.radius and every mast in earlier.pieces {
+    mast.kind != :mast or any piece in later.pieces { is_raised(mast, piece) }
+  }
+}
+
+proof fn keeping_masts_exposes_nothing(earlier: Plan, later: Plan) {
+  claim every point: Point {
+    if keeps_masts(earlier, later) and is_exposed(later.shield(), point) {
+      is_exposed(earlier.shield(), point)
+    }
+  } by {
+    sphere.protection_only_grows(earlier.shield(), later.shield(), point)
+  }
 }
 
 pub fn Plan.remove(edit self, id: Id) {
@@ -130,6 +167,9 @@ pub fn Plan.remove(edit self, id: Id) {
 }
 
 pub fn Plan.resize(edit self, site: Site) {
+  claim succeeds == every piece in old @pieces { site.holds(piece) }
+  claim if fails { identical(self, old self) } else { @site == site and @pieces == old @pieces }
+
   if @pieces.first_where(piece => not site.holds(piece)) is some(stranded) {
     fail Refusal.outside(stranded.name)
   }
