@@ -3,7 +3,7 @@
 import json { Json }
 import ./metres { Limits, Metres, millimetres }
 import ./pieces { Id, Kind, Name, Piece, Position, clash }
-import ./sampling { Grid }
+import ./sampling { Grid, all_protected }
 import ./space { Point }
 import ./sphere { Shield, is_exposed }
 
@@ -89,6 +89,11 @@ pub fn Plan.shield(self) -> Shield {
 
 pub fn Plan.grid(self, item: Piece) -> Grid {
   Grid { top: item.top_at(item.height), spacing: millimetres(@spacing) }
+}
+
+// The sphere touches none of the item's samples.
+pub spec fn protects(plan: Plan, item: Piece) -> Bool {
+  all_protected(plan.shield(), plan.grid(item), plan.grid(item).whole())
 }
 
 // Why the piece can't go where it says, or none if it can.

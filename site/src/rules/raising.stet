@@ -1,7 +1,7 @@
 // How much taller one mast has to be to protect an exposed item.
 import ./metres { Metres }
 import ./pieces { Height, Id, Piece, max_height }
-import ./plans { Plan }
+import ./plans { Plan, protects }
 import ./sampling { Index, all_protected }
 import ./space { Point }
 import ./sphere { Shield, includes, is_exposed }
@@ -11,16 +11,69 @@ pub data Remedy { mast: Piece, item: Piece, height: Height? }
 
 pub fn Remedy.increase(self) -> Metres? { (try @height) - @mast.height }
 
+// The plan as Raise would leave it. Only the claims use this, since a trial needs just the shield.
+fn raised(plan: Plan, mast: Piece, height: Height) -> Plan {
+  var changed = copy plan
+  _ = changed.put(Piece { ..mast, height }) catch _ {}
+  changed
+}
+
+spec fn has_mast(plan: Plan, mast: Piece) -> Bool { mast.kind == :mast and plan.pieces.has(mast) }
+
+// The remedy's height is enough, and no lower one is. If it has none, no height is enough.
+spec fn is_least(plan: Plan, remedy: Remedy) -> Bool {
+  (if remedy.height is some(least) { least >= remedy.mast.height }) and every height: Height {
+    if height >= remedy.mast.height {
+      protects(raised(plan, remedy.mast, height), remedy.item)
+        == (remedy.height is some(least) and height >= least)
+    }
+  }
+}
+
 // A remedy for each pair of a mast and an item, with the smallest increase first.
 pub fn remedies(plan: Plan, masts: [Piece], items: [Piece]) -> List<Remedy> {
-  var found = List<Remedy>()
-  for mast in masts {
-    for item in items {
-      found.push(Remedy { mast, item, height: least_height(plan, mast, item) })
+  claim every remedy in result {
+    if has_mast(plan, remedy.mast) { is_least(plan, remedy) }
+  }
+
+  // Each pair is there, and nothing else is.
+  claim result.size == masts.size * items.size
+  claim every remedy in result { masts.has(remedy.mast) and items.has(remedy.item) }
+  claim every mast in masts {
+    every item in items {
+      any remedy in result { remedy.mast == mast and remedy.item == item }
     }
   }
 
+  claim every later in 0..result.size {
+    every earlier in 0..later {
+      if result[later].increase() is some(more) {
+        result[earlier].increase() is some(less) and less <= more
+      }
+    }
+  }
+
+  var found = List<Remedy>()
+  for mast in masts {
+    for item in items { found.push(remedy_for(plan, mast, item)) }
+  }
+
   found.sorted_by(remedy => (remedy.height is none, remedy.increase() else 0.0))
+}
+
+fn remedy_for(plan: Plan, mast: Piece, item: Piece) -> Remedy {
+  claim result.mast == mast and result.item == item
+  claim if has_mast(plan, mast) { is_least(plan, result) }
+
+  prove every height: Height {
+    if has_mast(plan, mast) and height >= mast.height {
+      covers(plan, mast.id, height, item) == protects(raised(plan, mast, height), item)
+    }
+  } by {
+    trial_is_the_raised_plan(plan, mast, height)
+  }
+
+  Remedy { mast, item, height: least_height(plan, mast, item) }
 }
 
 // The plan's shield, if this mast had another height.
@@ -107,4 +160,11 @@ proof fn raising_keeps_cover(plan: Plan, mast_id: Id, lower: Height, higher: Hei
   } by {
     sphere.protection_only_grows(weaker, stronger, point)
   }
+}
+
+// The shield that the search tries is the one that the plan has once the mast is raised.
+proof fn trial_is_the_raised_plan(plan: Plan, mast: Piece, height: Height) {
+  require has_mast(plan, mast) and height >= mast.height
+  claim raised(plan, mast, height).shield() == shield_with(plan, mast.id, height)
+  claim raised(plan, mast, height).spacing == plan.spacing
 }
