@@ -30,8 +30,88 @@ spec fn is_least(plan: Plan, remedy: Remedy) -> Bool {
   }
 }
 
+spec fn is_in_order(listed: [Remedy]) -> Bool {
+  every later in 0..listed.size {
+    every earlier in 0..later {
+      if listed[later].increase() is some(more) {
+        listed[earlier].increase() is some(less) and less <= more
+      }
+    }
+  }
+}
+
+// What one mast can do for some items. No height covers those that are `beyond` it, and `increase`
+// is the least that covers all of the others at once.
+pub data Advice { possible: List<Remedy>, beyond: List<Piece>, increase: Metres? }
+
+spec fn can_cover(plan: Plan, mast: Piece, item: Piece) -> Bool {
+  any height: Height {
+    height >= mast.height and protects(raised(plan, mast, height), item)
+  }
+}
+
+pub fn advise_mast(plan: Plan, mast: Piece, items: [Piece]) -> Advice {
+  require mast.kind == :mast and plan.pieces.has(mast)
+
+  // Each item is in one list or the other.
+  claim result.possible.size + result.beyond.size == items.size
+  claim every item in items {
+    result.beyond.has(item) or result.possible.any(it => it.item == item)
+  }
+
+  claim every item in result.beyond { items.has(item) and not can_cover(plan, mast, item) }
+  claim every remedy in result.possible {
+    remedy.mast == mast
+      and items.has(remedy.item)
+      and remedy.height is not none
+      and is_least(plan, remedy)
+  }
+
+  claim is_in_order(result.possible)
+
+  // The increase covers every item that the mast can, and no smaller one does.
+  claim (result.increase is none) == result.possible.is_empty()
+  claim if result.increase is some(increase) {
+    0 <= increase.units <= max_height.units - mast.height.units and every height: Height {
+      if height >= mast.height {
+        (height.units >= mast.height.units + increase.units)
+          == every remedy in result.possible { protects(raised(plan, mast, height), remedy.item) }
+      }
+    }
+  }
+
+  all = remedies(plan, [mast], items)
+  possible = all.filter(remedy => remedy.height is not none)
+  beyond = all.filter(remedy => remedy.height is none).map(remedy => remedy.item)
+  prove all.count(it => it.height is not none) + all.count(it => it.height is none) == all.size
+  prove every remedy in all { remedy.mast == mast and is_least(plan, remedy) }
+  prove every remedy in all {
+    if remedy.height is none { not can_cover(plan, mast, remedy.item) }
+  }
+
+  Advice { increase: possible.last()?.increase(), possible, beyond }
+}
+
+// The masts that could cover the item, with the smallest increase first.
+pub fn advise_item(plan: Plan, item: Piece) -> List<Remedy> {
+  claim every remedy in result {
+    has_mast(plan, remedy.mast)
+      and remedy.item == item
+      and remedy.height is not none
+      and is_least(plan, remedy)
+  }
+
+  claim every mast in plan.masts() {
+    if can_cover(plan, mast, item) { result.any(remedy => remedy.mast == mast) }
+  }
+
+  claim is_in_order(result)
+
+  remedies(plan, plan.masts(), [item]).filter(remedy => remedy.height is not none)
+}
+
 // A remedy for each pair of a mast and an item, with the smallest increase first.
-pub fn remedies(plan: Plan, masts: [Piece], items: [Piece]) -> List<Remedy> {
+fn remedies(plan: Plan, masts: [Piece], items: [Piece]) -> List<Remedy> {
   claim every remedy in result {
     if has_mast(plan, remedy.mast) { is_least(plan, remedy) }
   }
@@ -45,13 +125,7 @@ pub fn remedies(plan: Plan, masts: [Piece], items: [Piece]) -> List<Remedy> {
     }
   }
 
-  claim every later in 0..result.size {
-    every earlier in 0..later {
-      if result[later].increase() is some(more) {
-        result[earlier].increase() is some(less) and less <= more
-      }
-    }
-  }
+  claim is_in_order(result)
 
   var found = List<Remedy>()
   for mast in masts {

@@ -22,6 +22,24 @@ test "a mast that's as tall as is allowed can't be raised" {
   expect least_height(plan, plan.pieces[0], plan.pieces[1]) is none
 }
 
+// T2 and T4 mirror each other, and each takes 20.1 m. T3 takes 10.1 m.
+test "the headline is the largest increase that helps, whatever the order, and with a tie" {
+  plan = yard([
+    mast(1, 30.0, 30.0, 8.0), item(2, 36.6, 34.7, 2.0, 2.0, 5.0),
+    item(3, 27.0, 30.0, 2.0, 6.0, 5.0), item(4, 36.6, 25.3, 2.0, 2.0, 5.0),
+    item(5, 90.0, 30.0, 2.0, 2.0, 3.0),
+  ])
+  advice = advise_mast(plan, plan.pieces[0], each(plan.equipment(), plan.equipment().reversed()))
+  expect advice.increase == 12.1
+  expect advice.possible.map(it => it.increase()) == [some(2.1), some(12.1), some(12.1)]
+  expect advice.beyond.map(it => it.name) == ["T5"]
+}
+
+test "there's no headline if there are no items, or none that the mast can cover" {
+  plan = one_mast_yard()
+  expect advise_mast(plan, plan.pieces[0], plan.pieces[2..each(2, 4)]).increase is none
+}
+
 type Low = Metres where 1.0 <= it <= 14.0
 
 test "putting the answer in the plan protects the item, and a tenth less doesn't" (

@@ -1,6 +1,6 @@
 // How much taller a mast has to be, seen from the mast or from the exposed item.
 import ../rules/pieces { Piece, max_height }
-import ../rules/raising { Remedy, remedies }
+import ../rules/raising { Remedy, advise_item, advise_mast }
 import ../state/editing
 import ../state/work
 import ../wording { listed, signed }
@@ -10,25 +10,24 @@ fn apply(remedy: Remedy) {
 }
 
 pub view MastAdvice(mast: Piece) {
-  live all = remedies(work.plan, [mast], work.exposed)
-  live possible = @all.filter(remedy => remedy.height is not none)
-  live beyond = @all.filter(remedy => remedy.height is none).map(remedy => remedy.item.name)
+  live advice = advise_mast(work.plan, mast, work.exposed)
+  live beyond = @advice.beyond.map(item => item.name)
 
   <section id="advice" class="panel">
     <h2>"How much taller?"</h2>
-    if @possible.last() is some(largest) and largest.increase() is some(increase) {
+    if @advice.increase is some(increase) {
       <p class="answer">
         <strong>{signed(increase)}</strong>
-        " is the least that lets {mast.name} cover {share(@possible.size, @all.size)}."
+        " is the least that lets {mast.name} cover {share(@advice.possible.size, work.exposed.size)}."
       </p>
       <ul class="list">
-        for remedy in @possible key remedy.item.id {
+        for remedy in @advice.possible key remedy.item.id {
           <Choice title={remedy.item.name} remedy={remedy}/>
         }
       </ul>
-    } else if @all.is_empty() and work.has_doubts {
+    } else if work.exposed.is_empty() and work.has_doubts {
       <p>"No sample is exposed, but the sphere gets between them. Sample more finely first."</p>
-    } else if @all.is_empty() {
+    } else if work.exposed.is_empty() {
       <p>"Nothing is exposed, so {mast.name} is tall enough."</p>
     }
     if not @beyond.is_empty() {
@@ -44,8 +43,7 @@ fn share(covered: Int, exposed: Int) -> Text {
 }
 
 pub view ItemAdvice(item: Piece) {
-  live possible =
-    remedies(work.plan, work.masts, [item]).filter(remedy => remedy.height is not none)
+  live possible = advise_item(work.plan, item)
 
   <section id="advice" class="panel">
     <h2>"Which mast could cover it?"</h2>

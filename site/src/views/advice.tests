@@ -1,6 +1,6 @@
 import test_tabs { css, open_tab, role }
 import ../rules/yards { item, mast, yard }
-import ../steps { open_plan, text_of }
+import ../steps { enter, hold, open_plan, point, text_of }
 
 with test_tabs
 
@@ -32,4 +32,19 @@ test "an exposed item lists the masts that could cover it, and raising one does"
   tab.click("Raise M7 to cover T2")
   expect text_of(tab, "#verdict") == "Everything is protected"
   expect tab.is_visible("Nothing is exposed, so M7 is tall enough.")
+}
+
+// The far corner of T2 is 9.5 m from M1. Once M1 is 7.5 m further east it's 6.01 m away, and
+// √(h(50 − h)) has to exceed 21.01 m. That takes 11.45 m.
+test "the headline follows a dragged mast, and is just enough to protect everything" {
+  tab = open_plan(yard([mast(1, 30.0, 30.0, 8.0), item(2, 36.6, 34.7, 2.0, 2.0, 5.0)]))
+  hold(tab, 30.0, 30.0)
+  expect text_of(tab, ".answer strong") == "+12.1 m"
+  point(tab, 37.5, 30.0)
+  expect text_of(tab, ".answer") == "+3.5 m is the least that lets M1 cover all that's exposed."
+  tab.pointer_up()
+  enter(tab, "Top height", "11.4")
+  expect text_of(tab, "#verdict") == "1 item is exposed"
+  enter(tab, "Top height", "11.5")
+  expect text_of(tab, "#verdict") == "Everything is protected"
 }
