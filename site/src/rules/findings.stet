@@ -2,7 +2,7 @@
 import ./metres { Metres }
 import ./pieces { Height, Piece, max_height }
 import ./plans { Plan }
-import ./sampling { Block, Grid, all_protected, sample_count }
+import ./sampling { Block, Grid, Index, all_protected, sample_count }
 import ./space { Point }
 import ./sphere { Shield, is_exposed }
 import ./strike
@@ -47,18 +47,60 @@ pub fn assess(plan: Plan) -> List<Finding> {
       and finding.is_protected() == all_protected(plan.shield(), finding.grid, finding.grid.whole())
   }
 
+  claim every finding in result { lists_exposed_samples(plan.shield(), finding) }
+  claim every finding in result { is_marked_rightly(plan.shield(), finding) }
+  claim every finding in result {
+    is_greatest_safe(plan.shield(), finding.item, finding.safe_height)
+  }
+
   shield = plan.shield()
-  plan.equipment().map(item => {
-    grid = plan.grid(item)
-    exposed = sampling.exposed_blocks(shield, grid, grid.whole())
-    Finding {
-      item,
-      grid,
-      exposed,
-      safe_height: safe_height(shield, item),
-      is_touched_between_samples: exposed.is_empty() and strike.find(shield, grid.top) is not none,
+  plan.equipment().map(item => judge(shield, item, plan.grid(item)))
+}
+
+fn judge(shield: Shield, item: Piece, grid: Grid) -> Finding {
+  proved require grid.top == item.top_at(item.height)
+  claim result.item == item and result.grid == grid
+  claim result.is_protected() == all_protected(shield, grid, grid.whole())
+  claim lists_exposed_samples(shield, result)
+  claim is_marked_rightly(shield, result)
+  claim is_greatest_safe(shield, item, result.safe_height)
+
+  exposed = sampling.exposed_blocks(shield, grid, grid.whole())
+  Finding {
+    item,
+    grid,
+    exposed,
+    safe_height: safe_height(shield, item),
+    is_touched_between_samples: exposed.is_empty() and strike.find(shield, grid.top) is not none,
+  }
+}
+
+// Each exposed sample is in just one of the finding's blocks, and nothing else is in any.
+spec fn lists_exposed_samples(shield: Shield, finding: Finding) -> Bool {
+  every column: Index {
+    every row: Index {
+      finding.exposed.count(block => block.has(column, row))
+        == if finding.grid.whole().has(column, row)
+            and is_exposed(shield, finding.grid.sample(column, row)) {
+              1
+            } else {
+              0
+            }
     }
-  })
+  }
+}
+
+// An item has the mark if it passes though the sphere can touch its top, and only then.
+spec fn is_marked_rightly(shield: Shield, finding: Finding) -> Bool {
+  finding.is_touched_between_samples
+    == (finding.is_protected() and not is_safe_at(shield, finding.item, finding.item.height))
+}
+
+// The whole footprint is protected at each height up to this one, and at none above it.
+spec fn is_greatest_safe(shield: Shield, item: Piece, safe: Height?) -> Bool {
+  every height: Height {
+    is_safe_at(shield, item, height) == (safe is some(most) and height <= most)
+  }
 }
 
 spec fn is_safe_at(shield: Shield, item: Piece, height: Height) -> Bool {
@@ -68,12 +110,23 @@ spec fn is_safe_at(shield: Shield, item: Piece, height: Height) -> Bool {
 }
 
 fn safe_height(shield: Shield, item: Piece) -> Height? {
-  claim if result is some(height) { is_safe_at(shield, item, height) }
+  claim is_greatest_safe(shield, item, result)
 
   var safe: Height? = none
   var low = 0, high = max_height.units
   while low <= high {
+    invariant 0 <= low <= high + 1 <= max_height.units + 1
+    invariant if safe is some(most) { most.units == low - 1 } else { low == 0 }
+    invariant every height: Height {
+      if height.units < low { is_safe_at(shield, item, height) }
+    }
+
+    invariant every height: Height {
+      if height.units > high { not is_safe_at(shield, item, height) }
+    }
+
     middle: Height = Metres.units((low + high) / 2)
+    proof lower_is_safe_too(shield, item, middle)
     if strike.find(shield, item.top_at(middle)) is none {
       safe = middle
       low = middle.units + 1
@@ -83,4 +136,30 @@ fn safe_height(shield: Shield, item: Piece) -> Height? {
   }
 
   safe
+}
+
+// This is why one trial settles every height below it, or every height above it.
+proof fn lower_is_safe_too(shield: Shield, item: Piece, height: Height) {
+  claim every other: Height {
+    if other <= height and is_safe_at(shield, item, height) { is_safe_at(shield, item, other) }
+  } by {
+    lowering_keeps_safe(shield, item, other, height)
+  }
+
+  claim every other: Height {
+    if other >= height and is_safe_at(shield, item, other) { is_safe_at(shield, item, height) }
+  } by {
+    lowering_keeps_safe(shield, item, height, other)
+  }
+}
+
+proof fn lowering_keeps_safe(shield: Shield, item: Piece, lower: Height, higher: Height) {
+  require lower <= higher and is_safe_at(shield, item, higher)
+  claim is_safe_at(shield, item, lower)
+
+  prove every point: Point {
+    if item.top_at(lower).has(point) { not is_exposed(shield, point) }
+  } by {
+    sphere.exposure_reaches_up(shield, point, Point { ..point, z: item.top_at(higher).height })
+  }
 }

@@ -43,3 +43,33 @@ pub proof fn protection_only_grows(weaker: Shield, stronger: Shield, point: Poin
   require includes(stronger, weaker)
   claim if not is_exposed(weaker, point) { not is_exposed(stronger, point) }
 }
+
+// Whatever is above an exposed point is exposed too, since the sphere can always be lifted.
+pub proof fn exposure_reaches_up(shield: Shield, point: Point, above: Point) {
+  require above.x == point.x and above.y == point.y and above.z >= point.z
+  claim if is_exposed(shield, point) { is_exposed(shield, above) }
+
+  prove every centre: Point {
+    if fits(shield, centre) and touches(shield.radius, centre, point) { is_exposed(shield, above) }
+  } by {
+    lifted = Point { ..centre, z: max(centre.z, above.z) }
+    lifting_fits(shield, centre, lifted)
+    square_grows(lifted.z - above.z, centre.z - point.z)
+    prove touches(shield.radius, lifted, above)
+  }
+}
+
+proof fn lifting_fits(shield: Shield, centre: Point, lifted: Point) {
+  require fits(shield, centre)
+  require lifted.x == centre.x and lifted.y == centre.y and lifted.z >= centre.z
+  claim fits(shield, lifted)
+
+  prove every tip in shield.tips { clears(shield.radius, lifted, tip) } by {
+    square_grows(max(centre.z - tip.z, 0), max(lifted.z - tip.z, 0))
+  }
+}
+
+pub proof fn square_grows(smaller: Int, larger: Int) {
+  require smaller.abs() <= larger.abs()
+  claim square(smaller) <= square(larger)
+}

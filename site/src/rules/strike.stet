@@ -1,7 +1,7 @@
 // Looks for a place where the sphere touches a flat top. There are billions of places to try, so
 // the search rules out whole patches of them at once, and halves any patch that it can't rule out.
 import ./space { Area, Coordinate, Point, Span }
-import ./sphere { Radius, Shield, clears, fits, is_exposed, square, touches }
+import ./sphere { Radius, Shield, clears, fits, is_exposed, square, square_grows, touches }
 
 pub type Height = Int where 0 <= it <= 100_000
 
@@ -134,11 +134,6 @@ fn lowest_rest_on(radius: Radius, tip: Point, patch: Area) -> Int {
 }
 
 // The rest of this file is the proof of the search, and never runs.
-proof fn square_grows(smaller: Int, larger: Int) {
-  require smaller.abs() <= larger.abs()
-  claim square(smaller) <= square(larger)
-}
-
 proof fn root_grows(smaller: Int, larger: Int) {
   claim square(smaller) >= 0
   claim if square(smaller) < square(larger) { smaller.abs() < larger.abs() }
