@@ -2,7 +2,7 @@
 import ./metres { Metres }
 import ./pieces { Height, Piece, max_height }
 import ./plans { Plan }
-import ./sampling { Block, Grid, Index, all_protected, sample_count }
+import ./sampling { Block, Grid, Index, all_protected, exposed_in, sample_count }
 import ./space { Point }
 import ./sphere { Shield, is_exposed }
 import ./strike
@@ -48,6 +48,10 @@ pub fn assess(plan: Plan) -> List<Finding> {
   }
 
   claim every finding in result { lists_exposed_samples(plan.shield(), finding) }
+  claim every finding in result {
+    finding.exposed_samples() == exposed_in(plan.shield(), finding.grid, finding.grid.whole())
+  }
+
   claim every finding in result { is_marked_rightly(plan.shield(), finding) }
   claim every finding in result {
     is_greatest_safe(plan.shield(), finding.item, finding.safe_height)
@@ -62,6 +66,7 @@ fn judge(shield: Shield, item: Piece, grid: Grid) -> Finding {
   claim result.item == item and result.grid == grid
   claim result.is_protected() == all_protected(shield, grid, grid.whole())
   claim lists_exposed_samples(shield, result)
+  claim result.exposed_samples() == exposed_in(shield, grid, grid.whole())
   claim is_marked_rightly(shield, result)
   claim is_greatest_safe(shield, item, result.safe_height)
 

@@ -4,6 +4,8 @@ import ./space { Area, Coordinate, Point, Span }
 import ./sphere { Radius, Shield, fits, is_exposed, square, touches }
 import ./strike { Top }
 
+part proofs/counting
+
 // The longest span has this many steps at the finest spacing.
 const max_index = 40_000
 
@@ -68,9 +70,32 @@ pub spec fn all_protected(shield: Shield, grid: Grid, block: Block) -> Bool {
   }
 }
 
+// How many of the block's samples are exposed, counting them one by one.
+pub spec fn exposed_in(shield: Shield, grid: Grid, block: Block) -> Int {
+  in_columns(shield, grid, block.xs.low, block.xs.high, block.ys.low, block.ys.high)
+}
+
+spec fn in_columns(
+  shield: Shield,
+  grid: Grid,
+  west: Index,
+  east: Index,
+  north: Index,
+  south: Index,
+) -> Int {
+  in_column(shield, grid, east, north, south)
+    + if east > west { in_columns(shield, grid, west, east - 1, north, south) } else { 0 }
+}
+
+spec fn in_column(shield: Shield, grid: Grid, column: Index, north: Index, south: Index) -> Int {
+  Int(is_exposed(shield, grid.sample(column, south)))
+    + if south > north { in_column(shield, grid, column, north, south - 1) } else { 0 }
+}
+
 // Each exposed sample of the block is in just one of the blocks returned, and no protected one is.
 export fn exposed_blocks(shield: Shield, grid: Grid, block: Block) -> List<Block> {
   claim result.is_empty() == all_protected(shield, grid, block)
+  claim result.sum(sample_count) == exposed_in(shield, grid, block)
   claim every column: Index {
     every row: Index {
       result.count(found => found.has(column, row))
@@ -89,6 +114,7 @@ export fn exposed_blocks(shield: Shield, grid: Grid, block: Block) -> List<Block
 fn subdivide(shield: Shield, grid: Grid, block: Block, known: Point?) -> List<Block> {
   proved require if known is some(centre) { fits(shield, centre) }
   claim result.is_empty() == all_protected(shield, grid, block)
+  claim result.sum(sample_count) == exposed_in(shield, grid, block)
   claim every column: Index {
     every row: Index {
       result.count(found => found.has(column, row))
@@ -100,6 +126,7 @@ fn subdivide(shield: Shield, grid: Grid, block: Block, known: Point?) -> List<Bl
     }
   }
 
+  proof count_if_alike(shield, grid, block)
   part = grid.part(block)
   centre = if known is some(nearby) and strike.reaches(shield.radius, nearby, part) {
     nearby
@@ -110,6 +137,7 @@ fn subdivide(shield: Shield, grid: Grid, block: Block, known: Point?) -> List<Bl
   if block.is_single() or strike.engulfs(shield.radius, centre, part) { return [block] }
 
   (one, other) = block.halves()
+  proof halves_add_up(shield, grid, block)
   subdivide(shield, grid, one, centre) + subdivide(shield, grid, other, centre)
 }
 
