@@ -59,18 +59,35 @@ fn span_around(middle: Position, extent: Extent) -> Span {
 }
 
 pub fn Piece.footprint(self) -> Area {
+  // A length's units are tenths of a metre, so each is 100 mm.
+  claim result.xs.low == 100 * @x.units - 50 * @width.units
+    and result.xs.length() == 100 * @width.units
+  claim result.ys.low == 100 * @y.units - 50 * @depth.units
+    and result.ys.length() == 100 * @depth.units
+
   Area { xs: span_around(@x, @width), ys: span_around(@y, @depth) }
 }
 
 pub fn Piece.top_at(self, height: Height) -> Top {
+  claim result.area == @footprint() and result.height == 100 * height.units
+
   Top { area: @footprint(), height: millimetres(height) }
 }
 
 pub fn Piece.tip(self) -> Point {
+  claim result.x == 100 * @x.units
+    and result.y == 100 * @y.units
+    and result.z == 100 * @height.units
+
   Point { x: millimetres(@x), y: millimetres(@y), z: millimetres(@height) }
 }
 
 // A mast's footing needs clear ground. Other things may cross, as a busbar does over a road.
 pub fn clash(one: Piece, other: Piece) -> Bool {
+  claim result
+    == ((one.kind == :mast or other.kind == :mast)
+      and 2 * (one.x.units - other.x.units).abs() < one.width.units + other.width.units
+      and 2 * (one.y.units - other.y.units).abs() < one.depth.units + other.depth.units)
+
   (one.kind == :mast or other.kind == :mast) and one.footprint().overlaps(other.footprint())
 }

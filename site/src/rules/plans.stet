@@ -21,6 +21,11 @@ pub Site is Json
 pub type Refusal = outside(name: Text) | blocked(by_name: Text)
 
 pub fn Site.holds(self, piece: Piece) -> Bool {
+  // Its centre is at least half its size from each fence.
+  claim result
+    == (piece.width.units <= 2 * min(piece.x.units, @width.units - piece.x.units)
+      and piece.depth.units <= 2 * min(piece.y.units, @depth.units - piece.y.units))
+
   area = piece.footprint()
   area.xs.low >= 0
     and area.xs.high <= millimetres(@width)
@@ -78,6 +83,7 @@ pub fn Plan.unused_name(self, kind: Kind) -> Name {
 
 // Only masts hold the sphere off. Equipment is never counted on to shelter other equipment.
 pub fn Plan.shield(self) -> Shield {
+  claim result.radius == 100 * @radius.units
   claim every tip in result.tips {
     any piece in @pieces { piece.kind == :mast and piece.tip() == tip }
   }
@@ -88,6 +94,9 @@ pub fn Plan.shield(self) -> Shield {
 }
 
 pub fn Plan.grid(self, item: Piece) -> Grid {
+  claim result.top.area == item.footprint() and result.top.height == 100 * item.height.units
+  claim result.spacing == 100 * @spacing.units
+
   Grid { top: item.top_at(item.height), spacing: millimetres(@spacing) }
 }
 

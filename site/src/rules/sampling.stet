@@ -47,6 +47,38 @@ pub fn Grid.sample(self, column: Index, row: Index) -> Point {
   }
 }
 
+// The same goes for a whole top. Every sample is on it, its corners are samples, and no point of
+// it is more than half the spacing from a sample, either way.
+pub proof fn samples_cover_the_top(grid: Grid, point: Point) {
+  require grid.top.has(point)
+  claim every column: Index {
+    every row: Index { grid.top.has(grid.sample(column, row)) }
+  }
+
+  claim grid.part(grid.whole()) == grid.top
+  claim any column: Index {
+    any row: Index {
+      grid.whole().has(column, row) and is_beside(grid.sample(column, row), point, grid.spacing)
+    }
+  }
+
+  column = nearest_index(grid.top.area.xs, grid.spacing, point.x)
+  row = nearest_index(grid.top.area.ys, grid.spacing, point.y)
+  prove grid.whole().has(column, row) and is_beside(grid.sample(column, row), point, grid.spacing)
+}
+
+spec fn is_beside(sample: Point, point: Point, spacing: Spacing) -> Bool {
+  2 * (sample.x - point.x).abs() <= spacing and 2 * (sample.y - point.y).abs() <= spacing
+}
+
+spec fn nearest_index(side: Span, spacing: Spacing, at: Coordinate) -> Index {
+  require side.has(at)
+  claim indexes(side, spacing).has(result)
+    and 2 * (place(side, spacing, result) - at).abs() <= spacing
+
+  (at - side.low + spacing / 2) / spacing
+}
+
 pub fn sample_count(block: Block) -> Int { (block.xs.length() + 1) * (block.ys.length() + 1) }
 
 // The part of the top that has the block's outermost samples on its edges.
