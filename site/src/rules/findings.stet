@@ -57,6 +57,7 @@ pub fn assess(plan: Plan) -> List<Finding> {
     is_greatest_safe(plan.shield(), finding.item, finding.safe_height)
   }
 
+  prove every item in plan.equipment() { plan.equipment().count(it => it.id == item.id) == 1 }
   shield = plan.shield()
   plan.equipment().map(item => judge(shield, item, plan.grid(item)))
 }
@@ -108,7 +109,7 @@ spec fn is_greatest_safe(shield: Shield, item: Piece, safe: Height?) -> Bool {
   }
 }
 
-spec fn is_safe_at(shield: Shield, item: Piece, height: Height) -> Bool {
+pub spec fn is_safe_at(shield: Shield, item: Piece, height: Height) -> Bool {
   every point: Point {
     if item.top_at(height).has(point) { not is_exposed(shield, point) }
   }

@@ -102,6 +102,7 @@ pub fn Plan.grid(self, item: Piece) -> Grid {
 
 // The sphere touches none of the item's samples.
 pub spec fn protects(plan: Plan, item: Piece) -> Bool {
+  opaque
   all_protected(plan.shield(), plan.grid(item), plan.grid(item).whole())
 }
 

@@ -1,5 +1,7 @@
 // How much taller one mast has to be to protect an exposed item.
+import ./findings { assess }
 import ./metres { Metres }
+import ./outcomes { exposed_items }
 import ./pieces { Height, Id, Piece, max_height }
 import ./plans { Plan, protects }
 import ./sampling { Index, all_protected }
@@ -90,6 +92,33 @@ pub fn advise_mast(plan: Plan, mast: Piece, items: [Piece]) -> Advice {
   }
 
   Advice { increase: possible.last()?.increase(), possible, beyond }
+}
+
+// The harm that the advice mustn't do. If it's said to cover all that's exposed, then taking it
+// leaves no item on the site exposed.
+pub proof fn taking_the_advice_protects_all(plan: Plan, mast: Piece, height: Height) {
+  spec advice = advise_mast(plan, mast, exposed_items(assess(plan)))
+
+  require has_mast(plan, mast)
+  require advice.beyond.is_empty()
+    and advice.increase is some(increase)
+    and height.units == mast.height.units + increase.units
+
+  claim every item in raised(plan, mast, height).equipment() {
+    protects(raised(plan, mast, height), item)
+  } by {
+    outcomes.just_the_exposed_are_listed(plan)
+    prove every remedy in advice.possible { protects(raised(plan, mast, height), remedy.item) }
+    raising_exposes_nothing(plan, mast, height, item)
+    prove protects(plan, item) or exposed_items(assess(plan)).has(item)
+    prove protects(plan, item) or advice.possible.any(it => it.item == item)
+  }
+}
+
+proof fn raising_exposes_nothing(plan: Plan, mast: Piece, height: Height, item: Piece) {
+  require has_mast(plan, mast) and height >= mast.height
+  claim if protects(plan, item) { protects(raised(plan, mast, height), item) }
+  claim if raised(plan, mast, height).equipment().has(item) { plan.equipment().has(item) }
 }
 
 // The masts that could cover the item, with the smallest increase first.

@@ -6,6 +6,7 @@ import ../geometry/canopy { Canopy }
 import ../geometry/sections { Cut }
 import ../rules/example
 import ../rules/findings { Finding, assess }
+import ../rules/outcomes
 import ../rules/pieces { Piece }
 import ../rules/plans { Plan }
 import ../rules/projects { Project }
@@ -22,8 +23,8 @@ pub live plan = @project.plan
 pub live masts = @plan.masts()
 live radius = @plan.radius
 pub live found = assess(@plan)
-pub live exposed = @found.filter(it => not it.is_protected()).map(it => it.item)
-pub live has_doubts = @found.any(it => it.is_touched_between_samples)
+pub live exposed = outcomes.exposed_items(@found)
+pub live has_doubts = outcomes.has_doubts(@found)
 pub live cover = Canopy(@masts, @radius)
 live line = @project.line
 pub live cut = Cut(@line)

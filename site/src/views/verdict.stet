@@ -1,18 +1,9 @@
 // The verdict on the whole site.
 import icons { Icon }
+import ../rules/outcomes { Outcome }
 import ../state/work
 
-type Outcome = bare | unsafe | doubtful | safe
-
-live outcome: Outcome = if work.found.is_empty() {
-  :bare
-} else if not work.exposed.is_empty() {
-  :unsafe
-} else if work.has_doubts {
-  :doubtful
-} else {
-  :safe
-}
+live outcome = outcomes.outcome(work.found)
 
 table icon_for(of: Outcome) -> icons.Drawing {
   :bare     => icons.land_plot
