@@ -1,4 +1,5 @@
 import ../rules/findings { assess }
+import ../rules/metres { Metres }
 import ../rules/yards { one_mast_yard }
 
 // This runs back through T3's far corner to M1 and beyond, on a 3-4-5 slope.
@@ -19,4 +20,26 @@ test "the profile reaches the tip of a mast that's on the line" {
   peak = slanting().profile(Canopy(plan.masts(), plan.radius)).max_by(it => it.y)
     else panic("it's empty")
   expect peak.x.is_near(20.0, 0.001) and peak.y.is_near(18.0, 0.001)
+}
+
+type Near = Metres where 0.0 <= it <= 12.0
+
+test "a line in any direction is cut just where it's inside a box" (
+  from: (Near, Near),
+  to: (Near, Near),
+) {
+  if from == to { return }
+  line = Line { from: Spot { x: from.0, y: from.1 }, to: Spot { x: to.0, y: to.1 } }
+  box = Rectangle { west: 2.0, north: 1.0, east: 9.0, south: 5.0 }
+  stretch = Cut(line).through(box)
+  run = place_of(line.to) - place_of(line.from)
+  for i in 1..50 {
+    moved = run * (F64(i) / 50.0)
+    at = place_of(line.from) + moved
+    if stretch is some(inside) and inside.from <= moved.length() <= inside.to {
+      expect box.distance_to(at) < 0.001
+    } else {
+      expect box.grown(-0.001).distance_to(at) > 0.0
+    }
+  }
 }

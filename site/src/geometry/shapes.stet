@@ -20,19 +20,7 @@ pub fn outline(piece: Piece) -> Rectangle { rectangle(piece.footprint()) }
 
 // Each exposed sample shades the top around it, half way to its neighbours.
 pub fn shading(finding: Finding) -> List<Rectangle> {
-  top = outline(finding.item)
-  finding.exposed.map(block => {
-    rectangle(finding.grid.part(block).area.widened(finding.grid.spacing / 2)).within(top)
-  })
-}
-
-fn Rectangle.within(self, bounds: Rectangle) -> Rectangle {
-  Rectangle {
-    west: max(@west, bounds.west),
-    north: max(@north, bounds.north),
-    east: min(@east, bounds.east),
-    south: min(@south, bounds.south),
-  }
+  finding.exposed.map(block => rectangle(finding.grid.surroundings(block)))
 }
 
 pub fn Rectangle.distance_to(self, at: Vector) -> F64 {

@@ -94,6 +94,39 @@ pub fn Grid.part(self, block: Block) -> Top {
   Top { area, height: @top.height }
 }
 
+// The top around the block's samples, half way to their neighbours. The last column and the last
+// row may be nearer than the spacing.
+pub fn Grid.surroundings(self, block: Block) -> Area {
+  claim @top.area.has(result.xs.low, result.ys.low)
+    and @top.area.has(result.xs.high, result.ys.high)
+  claim every column: Index {
+    every row: Index {
+      if @whole().has(column, row) and @whole().has(block.xs.high, block.ys.high) {
+        result.has(@sample(column, row).x, @sample(column, row).y) == block.has(column, row)
+      }
+    }
+  }
+
+  Area {
+    xs: around(@top.area.xs, @spacing, block.xs.low, block.xs.high),
+    ys: around(@top.area.ys, @spacing, block.ys.low, block.ys.high),
+  }
+}
+
+fn around(side: Span, spacing: Spacing, first: Index, last: Index) -> Span {
+  require first <= last
+  claim side.has(result.low) and side.has(result.high)
+  claim every index: Index {
+    if indexes(side, spacing).has(index) and indexes(side, spacing).has(last) {
+      result.has(place(side, spacing, index)) == (first <= index <= last)
+    }
+  }
+
+  (low, high) = (place(side, spacing, first), place(side, spacing, last))
+  (previous, next) = (place(side, spacing, max(first - 1, 0)), min(high + spacing, side.high))
+  Span { low: low - (low - previous) / 2, high: high + (next - high) / 2 }
+}
+
 pub spec fn all_protected(shield: Shield, grid: Grid, block: Block) -> Bool {
   every column: Index {
     every row: Index {

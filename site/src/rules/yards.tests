@@ -37,3 +37,13 @@ pub fn one_mast_yard() -> Plan {
     item(4, 90.0, 30.0, 2.0, 2.0, 3.0),
   ])
 }
+
+// The sphere sags to 13 m at the middle of T5, whose only samples are its corners.
+pub fn coarsely_sampled_yard() -> Plan {
+  var plan = yard([
+    mast(1, 35.0, 30.0, 18.0), mast(2, 65.0, 30.0, 18.0), mast(3, 50.0, 15.0, 18.0),
+    mast(4, 50.0, 45.0, 18.0), item(5, 50.0, 30.0, 5.0, 5.0, 13.1),
+  ])
+  plan.spacing = 5.0
+  plan
+}

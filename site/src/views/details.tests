@@ -1,5 +1,5 @@
 import test_tabs { css, role }
-import ../rules/yards { item, one_mast_yard, yard }
+import ../rules/yards { coarsely_sampled_yard, item, one_mast_yard, yard }
 import ../steps { enter, open_plan, pick, saved, saved_place, schedule_rows, text_of }
 
 with test_tabs
@@ -29,6 +29,14 @@ test "an item's result follows its height" {
   expect text_of(tab, "#result h2") == "Protected"
   enter(tab, "Top height", "4.3")
   expect text_of(tab, "#result h2") == "Exposed"
+}
+
+test "an item's result says if it's touched between samples" {
+  tab = open_plan(coarsely_sampled_yard())
+  tab.click(role(:button, "T5"))
+  expect text_of(tab, "#result p")
+    == "The sphere touches none of its 4 top samples, taken every 5.0 m. | "
+      + "But it does touch the top between them. | Its whole footprint is protected up to 12.9 m."
 }
 
 test "an entry that would break the plan is turned down, with the reason" {

@@ -1,6 +1,6 @@
 import csv
 import test_tabs { BrowserTab, css }
-import ../rules/yards { one_mast_yard }
+import ../rules/yards { coarsely_sampled_yard, one_mast_yard }
 import ../steps { open_plan, saved, text_of }
 
 with test_tabs
@@ -58,5 +58,14 @@ test "the spreadsheet has each item once" {
     "T2,Transformer,5.0,Protected,0,21,3.7,1.0,25.0,",
     "T3,Transformer,5.0,Exposed,3,9,-0.8,1.0,25.0,",
     "T4,Transformer,3.0,Exposed,9,9,,1.0,25.0,",
+  ]
+}
+
+test "the spreadsheet names its columns, and notes a touch between samples" {
+  rows = csv.rows(report.schedule(coarsely_sampled_yard()), ',')
+  expect rows.map(cells => cells.join(",")) == [
+    "Item,Kind,Height (m),Verdict,Exposed samples,Samples,Margin (m),Sampling distance (m),"
+      + "Sphere radius (m),Note",
+    "T5,Transformer,13.1,Protected,0,4,-0.2,5.0,25.0,Touched between samples",
   ]
 }

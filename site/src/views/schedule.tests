@@ -1,4 +1,5 @@
 import test_tabs { css, role }
+import ../rules/pieces { Piece }
 import ../rules/yards { item, mast, one_mast_yard, yard }
 import ../steps { enter, open_plan, schedule_rows, text_of }
 
@@ -17,6 +18,21 @@ test "each item is listed once, with the exposed ones first" {
   expect tab.value("Sphere radius") == "45.0"
   expect schedule_rows(tab)[2] == "T3, 5.0 m, +3.2 m, Protected"
   expect text_of(tab, "#verdict") == "1 item is exposed"
+}
+
+test "each protection level has the standard's radius" {
+  tab = open_plan(one_mast_yard())
+  for (level, radius) in [("I", "20.0"), ("II", "30.0"), ("III", "45.0"), ("IV", "60.0")] {
+    tab.click("Level {level}")
+    expect tab.value("Sphere radius") == radius
+  }
+}
+
+test "two items with the same name and place are each listed and counted" {
+  twin = item(1, 50.0, 30.0, 2.0, 2.0, 5.0)
+  tab = open_plan(yard([twin, Piece { ..twin, id: 2 }]))
+  expect schedule_rows(tab) == ["T1, 5.0 m, none, Exposed", "T1, 5.0 m, none, Exposed"]
+  expect text_of(tab, "#verdict") == "2 items are exposed"
 }
 
 test "a pass that depends on coarse sampling is marked" {

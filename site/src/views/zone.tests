@@ -18,3 +18,12 @@ test "the zone is drawn at the selected item's height, or at the slider's" {
   tab.type("Height of the protected zone", "1")
   expect mask_path(tab, "black").contains("M47 30a7 7 ")
 }
+
+// This sphere stands off √(18 × 72) = 36 m, so 9 m from the mast it's 45 − √(45² − 27²) = 9 m up.
+test "the zone and the section follow the protection level" {
+  tab = open_plan(one_mast_yard())
+  tab.click("Level III")
+  expect mask_path(tab, "white") == "M-6 30a36 36 0 1 0 72 0a36 36 0 1 0 -72 0"
+  tab.type("Distance along the section", "39")
+  expect text_of(tab, "#readout b") == "9.0 m"
+}
