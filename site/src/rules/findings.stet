@@ -154,8 +154,6 @@ proof fn lower_is_safe_too(shield: Shield, item: Piece, height: Height) {
 
   claim every other: Height {
     if other >= height and is_safe_at(shield, item, other) { is_safe_at(shield, item, height) }
-  } by {
-    lowering_keeps_safe(shield, item, height, other)
   }
 }
 

@@ -152,6 +152,7 @@ pub fn Plan.put(edit self, piece: Piece) {
     @pieces.push(piece)
   }
 
+  // Either way, each mast is still where it was, and at least as tall.
   prove if (old self).get(piece.id) is none or any mast in old @pieces { is_raised(mast, piece) } {
     keeps_masts(old self, self)
   }

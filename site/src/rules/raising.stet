@@ -252,11 +252,6 @@ proof fn raising_keeps_cover(plan: Plan, mast_id: Id, lower: Height, higher: Hei
   claim covers(plan, mast_id, higher, item)
 
   (weaker, stronger) = (shield_with(plan, mast_id, lower), shield_with(plan, mast_id, higher))
-  prove every i in 0..weaker.tips.size {
-    stronger.tips[i].x == weaker.tips[i].x
-      and stronger.tips[i].y == weaker.tips[i].y
-      and stronger.tips[i].z >= weaker.tips[i].z
-  }
 
   prove every point: Point {
     if is_exposed(stronger, point) { is_exposed(weaker, point) }

@@ -55,7 +55,6 @@ pub proof fn exposure_reaches_up(shield: Shield, point: Point, above: Point) {
     lifted = Point { ..centre, z: max(centre.z, above.z) }
     lifting_fits(shield, centre, lifted)
     square_grows(lifted.z - above.z, centre.z - point.z)
-    prove touches(shield.radius, lifted, above)
   }
 }
 
@@ -63,10 +62,6 @@ proof fn lifting_fits(shield: Shield, centre: Point, lifted: Point) {
   require fits(shield, centre)
   require lifted.x == centre.x and lifted.y == centre.y and lifted.z >= centre.z
   claim fits(shield, lifted)
-
-  prove every tip in shield.tips { clears(shield.radius, lifted, tip) } by {
-    square_grows(max(centre.z - tip.z, 0), max(lifted.z - tip.z, 0))
-  }
 }
 
 pub proof fn square_grows(smaller: Int, larger: Int) {

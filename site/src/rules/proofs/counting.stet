@@ -19,6 +19,7 @@ proof fn count_if_alike(shield: Shield, grid: Grid, block: Block) {
     columns_alike(shield, grid, block, block.xs.high, false)
   }
 
+  // This is why a block that one sphere engulfs can be counted by its area.
   if all_are(shield, grid, block, true) { columns_alike(shield, grid, block, block.xs.high, true) }
 }
 
