@@ -24,25 +24,49 @@ It's a planning aid. The ground is level, and shield wires, clearances and earth
 - **An open question:** should an item pass if the sphere touches it only *between* samples? It does, since the brief goes by samples. But it's marked "Protected*", and the headline asks for finer sampling. An increase is also found by samples, so it can leave that mark.
 - Only masts and the ground hold the sphere off. Equipment never shelters other equipment, and a graze counts as a touch. A mast is a vertical line, which the sphere can also lean on from the side.
 - Equipment is a box that's square to the fence, and its footprint is its foundation. Equipment and roads may cross each other. A mast needs a clear footing of 2 m by 2 m.
+- If an end of the section's line is outside the fence, because the site shrank or a file says so, the line goes back to the middle of the site. The plan is kept.
 - Lengths go in steps of 0.1 m, and drags in steps of 0.5 m. Masts go up to 60 m, and a site up to 300 m a side and 200 pieces. With that many, and half of them exposed, each move takes about half a second.
 
 ## What's proved
 
-A point is *exposed* if a sphere can touch it without entering the ground or a mast. That covers every sphere whose centre is on a whole millimetre ([sphere.stet](site/src/rules/sphere.stet)). The proofs are about calls that return.
+A point is *exposed* if a sphere can touch it without entering the ground or a mast ([sphere.stet](site/src/rules/sphere.stet)).
 
-- **Adding a mast never exposes a point that was protected.** Nor does raising one.
-- **An item passes when all its sampled top points are protected, and only then.** Samples reach the top's edges, and neighbours in a row or a column are at most the sampling distance apart.
+**The plan**
+
+- **Adding a mast never exposes a point that was protected.** Nor does raising one, which is never refused up to 60 m.
+- No mast stands on a road, a foundation or another mast's footing. Every piece is inside the fence, and so are both ends of the section's line.
+
+**The verdicts**
+
+- **An item passes when all its sampled top points are protected, and only then.** Samples reach the top's edges, and no point of it is more than half the sampling distance from one, either west to east or north to south.
 - **Every item gets exactly one verdict,** protected or exposed.
-- If an item passes without the * mark, no point of its top is exposed, even between samples.
-- The height that's found for a mast covers the item, and no smaller increase does. If none is found, no height up to 60 m does.
-- An item's whole footprint is protected at the height that its margin comes from.
-- No mast stands on a road, a foundation or another mast's footing, and everything is inside the fence. A file is checked for that as it's opened.
+- An item's count of exposed samples is exact. The patches to shade take in just those samples.
+- An item has the * mark if it passes though some point of its top is exposed, and only then.
+- The height that a margin comes from is the greatest at which the item's whole footprint is protected. There's none only if the ground there is exposed.
+- The site's verdict is "Everything is protected" if it has equipment and no point of any top is exposed, and only then. The items that it counts as exposed are just those that fail.
+
+**How much taller**
+
+- Putting a mast in the plan at the height that's found makes the item pass, and no smaller increase does. If none is found, no height up to 60 m does.
+- A mast's headline figure is the least increase that covers, at once, all the exposed items that it can cover. If that's all of them, every item on the site then passes.
+- A mast's advice leaves out no exposed item, and an item's leaves out no mast that could cover it. Both have the smallest increase first.
+
+**Where the proofs stop**
+
+- They cover points and spheres' centres on whole millimetres, and heights in steps of 0.1 m. They take the meaning of *exposed* as given, and tests compare it with the textbook's figures.
+- They're about calls that return, so they don't rule out a panic or a slow search.
+- They end at the values that rules/ gives the page. They don't cover what the page passes in, or what it does with the answers.
+
+## What's checked as it runs
+
+- A file or a saved plan is checked as it's read. It's refused if a number is out of range, an id is repeated, a piece is outside the fence or a mast's footing isn't clear.
+- Advice for a mast is only worked out if that mast is in the plan as it stands.
 
 ## What's only tested
 
-- All that the page shows and does: the table, the counts, the shading, **that the sampling distance is shown**, dragging, Undo, saving and files. Page tests read back figures and drawings, and compare them with answers worked out by hand.
-- That the margin is the greatest possible, that the increases are listed in order, and that Raise puts the right height in the plan.
-- The protected zone, the section and the 3D net. They come from a quicker method in floating point, which no verdict depends on. On generated layouts under a 25 m sphere, its heights agree with the proved search to within 5 cm.
+- All that the page shows and does: the table, the figures, drawing the shaded patches, **that the sampling distance is shown**, each level's radius, dragging, Undo, saving and files. Page tests read back figures and drawings, and compare them with answers worked out by hand.
+- The subtractions that turn a proved height into a margin or a listed increase, and that the Raise button passes on that height.
+- The protected zone, the section and the 3D net. They come from a quicker method in floating point, which no verdict depends on. On generated layouts, its heights agree with the proved search to within 5 cm. Those have up to eight masts of up to 60 m, scattered or in a ring, at all four levels and under spheres of 10 m and 100 m. If a mast is as tall as the radius, the sphere leaves a sheer wall beside it, so the two may also be 5 mm apart on the plan.
 
 ## The code
 
