@@ -32,3 +32,11 @@ test "a touch that falls between coarse samples is pointed out, and finer sample
   plan.spacing = 0.5
   expect not assess(plan)[0].is_protected()
 }
+
+test "a large top that's far from any mast is judged and shaded in a few patches" {
+  var plan = yard([mast(1, 5.0, 5.0, 18.0), item(2, 60.0, 30.0, 30.0, 20.0, 8.0)])
+  plan.spacing = 0.1
+  finding = assess(plan)[0]
+  expect finding.exposed_samples() == 301 * 201
+  expect finding.exposed.size <= 10
+}
