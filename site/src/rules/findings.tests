@@ -1,3 +1,4 @@
+import random
 import ./yards { item, mast, one_mast_yard, yard }
 
 test "each item gets a verdict, a count of samples and a margin" {
@@ -39,4 +40,22 @@ test "a large top that's far from any mast is judged and shaded in a few patches
   finding = assess(plan)[0]
   expect finding.exposed_samples() == 301 * 201
   expect finding.exposed.size <= 10
+}
+
+// Only the edge of what's exposed has to be followed sample by sample. Each mast adds at most about
+// four sides' worth of edge, and halving leaves a few patches beside each sample of it.
+test "the patches grow with a top's sides, and not with its area" (seed: u64) {
+  var rng = random.new(seed)
+  side = Metres.units(200 + rng.below(200))
+  height = Metres.units([0, 1, rng.below(150), rng.below(601)][rng.below(4)])
+  var plan = yard([item(1, 50.0, 30.0, side, side, height)])
+  plan.radius = Metres.units(100 + rng.below(901))
+  plan.spacing = 0.1
+  for id in 2..2 + rng.below(5) {
+    (x, y) = (Metres.units(200 + rng.below(600)), Metres.units(10 + rng.below(580)))
+    piece = mast(id, x, y, Metres.units(rng.below(601)))
+    if plan.objection(piece) is none { plan.put(piece) }
+  }
+
+  expect assess(plan)[0].exposed.size <= 1 + 20 * side.units * plan.masts().size
 }
