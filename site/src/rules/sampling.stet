@@ -175,7 +175,7 @@ export fn exposed_blocks(shield: Shield, grid: Grid, block: Block) -> List<Block
   subdivide(shield, grid, block, none)
 }
 
-// `known` is a sphere that was found nearby, which saves a search if it reaches this block too.
+// `known` is a sphere that was found nearby, which saves a search if it takes in this whole block.
 fn subdivide(shield: Shield, grid: Grid, block: Block, known: Point?) -> List<Block> {
   proved require if known is some(centre) { fits(shield, centre) }
   claim result.is_empty() == all_protected(shield, grid, block)
@@ -193,12 +193,10 @@ fn subdivide(shield: Shield, grid: Grid, block: Block, known: Point?) -> List<Bl
 
   proof count_if_alike(shield, grid, block)
   part = grid.part(block)
-  centre = if known is some(nearby) and strike.reaches(shield.radius, nearby, part) {
-    nearby
-  } else {
-    strike.find(shield, part) else return []
-  }
+  if known is some(nearby) and strike.engulfs(shield.radius, nearby, part) { return [block] }
+  if strike.is_in_the_open(shield, part) { return [block] }
 
+  centre = strike.find(shield, part) else return []
   if block.is_single() or strike.engulfs(shield.radius, centre, part) { return [block] }
 
   (one, other) = block.halves()

@@ -40,13 +40,22 @@ pub fn find(shield: Shield, top: Top) -> Point? {
   search(shield, top, patch, deepest_dip(shield, top, patch))
 }
 
-// Whether this one sphere reaches any point of the top.
-pub fn reaches(radius: Radius, centre: Point, top: Top) -> Bool {
-  claim result == touches(radius, centre, top.nearest_to(centre))
+// Whether the sphere can roll all over the top with no mast in its way.
+pub fn is_in_the_open(shield: Shield, top: Top) -> Bool {
+  claim every point: Point {
+    if result and top.has(point) { is_exposed(shield, point) }
+  } by {
+    standing_on_it_fits(shield, top, point)
+  }
 
-  nearest = top.nearest_to(centre)
-  (east, south, rise) = (centre.x - nearest.x, centre.y - nearest.y, centre.z - nearest.z)
-  east * east + south * south + rise * rise <= radius * radius
+  shield.tips.all(tip => rolls_past(shield.radius, top, tip))
+}
+
+fn rolls_past(radius: Radius, top: Top, tip: Point) -> Bool {
+  nearest = top.nearest_to(tip)
+  (east, south) = (nearest.x - tip.x, nearest.y - tip.y)
+  rise = max(top.height + radius - tip.z, 0)
+  east * east + south * south + rise * rise >= radius * radius
 }
 
 // Whether this one sphere reaches every point of the top.
@@ -84,7 +93,9 @@ fn search(shield: Shield, top: Top, patch: Area, dip: Int) -> Point? {
   }
 
   if patch.is_single() {
-    centre = Point { x: patch.xs.low, y: patch.ys.low, z: highest_touch(shield.radius, top, patch) }
+    // The sphere is sunk as far into the top as it goes, so that it takes in as much as it can.
+    height = max(lowest_rest(shield, patch), top.height)
+    centre = Point { x: patch.xs.low, y: patch.ys.low, z: height }
     proof a_dip_strikes(shield, top, patch, centre)
     return centre
   }
@@ -193,13 +204,27 @@ proof fn resting_clears(radius: Radius, tip: Point, patch: Area, centre: Point) 
 // A single spot that isn't ruled out really has a sphere that touches the top.
 proof fn a_dip_strikes(shield: Shield, top: Top, patch: Area, centre: Point) {
   require patch.is_single() and patch.has(centre.x, centre.y)
-  require centre.z == highest_touch(shield.radius, top, patch)
+  require centre.z == max(lowest_rest(shield, patch), top.height)
     and deepest_dip(shield, top, patch) >= 0
   claim strikes(shield, top, centre)
 
   square_grows(centre.x - top.nearest_to(centre).x, patch.xs.gap_to(top.area.xs))
   square_grows(centre.y - top.nearest_to(centre).y, patch.ys.gap_to(top.area.ys))
+  square_grows(centre.z - top.height, highest_touch(shield.radius, top, patch) - top.height)
   prove every tip in shield.tips { clears(shield.radius, centre, tip) } by {
     resting_clears(shield.radius, tip, patch, centre)
   }
+}
+
+proof fn standing_on_it_fits(shield: Shield, top: Top, point: Point) {
+  require top.has(point) and every tip in shield.tips { rolls_past(shield.radius, top, tip) }
+  claim is_exposed(shield, point)
+
+  centre = Point { ..point, z: point.z + shield.radius }
+  prove every tip in shield.tips { clears(shield.radius, centre, tip) } by {
+    square_grows(top.nearest_to(tip).x - tip.x, centre.x - tip.x)
+    square_grows(top.nearest_to(tip).y - tip.y, centre.y - tip.y)
+  }
+
+  prove fits(shield, centre) and touches(shield.radius, centre, point)
 }

@@ -1,5 +1,6 @@
 import test_tabs { css, role }
 import ../rules/pieces { Piece }
+import ../rules/plans { Plan, Site }
 import ../rules/yards { item, mast, one_mast_yard, yard }
 import ../steps { enter, open_plan, schedule_rows, text_of }
 
@@ -50,6 +51,16 @@ test "a pass that depends on coarse sampling is marked" {
   expect text_of(tab, "#tally") == "1 of 1 protected · sampled every 5.0 m"
   tab.click(role(:button, "M1"))
   expect tab.has_text(css("#advice"), "Sample more finely first.")
+}
+
+test "the largest top can be sampled at the finest distance" {
+  var plan = Plan("Test field", Site { width: 300.0, depth: 300.0 })
+  plan.put(mast(1, 1.0, 1.0, 18.0))
+  plan.put(item(2, 151.0, 150.0, 298.0, 300.0, 8.0))
+  tab = open_plan(plan)
+  enter(tab, "Sampling distance", "0.1")
+  tab.click(role(:button, "T2"))
+  expect tab.has_text(css("#result"), "of its 8,945,981 top samples, taken every 0.1 m.")
 }
 
 test "a setting that's out of range is turned down" {
