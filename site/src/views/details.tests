@@ -87,3 +87,11 @@ test "the site is renamed and resized" {
   expect saved(tab).plan.site == Site { width: 100.0, depth: 45.0 }
   expect text_of(tab, "header p") == "Kelvin"
 }
+
+test "a road that's longer than the site is cut down to fit it" {
+  tab = open_plan(yard([]))
+  enter(tab, "West to east", "25.5")
+  tab.click("Add equipment")
+  tab.click("Road")
+  expect saved(tab).plan.roads().map(it => it.width) == [25.4]
+}
