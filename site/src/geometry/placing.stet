@@ -41,12 +41,15 @@ pub fn slid(plan: Plan, piece: Piece, wanted: Piece) -> Piece {
   free.min_by(choice => (centre_of(choice) - centre_of(wanted)).length()) else piece
 }
 
+// A centre is on a whole tenth of a metre, so a piece can't span an odd number of tenths exactly.
+fn longest_within(side: Side) -> Extent { Metres.units(side.units / 2 * 2) }
+
 // The nearest place to `at` for a new piece. That's on open ground, if there's any left.
 pub fn settled(plan: Plan, piece: Piece, at: Vector) -> Piece? {
   sized = Piece {
     ..piece,
-    width: min(piece.width, plan.site.width),
-    depth: min(piece.depth, plan.site.depth),
+    width: min(piece.width, longest_within(plan.site.width)),
+    depth: min(piece.depth, longest_within(plan.site.depth)),
   }
 
   var choices = List<Piece>()
