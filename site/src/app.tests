@@ -22,6 +22,13 @@ test "a change can be undone and redone, and outlasts a reload" {
   expect tab.value("Sphere radius") == "20.0"
 }
 
+// A test can't kill its browser, so this looks in the one area that Stet puts back after a crash.
+test "a change is kept where it outlasts a browser that's killed" {
+  tab = open_tab("/")
+  tab.click("Level I")
+  expect (tab.stored(:unsent, "project") else "").contains(`"radius":20.0`)
+}
+
 test "two tabs share the plan, and neither can undo the other's work" {
   (first, second) = (open_tab("/"), open_tab("/"))
   first.click("Level I")
