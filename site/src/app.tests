@@ -1,4 +1,6 @@
+import json
 import test_tabs { css, open_tab }
+import ./rules/projects
 
 with test_tabs
 
@@ -27,6 +29,16 @@ test "a change is kept where it outlasts a browser that's killed" {
   tab = open_tab("/")
   tab.click("Level I")
   expect (tab.stored(:unsent, "project") else "").contains(`"radius":20.0`)
+}
+
+test "a plan that an earlier version saved is still opened, and can be changed" {
+  tab = open_tab("/")
+  tab.store(:local, "project", json.encode(projects.empty()))
+  tab.reload()
+  expect tab.value("Sphere radius") == "30.0"
+  tab.click("Level I")
+  tab.reload()
+  expect tab.texts(css("header p")) == ["New substation"] and tab.value("Sphere radius") == "20.0"
 }
 
 test "two tabs share the plan, and neither can undo the other's work" {
@@ -68,7 +80,7 @@ test "nothing panics under random use" {
 
 test "a saved plan that's damaged is reported" {
   tab = open_tab("/")
-  tab.store(:local, "project", "[")
+  tab.store(each(:unsent, :local), "project", "[")
   tab.reload()
   expect tab.is_visible("The saved plan couldn't be read, so this is the example.")
 }

@@ -9,7 +9,7 @@ pub fn open_plan(plan: Plan) -> BrowserTab {
   line = Line { from: Spot { x: 0.0, y: 30.0 }, to: Spot { x: 100.0, y: 30.0 } }
   tab = open_tab("/")
   tab.resize(1440, 900)
-  tab.store(:local, "project", json.encode(Project(plan, line)))
+  tab.store(:unsent, "project", json.encode(Project(plan, line)))
   tab
 }
 
@@ -51,7 +51,7 @@ pub fn pick(tab: BrowserTab, x: F64, y: F64) {
 }
 
 pub fn saved(tab: BrowserTab) -> Project {
-  json.decode<Project>(tab.stored(:local, "project") else "")
+  json.decode<Project>(tab.stored(:unsent, "project") else "")
 }
 
 pub fn saved_place(tab: BrowserTab, name: Str) -> Text {

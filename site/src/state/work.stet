@@ -13,12 +13,20 @@ import ../rules/projects { Project }
 
 var history = undo.History<Project>.new(200)
 
-live store = storage.slot("project", example.project(), on.outside_change: follow_other_tab())
+// This area outlasts a browser that's killed.
+live store =
+  storage.slot("project", example.project(), area: :unsent, on.outside_change: follow_other_tab())
+
+// Earlier versions kept the project here. It's read until this version has saved one.
+live old_store = storage.slot("project", example.project(), on.outside_change: follow_other_tab())
+
+live saved = if @store.is_unreadable { @store.value } else { @store.found else @old_store.value }
+live is_unreadable = @store.is_unreadable or (@store.found is none and @old_store.is_unreadable)
 
 // The project as it would be if the drag that's under way ended now.
 pub var draft: Project? = none
 
-pub live project = @draft else @store.value
+pub live project = @draft else @saved
 pub live plan = @project.plan
 pub live masts = @plan.masts()
 live radius = @plan.radius
@@ -33,7 +41,7 @@ pub live can_undo = @history.can_undo()
 pub live can_redo = @history.can_redo()
 
 task report_unreadable_plan {
-  run while @store.is_unreadable
+  run while @is_unreadable
 
   toasts.show(
     "The saved plan couldn't be read, so this is the example.",
@@ -56,8 +64,8 @@ pub fn drop_draft() { @draft = none }
 
 pub fn save(next: Project) {
   drop_draft()
-  if next == @store.value { return }
-  @history.record(@store.value)
+  if next == @saved { return }
+  @history.record(@saved)
   @store.set(next)
 }
 
@@ -65,12 +73,12 @@ pub fn save_plan(next: Plan) { save(Project(next, @project.line)) }
 
 pub fn step_back() {
   drop_draft()
-  var current = copy @store.value
+  var current = copy @saved
   if @history.undo(edit current) { @store.set(current) }
 }
 
 pub fn step_forward() {
   drop_draft()
-  var current = copy @store.value
+  var current = copy @saved
   if @history.redo(edit current) { @store.set(current) }
 }

@@ -36,12 +36,14 @@ test "a file that isn't a plan changes nothing, and loading the example can be u
 
 test "a line that ends outside the fence is put back, whether it was saved or is in a file" {
   tab = open_plan(one_mast_yard())
-  astray =
-    (tab.stored(:local, "project") else "").replace(`{"x":100.0,"y":30.0}`, `{"x":290.0,"y":280.0}`)
+  astray = (tab.stored(:unsent, "project") else "").replace(
+    `{"x":100.0,"y":30.0}`,
+    `{"x":290.0,"y":280.0}`,
+  )
   expect astray.contains("290.0")
   choose(tab, "Load the example")
   if each(true, false) {
-    tab.store(:local, "project", astray)
+    tab.store(:unsent, "project", astray)
     tab.reload()
   } else {
     open_text(tab, astray)
