@@ -34,6 +34,13 @@ test "a file that isn't a plan changes nothing, and loading the example can be u
   expect saved(tab).plan == one_mast_yard() and tab.is_disabled("Undo")
 }
 
+test "asking for the example doesn't by itself throw away the only copy of a plan" {
+  tab = open_plan(one_mast_yard())
+  choose(tab, "Load the example")
+  tab.reload()
+  expect saved(tab).plan.name == "Test yard"
+}
+
 test "a line that ends outside the fence is put back, whether it was saved or is in a file" {
   tab = open_plan(one_mast_yard())
   astray = (tab.stored(:unsent, "project") else "").replace(
