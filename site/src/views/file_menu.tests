@@ -41,6 +41,24 @@ test "asking for the example doesn't by itself throw away the only copy of a pla
   expect saved(tab).plan.name == "Test yard"
 }
 
+// The menu's items are read from the page, so one that's added later is tried too.
+test "no item of the menu, and no file, replaces a plan unless the person agrees" {
+  set_time_limit(120s)
+  tab = open_plan(one_mast_yard())
+  tab.click("File")
+  items = tab.texts(css("header [role=menuitem]"))
+  expect items.size >= 4
+  tab.press("escape")
+  open_text(tab, json.encode(example.project()))
+  for item in items {
+    tab.reload()
+    expect saved(tab).plan.pieces.size == 4
+    choose(tab, item)
+  }
+
+  expect saved(tab).plan == one_mast_yard()
+}
+
 test "a line that ends outside the fence is put back, whether it was saved or is in a file" {
   tab = open_plan(one_mast_yard())
   astray = (tab.stored(:unsent, "project") else "").replace(
