@@ -1,5 +1,6 @@
 import icons
 import site
+import widgets/dialog
 import widgets/toasts
 import widgets/tooltips
 import ./state/keyboard
@@ -48,6 +49,7 @@ view Page() {
     </main>
     <aside class="details" aria-label="Details"><Details/><Primer/></aside>
     <Glass/>
+    <dialog.ConfirmDialog/>
     <toasts.ToastList/>
     <tooltips.Tooltips/>
   </div>

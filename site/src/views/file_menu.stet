@@ -2,6 +2,7 @@ import browser
 import icons { Icon }
 import json
 import uploads
+import widgets/dialog
 import widgets/menus
 import widgets/toasts
 import ../report
@@ -14,7 +15,25 @@ import ../state/work
 // The fullest plan's file is under a tenth of this size.
 const max_file_bytes = 1_000_000
 
-fn switch_to(project: Project) {
+// The example and an empty site can be had again from the menu, so they're replaced unasked.
+fn would_lose_work(next: Project) -> Bool {
+  not [next, example.project(), projects.empty()].any(it => it.plan == work.plan)
+}
+
+fn ask_to_replace() -> Bool {
+  await dialog.confirm(
+    "Replace {work.plan.name}?",
+    detail: "This browser keeps one plan, and Undo only brings it back while the page stays open. "
+      + "To keep it, download it first.",
+    accept: "Replace",
+    is_destructive: true,
+  )
+}
+
+action switch_to(project: Project) {
+  queue if running
+
+  if would_lose_work(project) and not await ask_to_replace() { return }
   if project != work.project {
     toasts.show("Opened {project.plan.name}. Undo brings the last plan back.")
   }

@@ -19,6 +19,7 @@ test "a downloaded plan opens again as it was" {
   tab = open_plan(one_mast_yard())
   choose(tab, "Download the plan")
   choose(tab, "Start an empty site")
+  tab.click("Replace")
   expect text_of(tab, "#verdict") == "No equipment yet"
   open_text(tab, tab.downloads()[0].text())
   expect saved(tab).plan == one_mast_yard()
@@ -29,6 +30,7 @@ test "a file that isn't a plan changes nothing, and loading the example can be u
   open_text(tab, "[1, 2]")
   expect tab.is_visible("yard.json isn't a valid plan, so nothing was changed.")
   choose(tab, "Load the example")
+  tab.click("Replace")
   expect tab.count(css("#plan .equipment")) == 15
   tab.click("Undo")
   expect saved(tab).plan == one_mast_yard() and tab.is_disabled("Undo")
@@ -37,6 +39,8 @@ test "a file that isn't a plan changes nothing, and loading the example can be u
 test "asking for the example doesn't by itself throw away the only copy of a plan" {
   tab = open_plan(one_mast_yard())
   choose(tab, "Load the example")
+  expect tab.is_visible("Replace Test yard?")
+  tab.click("Cancel")
   tab.reload()
   expect saved(tab).plan.name == "Test yard"
 }
@@ -67,6 +71,7 @@ test "a line that ends outside the fence is put back, whether it was saved or is
   )
   expect astray.contains("290.0")
   choose(tab, "Load the example")
+  tab.click("Replace")
   if each(true, false) {
     tab.store(:unsent, "project", astray)
     tab.reload()
