@@ -1,6 +1,6 @@
 import test_tabs
 import ../rules/yards { one_mast_yard }
-import ../steps { hold, let_go, open_plan, pick, point, saved, saved_place, text_of }
+import ../steps { enter, hold, let_go, open_plan, pick, point, saved, saved_place, text_of }
 
 with test_tabs
 
@@ -24,4 +24,14 @@ test "Escape or Undo ends a drag, and the rest of that drag does nothing" {
   let_go(tab, 70.0, 10.0)
   expect text_of(tab, "#verdict") == "2 items are exposed"
   expect saved(tab).plan == one_mast_yard() and tab.value("Name") == "M1"
+}
+
+test "a slanting section can be set without a pointer" {
+  tab = open_plan(one_mast_yard())
+  for (field, place) in [("A, east", "30"), ("B, east", "46"), ("B, south", "42")] {
+    enter(tab, field, place)
+  }
+
+  expect text_of(tab, "#section-length") == "20.0 m"
+    and text_of(tab, "#section .item .name") == "T3"
 }
