@@ -1,4 +1,4 @@
-import test_tabs
+import test_tabs { css }
 import ../rules/yards { one_mast_yard }
 import ../steps { enter, hold, let_go, open_plan, pick, point, saved, saved_place, text_of }
 
@@ -34,4 +34,20 @@ test "a slanting section can be set without a pointer" {
 
   expect text_of(tab, "#section-length") == "20.0 m"
     and text_of(tab, "#section .item .name") == "T3"
+}
+
+test "each way that a drag moves a view of the site, an arrow key moves it too" {
+  set_time_limit(120s)
+  tab = open_plan(one_mast_yard())
+  (angle, drawing, ground) = each(("Plan", "#plan", "#site"), ("3D", "#model", "#model .ground"))
+  tab.click(angle)
+  start = tab.bounding_box(css(ground))
+  for (there, back) in [("left", "right"), ("up", "down")] {
+    tab.press_in(css(drawing), there)
+    expect tab.bounding_box(css(ground)) != start
+    tab.press(back)
+    expect tab.bounding_box(css(ground)) == start
+  }
+
+  expect tab.is_disabled("Undo")
 }
