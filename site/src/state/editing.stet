@@ -5,6 +5,7 @@ import ../geometry/vector { Vector, centre_of }
 import ../rules/example
 import ../rules/pieces { Id, Kind, Name, Piece }
 import ../rules/plans { Radius, Refusal, Site, Spacing }
+import ../rules/projects { Line, Project, Spot }
 import ../wording
 import ./work
 
@@ -54,6 +55,11 @@ pub fn resize_site(site: Site) {
   var plan = copy work.plan
   plan.resize(site) catch refusal { return refuse(wording.explain(refusal)) }
   work.save_plan(plan)
+}
+
+pub fn set_line(from: Spot, to: Spot) {
+  if from == to { return refuse("A and B can't be in the same place.") }
+  work.save(Project(work.plan, Line { from, to }))
 }
 
 pub fn rename_site(name: Name) {

@@ -61,8 +61,11 @@ fn back_out() {
 }
 
 // Only the plan passes its keys here, since sliders and tabs need the arrows for themselves.
-pub fn nudge(event: KeyEvent) {
-  piece = editing.selected else return
+pub fn press_on_plan(event: KeyEvent) {
+  if editing.selected is some(piece) { nudge(piece, event) } else { plan_pointer.steer(event) }
+}
+
+fn nudge(piece: Piece, event: KeyEvent) {
   (east, south) = match event.key {
     "ArrowLeft" => (-1, 0)
     "ArrowRight" => (1, 0)

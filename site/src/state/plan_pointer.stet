@@ -74,6 +74,11 @@ pub fn turn_wheel(event: PointerEvent) {
   follow(gestures.wheel(event, always_zooms: true))
 }
 
+pub fn steer(event: KeyEvent) {
+  follow(gestures.key(event, @frame.x, @frame.y) else return)
+  event.prevent_default()
+}
+
 pub fn zoom(scale: F64) {
   follow(gestures.Motion { x: @frame.x / 2.0, y: @frame.y / 2.0, scale })
 }

@@ -1,8 +1,10 @@
-// The panel that describes and edits the selected piece, or else the site.
+// The panel that describes and edits the selected piece, or else the site and its section's line.
 import icons
 import ../rules/findings { Finding }
+import ../rules/metres { Limits }
 import ../rules/pieces { Piece, extents, heights, positions }
 import ../rules/plans { Site, sides }
+import ../rules/projects { Line, Spot }
 import ../state/editing { put }
 import ../state/work
 import ./advice { ItemAdvice, MastAdvice }
@@ -20,6 +22,7 @@ pub view Details() {
     }
   } else {
     <SiteForm site={work.plan.site}/>
+    <LineForm line={work.project.line}/>
   }
 }
 
@@ -143,4 +146,29 @@ view SiteForm(site: Site) {
       }
     </div>
   </section>
+}
+
+view LineForm(line: Line) {
+  <section class="panel">
+    <h2>"Ends of the section"</h2>
+    <div class="fields">
+      <EndFields name="A" end={line.from} on.change={editing.set_line(value, line.to)}/>
+      <EndFields name="B" end={line.to} on.change={editing.set_line(line.from, value)}/>
+    </div>
+  </section>
+}
+
+view EndFields(name: Str, end: Spot, on.change: Spot) {
+  <LengthField
+    label="{name}, east"
+    length={end.x}
+    limits={Limits { least: 0.0, most: work.plan.site.width }}
+    on.change={on.change(Spot { ..end, x: value })}
+  />
+  <LengthField
+    label="{name}, south"
+    length={end.y}
+    limits={Limits { least: 0.0, most: work.plan.site.depth }}
+    on.change={on.change(Spot { ..end, y: value })}
+  />
 }

@@ -38,7 +38,10 @@ pub view HelpButton() {
         </div>
         <Explanation/>
         <h3>"Keys"</h3>
-        <p>"Click a piece on the plan, and the arrow keys move it."</p>
+        <p>
+          "On the plan, the arrow keys move the selected piece. With nothing selected they pan, "
+          "and the ends of the section can be typed in the panel for the site."
+        </p>
         <shortcuts.Sheet commands={keyboard.commands}/>
       </div>
     </dialog.Dialog>

@@ -1,4 +1,6 @@
 #model { background: linear-gradient(light-dark(#d5d9f0, #231f4d), var(--paper) 85%); cursor: grab; touch-action: none; }
+#model:focus { outline-offset: -2px; }
+#model:focus:not(:focus-visible) { outline: none; }
 path { stroke-linejoin: round; }
 text { font-weight: 700; }
 text.warns { fill: var(--exposed); }

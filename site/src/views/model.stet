@@ -27,6 +27,11 @@ fn turn(motion: gestures.Motion) {
   @viewpoint = @viewpoint.moved(motion.dx * radians_per_pixel, motion.dy * radians_per_pixel)
 }
 
+fn steer(event: KeyEvent) {
+  turn(gestures.key(event, @size.x, @size.y) else return)
+  event.prevent_default()
+}
+
 fn flat(box: Rectangle, height: F64) -> Text {
   polygon_path(box.corners().map(corner => @eye.pixel(corner, height)))
 }
@@ -42,8 +47,10 @@ pub view ModelView() {
       id="model"
       class="drawing"
       viewBox="0 0 {@size.x} {@size.y}"
-      role="img"
+      role="group"
       aria-label="The site in 3D"
+      tabindex="0"
+      on.keydown={steer(event)}
       on.pointerdown={if event.button == 0 { @pointers.press(event) }}
       on.pointermove={if @pointers.move(event) is some(motion) { turn(motion) }}
       on.pointerup={@pointers.lift(event)}
@@ -71,7 +78,7 @@ pub view ModelView() {
     </svg>
   </Frame>
   <p class="legend">
-    "The sphere can't reach below the net, and red tops poke through it. Drag to look around."
+    "The sphere can't reach below the net, and red tops poke through it. Drag or use the arrow keys to look around."
   </p>
 }
 

@@ -31,7 +31,7 @@ pub view PlanView() {
       role="group"
       aria-label="Site plan"
       tabindex="0"
-      on.keydown={keyboard.nudge(event)}
+      on.keydown={keyboard.press_on_plan(event)}
       on.pointerdown={plan_pointer.press(event)}
       on.pointermove={plan_pointer.move(event)}
       on.pointerup={plan_pointer.lift(event)}
