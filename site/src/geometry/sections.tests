@@ -1,6 +1,6 @@
 import ../rules/findings { assess }
 import ../rules/metres { Metres }
-import ../rules/yards { one_mast_yard }
+import ../rules/yards { mast, one_mast_yard }
 
 // This runs back through T3's far corner to M1 and beyond, on a 3-4-5 slope.
 fn slanting() -> Cut {
@@ -20,6 +20,20 @@ test "the profile reaches the tip of a mast that's on the line" {
   peak = slanting().profile(Canopy(plan.masts(), plan.radius)).max_by(it => it.y)
     else panic("it's empty")
   expect peak.x.is_near(20.0, 0.001) and peak.y.is_near(18.0, 0.001)
+}
+
+// The height of the drawn line, which runs straight from each point of the profile to the next.
+fn drawn_at(profile: [Vector], distance: F64) -> F64 {
+  next = profile.find_where(it => it.x > distance) else panic("that's beyond the line")
+  (from, to) = (profile[next - 1], profile[next])
+  from.y + (to.y - from.y) * (distance - from.x) / (to.x - from.x)
+}
+
+// At 0.4 m from the mast, the sphere's underside is 20 − √(20² − 19.6²) = 16.02 m up.
+test "a long section follows the steep canopy beside a tall mast" {
+  cut = Cut(Line { from: Spot { x: 0.0, y: 150.0 }, to: Spot { x: 300.0, y: 150.0 } })
+  profile = cut.profile(Canopy([mast(1, 150.0, 150.0, 30.0)], 20.0))
+  expect drawn_at(profile, 150.4).is_near(16.02, 0.05)
 }
 
 type Near = Metres where 0.0 <= it <= 12.0
