@@ -1,5 +1,7 @@
+import random
 import ../rules/findings { assess }
 import ../rules/metres { Metres }
+import ../rules/plans { Radius }
 import ../rules/yards { mast, one_mast_yard }
 
 // This runs back through T3's far corner to M1 and beyond, on a 3-4-5 slope.
@@ -34,6 +36,34 @@ test "a long section follows the steep canopy beside a tall mast" {
   cut = Cut(Line { from: Spot { x: 0.0, y: 150.0 }, to: Spot { x: 300.0, y: 150.0 } })
   profile = cut.profile(Canopy([mast(1, 150.0, 150.0, 30.0)], 20.0))
   expect drawn_at(profile, 150.4).is_near(16.02, 0.05)
+}
+
+// canopy.tests compares the canopy with the proved search, and this compares the drawn line with
+// the canopy. As there, a sheer wall may be drawn 5 mm to one side.
+test "all along a section, the drawn line is within 5 cm of the canopy" (seed: u64) {
+  set_time_limit(120s)
+  var rng = random.new(seed)
+  radius: Radius = Metres.units(100 + rng.below(501))
+  var masts = List<Piece>()
+  for id in 1..=1 + rng.below(4) {
+    (x, y) = (1000 + 250 * id + rng.below(230), 1500 + [0, rng.below(200) - 100][rng.below(2)])
+    masts.push(mast(id, Metres.units(x), Metres.units(y), Metres.units(rng.below(601))))
+  }
+
+  slant = Metres.units([0, rng.below(300)][rng.below(2)])
+  cut = Cut(Line {
+    from: Spot { x: 0.0, y: 150.0 - slant },
+    to: Spot { x: 300.0, y: 150.0 + slant },
+  })
+
+  cover = Canopy(masts, radius)
+  profile = cut.profile(cover)
+  for i in 1..profile.size {
+    distance = profile[i - 1].x + (profile[i].x - profile[i - 1].x) * rng.float()
+    nearby = [-0.005, 0.0, 0.005].map(it => cover.height_at(cut.at(distance + it)))
+    drawn = drawn_at(profile, distance)
+    expect nearby.any(it => drawn <= it + 0.05) and nearby.any(it => drawn >= it - 0.05)
+  }
 }
 
 type Near = Metres where 0.0 <= it <= 12.0
