@@ -9,6 +9,10 @@ import ./vector { Vector }
 
 const profile_steps = 240
 
+// A step of the profile is divided until it's this near the canopy, or it's this short.
+const profile_tolerance = 0.01
+const least_step = 0.0001
+
 pub data Cut { start: Vector, direction: Vector, length: F64 }
 
 pub data Stretch { from: F64, to: F64 }
@@ -62,6 +66,33 @@ pub fn Cut.crossings(self, found: [Finding]) -> List<Crossed> {
 pub fn Cut.profile(self, cover: Canopy) -> List<Vector> {
   steps = List.filled_by(profile_steps + 1, i => @length * F64(i) / F64(profile_steps))
   peaks = cover.field.masts.map(mast => @along(mast.at)).filter(it => 0.0 < it < @length)
-  (steps + peaks).sorted()
-    .map(distance => Vector { x: distance, y: cover.height_at(@at(distance)) })
+  var points = List<Vector>()
+  for distance in (steps + peaks).sorted() {
+    next = @canopy_at(cover, distance)
+    if points.last() is some(last) { points.append(@between(cover, last, next)) }
+    points.push(next)
+  }
+
+  points
+}
+
+fn Cut.canopy_at(self, cover: Canopy, distance: F64) -> Vector {
+  Vector { x: distance, y: cover.height_at(@at(distance)) }
+}
+
+// The points that the profile needs between two others, where a straight line would cut a corner.
+// It tries two places, since the middle of an S-bend lies on the straight line.
+fn Cut.between(self, cover: Canopy, from: Vector, to: Vector) -> List<Vector> {
+  if to.x - from.x <= least_step { return [] }
+  third = (to - from) / 3.0
+  (one, other) = (@canopy_at(cover, from.x + third.x), @canopy_at(cover, to.x - third.x))
+  if max((from.y + third.y - one.y).abs(), (to.y - third.y - other.y).abs()) <= profile_tolerance {
+    return [one, other]
+  }
+
+  @between(cover, from, one)
+    + [one]
+    + @between(cover, one, other)
+    + [other]
+    + @between(cover, other, to)
 }

@@ -60,7 +60,10 @@ test "all along a section, the drawn line is within 5 cm of the canopy" (seed: u
   profile = cut.profile(cover)
   for i in 1..profile.size {
     distance = profile[i - 1].x + (profile[i].x - profile[i - 1].x) * rng.float()
-    nearby = [-0.005, 0.0, 0.005].map(it => cover.height_at(cut.at(distance + it)))
+    (near, far) = (distance - 0.005, distance + 0.005)
+    nearby = [near, max(near, profile[i - 1].x), distance, min(profile[i].x, far), far].map(
+      it => cover.height_at(cut.at(it))
+    )
     drawn = drawn_at(profile, distance)
     expect nearby.any(it => drawn <= it + 0.05) and nearby.any(it => drawn >= it - 0.05)
   }

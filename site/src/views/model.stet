@@ -78,7 +78,7 @@ pub view ModelView() {
     </svg>
   </Frame>
   <p class="legend">
-    "The sphere can't reach below the net, and red tops poke through it. Drag or use the arrow keys to look around."
+    "The net shows roughly how low the sphere comes, and red tops are exposed. Drag or use the arrow keys to look around."
   </p>
 }
 
