@@ -1,5 +1,5 @@
 import test_tabs { BrowserTab, css, role }
-import ../rules/yards { one_mast_yard }
+import ../rules/yards { item, mast, one_mast_yard, yard }
 import ../steps { open_plan, text_of }
 
 with test_tabs
@@ -26,4 +26,14 @@ test "the zone and the section follow the protection level" {
   expect mask_path(tab, "white") == "M-6 30a36 36 0 1 0 72 0a36 36 0 1 0 -72 0"
   tab.type("Distance along the section", "39")
   expect text_of(tab, "#readout b") == "9.0 m"
+}
+
+test "the zone's slider goes up to the tallest mast, wherever it was last left" {
+  tab = open_plan(yard([mast(1, 30.0, 30.0, 40.0), item(2, 34.0, 30.0, 2.0, 2.0, 30.0)]))
+  tab.click(role(:button, "T2"))
+  tab.press_in("Height of the protected zone", "left")
+  tab.press("right")
+  expect text_of(tab, "#level") == "Protected at a height of 30.0 m"
+  tab.press("end")
+  expect text_of(tab, "#level") == "Protected at a height of 40.0 m"
 }
