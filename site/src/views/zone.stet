@@ -7,6 +7,9 @@ import ../state/work
 
 var level: Metres = work.exposed.first()?.height else 6.0
 
+// Nothing is protected above the tallest piece, so the slider needn't go further.
+live ceiling: Metres = max(25.0, work.plan.pieces.map(piece => piece.height).max() else 0.0)
+
 live selected_top: Metres? = if editing.selected is some(piece) and piece.kind.is_equipment() {
   piece.height
 } else {
@@ -38,7 +41,7 @@ pub view Legend() {
       type="range"
       aria-label="Height of the protected zone"
       min="0"
-      max="{max(@level, 25.0)}"
+      max="{max(@level, @ceiling)}"
       step="0.1"
       value={edit @level}
     />
