@@ -1,7 +1,7 @@
 import test_tabs { css, role }
 import ../rules/pieces { Piece }
 import ../rules/plans { Plan, Site }
-import ../rules/yards { item, mast, one_mast_yard, yard }
+import ../rules/yards { coarsely_sampled_yard, item, mast, one_mast_yard, yard }
 import ../steps { enter, open_plan, schedule_rows, text_of }
 
 with test_tabs
@@ -51,6 +51,19 @@ test "a pass that depends on coarse sampling is marked" {
   expect text_of(tab, "#tally") == "1 of 1 protected · sampled every 5.0 m"
   tab.click(role(:button, "M1"))
   expect tab.has_text(css("#advice"), "Sample more finely first.")
+}
+
+// The sphere sags to 13 m at the middle of T5, which is half way between the finest samples.
+test "a touch between the finest samples doesn't ask for finer ones" {
+  var plan = coarsely_sampled_yard()
+  plan.put(item(5, 50.0, 30.0, 5.1, 5.1, 13.0))
+  plan.spacing = 0.1
+  tab = open_plan(plan)
+  tab.click(role(:button, "M1"))
+  expect schedule_rows(tab) == ["T5, 13.0 m, −0.1 m, Protected*"]
+  expect text_of(tab, "#verdict") == "Touched between samples"
+  expect tab.texts(css(".results .alert, #advice p")).all(it => it.contains("Raise or move a mast"))
+  expect not tab.screen().contains("finely") and not tab.screen().contains("smaller sampling")
 }
 
 test "the largest top can be sampled at the finest distance" {
