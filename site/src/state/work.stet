@@ -33,6 +33,7 @@ live radius = @plan.radius
 pub live found = assess(@plan)
 pub live exposed = outcomes.exposed_items(@found)
 pub live has_doubts = outcomes.has_doubts(@found)
+pub live can_sample_finer = @plan.spacing > plans.spacings.least
 pub live cover = Canopy(@masts, @radius)
 live line = @project.line
 pub live cut = Cut(@line)

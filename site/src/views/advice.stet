@@ -26,7 +26,10 @@ pub view MastAdvice(mast: Piece) {
         }
       </ul>
     } else if work.exposed.is_empty() and work.has_doubts {
-      <p>"No sample is exposed, but the sphere gets between them. Sample more finely first."</p>
+      <p>
+        "No sample is exposed, but the sphere gets between them. "
+        if work.can_sample_finer { "Sample more finely first." } else { "Raise or move a mast." }
+      </p>
     } else if work.exposed.is_empty() {
       <p>"Nothing is exposed, so {mast.name} is tall enough."</p>
     }

@@ -70,7 +70,12 @@ pub view Schedule() {
   </data_table.Table>
   if work.has_doubts {
     <p class="alert warning">
-      "* The sphere touches it between samples. Use a smaller sampling distance."
+      "* The sphere touches it between samples. "
+      if work.can_sample_finer {
+        "Use a smaller sampling distance."
+      } else {
+        "Raise or move a mast."
+      }
     </p>
   }
 }

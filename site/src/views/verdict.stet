@@ -22,7 +22,7 @@ pub view Verdict() {
         match @outcome {
           :bare => "No equipment yet"
           :unsafe => "{exposed.with_noun("item is", "items are")} exposed"
-          :doubtful => "Sample more finely"
+          :doubtful => if work.can_sample_finer { "Sample more finely" } else { "Touched between samples" }
           :safe => "Everything is protected"
         }
       </h2>
