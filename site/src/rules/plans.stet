@@ -57,7 +57,12 @@ pub fn Plan.new(name: Name, site: Site) -> Plan {
   Plan { name, radius: 30.0, spacing: 0.5, site, pieces: [] }
 }
 
-pub fn Plan.get(self, id: Id) -> Piece? { @pieces.first_where(piece => piece.id == id) }
+pub fn Plan.get(self, id: Id) -> Piece? {
+  claim (result is none) == every piece in @pieces { piece.id != id }
+  claim if result is some(piece) { piece.id == id and @pieces.has(piece) }
+
+  @pieces.first_where(piece => piece.id == id)
+}
 
 pub fn Plan.masts(self) -> List<Piece> { @pieces.filter(piece => piece.kind == :mast) }
 
@@ -66,7 +71,11 @@ pub fn Plan.roads(self) -> List<Piece> { @pieces.filter(piece => piece.kind == :
 pub fn Plan.equipment(self) -> List<Piece> { @pieces.filter(piece => piece.kind.is_equipment()) }
 
 pub fn Plan.unused_id(self) -> Id? {
+  // A new piece never takes the place of another, and is only refused if every id is in use.
   claim if result is some(id) { @get(id) is none }
+  claim if result is none {
+    every id: Id { @get(id) is not none }
+  }
 
   for id in 1..=pieces.max_pieces {
     if @get(id) is none { return id }
