@@ -22,7 +22,11 @@ pub view Verdict() {
         match @outcome {
           :bare => "No equipment yet"
           :unsafe => "{exposed.with_noun("item is", "items are")} exposed"
-          :doubtful => if work.can_sample_finer { "Sample more finely" } else { "Touched between samples" }
+          :doubtful => if work.can_sample_finer {
+            "Sample more finely"
+          } else {
+            "Touched between samples"
+          }
           :safe => "Everything is protected"
         }
       </h2>
