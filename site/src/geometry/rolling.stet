@@ -109,9 +109,13 @@ fn Field.on_track(self, track: Track, angle: F64) -> Ball? {
     :between(one, other) => {
       pivoted = @pivot(one, other, angle)
       if pivoted.height + slack < @radius { return none }
-      if @drop_at(pivoted.at).height <= pivoted.height + slack { pivoted } else { none }
+      if @masts.any(mast => @lifts(mast, pivoted)) { none } else { pivoted }
     }
   }
+}
+
+fn Field.lifts(self, mast: Mast, ball: Ball) -> Bool {
+  @height_on(mast, ball.at) is some(held) and held > ball.height + slack
 }
 
 fn Field.leaning_on(self, mast: Mast, at: Vector) -> Ball? {
