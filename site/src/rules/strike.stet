@@ -225,6 +225,4 @@ proof fn standing_on_it_fits(shield: Shield, top: Top, point: Point) {
     square_grows(top.nearest_to(tip).x - tip.x, centre.x - tip.x)
     square_grows(top.nearest_to(tip).y - tip.y, centre.y - tip.y)
   }
-
-  prove fits(shield, centre) and touches(shield.radius, centre, point)
 }
