@@ -7,6 +7,11 @@ A web page that rolls an imaginary sphere over a substation's lightning masts. I
     stet test           # the page's tests need Chromium
     stet release        # writes the site to site/dist
 
+## Open questions
+
+1. **Should an item pass if the sphere touches it only *between* samples?** It does, since the brief goes by samples, but it's marked "Protected*" and the headline warns of it. With samples 5 m apart, such a top can be over half a metre too tall. An increase is also found by samples, so one that's said to "cover all that's exposed" can leave that mark. The alternative is to call such an item exposed, and to find increases for the whole top.
+2. **Should the sphere be given a tolerance, so that it drops through a gap that it very nearly fits?** It has none, and its centre is only tried on whole millimetres. So a gap that it fits by less than 1 mm can count as closed, and a top below is then plainly "Protected" while the section shows the sphere on the ground. For example, take Level I, masts of 40 m at (69.5, 25.5), (37.5, 45.5) and (38.5, 13.5), and a 2 m square top, 3 m high, at (50, 30). A tolerance would put that right, but would make every verdict a little stricter than the textbook's.
+
 ## Using it
 
 It opens on a made-up yard, with two items exposed.
@@ -14,18 +19,17 @@ It opens on a made-up yard, with two items exposed.
 - **Add** masts, equipment and roads. Drag them, or type their places and heights. The verdicts follow as you drag.
 - **Choose** a protection level or a radius for the sphere, and the sampling distance.
 - **Select a mast** to see the least increase that covers each exposed item, or **select an exposed item** to see which masts could cover it. Raise makes the change.
-- **Drag A and B,** or draw a new line, for the section. Point along it to see what holds the sphere up, or watch it roll in **3D**.
-- The plan is kept in the browser, and changes can be undone. **File** downloads the plan, or the verdicts as CSV. **Help** lists the keys.
+- **Drag A and B,** type their places, or draw a new line, for the section. Point along it to see what holds the sphere up, or watch it roll in **3D**.
+- The browser keeps one plan, even through a crash, and the page asks before another replaces it. Changes can be undone until the page is reloaded, or another tab changes the plan. **File** downloads the plan, or the verdicts as CSV. **Help** lists the keys.
 
 It's a planning aid. The ground is level, and shield wires, clearances and earthing aren't modelled.
 
 ## Where the brief was silent
 
-- **An open question:** should an item pass if the sphere touches it only *between* samples? It does, since the brief goes by samples. But it's marked "Protected*", and the headline asks for finer sampling. An increase is also found by samples, so it can leave that mark.
 - Only masts and the ground hold the sphere off. Equipment never shelters other equipment, and a graze counts as a touch. A mast is a vertical line, which the sphere can also lean on from the side.
 - Equipment is a box that's square to the fence, and its footprint is its foundation. Equipment and roads may cross each other. A mast needs a clear footing of 2 m by 2 m.
-- If an end of the section's line is outside the fence, because the site shrank or a file says so, the line goes back to the middle of the site. The plan is kept.
-- Lengths go in steps of 0.1 m, and drags in steps of 0.5 m. Masts go up to 60 m, and a site up to 300 m a side and 200 pieces. With that many, and half of them exposed, each move takes about half a second.
+- If an end of the section's line is outside the fence, because the site shrank or a file says so, the line goes back to the middle of the site, with no message. The plan is kept. But a file with an end that's outside 0 to 300 m is refused, as for any number out of range.
+- Lengths go in steps of 0.1 m, and drags in steps of 0.5 m. Masts go up to 60 m, and a site up to 300 m a side and 200 pieces. With that many, a move takes up to about a second at the finest sampling, or 3 s if they're all masts and packed together.
 
 ## What's proved
 
@@ -34,6 +38,7 @@ A point is *exposed* if a sphere can touch it without entering the ground or a m
 **The plan**
 
 - **Adding a mast never exposes a point that was protected.** Nor does raising one, which is never refused up to 60 m.
+- The id that's found for a new piece is no other piece's, and there is one until all 200 are in use.
 - No mast stands on a road, a foundation or another mast's footing. Every piece is inside the fence, and so are both ends of the section's line.
 
 **The verdicts**
@@ -53,7 +58,7 @@ A point is *exposed* if a sphere can touch it without entering the ground or a m
 
 **Where the proofs stop**
 
-- They cover points and spheres' centres on whole millimetres, and heights in steps of 0.1 m. They take the meaning of *exposed* as given, and tests compare it with the textbook's figures.
+- They cover points and spheres' centres on whole millimetres (see the second open question), and heights in steps of 0.1 m. They take the meaning of *exposed* as given, and tests compare it with the textbook's figures.
 - They're about calls that return, so they don't rule out a panic or a slow search.
 - They end at the values that rules/ gives the page. They don't cover what the page passes in, or what it does with the answers.
 
@@ -64,9 +69,12 @@ A point is *exposed* if a sphere can touch it without entering the ground or a m
 
 ## What's only tested
 
-- All that the page shows and does: the table, the figures, drawing the shaded patches, **that the sampling distance is shown**, each level's radius, dragging, Undo, saving and files. Page tests read back figures and drawings, and compare them with answers worked out by hand.
+- All that the page shows and does: the table, the figures, drawing the shaded patches, **that the sampling distance is shown**, each level's radius, dragging, the keys, finding a place for a new piece, Undo, saving and files. Page tests read back figures and drawings, and compare them with answers worked out by hand.
+- That the work on a top grows with its sides and not its area, going by the number of patches.
+- That the plan is saved in the storage that Stet restores after a crash. No test kills a browser.
 - The subtractions that turn a proved height into a margin or a listed increase, and that the Raise button passes on that height.
 - The protected zone, the section and the 3D net. They come from a quicker method in floating point, which no verdict depends on. On generated layouts, its heights agree with the proved search to within 5 cm. Those have up to eight masts of up to 60 m, scattered or in a ring, at all four levels and under spheres of 10 m and 100 m. If a mast is as tall as the radius, the sphere leaves a sheer wall beside it, so the two may also be 5 mm apart on the plan.
+- The section's drawn line, which is within another 5 cm of those heights, or 5 mm to one side. The 3D net only has them at its knots. It runs straight between those, and on a large site can be several metres too high beside a mast.
 
 ## The code
 
