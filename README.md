@@ -1,35 +1,49 @@
 # Substation Lightning Mast Plan
 
-A web page that rolls an imaginary sphere over a substation's lightning masts. It shades the equipment that the sphere can touch, draws a section along any line, and says how much taller a mast has to be. It runs in the browser with no server, and is written in Stet, whose pages are experimental.
+A web page that rolls an imaginary sphere over a substation's lightning masts and shield wires. It shades the equipment that the sphere can touch, draws a section along any line, and says how much higher a mast or a wire has to be. It runs in the browser with no server, and is written in Stet, whose pages are experimental.
 
     stet run --watch    # serves it at http://127.0.0.1:8080
     stet prove
     stet test           # the page's tests need Chromium
     stet release        # writes the site to site/dist
 
-## Open questions
-
-1. **Should an item pass if the sphere touches it only *between* samples?** It does, since the brief goes by samples, but it's marked "Protected*" and the headline warns of it. With samples 5 m apart, such a top can be over half a metre too tall. An increase is also found by samples, so one that's said to "cover all that's exposed" can leave that mark. The alternative is to call such an item exposed, and to find increases for the whole top.
-2. **Should the sphere be given a tolerance, so that it drops through a gap that it very nearly fits?** It has none, and its centre is only tried on whole millimetres. So a gap that it fits by less than 1 mm can count as closed, and a top below is then plainly "Protected" while the section shows the sphere on the ground. For example, take Level I, masts of 40 m at (69.5, 25.5), (37.5, 45.5) and (38.5, 13.5), and a 2 m square top, 3 m high, at (50, 30). A tolerance would put that right, but would make every verdict a little stricter than the textbook's.
-
 ## Using it
 
 It opens on a made-up yard, with two items exposed.
 
 - **Add** masts, equipment and roads. Drag them, or type their places and heights. The verdicts follow as you drag.
+- **String a wire,** and pick its two masts, on the plan or from the list in the panel.
 - **Choose** a protection level or a radius for the sphere, and the sampling distance.
-- **Select a mast** to see the least increase that covers each exposed item, or **select an exposed item** to see which masts could cover it. Raise makes the change.
+- **Select a mast or a wire** to see the least increase that covers each exposed item, or **select an exposed item** to see which of them could cover it. Raise makes the change.
 - **Drag A and B,** type their places, or draw a new line, for the section. Point along it to see what holds the sphere up, or watch it roll in **3D**.
 - The browser keeps one plan, even through a crash, and the page asks before another replaces it. Changes can be undone until the page is reloaded, or another tab changes the plan. **File** downloads the plan, or the verdicts as CSV. **Help** lists the keys.
 
-It's a planning aid. The ground is level, and shield wires, clearances and earthing aren't modelled.
+## Wires
+
+- A wire joins two different masts, may cross anything, and counts toward the 200 pieces. Two masts share one wire at most.
+- It has one fixing height, no higher than either mast, and a sag from 0 up to that height. The height starts as the shorter mast's, or the sphere's radius if less. The sag starts as 2% of the span, rounded up, or the height if less.
+- It's judged as straight and level at its height less its sag, from mast centre to mast centre, and holds the sphere off as a mast's tip does, all along. **One that's fixed higher than the radius counts for nothing,** and the page warns of it. Wires get no verdict or CSV row.
+- A moved mast takes its wires along, and a raised one leaves them where they are. A mast can't be lowered below one of its wires. Deleting it deletes them, and duplicating it copies none.
+- A wire's advice keeps its sag, goes up to the radius or 60 m, whichever is less, and takes either mast up with it if that would be too short. An item lists masts before wires on a tie.
+- A file is refused if a wire in it has a missing mast, or breaks one of the first two rules here.
+
+## Limits
+
+It's a planning aid. Clearances and earthing aren't modelled.
+
+- **Verdicts and increases go by samples.** An item that the sphere touches only *between* samples passes, but it's marked "Protected*" and the headline warns of it. With samples 5 m apart, such a top can be over half a metre too tall. An increase that's said to "cover all that's exposed" can leave that mark.
+- **The sphere has no tolerance,** since a real mast is thicker than 1 mm. Its centre is only tried on whole millimetres, so a gap that it fits by less than that can count as closed. A top below is then "Protected" while the section shows the sphere on the ground. For example, take Level I, masts of 40 m at (69.5, 25.5), (37.5, 45.5) and (38.5, 13.5), and a 2 m square top, 3 m high, at (50, 30).
+- The ground is level, and equipment shelters nothing.
+- Masts and wires go up to 60 m.
+- If an end of the section's line is outside the fence, because the site shrank or a file says so, the line goes back to the middle of the site, with no message. The plan is kept. But a file with an end that's outside 0 to 300 m is refused, as for any number out of range.
 
 ## Where the brief was silent
 
-- Only masts and the ground hold the sphere off. Equipment never shelters other equipment, and a graze counts as a touch. A mast is a vertical line, which the sphere can also lean on from the side.
+- Only masts, wires and the ground hold the sphere off, and a graze counts as a touch. A mast is a vertical line, which the sphere can also lean on from the side.
 - Equipment is a box that's square to the fence, and its footprint is its foundation. Equipment and roads may cross each other. A mast needs a clear footing of 2 m by 2 m.
-- If an end of the section's line is outside the fence, because the site shrank or a file says so, the line goes back to the middle of the site, with no message. The plan is kept. But a file with an end that's outside 0 to 300 m is refused, as for any number out of range.
-- Lengths go in steps of 0.1 m, and drags in steps of 0.5 m. Masts go up to 60 m, and a site up to 300 m a side and 200 pieces. With that many, a move takes up to about a second at the finest sampling, or 3 s if they're all masts and packed together.
+- A label that would hide another label, equipment or a scale is left out, until there's room for it or its piece is selected.
+- Advice names five items at most that it can't cover, and counts the rest. The nearest come first, going by the gap on the plan from the item's footprint to the mast's centre or the wire.
+- Lengths go in steps of 0.1 m, and drags in steps of 0.5 m. A site goes up to 300 m a side and 200 pieces. With that many, a move takes up to about a second at the finest sampling, or 3 s if they're all masts and packed together.
 
 ## What's proved
 
@@ -58,7 +72,7 @@ A point is *exposed* if a sphere can touch it without entering the ground or a m
 
 **Where the proofs stop**
 
-- They cover points and spheres' centres on whole millimetres (see the second open question), and heights in steps of 0.1 m. They take the meaning of *exposed* as given, and tests compare it with the textbook's figures.
+- They cover points and spheres' centres on whole millimetres (see Limits), and heights in steps of 0.1 m. They take the meaning of *exposed* as given, and tests compare it with the textbook's figures.
 - They're about calls that return, so they don't rule out a panic or a slow search.
 - They end at the values that rules/ gives the page. They don't cover what the page passes in, or what it does with the answers.
 
