@@ -1,11 +1,13 @@
 // What "exposed" means in the rolling sphere method. These definitions never run. The code that
 // does run is proved to agree with them.
 import ./space { Point }
+import ./strands { Strand }
 
 pub type Radius = Int where 1 <= it <= 100_000
 
-// The sphere's radius, and the tip of each mast. A mast stands straight up from level ground.
-pub data Shield { radius: Radius, tips: List<Point> }
+// The sphere's radius, the tip of each mast, and each wire that counts. A mast stands straight up
+// from level ground.
+pub data Shield { radius: Radius, tips: List<Point>, strands: List<Strand> = [] }
 
 pub spec fn square(length: Int) -> Int { length * length }
 
@@ -15,9 +17,19 @@ pub spec fn clears(radius: Int, centre: Point, tip: Point) -> Bool {
     >= square(radius)
 }
 
-// The sphere can be here, since neither the ground nor a mast is in its way.
+// The same goes for the nearest point of a wire, which needn't be on a whole millimetre.
+pub spec fn clears_wire(radius: Int, centre: Point, strand: Strand) -> Bool {
+  square(strand.overshoot(centre.x, centre.y))
+    + square(strand.across(centre.x, centre.y))
+    + strand.scale() * square(max(centre.z - strand.start.z, 0))
+    >= strand.scale() * square(radius)
+}
+
+// The sphere can be here, since neither the ground, a mast nor a wire is in its way.
 pub spec fn fits(shield: Shield, centre: Point) -> Bool {
-  centre.z >= shield.radius and every tip in shield.tips { clears(shield.radius, centre, tip) }
+  centre.z >= shield.radius
+    and every tip in shield.tips { clears(shield.radius, centre, tip) }
+    and every strand in shield.strands { clears_wire(shield.radius, centre, strand) }
 }
 
 pub spec fn touches(radius: Int, centre: Point, point: Point) -> Bool {
@@ -31,14 +43,26 @@ pub spec fn is_exposed(shield: Shield, point: Point) -> Bool {
   }
 }
 
-// Each mast of `weaker` is in `stronger` too, and is at least as tall there.
+// Each mast and wire of `weaker` is in `stronger` too, and is at least as high there.
 pub spec fn includes(stronger: Shield, weaker: Shield) -> Bool {
-  stronger.radius == weaker.radius and every tip in weaker.tips {
-    any other in stronger.tips { other.x == tip.x and other.y == tip.y and other.z >= tip.z }
-  }
+  stronger.radius == weaker.radius
+    and every tip in weaker.tips {
+      any other in stronger.tips { is_over(other, tip) }
+    }
+    and every strand in weaker.strands {
+      any other in stronger.strands { runs_over(other, strand) }
+    }
 }
 
-// Neither adding masts nor raising them exposes a point that was protected.
+pub spec fn is_over(upper: Point, lower: Point) -> Bool {
+  upper.x == lower.x and upper.y == lower.y and upper.z >= lower.z
+}
+
+pub spec fn runs_over(upper: Strand, lower: Strand) -> Bool {
+  is_over(upper.start, lower.start) and upper.east == lower.east and upper.south == lower.south
+}
+
+// Neither adding masts or wires nor raising them exposes a point that was protected.
 pub proof fn protection_only_grows(weaker: Shield, stronger: Shield, point: Point) {
   require includes(stronger, weaker)
   claim if not is_exposed(weaker, point) { not is_exposed(stronger, point) }

@@ -2,6 +2,7 @@
 // the search rules out whole patches of them at once, and halves any patch that it can't rule out.
 import ./space { Area, Coordinate, Point, Span }
 import ./sphere { Radius, Shield, clears, fits, is_exposed, square, square_grows, touches }
+import ./strands { Strand }
 
 pub type Height = Int where 0 <= it <= 100_000
 
@@ -40,7 +41,7 @@ pub fn find(shield: Shield, top: Top) -> Point? {
   search(shield, top, patch, deepest_dip(shield, top, patch))
 }
 
-// Whether the sphere can roll all over the top with no mast in its way.
+// Whether the sphere can roll all over the top with no mast or wire in its way.
 pub fn is_in_the_open(shield: Shield, top: Top) -> Bool {
   claim every point: Point {
     if result and top.has(point) { is_exposed(shield, point) }
@@ -49,6 +50,7 @@ pub fn is_in_the_open(shield: Shield, top: Top) -> Bool {
   }
 
   shield.tips.all(tip => rolls_past(shield.radius, top, tip))
+    and shield.strands.all(strand => rolls_past_wire(shield.radius, top, strand))
 }
 
 fn rolls_past(radius: Radius, top: Top, tip: Point) -> Bool {
@@ -56,6 +58,11 @@ fn rolls_past(radius: Radius, top: Top, tip: Point) -> Bool {
   (east, south) = (nearest.x - tip.x, nearest.y - tip.y)
   rise = max(top.height + radius - tip.z, 0)
   east * east + south * south + rise * rise >= radius * radius
+}
+
+fn rolls_past_wire(radius: Radius, top: Top, strand: Strand) -> Bool {
+  rise = max(top.height + radius - strand.start.z, 0)
+  strand.gap_squared(top.area) + rise * rise >= radius * radius
 }
 
 // Whether this one sphere reaches every point of the top.
@@ -121,16 +128,23 @@ fn highest_touch(radius: Radius, top: Top, patch: Area) -> Coordinate {
   if rise_squared < 0 { 0 } else { top.height + rise_squared.isqrt() }
 }
 
-// The ground or a mast stops each sphere over the patch before its centre is any lower than this.
+// The ground, a mast or a wire stops each sphere over the patch before its centre is any lower than
+// this.
 fn lowest_rest(shield: Shield, patch: Area) -> Int {
   claim result >= shield.radius
   claim every tip in shield.tips { result >= lowest_rest_on(shield.radius, tip, patch) }
+  claim every strand in shield.strands { result >= lowest_rest_along(shield.radius, strand, patch) }
   claim result == shield.radius
     or any tip in shield.tips { result == lowest_rest_on(shield.radius, tip, patch) }
+    or any strand in shield.strands { result == lowest_rest_along(shield.radius, strand, patch) }
 
   var lowest: Int = shield.radius
   for tip in shield.tips {
     lowest = max(lowest, lowest_rest_on(shield.radius, tip, patch))
+  }
+
+  for strand in shield.strands {
+    lowest = max(lowest, lowest_rest_along(shield.radius, strand, patch))
   }
 
   lowest
@@ -138,10 +152,16 @@ fn lowest_rest(shield: Shield, patch: Area) -> Int {
 
 fn lowest_rest_on(radius: Radius, tip: Point, patch: Area) -> Int {
   (east, south) = (patch.xs.reach_from(tip.x), patch.ys.reach_from(tip.y))
-  rise_squared = radius * radius - east * east - south * south
+  rest_above(tip.z, radius * radius - east * east - south * south)
+}
 
-  // The root is rounded up, so that the tip stays out of the sphere.
-  if rise_squared <= 0 { 0 } else { tip.z + (rise_squared - 1).isqrt() + 1 }
+fn lowest_rest_along(radius: Radius, strand: Strand, patch: Area) -> Int {
+  rest_above(strand.start.z, radius * radius - strand.reach_squared(patch))
+}
+
+// The root is rounded up, so that the tip or the wire stays out of the sphere.
+fn rest_above(height: Coordinate, rise_squared: Int) -> Int {
+  if rise_squared <= 0 { 0 } else { height + (rise_squared - 1).isqrt() + 1 }
 }
 
 // The rest of this file is the proof of the search, and never runs.
