@@ -9,6 +9,12 @@ pub fn explain(refusal: Refusal) -> Text {
   match refusal {
     :outside(name) => "{name} would be outside the fence."
     :blocked(name) => "{name} is in the way."
+    :id_in_use => "Two pieces have the same id."
+    :same_mast => "A wire needs two different masts."
+    :missing_mast(name) => "One of {name}'s masts is missing."
+    :already_joined(name) => "{name} already joins those masts."
+    :above_mast(wire, mast) => "{wire} would be fixed higher than {mast}."
+    :sags_to_below_ground(name) => "{name} can't sag by more than its fixing height."
   }
 }
 

@@ -2,10 +2,12 @@
 // its claims.
 import json { Json }
 import ./metres { Limits, Metres, millimetres }
-import ./pieces { Id, Kind, Name, Piece, Position, clash }
+import ./pieces { Id, Name, Piece, Position, clash }
 import ./sampling { Grid, all_protected }
 import ./space { Point }
 import ./sphere { Shield, is_exposed }
+import ./strands { Strand }
+import ./wires { Wire }
 
 pub const sides = Limits { least: 20.0, most: 300.0 }
 pub const radii = Limits { least: 10.0, most: 100.0 }
@@ -18,7 +20,15 @@ pub type Spacing = Metres where spacings.least <= it <= spacings.most
 pub data Site { width: Side, depth: Side }
 pub Site is Json
 
-pub type Refusal = outside(name: Text) | blocked(by_name: Text)
+pub type Refusal =
+  | outside(name: Text)
+  | blocked(by_name: Text)
+  | id_in_use
+  | same_mast
+  | missing_mast(wire_name: Text)
+  | already_joined(by_name: Text)
+  | above_mast(wire_name: Text, mast_name: Text)
+  | sags_to_below_ground(name: Text)
 
 pub fn Site.holds(self, piece: Piece) -> Bool {
   // Its centre is at least half its size from each fence.
@@ -39,6 +49,7 @@ pub type Plan {
   pub spacing: Spacing,
   pub readonly site: Site,
   pub readonly pieces: List<Piece>,
+  pub readonly wires: List<Wire> = [],
 }
   claim every piece in @pieces { @site.holds(piece) }
   // allow(slow-guard): There are only 200 ids, so a longer list fails by its 201st piece.
@@ -50,8 +61,34 @@ pub type Plan {
   claim every one in @pieces {
     every other in @pieces { one.id == other.id or not clash(one, other) }
   }
+  // Wires take their ids from the same 200.
+  // allow(slow-guard): So a longer list fails by its 201st wire.
+  claim every later in 0..@wires.size {
+    every earlier in 0..later { @wires[earlier].id != @wires[later].id }
+  }
+  // allow(slow-guard): Both lists are short.
+  claim every wire in @wires {
+    every piece in @pieces { piece.id != wire.id }
+  }
+  // Every wire joins two different masts of the plan, and is fixed no higher than either.
+  // allow(slow-guard): Both lists are short.
+  claim every wire in @wires {
+    wire.from != wire.to and has_mast(@pieces, wire.from) and has_mast(@pieces, wire.to)
+  }
+  // allow(slow-guard): Both lists are short.
+  claim every wire in @wires {
+    every mast in @pieces { not wire.hangs_from(mast.id) or wire.height <= mast.height }
+  }
+  claim every wire in @wires { wire.sag <= wire.height }
+  // allow(slow-guard): The list is short.
+  claim every one in @wires {
+    every other in @wires { one.id == other.id or not one.doubles(other) }
+  }
 
-pub Plan is Json
+// A plan with no wires is written as it was before there were any.
+pub Plan is Json { omits_defaults = true }
+
+fn has_mast(among: [Piece], id: Id) -> Bool { among.any(it => it.id == id and it.kind == :mast) }
 
 pub fn Plan.new(name: Name, site: Site) -> Plan {
   Plan { name, radius: 30.0, spacing: 0.5, site, pieces: [] }
@@ -64,6 +101,19 @@ pub fn Plan.get(self, id: Id) -> Piece? {
   @pieces.first_where(piece => piece.id == id)
 }
 
+pub fn Plan.wire(self, id: Id) -> Wire? {
+  claim (result is none) == every wire in @wires { wire.id != id }
+  claim if result is some(wire) { wire.id == id and @wires.has(wire) }
+
+  @wires.first_where(wire => wire.id == id)
+}
+
+pub fn Plan.ends(self, wire: Wire) -> (Piece, Piece) {
+  require @wires.has(wire)
+
+  (@get(wire.from) else panic("it has no mast"), @get(wire.to) else panic("it has no mast"))
+}
+
 pub fn Plan.masts(self) -> List<Piece> { @pieces.filter(piece => piece.kind == :mast) }
 
 pub fn Plan.roads(self) -> List<Piece> { @pieces.filter(piece => piece.kind == :road) }
@@ -72,25 +122,38 @@ pub fn Plan.equipment(self) -> List<Piece> { @pieces.filter(piece => piece.kind.
 
 pub fn Plan.unused_id(self) -> Id? {
   // A new piece never takes the place of another, and is only refused if every id is in use.
-  claim if result is some(id) { @get(id) is none }
+  claim if result is some(id) { @get(id) is none and @wire(id) is none }
   claim if result is none {
-    every id: Id { @get(id) is not none }
+    every id: Id { @get(id) is not none or @wire(id) is not none }
   }
 
   for id in 1..=pieces.max_pieces {
-    if @get(id) is none { return id }
+    if @get(id) is none and @wire(id) is none { return id }
   }
 
   none
 }
 
-pub fn Plan.unused_name(self, kind: Kind) -> Name {
+pub fn Plan.unused_name(self, prefix: Str) -> Name {
+  names = @pieces.map(piece => piece.name) + @wires.map(wire => wire.name)
   var number = 1
-  while @pieces.any(piece => piece.name == "{kind.prefix}{number}") { number += 1 }
-  "{kind.prefix}{number}"
+  while names.any(name => name == "{prefix}{number}") { number += 1 }
+  "{prefix}{number}"
 }
 
-// Only masts hold the sphere off. Equipment is never counted on to shelter other equipment.
+pub fn Plan.counted_wires(self) -> List<Wire> { @wires.filter(it => it.counts_under(@radius)) }
+
+pub fn Plan.ignored_wires(self) -> List<Wire> { @wires.filter(it => not it.counts_under(@radius)) }
+
+fn Plan.strand(self, wire: Wire) -> Strand {
+  require @wires.has(wire)
+
+  (from, to) = @ends(wire)
+  wire.strand(from, to)
+}
+
+// Only masts and wires hold the sphere off. Equipment is never counted on to shelter other
+// equipment.
 pub fn Plan.shield(self) -> Shield {
   claim result.radius == 100 * @radius.units
   claim every tip in result.tips {
@@ -99,7 +162,18 @@ pub fn Plan.shield(self) -> Shield {
 
   claim every piece in @pieces { piece.kind != :mast or result.tips.has(piece.tip()) }
 
-  Shield { radius: millimetres(@radius), tips: @masts().map(mast => mast.tip()) }
+  // A wire counts if it's fixed no higher than the radius, and only then.
+  claim every strand in result.strands {
+    any wire in @wires { wire.height <= @radius and @strand(wire) == strand }
+  }
+
+  claim every wire in @wires { wire.height > @radius or result.strands.has(@strand(wire)) }
+
+  Shield {
+    radius: millimetres(@radius),
+    tips: @masts().map(mast => mast.tip()),
+    strands: @counted_wires().map(wire => @strand(wire)),
+  }
 }
 
 pub fn Plan.grid(self, item: Piece) -> Grid {
@@ -119,9 +193,19 @@ pub spec fn protects(plan: Plan, item: Piece) -> Bool {
 pub fn Plan.objection(self, piece: Piece) -> Refusal? {
   claim (result is none)
     == (@site.holds(piece)
-      and every other in @pieces { other.id == piece.id or not clash(other, piece) })
+      and every other in @pieces { other.id == piece.id or not clash(other, piece) }
+      and every wire in @wires {
+        wire.id != piece.id
+          and if wire.hangs_from(piece.id) { piece.kind == :mast and piece.height >= wire.height }
+      })
 
   if not @site.holds(piece) { return :outside(piece.name) }
+  if @wire(piece.id) is not none { return :id_in_use }
+  if @wires.filter(it => it.hangs_from(piece.id)).max_by(it => it.height) is some(highest) {
+    if piece.kind != :mast { return :missing_mast(highest.name) }
+    if piece.height < highest.height { return :above_mast(highest.name, piece.name) }
+  }
+
   obstacle = try @pieces.first_where(other => other.id != piece.id and clash(other, piece))
   :blocked(obstacle.name)
 }
@@ -139,6 +223,9 @@ pub fn Plan.put(edit self, piece: Piece) {
   claim every other in old @pieces { other.id == piece.id or @pieces.has(other) }
   claim every other in @pieces { other == piece or (old @pieces).has(other) }
   claim @radius == old @radius and @spacing == old @spacing and @site == old @site
+
+  // A mast's wires keep their height and sag, wherever it goes and however tall it is.
+  claim @wires == old @wires
 
   // Adding a mast, or anything else, never exposes a point that was protected.
   claim if (old self).get(piece.id) is none {
@@ -169,6 +256,61 @@ pub fn Plan.put(edit self, piece: Piece) {
   proof keeping_masts_exposes_nothing(old self, self)
 }
 
+// Why the wire can't hang as it says, or none if it can.
+pub fn Plan.objection_to_wire(self, wire: Wire) -> Refusal? {
+  claim (result is none)
+    == (wire.from != wire.to
+      and has_mast(@pieces, wire.from)
+      and has_mast(@pieces, wire.to)
+      and wire.sag <= wire.height
+      and every piece in @pieces {
+        piece.id != wire.id and if wire.hangs_from(piece.id) { wire.height <= piece.height }
+      }
+      and every other in @wires { other.id == wire.id or not other.doubles(wire) })
+
+  if @get(wire.id) is not none { return :id_in_use }
+  if wire.from == wire.to { return :same_mast }
+  if not has_mast(@pieces, wire.from) or not has_mast(@pieces, wire.to) {
+    return :missing_mast(wire.name)
+  }
+
+  if @wires.first_where(other => other.id != wire.id and other.doubles(wire)) is some(twin) {
+    return :already_joined(twin.name)
+  }
+
+  if @pieces.first_where(it => wire.hangs_from(it.id) and it.height < wire.height) is some(short) {
+    return :above_mast(wire.name, short.name)
+  }
+
+  if wire.sag > wire.height { :sags_to_below_ground(wire.name) } else { none }
+}
+
+// Adds the wire, or replaces the one that has its id.
+pub fn Plan.string(edit self, wire: Wire) {
+  claim succeeds == ((old self).objection_to_wire(wire) is none)
+  claim if fails { identical(self, old self) } else { @wires.has(wire) }
+  claim every other in old @wires { other.id == wire.id or @wires.has(other) }
+  claim every other in @wires { other == wire or (old @wires).has(other) }
+  claim @pieces == old @pieces and @site == old @site
+  claim @radius == old @radius and @spacing == old @spacing
+
+  // Adding a wire never exposes a point that was protected.
+  claim if (old self).wire(wire.id) is none {
+    every point: Point {
+      if not is_exposed((old self).shield(), point) { not is_exposed(@shield(), point) }
+    }
+  }
+
+  if @objection_to_wire(wire) is some(refusal) { fail refusal }
+  if @wires.find_where(other => other.id == wire.id) is some(position) {
+    @wires[position] = wire
+  } else {
+    @wires.push(wire)
+  }
+
+  proof keeping_masts_exposes_nothing(old self, self)
+}
+
 spec fn keeps_masts(earlier: Plan, later: Plan) -> Bool {
   later.radius == earlier.radius and every mast in earlier.pieces {
     mast.kind != :mast or any piece in later.pieces { is_raised(mast, piece) }
@@ -185,9 +327,12 @@ proof fn keeping_masts_exposes_nothing(earlier: Plan, later: Plan) {
   }
 }
 
+// Takes away a piece or a wire. A mast's wires go with it.
 pub fn Plan.remove(edit self, id: Id) {
   claim @pieces == (old @pieces).filter(piece => piece.id != id)
+  claim @wires == (old @wires).filter(wire => wire.id != id and wire.from != id and wire.to != id)
 
+  @wires.retain(wire => wire.id != id and not wire.hangs_from(id))
   @pieces.retain(piece => piece.id != id)
 }
 

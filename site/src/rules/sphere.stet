@@ -20,8 +20,8 @@ pub spec fn clears(radius: Int, centre: Point, tip: Point) -> Bool {
 // The same goes for the nearest point of a wire, which needn't be on a whole millimetre.
 pub spec fn clears_wire(radius: Int, centre: Point, strand: Strand) -> Bool {
   square(strand.overshoot(centre.x, centre.y))
-    + square(strand.across(centre.x, centre.y))
-    + strand.scale() * square(max(centre.z - strand.start.z, 0))
+      + square(strand.across(centre.x, centre.y))
+      + strand.scale() * square(max(centre.z - strand.start.z, 0))
     >= strand.scale() * square(radius)
 }
 

@@ -1,6 +1,7 @@
 // Small plans whose answers can be worked out by hand.
 import ./pieces { Extent, Height, Id, Piece, Position }
 import ./plans { Plan, Site }
+import ./wires { Wire }
 
 pub fn mast(id: Id, x: Position, y: Position, height: Height) -> Piece {
   Piece { ..Piece(id, "M{id}", :mast, x, y), height }
@@ -45,5 +46,44 @@ pub fn coarsely_sampled_yard() -> Plan {
     mast(4, 50.0, 45.0, 18.0), item(5, 50.0, 30.0, 5.0, 5.0, 13.1),
   ])
   plan.spacing = 5.0
+  plan
+}
+
+// The plan with a new wire between each pair of masts, as the page would string it.
+pub fn strung(take plan: Plan, pairs: [(Id, Id)]) -> Plan {
+  for (from, to) in pairs {
+    id = plan.unused_id() else panic("the plan is full")
+    (one, other) = (plan.get(from) else panic("no mast"), plan.get(to) else panic("no mast"))
+    plan.string(Wire(id, plan.unused_name(wires.prefix), one, other, plan.radius))
+  }
+
+  plan
+}
+
+// At Level II, T1 is half way between two masts that are too far apart to protect it.
+pub fn wide_yard(top: Height = 8.0) -> Plan {
+  var plan = yard([
+    mast(1, 10.0, 30.0, 15.0),
+    mast(2, 90.0, 30.0, 15.0),
+    Piece { ..item(3, 50.0, 30.0, 4.0, 4.0, top), name: "T1" },
+  ])
+  plan.radius = 30.0
+  plan.spacing = 0.5
+  plan
+}
+
+// W1 is at 15.0 m, and sags 1.6 m.
+pub fn one_wire_yard(top: Height = 8.0) -> Plan { strung(wide_yard(top: top), [(1, 2)]) }
+
+// W1 and W2 are at 15.0 m with no sag, and run 10 m to each side of T1's centre.
+pub fn two_wire_yard(top: Height = 8.0) -> Plan {
+  var plan = wide_yard(top: top)
+  plan.put(mast(1, 10.0, 20.0, 15.0))
+  plan.put(mast(2, 90.0, 20.0, 15.0))
+  plan.put(mast(4, 10.0, 40.0, 15.0))
+  plan.put(mast(5, 90.0, 40.0, 15.0))
+
+  plan = strung(plan, [(1, 2), (4, 5)])
+  for wire in copy plan.wires { plan.string(Wire { ..wire, sag: 0.0 }) }
   plan
 }

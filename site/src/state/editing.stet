@@ -36,7 +36,7 @@ pub fn duplicate(piece: Piece) { add_like(piece, centre_of(piece)) }
 
 fn add_like(model: Piece, near: Vector) {
   id = work.plan.unused_id() else return refuse("A plan holds at most {pieces.max_pieces} pieces.")
-  fresh = Piece { ..model, id, name: work.plan.unused_name(model.kind) }
+  fresh = Piece { ..model, id, name: work.plan.unused_name(model.kind.prefix) }
   put(placing.settled(work.plan, fresh, near) else return refuse("There's no room left for that."))
 }
 

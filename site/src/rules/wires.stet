@@ -1,0 +1,57 @@
+// A shield wire, which is strung between two masts.
+import json { Json }
+import ./metres { Metres, millimetres }
+import ./pieces { Height, Id, Name, Piece }
+import ./space { Point }
+import ./strands { Strand }
+
+pub const prefix = "W"
+
+// `from` and `to` are the ids of its masts, and it's fixed to both at `height`.
+pub data Wire { key id: Id, name: Name, from: Id, to: Id, height: Height, sag: Height }
+
+pub Wire is Json
+
+// A new wire is as high as it can be while it still counts.
+pub fn Wire.new(id: Id, name: Name, from: Piece, to: Piece, radius: Metres) -> Wire {
+  require radius >= 0.0
+  claim result.id == id and result.from == from.id and result.to == to.id
+  claim result.height == min(min(from.height, to.height), radius)
+  claim result.sag <= result.height
+
+  height = min(min(from.height, to.height), radius)
+  Wire { id, name, from: from.id, to: to.id, height, sag: min(usual_sag(from, to), height) }
+}
+
+// It's 2% of the span, rounded up.
+fn usual_sag(from: Piece, to: Piece) -> Metres {
+  (east, south) = (to.x.units - from.x.units, to.y.units - from.y.units)
+  squared = east * east + south * south
+  span = if squared == 0 { 0 } else { (squared - 1).isqrt() + 1 }
+  Metres.units(span.ceil_div(50))
+}
+
+pub fn Wire.hangs_from(self, mast: Id) -> Bool { @from == mast or @to == mast }
+
+pub fn Wire.doubles(self, other: Wire) -> Bool {
+  (@from == other.from and @to == other.to) or (@from == other.to and @to == other.from)
+}
+
+// The sphere could get beneath a wire that's fixed higher than its radius.
+pub fn Wire.counts_under(self, radius: Metres) -> Bool { @height <= radius }
+
+// To be safe, the whole wire is judged to be as low as its middle.
+pub fn Wire.level(self) -> Metres { @height - @sag }
+
+pub fn Wire.strand(self, from: Piece, to: Piece) -> Strand {
+  require from.x != to.x or from.y != to.y
+  claim result.start.z == 100 * (@height.units - @sag.units)
+  claim result.start.x == from.tip().x and result.start.x + 100 * result.east == to.tip().x
+  claim result.start.y == from.tip().y and result.start.y + 100 * result.south == to.tip().y
+
+  Strand {
+    start: Point { ..from.tip(), z: millimetres(@level()) },
+    east: to.x.units - from.x.units,
+    south: to.y.units - from.y.units,
+  }
+}
