@@ -2,11 +2,12 @@
 // its claims.
 import json { Json }
 import ./metres { Limits, Metres, millimetres }
-import ./pieces { Id, Name, Piece, Position, clash }
+import ./pieces { Height, Id, Name, Piece, Position, clash, max_height }
 import ./sampling { Grid, all_protected }
 import ./space { Point }
 import ./sphere { Shield, is_exposed }
 import ./strands { Strand }
+import ./supports { Support }
 import ./wires { Wire }
 
 pub const sides = Limits { least: 20.0, most: 300.0 }
@@ -309,6 +310,45 @@ pub fn Plan.string(edit self, wire: Wire) {
   }
 
   proof keeping_masts_exposes_nothing(old self, self)
+}
+
+// The masts come first.
+pub fn Plan.supports(self) -> List<Support> {
+  @masts().map(mast => Support.mast(mast)) + @wires.map(wire => Support.wire(wire))
+}
+
+pub fn Plan.has(self, support: Support) -> Bool {
+  match support {
+    :mast(mast) => mast.kind == :mast and @pieces.has(mast)
+    :wire(wire) => @wires.has(wire)
+  }
+}
+
+// How high it can be raised. A wire that went any higher would count for nothing.
+pub fn Plan.ceiling(self, support: Support) -> Height {
+  claim result.units == if support is :wire(_) { min(@radius.units, 600) } else { 600 }
+
+  if support is :wire(_) { min(@radius, max_height) } else { max_height }
+}
+
+// Takes a mast or a wire up to a height. A wire keeps its sag, and takes up with it whichever of its
+// masts would be too short. A mast leaves its wires where they are.
+pub fn Plan.raise(edit self, support: Support, height: Height) {
+  require @has(support) and height >= support.height()
+  claim @radius == old @radius and @spacing == old @spacing and @site == old @site
+  claim @pieces == (old @pieces).map(piece => piece_once_raised(piece, support, height))
+  claim @wires == (old @wires).map(wire => wire_once_raised(wire, support, height))
+
+  @pieces = @pieces.map(piece => piece_once_raised(piece, support, height))
+  @wires = @wires.map(wire => wire_once_raised(wire, support, height))
+}
+
+fn piece_once_raised(piece: Piece, support: Support, height: Height) -> Piece {
+  if support.stands_on(piece.id) { Piece { ..piece, height: max(piece.height, height) } } else { piece }
+}
+
+fn wire_once_raised(wire: Wire, support: Support, height: Height) -> Wire {
+  if wire.id == support.id() { Wire { ..wire, height } } else { wire }
 }
 
 spec fn keeps_masts(earlier: Plan, later: Plan) -> Bool {

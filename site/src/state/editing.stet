@@ -3,9 +3,10 @@ import widgets/toasts
 import ../geometry/placing
 import ../geometry/vector { Vector, centre_of }
 import ../rules/example
-import ../rules/pieces { Id, Kind, Name, Piece }
+import ../rules/pieces { Height, Id, Kind, Name, Piece }
 import ../rules/plans { Radius, Refusal, Site, Spacing }
 import ../rules/projects { Line, Project, Spot }
+import ../rules/supports { Support }
 import ../wording
 import ./work
 
@@ -28,6 +29,13 @@ pub fn put(piece: Piece) {
   plan.put(piece) catch refusal { return refuse(wording.explain(refusal)) }
   work.save_plan(plan)
   select(piece.id)
+}
+
+pub fn raise(support: Support, height: Height) {
+  var plan = copy work.plan
+  plan.raise(support, height)
+  work.save_plan(plan)
+  select(support.id())
 }
 
 pub fn add(kind: Kind, near: Vector) { add_like(Piece(1, kind.label, kind, 0.0, 0.0), near) }

@@ -1,16 +1,13 @@
-// How much taller a mast has to be, seen from the mast or from the exposed item.
+// How much higher a mast or a wire has to be, seen from it or from the exposed item.
 import ../rules/pieces { Piece, max_height }
-import ../rules/raising { Remedy, advise_item, advise_mast }
+import ../rules/raising { Remedy, advise_item, advise_support }
+import ../rules/supports { Support }
 import ../state/editing
 import ../state/work
 import ../wording { listed, signed }
 
-fn apply(remedy: Remedy) {
-  editing.put(Piece { ..remedy.mast, height: remedy.height else return })
-}
-
-pub view MastAdvice(mast: Piece) {
-  live advice = advise_mast(work.plan, mast, work.exposed)
+pub view SupportAdvice(support: Support) {
+  live advice = advise_support(work.plan, support, work.exposed)
   live beyond = @advice.beyond.map(item => item.name)
 
   <section id="advice" class="panel">
@@ -18,7 +15,7 @@ pub view MastAdvice(mast: Piece) {
     if @advice.increase is some(increase) {
       <p class="answer">
         <strong>{signed(increase)}</strong>
-        " is the least that lets {mast.name} cover {share(@advice.possible.size, work.exposed.size)}."
+        " is the least that lets {support.name()} cover {share(@advice.possible.size, work.exposed.size)}."
       </p>
       <ul class="list">
         for remedy in @advice.possible key remedy.item.id {
@@ -31,11 +28,11 @@ pub view MastAdvice(mast: Piece) {
         if work.can_sample_finer { "Sample more finely first." } else { "Raise or move a mast." }
       </p>
     } else if work.exposed.is_empty() {
-      <p>"Nothing is exposed, so {mast.name} is tall enough."</p>
+      <p>"Nothing is exposed, so {support.name()} is tall enough."</p>
     }
     if not @beyond.is_empty() {
       <p class="alert warning">
-        "No height of {mast.name} up to {max_height} m covers {listed(@beyond, last_word: "or")}. Try another mast, or move this one."
+        "No height of {support.name()} up to {max_height} m covers {listed(@beyond, last_word: "or")}. Try another mast, or move this one."
       </p>
     }
   </section>
@@ -56,8 +53,8 @@ pub view ItemAdvice(item: Piece) {
       </p>
     } else {
       <ul class="list">
-        for remedy in @possible key remedy.mast.id {
-          <Choice title={remedy.mast.name} remedy={remedy}/>
+        for remedy in @possible key remedy.support.id() {
+          <Choice title={remedy.support.name()} remedy={remedy}/>
         }
       </ul>
     }
@@ -72,8 +69,8 @@ view Choice(title: Str, remedy: Remedy) {
     <div><b>{title}</b><small>"{signed(increase)}, to {height} m"</small></div>
     <button
       class="small"
-      aria-label="Raise {remedy.mast.name} to cover {remedy.item.name}"
-      on.click={apply(remedy)}
+      aria-label="Raise {remedy.support.name()} to cover {remedy.item.name}"
+      on.click={editing.raise(remedy.support, height)}
     >
       "Raise"
     </button>

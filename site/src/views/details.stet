@@ -7,7 +7,7 @@ import ../rules/plans { Site, sides }
 import ../rules/projects { Line, Spot }
 import ../state/editing { put }
 import ../state/work
-import ./advice { ItemAdvice, MastAdvice }
+import ./advice { ItemAdvice, SupportAdvice }
 import ./icon_button { IconButton }
 import ./inputs { LengthField, NameField }
 
@@ -18,7 +18,7 @@ pub view Details() {
       <Result finding={finding}/>
       if not finding.is_protected() { <ItemAdvice item={piece}/> }
     } else if piece.kind == :mast {
-      <MastAdvice mast={piece}/>
+      <SupportAdvice support={:mast(piece)}/>
     }
   } else {
     <SiteForm site={work.plan.site}/>
