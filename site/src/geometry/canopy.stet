@@ -2,6 +2,8 @@
 import ../rules/metres { to_float }
 import ../rules/pieces { Piece }
 import ../rules/plans { Radius }
+import ./cables { Cable }
+import ./gliding { Glide }
 import ./rolling { Ball, Field, Mast, leg }
 import ./vector { Vector, centre_of }
 
@@ -10,15 +12,19 @@ const contact = 0.02
 
 pub data Circle { at: Vector, radius: F64 }
 
-pub type Canopy { pub readonly field: Field, balls: List<Ball> }
+// A strip's corners go anticlockwise, as a circle is drawn, so that one path fills both.
+pub data Region { circles: List<Circle>, strips: List<List<Vector>> }
 
-pub fn Canopy.new(masts: [Piece], radius: Radius) -> Canopy {
+pub type Canopy { pub readonly field: Field, balls: List<Ball>, glides: List<Glide> }
+
+pub fn Canopy.new(masts: [Piece], radius: Radius, wires: List<Cable> = []) -> Canopy {
   field = Field {
     radius: to_float(radius),
     masts: masts.map(it => Mast { name: it.name, at: centre_of(it), height: to_float(it.height) }),
+    wires,
   }
 
-  Canopy { balls: field.resting_places(), field }
+  Canopy { balls: field.resting_places(), glides: gliding.glides(field), field }
 }
 
 // The sphere that reaches lowest over a place, and the height that it reaches down to.
@@ -27,35 +33,85 @@ pub fn Canopy.lowest_over(self, at: Vector) -> (Ball, F64) {
   var best = @field.drop_at(at)
   var lowest = best.height - radius
   for ball in @balls {
-    (east, south) = (ball.at.x - at.x, ball.at.y - at.y)
-    drop_squared = radius * radius - east * east - south * south
-    if drop_squared >= 0.0 and ball.height - drop_squared.sqrt() < lowest {
+    if underside(ball, radius, at) is some(height) and height < lowest {
       best = ball
-      lowest = ball.height - drop_squared.sqrt()
+      lowest = height
+    }
+  }
+
+  for glide in @glides {
+    if min(glide.from.height, glide.to.height) - radius >= lowest { continue }
+    ball = glide.lowest_over(at, radius) else continue
+    if underside(ball, radius, at) is some(height) and height < lowest {
+      best = ball
+      lowest = height
     }
   }
 
   (best, lowest)
 }
 
-pub fn Canopy.height_at(self, at: Vector) -> F64 { @lowest_over(at).1 }
-
-// The ground that's protected is what these circles cover.
-pub fn Canopy.ground_cover(self) -> List<Circle> {
-  @field.masts.map(mast => Circle { at: mast.at, radius: @field.standoff(mast) })
+fn underside(ball: Ball, radius: F64, at: Vector) -> F64? {
+  (east, south) = (ball.at.x - at.x, ball.at.y - at.y)
+  drop_squared = radius * radius - east * east - south * south
+  if drop_squared >= 0.0 { ball.height - drop_squared.sqrt() } else { none }
 }
 
-// What's protected at a height is the ground cover, less what these circles cut from it.
-pub fn Canopy.cuts_at(self, height: F64) -> List<Circle> {
-  @balls.filter(ball => ball.height - @field.radius < height).map(ball => {
+pub fn Canopy.height_at(self, at: Vector) -> F64 { @lowest_over(at).1 }
+
+// The ground that's protected.
+pub fn Canopy.ground_cover(self) -> Region {
+  Region {
+    circles: @field.masts.map(mast => Circle { at: mast.at, radius: @field.standoff(mast.height) }),
+    strips: @field.wires.map(wire => {
+      radius = @field.standoff(wire.height)
+      strip(Circle { at: wire.start, radius }, Circle { at: wire.end(), radius })
+    }),
+  }
+}
+
+// What's protected at a height is the ground cover, less what this cuts from it.
+pub fn Canopy.cuts_at(self, height: F64) -> Region {
+  var cuts = Region { circles: @slices(@balls, height), strips: [] }
+  for glide in @glides {
+    circles = @slices(glide.balls(@field.radius), height)
+    for i in 1..circles.size {
+      if circles[i - 1].at != circles[i].at { cuts.strips.push(strip(circles[i - 1], circles[i])) }
+    }
+
+    cuts.circles.append(circles)
+  }
+
+  cuts
+}
+
+fn Canopy.slices(self, balls: [Ball], height: F64) -> List<Circle> {
+  balls.filter(ball => ball.height - @field.radius < height).map(ball => {
     Circle { at: ball.at, radius: leg(@field.radius, max(ball.height - height, 0.0)) }
   })
+}
+
+// The four corners of the strip that joins two circles.
+fn strip(from: Circle, to: Circle) -> List<Vector> {
+  right = (to.at - from.at).quarter_turned() / (to.at - from.at).length()
+  [
+    from.at + right * from.radius,
+    to.at + right * to.radius,
+    to.at - right * to.radius,
+    from.at - right * from.radius,
+  ]
 }
 
 pub fn Canopy.masts_touching(self, ball: Ball) -> List<Mast> {
   @field.masts.filter(mast => {
     (mast.at - ball.at).length().hypot(max(ball.height - mast.height, 0.0))
       < @field.radius + contact
+  })
+}
+
+pub fn Canopy.wires_touching(self, ball: Ball) -> List<Cable> {
+  @field.wires.filter(wire => {
+    wire.distance_to(ball.at).hypot(ball.height - wire.height) < @field.radius + contact
   })
 }
 

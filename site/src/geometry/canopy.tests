@@ -1,14 +1,17 @@
 import math { tau }
 import random
 import ../rules/metres { Metres, millimetres, snap }
-import ../rules/pieces { Height, Position }
+import ../rules/pieces { Height, Id, Position }
 import ../rules/plans { Plan, Site }
 import ../rules/space { Area, Span }
 import ../rules/strike { Top }
-import ../rules/yards { mast, one_mast_yard, yard }
+import ../rules/wires { Wire }
+import ../rules/yards { mast, one_mast_yard, one_wire_yard, strung, two_wire_yard, yard }
 import ./vector { at_angle }
 
-fn over(plan: Plan) -> Canopy { Canopy(plan.masts(), plan.radius) }
+fn over(plan: Plan) -> Canopy {
+  Canopy(plan.masts(), plan.radius, wires: cables.counted(plan))
+}
 
 test "one mast's canopy follows the textbook's arc down to the ground" {
   (distance, height) = each((4.0, 10.0), (9.0, 5.0), (17.0, 1.0), (24.0, 0.0), (50.0, 0.0))
@@ -37,9 +40,23 @@ fn is_struck(plan: Plan, x: Whole, y: Whole, height: F64) -> Bool {
     is not none
 }
 
+// It has to be to the left of each side, so this also checks which way the corners go.
+fn is_inside(corners: [Vector], at: Vector) -> Bool {
+  for i, corner in corners {
+    side = corners[(i + 1) % corners.size] - corner
+    if side.quarter_turned().dot(at - corner) > 0.000000001 { return false }
+  }
+
+  true
+}
+
+fn is_in(region: Region, at: Vector) -> Bool {
+  region.circles.any(circle => (circle.at - at).length() < circle.radius)
+    or region.strips.any(corners => is_inside(corners, at))
+}
+
 fn is_in_zone(canopy: Canopy, at: Vector, height: F64) -> Bool {
-  canopy.ground_cover().any(circle => (circle.at - at).length() < circle.radius)
-    and not canopy.cuts_at(height).any(circle => (circle.at - at).length() < circle.radius)
+  is_in(canopy.ground_cover(), at) and not is_in(canopy.cuts_at(height), at)
 }
 
 // The two share no code, so this checks the definitions behind the proofs as well as the drawings.
@@ -96,8 +113,11 @@ fn agrees_at(plan: Plan, canopy: Canopy, x: Position, y: Position) -> Bool {
   lowest = nearby.map(it => canopy.height_at(it)).min() else panic("there are nine places")
   drawn = canopy.height_at(at)
 
+  // Along a wire, the zone is drawn from fewer spheres than the section, so its wall may shift too.
+  zone_places: List<Vector> = if plan.wires.is_empty() or leeway == 0 { [at] } else { nearby }
+
   is_struck_within(plan, spot.widened(leeway), drawn + 0.05)
-    and not is_in_zone(canopy, at, drawn + 0.05)
+    and zone_places.any(it => not is_in_zone(canopy, it, drawn + 0.05))
     and (lowest < 0.05 or not is_struck_within(plan, spot, lowest - 0.05))
     and (drawn < 0.05 or is_in_zone(canopy, at, drawn - 0.05))
 }
@@ -186,4 +206,57 @@ test "the sphere is followed down as it rolls off a tip, while it leans on a tal
 test "the sphere is followed into the notch between two tips, while it leans on a taller mast" {
   plan = under(20.0, [(39.0, 4.0, 35.0), (29.0, 30.0, 24.0), (2.0, 19.0, 37.0), (18.0, 7.0, 15.0)])
   expect agrees_at(plan, over(plan), 25.9, 14.5)
+}
+
+// At 13.4 m the sphere stands off √(13.4 × 46.6) = 24.989 m.
+test "a wire's canopy follows the same arc all along it" {
+  (aside, height) = each((0.0, 13.4), (2.0, 10.725), (-10.0, 4.013), (25.0, 0.0))
+  canopy = over(one_wire_yard())
+  for x in [31.3, 50.0, 66.6] {
+    expect canopy.height_at(Vector { x, y: 30.0 + aside }).is_near(height, 0.001)
+  }
+}
+
+test "the sphere sags between two wires, and rests on both" {
+  canopy = over(two_wire_yard())
+  (ball, height) = canopy.lowest_over(Vector { x: each(33.3, 50.0), y: 30.0 })
+  expect height.is_near(15.0 - 30.0 + 800.0.sqrt(), 0.000001)
+  expect canopy.wires_touching(ball).map(it => it.name) == ["W1", "W2"]
+  expect canopy.masts_touching(ball).is_empty() and not canopy.is_grounded(ball)
+}
+
+// Up to six wires, which may cross. About half are left as they're strung.
+fn with_some_wires(take plan: Plan, edit rng: random.Rng) -> Plan {
+  var pairs = List<(Id, Id)>()
+  for i, one in plan.masts() {
+    for other in plan.masts()[..i] { pairs.push((one.id, other.id)) }
+  }
+
+  rng.shuffle(edit pairs)
+  plan = strung(plan, pairs[..min(pairs.size, 1 + rng.below(6))])
+  for wire in copy plan.wires {
+    if rng.below(2) == 0 { continue }
+    height: Height =
+      Metres.units(wire.height.units - rng.below(2) * rng.below(wire.height.units + 1))
+    plan.string(Wire { ..wire, height, sag: 0.0 })
+  }
+
+  plan
+}
+
+// Masts on a coarse grid give wires that are parallel, or overlap, or are very nearly parallel.
+test "the drawings agree with the search under wires, however they run" (seed: u64) {
+  set_time_limit(120s)
+  var rng = random.new(seed)
+  radius = tried_radii[rng.below(tried_radii.size)]
+  pitch = radius.units * (1 + rng.below(4)) / 5
+  (jitter, usual) = ([1, 2, pitch][rng.below(3)], Metres.units(rng.below(601)))
+  var masts = List<(Position, Position, Height)>()
+  for _ in 0..2 + rng.below(6) {
+    x = Metres.units(10 + pitch * rng.below(3) + rng.below(jitter))
+    y = Metres.units(10 + pitch * rng.below(3) + rng.below(jitter))
+    masts.push((x, y, [usual, Metres.units(rng.below(601))][rng.below(2)]))
+  }
+
+  expect_agreement(with_some_wires(under(radius, masts), edit rng), edit rng)
 }

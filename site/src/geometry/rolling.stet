@@ -1,6 +1,7 @@
 // Rolls the sphere over the masts, for the drawings. This is quick and approximate, and no verdict
 // depends on it.
 import math { tau }
+import ./cables { Cable }
 import ./vector { Vector, at_angle }
 
 const steps_per_turn = 128
@@ -8,14 +9,14 @@ const step = tau / F64(steps_per_turn)
 const least_step = step / 1000.0
 
 // Lengths that differ by less than this are the same, apart from rounding.
-const slack = 0.000001
+pub const slack = 0.000001
 
 pub data Mast { name: Text, at: Vector, height: F64 }
 
 // The centre of the sphere.
 pub data Ball { at: Vector, height: F64 }
 
-pub data Field { radius: F64, masts: List<Mast> }
+pub data Field { radius: F64, masts: List<Mast>, wires: List<Cable> }
 
 // A circle that the sphere follows while it keeps touching one mast and whatever is below, or the
 // tips of two masts.
@@ -32,6 +33,10 @@ pub fn Field.drop_at(self, at: Vector) -> Ball {
     if @height_on(mast, at) is some(held) { height = max(height, held) }
   }
 
+  for wire in @wires {
+    if @height_along(wire, at) is some(held) { height = max(height, held) }
+  }
+
   Ball { at, height }
 }
 
@@ -41,13 +46,18 @@ fn Field.height_on(self, mast: Mast, at: Vector) -> F64? {
   if distance < @radius - slack { mast.height + leg(@radius, distance) } else { none }
 }
 
+fn Field.height_along(self, wire: Cable, at: Vector) -> F64? {
+  distance = wire.distance_to(at)
+  if distance < @radius - slack { wire.height + leg(@radius, distance) } else { none }
+}
+
 // The third side of a right-angled triangle.
 pub fn leg(hypotenuse: F64, other: F64) -> F64 {
   max(hypotenuse * hypotenuse - other * other, 0.0).sqrt()
 }
 
-// How near the mast's foot the sphere can roll along the ground.
-pub fn Field.standoff(self, mast: Mast) -> F64 { leg(@radius, max(@radius - mast.height, 0.0)) }
+// How near a mast or a wire of this height the sphere can roll along the ground.
+pub fn Field.standoff(self, height: F64) -> F64 { leg(@radius, max(@radius - height, 0.0)) }
 
 // The sphere reaches lowest where two things stop it at once, so these places shape the canopy.
 pub fn Field.resting_places(self) -> List<Ball> {
@@ -105,18 +115,21 @@ fn Field.last_free(self, track: Track, free_angle: F64, blocked_angle: F64) -> B
 // Returns none where something else lifts the sphere off the track.
 fn Field.on_track(self, track: Track, angle: F64) -> Ball? {
   match track {
-    :around(mast) => @leaning_on(mast, mast.at + at_angle(angle) * @standoff(mast))
+    :around(mast) => @leaning_on(mast, mast.at + at_angle(angle) * @standoff(mast.height))
     :between(one, other) => {
       pivoted = @pivot(one, other, angle)
       if pivoted.height + slack < @radius { return none }
-      if @masts.any(mast => @lifts(mast, pivoted)) { none } else { pivoted }
+      if @masts.any(mast => lifts(@height_on(mast, pivoted.at), pivoted)) { return none }
+      if @wires.any(wire => lifts(@height_along(wire, pivoted.at), pivoted)) {
+        none
+      } else {
+        pivoted
+      }
     }
   }
 }
 
-fn Field.lifts(self, mast: Mast, ball: Ball) -> Bool {
-  @height_on(mast, ball.at) is some(held) and held > ball.height + slack
-}
+fn lifts(held: F64?, ball: Ball) -> Bool { held is some(height) and height > ball.height + slack }
 
 fn Field.leaning_on(self, mast: Mast, at: Vector) -> Ball? {
   ball = @drop_at(at)
@@ -139,7 +152,7 @@ fn Field.pivot(self, one: Mast, other: Mast, angle: F64) -> Ball {
 // only just fits, which the steps along a track would miss.
 fn Field.wedge(self, one: Mast, other: Mast) -> Ball? {
   run = other.at - one.at
-  (apart, near, far) = (run.length(), @standoff(one), @standoff(other))
+  (apart, near, far) = (run.length(), @standoff(one.height), @standoff(other.height))
   if apart <= (near - far).abs() or apart > near + far + slack { return none }
   forward = (apart * apart + near * near - far * far) / (2.0 * apart)
   @leaning_on(one, one.at + (run * forward + run.quarter_turned() * leg(near, forward)) / apart)

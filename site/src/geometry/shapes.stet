@@ -2,7 +2,7 @@
 import ../rules/findings { Finding }
 import ../rules/pieces { Piece }
 import ../rules/space { Area }
-import ./canopy { Circle }
+import ./canopy { Circle, Region }
 import ./vector { Vector }
 
 pub data Rectangle { west: F64, north: F64, east: F64, south: F64 }
@@ -64,4 +64,8 @@ pub fn circles_path(circles: [Circle]) -> Text {
       "M{pair(circle.at - Vector { x: radius })}{arc} {2.0 * radius} 0{arc} {-2.0 * radius} 0"
     })
     .join("")
+}
+
+pub fn region_path(region: Region) -> Text {
+  circles_path(region.circles) + region.strips.map(it => polygon_path(it)).join("")
 }

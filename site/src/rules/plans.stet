@@ -331,8 +331,8 @@ pub fn Plan.ceiling(self, support: Support) -> Height {
   if support is :wire(_) { min(@radius, max_height) } else { max_height }
 }
 
-// Takes a mast or a wire up to a height. A wire keeps its sag, and takes up with it whichever of its
-// masts would be too short. A mast leaves its wires where they are.
+// Takes a mast or a wire up to a height. A wire keeps its sag, and takes up with it whichever of
+// its masts would be too short. A mast leaves its wires where they are.
 pub fn Plan.raise(edit self, support: Support, height: Height) {
   require @has(support) and height >= support.height()
   claim @radius == old @radius and @spacing == old @spacing and @site == old @site
@@ -344,7 +344,11 @@ pub fn Plan.raise(edit self, support: Support, height: Height) {
 }
 
 fn piece_once_raised(piece: Piece, support: Support, height: Height) -> Piece {
-  if support.stands_on(piece.id) { Piece { ..piece, height: max(piece.height, height) } } else { piece }
+  if support.stands_on(piece.id) {
+    Piece { ..piece, height: max(piece.height, height) }
+  } else {
+    piece
+  }
 }
 
 fn wire_once_raised(wire: Wire, support: Support, height: Height) -> Wire {

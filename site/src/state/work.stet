@@ -2,6 +2,7 @@
 import storage
 import extra/undo
 import widgets/toasts
+import ../geometry/cables
 import ../geometry/canopy { Canopy }
 import ../geometry/sections { Cut }
 import ../rules/example
@@ -34,7 +35,8 @@ pub live found = assess(@plan)
 pub live exposed = outcomes.exposed_items(@found)
 pub live has_doubts = outcomes.has_doubts(@found)
 pub live can_sample_finer = @plan.spacing > plans.spacings.least
-pub live cover = Canopy(@masts, @radius)
+live counted_wires = cables.counted(@plan)
+pub live cover = Canopy(@masts, @radius, wires: @counted_wires)
 live line = @project.line
 pub live cut = Cut(@line)
 pub live crossed = @cut.crossings(@found)

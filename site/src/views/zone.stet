@@ -1,6 +1,6 @@
 // The part of the site that's protected at a chosen height, as it's shaded on the plan.
 import ../geometry/camera
-import ../geometry/shapes { circles_path }
+import ../geometry/shapes { region_path }
 import ../rules/metres { Metres, to_float }
 import ../state/editing
 import ../state/work
@@ -27,8 +27,8 @@ pub view Zone() {
   size = camera.size_of(work.plan.site)
 
   <mask id="sheltered">
-    <path fill="white" d={circles_path(work.cover.ground_cover())}/>
-    <path fill="black" d={circles_path(work.cover.cuts_at(to_float(@level)))}/>
+    <path fill="white" d={region_path(work.cover.ground_cover())}/>
+    <path fill="black" d={region_path(work.cover.cuts_at(to_float(@level)))}/>
   </mask>
   <rect class="zone" width={size.x} height={size.y} mask="url(#sheltered)"/>
 }

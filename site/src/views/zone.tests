@@ -1,5 +1,5 @@
 import test_tabs { BrowserTab, css, role }
-import ../rules/yards { item, mast, one_mast_yard, yard }
+import ../rules/yards { item, mast, one_mast_yard, one_wire_yard, yard }
 import ../steps { open_plan, text_of }
 
 with test_tabs
@@ -36,4 +36,12 @@ test "the zone's slider goes up to the tallest mast, wherever it was last left" 
   expect text_of(tab, "#level") == "Protected at a height of 30.0 m"
   tab.press("end")
   expect text_of(tab, "#level") == "Protected at a height of 40.0 m"
+}
+
+// The sphere rolls 24.99 m from the wire, and its slice has a radius of 20.4 m at 8 m up.
+test "the zone runs along a wire" {
+  tab = open_plan(one_wire_yard())
+  tab.click(role(:button, "T1"))
+  expect mask_path(tab, "white").contains("M10 54.99L90 54.99L90 5.01L10 5.01Z")
+  expect [" 34.59L", " 25.41L"].all(edge => mask_path(tab, "black").contains(edge))
 }
