@@ -18,6 +18,7 @@
   --exposed: light-dark(#d9301a, #ff6a4d);
   --sphere: light-dark(#7550d9, #b39bff);
   --chosen: light-dark(#3b5bfd, #8fa6ff);
+  --ignored: light-dark(#a85a00, #ffb454);
   --bolt: #ffc94a;
 }
 
@@ -41,6 +42,11 @@
   stroke-linejoin: round;
   pointer-events: none;
 }
+
+.drawing .wire { fill: none; stroke: var(--ink); stroke-width: 1.6; }
+.drawing .wire.ignored { stroke: var(--ignored); stroke-dasharray: 3 4; }
+.drawing .wire.selected { stroke: var(--chosen); stroke-width: 3; }
+.drawing text.ignored { fill: var(--ignored); }
 
 .panel { display: grid; gap: 12px; padding: 14px 16px; border-bottom: 1px solid var(--border); }
 .panel h2 { margin: 0; font-size: 0.95rem; overflow-wrap: anywhere; }

@@ -50,6 +50,11 @@ pub fn pick(tab: BrowserTab, x: F64, y: F64) {
   tab.pointer_up()
 }
 
+pub fn string_wire(tab: BrowserTab, from: Str, to: Str) {
+  tab.click("String a wire")
+  for mast in [from, to] { tab.click(css("#picker button", text: mast)) }
+}
+
 pub fn saved(tab: BrowserTab) -> Project {
   json.decode<Project>(tab.stored(:unsent, "project") else "")
 }

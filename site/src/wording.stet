@@ -1,6 +1,8 @@
 import ./rules/metres { Metres }
 import ./rules/plans { Refusal }
 
+const max_named = 5
+
 pub fn signed(length: Metres) -> Text {
   if length < 0.0 { "−{length.abs()} m" } else { "+{length} m" }
 }
@@ -25,3 +27,18 @@ pub fn listed(names: [Text], last_word: Str = "and") -> Text {
 
 expect listed(["M1"]) == "M1"
 expect listed(["M1", "M2", "the ground"]) == "M1, M2 and the ground"
+
+// Names five at most, and counts the rest.
+pub fn some_of(names: [Text], last_word: Str = "and") -> Text {
+  if names.size <= max_named { return listed(names, last_word: last_word) }
+  rest = (names.size - max_named).with_noun("other", "others")
+  listed(names[..max_named] + [rest], last_word: last_word)
+}
+
+expect some_of(["A", "B", "C", "D", "E"]) == "A, B, C, D and E"
+expect some_of(["A", "B", "C", "D", "E", "F"], last_word: "or") == "A, B, C, D, E or 1 other"
+
+pub fn ignored(wires: [Text], radius: Metres) -> Text {
+  (counts, its) = if wires.size == 1 { ("counts", "it's") } else { ("count", "they're") }
+  "{some_of(wires)} {counts} for nothing, since {its} fixed higher than the sphere's radius of {radius} m."
+}

@@ -3,6 +3,8 @@ import ../rules/metres { Metres, snap }
 import ../rules/pieces { Extent, Piece, Position }
 import ../rules/plans { Plan, Side, Site }
 import ../rules/projects { Spot }
+import ../rules/wires { Wire }
+import ./cables { Cable }
 import ./shapes { outline }
 import ./vector { Vector, centre_of }
 
@@ -18,6 +20,13 @@ pub fn piece_at(plan: Plan, at: Vector, slack: F64) -> Piece? {
   if near.min_by(mast => (centre_of(mast) - at).length()) is some(mast) { return mast }
   under = plan.pieces.filter(piece => outline(piece).distance_to(at) <= slack)
   under.min_by(piece => (piece.kind == :road, piece.width.units * piece.depth.units))
+}
+
+// The wire at a place. It may cross anything, so it leaves masts and equipment to be picked up.
+pub fn wire_at(plan: Plan, at: Vector, slack: F64) -> Wire? {
+  if piece_at(plan, at, slack) is some(piece) and piece.kind != :road { return none }
+  near = plan.wires.filter(wire => Cable(plan, wire).distance_to(at) <= slack)
+  near.min_by(wire => Cable(plan, wire).distance_to(at))
 }
 
 // The piece with its centre on the grid, as near to `at` as the fence allows.

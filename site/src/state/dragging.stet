@@ -49,6 +49,8 @@ fn grip_at(at: Vector, slack: F64) -> Grip? {
     if (place_of(line.from) - at).length() <= 3.0 * slack { return :line_start(line.to) }
   }
 
+  // A wire can't be dragged, but it can be selected where it crosses a road.
+  if placing.wire_at(work.plan, at, slack) is not none { return none }
   piece = try under
   :piece(piece.id, centre_of(piece) - at)
 }

@@ -7,8 +7,11 @@ import ../rules/pieces { Height, Id, Kind, Name, Piece }
 import ../rules/plans { Radius, Refusal, Site, Spacing }
 import ../rules/projects { Line, Project, Spot }
 import ../rules/supports { Support }
+import ../rules/wires { Wire }
 import ../wording
 import ./work
+
+const plan_is_full = "A plan holds at most {pieces.max_pieces} pieces."
 
 // The example opens with the mast selected that can cover what it leaves exposed.
 pub var selected_id: Id? = if work.project == example.project() {
@@ -18,10 +21,11 @@ pub var selected_id: Id? = if work.project == example.project() {
 }
 
 pub live selected = if @selected_id is some(id) { work.plan.get(id) } else { none }
+pub live selected_wire = if @selected_id is some(id) { work.plan.wire(id) } else { none }
 
 pub fn select(id: Id?) { @selected_id = id }
 
-fn refuse(reason: Str) { toasts.show(reason, kind: :warning) }
+pub fn refuse(reason: Str) { toasts.show(reason, kind: :warning) }
 
 // Adds or changes a piece and selects it, or else says why it can't.
 pub fn put(piece: Piece) {
@@ -29,6 +33,19 @@ pub fn put(piece: Piece) {
   plan.put(piece) catch refusal { return refuse(wording.explain(refusal)) }
   work.save_plan(plan)
   select(piece.id)
+}
+
+// The same for a wire.
+pub fn string(wire: Wire) {
+  var plan = copy work.plan
+  plan.string(wire) catch refusal { return refuse(wording.explain(refusal)) }
+  work.save_plan(plan)
+  select(wire.id)
+}
+
+pub fn add_wire(from: Piece, to: Piece) {
+  id = work.plan.unused_id() else return refuse(plan_is_full)
+  string(Wire(id, work.plan.unused_name(wires.prefix), from, to, work.plan.radius))
 }
 
 pub fn raise(support: Support, height: Height) {
@@ -43,7 +60,7 @@ pub fn add(kind: Kind, near: Vector) { add_like(Piece(1, kind.label, kind, 0.0, 
 pub fn duplicate(piece: Piece) { add_like(piece, centre_of(piece)) }
 
 fn add_like(model: Piece, near: Vector) {
-  id = work.plan.unused_id() else return refuse("A plan holds at most {pieces.max_pieces} pieces.")
+  id = work.plan.unused_id() else return refuse(plan_is_full)
   fresh = Piece { ..model, id, name: work.plan.unused_name(model.kind.prefix) }
   put(placing.settled(work.plan, fresh, near) else return refuse("There's no room left for that."))
 }
@@ -52,9 +69,9 @@ pub fn rotate(piece: Piece) {
   put(Piece { ..piece, width: piece.depth, depth: piece.width })
 }
 
-pub fn remove(piece: Piece) {
+pub fn remove(id: Id) {
   var plan = copy work.plan
-  plan.remove(piece.id)
+  plan.remove(id)
   work.save_plan(plan)
   select(none)
 }

@@ -1,9 +1,11 @@
 // What the pointer does on the plan. It drags what's under it, and otherwise pans and zooms.
 import extra/gestures
 import ../geometry/camera { Camera }
+import ../geometry/placing
 import ../geometry/vector { Vector }
 import ./dragging
 import ./editing
+import ./stringing
 import ./work
 
 const max_zoom = 12.0
@@ -30,15 +32,16 @@ pub fn resize(size: Vector) { @frame = size }
 
 fn place_of(event: PointerEvent) -> Vector { @lens.place_under(Vector { x: event.x, y: event.y }) }
 
+fn slack_of(event: PointerEvent) -> F64 { (if event.touch { 6.0 } else { 4.0 }) / @lens.scale }
+
 pub fn press(event: PointerEvent) {
   if event.button != 0 { return }
   @pointers.press(event)
 
   // A second finger calls off the drag, and makes this a pinch.
   dragging.cancel()
-  if @pointers.count() == 1 {
-    slack_pixels = if event.touch { 6.0 } else { 4.0 }
-    dragging.grab(place_of(event), slack_pixels / @lens.scale)
+  if @pointers.count() == 1 and not stringing.is_active {
+    dragging.grab(place_of(event), slack_of(event))
   }
 
   @is_panning = not dragging.is_active
@@ -54,7 +57,14 @@ pub fn lift(event: PointerEvent) {
   if dragging.is_active {
     dragging.finish()
   } else if was_tap and @is_panning {
-    editing.select(none)
+    tap(place_of(event), slack_of(event))
+  }
+}
+
+fn tap(at: Vector, slack: F64) {
+  if not stringing.is_active { return editing.select(placing.wire_at(work.plan, at, slack)?.id) }
+  if placing.piece_at(work.plan, at, slack) is some(piece) and piece.kind == :mast {
+    stringing.pick(piece)
   }
 }
 

@@ -30,6 +30,7 @@ pub var draft: Project? = none
 pub live project = @draft else @saved
 pub live plan = @project.plan
 pub live masts = @plan.masts()
+pub live ignored_wires = @plan.ignored_wires()
 live radius = @plan.radius
 pub live found = assess(@plan)
 pub live exposed = outcomes.exposed_items(@found)

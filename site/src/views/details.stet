@@ -1,4 +1,4 @@
-// The panel that describes and edits the selected piece, or else the site and its section's line.
+// The panel that describes and edits the selected piece or wire, or else the site and its section's line.
 import icons
 import ../rules/findings { Finding }
 import ../rules/metres { Limits }
@@ -6,10 +6,12 @@ import ../rules/pieces { Piece, extents, heights, positions }
 import ../rules/plans { Site, sides }
 import ../rules/projects { Line, Spot }
 import ../state/editing { put }
+import ../state/stringing
 import ../state/work
 import ./advice { ItemAdvice, SupportAdvice }
 import ./icon_button { IconButton }
 import ./inputs { LengthField, NameField }
+import ./wire_panels { MastPicker, WireForm }
 
 pub view Details() {
   if editing.selected is some(piece) {
@@ -20,6 +22,10 @@ pub view Details() {
     } else if piece.kind == :mast {
       <SupportAdvice support={:mast(piece)}/>
     }
+  } else if editing.selected_wire is some(wire) {
+    <WireForm key={wire.id} wire={wire}/>
+  } else if stringing.is_active {
+    <MastPicker/>
   } else {
     <SiteForm site={work.plan.site}/>
     <LineForm line={work.project.line}/>
@@ -39,7 +45,7 @@ view PieceForm(piece: Piece) {
       if piece.kind != :mast {
         <IconButton label="Rotate" icon={icons.rotate_cw_square} on.click={editing.rotate(piece)}/>
       }
-      <IconButton label="Delete" icon={icons.trash_2} on.click={editing.remove(piece)}/>
+      <IconButton label="Delete" icon={icons.trash_2} on.click={editing.remove(piece.id)}/>
       <IconButton label="Deselect" icon={icons.x} on.click={editing.select(none)}/>
     </div>
     <div class="fields">
@@ -132,7 +138,7 @@ view SiteForm(site: Site) {
     </div>
   </section>
   <section class="panel">
-    <h2>"Masts and roads"</h2>
+    <h2>"Masts, wires and roads"</h2>
     <p class="muted">
       if work.masts.is_empty() {
         "There are no masts yet, so nothing is protected."
@@ -141,8 +147,11 @@ view SiteForm(site: Site) {
       }
     </p>
     <div class="row">
-      for piece in work.masts + work.plan.roads() {
-        <button class="small" on.click={editing.select(piece.id)}>{piece.name}</button>
+      for support in work.plan.supports() key support.id() {
+        <button class="small" on.click={editing.select(support.id())}>{support.name()}</button>
+      }
+      for road in work.plan.roads() {
+        <button class="small" on.click={editing.select(road.id)}>{road.name}</button>
       }
     </div>
   </section>

@@ -3,6 +3,7 @@ import extra/panes { Pane, Panes }
 import widgets/tabs
 import ../state/dragging
 import ../state/plan_pointer
+import ../state/stringing
 import ./add_buttons { AddButtons }
 import ./model { ModelView }
 import ./plan { PlanView }
@@ -22,9 +23,9 @@ table Angle | label: Str {
 
 var angle = Angle.above
 
-// A line can only be drawn on the plan.
-task show_plan_for_ruling {
-  run while dragging.is_ruling
+// A line can only be drawn on the plan, and a mast only pointed at there.
+task show_plan_for_pointing {
+  run while dragging.is_ruling or stringing.is_active
 
   @angle = :above
 }
@@ -32,6 +33,7 @@ task show_plan_for_ruling {
 fn show(chosen: Angle) {
   @angle = chosen
   dragging.set_ruling(false)
+  stringing.stop()
   plan_pointer.let_go_of_all()
 }
 

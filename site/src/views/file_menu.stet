@@ -10,6 +10,7 @@ import ../rules/example
 import ../rules/projects { Project }
 import ../state/editing
 import ../state/plan_pointer
+import ../state/stringing
 import ../state/work
 
 // The fullest plan's file is under a tenth of this size.
@@ -40,6 +41,7 @@ action switch_to(project: Project) {
 
   work.save(project)
   editing.select(none)
+  stringing.stop()
   plan_pointer.show_all()
 }
 

@@ -20,7 +20,7 @@ pub view Primer() {
     </svg>
     <p class="muted">
       "Picture a ball with a radius of {work.plan.radius} m rolling over the site. Lightning can strike whatever it touches. "
-      "Drag the masts, or raise them, until they hold it off all the equipment."
+      "Drag the masts, raise them or string wires between them, until they hold it off all the equipment."
     </p>
   </section>
 }
@@ -59,7 +59,11 @@ view Explanation() {
     "It has none if the sphere reaches the ground within its footprint."
   </p>
   <p>
-    "The ground is taken to be level, and only masts hold the sphere off. "
-    "Shield wires, electrical clearances and earthing aren't checked, so this is a planning aid and not a finished design."
+    "A " <b>"wire"</b> " is judged as straight and level, at its fixing height less its sag. "
+    "If it's fixed higher than the sphere's radius it counts for nothing, since the sphere could get beneath it."
+  </p>
+  <p>
+    "The ground is taken to be level, and only masts and wires hold the sphere off. "
+    "Electrical clearances and earthing aren't checked, so this is a planning aid and not a finished design."
   </p>
 }

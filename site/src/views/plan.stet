@@ -9,6 +9,7 @@ import ../state/editing
 import ../state/keyboard
 import ../state/plan_pointer
 import ../state/probe
+import ../state/stringing
 import ../state/work
 import ../wording
 import ./frame { Frame }
@@ -26,7 +27,7 @@ pub view PlanView() {
     <svg
       id="plan"
       class="drawing"
-      class.ruling={dragging.is_ruling}
+      class.ruling={dragging.is_ruling or stringing.is_active}
       viewBox="0 0 {@size.x} {@size.y}"
       role="group"
       aria-label="Site plan"
@@ -46,6 +47,7 @@ pub view PlanView() {
       </g>
     </svg>
     if dragging.is_ruling { <p class="prompt">"Drag across the plan, from A to B."</p> }
+    if stringing.is_active { <p class="prompt">{stringing.prompt}</p> }
     <div class="zoom">
       <IconButton label="Zoom in" icon={icons.plus} on.click={plan_pointer.zoom(1.5)}/>
       <IconButton label="Zoom out" icon={icons.minus} on.click={plan_pointer.zoom(1.0 / 1.5)}/>
@@ -70,6 +72,7 @@ view Pieces(pixel: F64) {
     for finding in work.found key finding.item.id {
       <symbols.EquipmentLabel finding={finding} pixel={pixel}/>
     }
+    for wire in work.plan.wires { <symbols.ShieldWire wire={wire} pixel={pixel}/> }
     <SectionLine pixel={pixel}/>
     for mast in work.masts { <symbols.Mast mast={mast} pixel={pixel}/> }
   </g>
@@ -99,7 +102,7 @@ view SphereOverhead(pixel: F64) {
 }
 
 view Selection(pixel: F64) {
-  if editing.selected is some(piece) {
+  if (editing.selected else stringing.first) is some(piece) {
     <path
       class="selection"
       d={polygon_path(

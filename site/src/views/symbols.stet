@@ -1,10 +1,14 @@
 // How each piece looks from above. Lengths are in metres, and `pixel` is the length of one pixel.
+import ../geometry/cables { Cable }
 import ../geometry/canopy { Circle }
 import ../geometry/shapes { circles_path, line_path, outline, polygon_path, rectangles_path }
 import ../geometry/vector { Vector, centre_of }
 import ../rules/findings { Finding }
 import ../rules/metres { to_float }
 import ../rules/pieces { Piece }
+import ../rules/wires { Wire }
+import ../state/editing
+import ../state/work
 
 const phases = [-0.33, 0.0, 0.33]
 
@@ -94,6 +98,21 @@ pub view Mast(mast: Piece, pixel: F64) {
   </g>
   <Label at={at} pixel={pixel} y={-max(18.0, 1.0 / pixel + 14.0)}>
     <Caption piece={mast} pixel={pixel}/>
+  </Label>
+}
+
+pub view ShieldWire(wire: Wire, pixel: F64) {
+  (cable, counts) = (Cable(work.plan, wire), wire.counts_under(work.plan.radius))
+
+  <path
+    class="wire"
+    class.ignored={not counts}
+    class.selected={editing.selected_id == wire.id}
+    d={line_path([cable.start, cable.end()])}
+  />
+  <Label at={cable.at(cable.length / 2.0)} pixel={pixel} y="-10" class="wire-name" class.ignored={not counts}>
+    <tspan class="name">{wire.name}</tspan>
+    if not counts { " counts for nothing" }
   </Label>
 }
 

@@ -2,6 +2,7 @@
 import icons { Icon }
 import ../rules/outcomes { Outcome }
 import ../state/work
+import ../wording
 
 live outcome = outcomes.outcome(work.found)
 
@@ -37,6 +38,11 @@ pub view Verdict() {
           "{total - exposed} of {total} protected · sampled every {work.plan.spacing} m"
         }
       </p>
+      if not work.ignored_wires.is_empty() {
+        <p id="ignored" class="alert warning">
+          {wording.ignored(work.ignored_wires.map(wire => wire.name), work.plan.radius)}
+        </p>
+      }
     </div>
   </section>
 }

@@ -36,6 +36,9 @@ pub view Zone() {
 pub view Legend() {
   <div class="legend">
     <span><i class="exposed-swatch"></i>"Exposed top"</span>
+    if not work.ignored_wires.is_empty() {
+      <span><i class="ignored-swatch"></i>"Wire that counts for nothing"</span>
+    }
     <span id="level"><i class="zone-swatch"></i>"Protected at a height of {@level} m"</span>
     <input
       type="range"

@@ -1,0 +1,77 @@
+// The panels that string a wire, and that describe and edit the selected one.
+import icons
+import ../geometry/cables { Cable }
+import ../rules/pieces { heights }
+import ../rules/wires { Wire }
+import ../state/editing { string }
+import ../state/stringing
+import ../state/work
+import ../wording
+import ./icon_button { IconButton }
+import ./inputs { LengthField, NameField }
+
+pub view MastPicker() {
+  <section id="picker" class="panel">
+    <div class="row">
+      <h2>"New wire"</h2>
+      <IconButton class="end" label="Cancel the wire" icon={icons.x} on.click={stringing.stop()}/>
+    </div>
+    <p role="status">{stringing.prompt}</p>
+    <div class="row">
+      for mast in work.masts {
+        <button
+          id="pick-{mast.id}"
+          class="small"
+          aria-pressed={stringing.first == mast}
+          on.click={stringing.pick(mast)}
+        >
+          {mast.name}
+        </button>
+      }
+    </div>
+  </section>
+}
+
+pub view WireForm(wire: Wire) {
+  (from, to) = work.plan.ends(wire)
+
+  <section id="wire" class="panel">
+    <div class="row" style.gap="0">
+      <h2>"Shield wire"</h2>
+      <IconButton
+        class="end"
+        label="Delete"
+        icon={icons.trash_2}
+        on.click={editing.remove(wire.id)}
+      />
+      <IconButton label="Deselect" icon={icons.x} on.click={editing.select(none)}/>
+    </div>
+    <NameField label="Name" name={wire.name} on.change={string(Wire { ..wire, name: value })}/>
+    <div class="fields">
+      <LengthField
+        label="Fixing height"
+        length={wire.height}
+        limits={heights}
+        on.change={string(Wire { ..wire, height: value })}
+      />
+      <LengthField
+        label="Sag"
+        length={wire.sag}
+        limits={heights}
+        on.change={string(Wire { ..wire, sag: value })}
+      />
+    </div>
+    <p id="span">
+      "Its span is "
+      <b>"{Cable(work.plan, wire).length.to_fixed(1)} m"</b>
+      ", from {from.name} to {to.name}."
+    </p>
+    if wire.counts_under(work.plan.radius) {
+      <p class="muted">"It's judged as straight and level, at {wire.level()} m."</p>
+    } else {
+      <p class="alert warning">
+        "{wording.ignored([wire.name], work.plan.radius)} The sphere could get beneath it."
+      </p>
+    }
+  </section>
+}
