@@ -8,14 +8,13 @@ pub data Cable { name: Text, start: Vector, direction: Vector, length: F64, heig
 
 pub fn Cable.new(plan: Plan, wire: Wire) -> Cable {
   (from, to) = plan.ends(wire)
-  run = centre_of(to) - centre_of(from)
-  Cable {
-    name: wire.name,
-    start: centre_of(from),
-    direction: run / run.length(),
-    length: run.length(),
-    height: to_float(wire.level()),
-  }
+  Cable { ..between(centre_of(from), centre_of(to)), name: wire.name, height: to_float(wire.level()) }
+}
+
+// A line along the ground.
+pub fn between(from: Vector, to: Vector) -> Cable {
+  length = (to - from).length()
+  Cable { name: "", start: from, direction: (to - from) / length, length, height: 0.0 }
 }
 
 // The wires that hold the sphere off.

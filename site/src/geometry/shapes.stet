@@ -2,6 +2,7 @@
 import ../rules/findings { Finding }
 import ../rules/pieces { Piece }
 import ../rules/space { Area }
+import ./cables { Cable }
 import ./canopy { Circle, Region }
 import ./vector { Vector }
 
@@ -25,6 +26,17 @@ pub fn shading(finding: Finding) -> List<Rectangle> {
 
 pub fn Rectangle.distance_to(self, at: Vector) -> F64 {
   (at - Vector { x: at.x.clamp(@west, @east), y: at.y.clamp(@north, @south) }).length()
+}
+
+// The least distance on the plan from the rectangle to a wire, which is 0 if the wire crosses it.
+pub fn Rectangle.gap_to(self, wire: Cable) -> F64 {
+  corners = @corners()
+  var least = @distance_to(wire.start)
+  for i, corner in corners {
+    least = min(least, wire.gap_to(cables.between(corner, corners[(i + 1) % corners.size])))
+  }
+
+  least
 }
 
 pub fn Rectangle.grown(self, margin: F64) -> Rectangle {

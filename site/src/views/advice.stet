@@ -1,17 +1,33 @@
 // How much higher a mast or a wire has to be, seen from it or from the exposed item.
-import ../rules/pieces { Piece, max_height }
+import ../geometry/cables { Cable }
+import ../geometry/shapes { outline }
+import ../geometry/vector { centre_of }
+import ../rules/pieces { Height, Piece, max_height }
 import ../rules/raising { Remedy, advise_item, advise_support }
 import ../rules/supports { Support }
 import ../state/editing
 import ../state/work
-import ../wording { listed, signed }
+import ../wording { listed, signed, some_of }
+
+// It's rounded to a millimetre, so that items which are equally near keep the plan's order.
+fn gap(support: Support, item: Piece) -> F64 {
+  distance = match support {
+    :mast(mast) => outline(item).distance_to(centre_of(mast))
+    :wire(wire) => outline(item).gap_to(Cable(work.plan, wire))
+  }
+
+  distance.round_to(3)
+}
 
 pub view SupportAdvice(support: Support) {
   live advice = advise_support(work.plan, support, work.exposed)
-  live beyond = @advice.beyond.map(item => item.name)
+  live beyond = @advice.beyond.sorted_by(item => gap(support, item)).map(item => item.name)
+  live is_wire = support is :wire(_)
 
   <section id="advice" class="panel">
-    <h2>"How much taller?"</h2>
+    <h2>
+      if @is_wire { "How much higher?" } else { "How much taller?" }
+    </h2>
     if @advice.increase is some(increase) {
       <p class="answer">
         <strong>{signed(increase)}</strong>
@@ -28,11 +44,18 @@ pub view SupportAdvice(support: Support) {
         if work.can_sample_finer { "Sample more finely first." } else { "Raise or move a mast." }
       </p>
     } else if work.exposed.is_empty() {
-      <p>"Nothing is exposed, so {support.name()} is tall enough."</p>
+      <p>
+        "Nothing is exposed, so {support.name()} is {if @is_wire { "high" } else { "tall" }} enough."
+      </p>
     }
     if not @beyond.is_empty() {
       <p class="alert warning">
-        "No height of {support.name()} up to {max_height} m covers {listed(@beyond, last_word: "or")}. Try another mast, or move this one."
+        "No height of {support.name()} up to {work.plan.ceiling(support)} m covers {some_of(@beyond, last_word: "or")}. "
+        if @is_wire {
+          "Try another wire, or a mast."
+        } else {
+          "Try another mast, or move this one."
+        }
       </p>
     }
   </section>
@@ -44,12 +67,17 @@ fn share(covered: Int, exposed: Int) -> Text {
 
 pub view ItemAdvice(item: Piece) {
   live possible = advise_item(work.plan, item)
+  live has_wires = not work.plan.wires.is_empty()
 
   <section id="advice" class="panel">
-    <h2>"Which mast could cover it?"</h2>
+    <h2>
+      if @has_wires { "Which mast or wire could cover it?" } else { "Which mast could cover it?" }
+    </h2>
     if @possible.is_empty() {
       <p class="alert warning">
-        "No one mast covers it at any height up to {max_height} m. Move one closer, or add one."
+        "No one mast covers it at any height up to {max_height} m. "
+        if @has_wires { "Nor does raising a wire. " }
+        "Move a mast closer, add one, or string a wire."
       </p>
     } else {
       <ul class="list">
@@ -61,12 +89,28 @@ pub view ItemAdvice(item: Piece) {
   </section>
 }
 
+// The masts that have to go up with a wire.
+fn too_short(support: Support, height: Height) -> List<Text> {
+  :wire(wire) = support else return []
+  work.masts
+    .filter(mast => wire.hangs_from(mast.id) and mast.height < height)
+    .map(mast => mast.name)
+}
+
 view Choice(title: Str, remedy: Remedy) {
   height = remedy.height else return
   increase = remedy.increase() else return
+  lifted = too_short(remedy.support, height)
 
   <li>
-    <div><b>{title}</b><small>"{signed(increase)}, to {height} m"</small></div>
+    <div>
+      <b>{title}</b>
+      <small>"{signed(increase)}, to {height} m"</small> if not lifted.is_empty() {
+        <small>
+          "{listed(lifted)} {if lifted.size == 1 { "goes" } else { "go" }} up to {height} m too."
+        </small>
+      }
+    </div>
     <button
       class="small"
       aria-label="Raise {remedy.support.name()} to cover {remedy.item.name}"

@@ -1,6 +1,6 @@
-import test_tabs { css, open_tab, role }
-import ../rules/yards { item, mast, yard }
-import ../steps { enter, hold, open_plan, point, text_of }
+import test_tabs { BrowserTab, css, open_tab, role }
+import ../rules/yards { item, mast, one_wire_yard, strung, yard }
+import ../steps { enter, hold, open_plan, pick, point, saved, schedule_rows, string_wire, text_of }
 
 with test_tabs
 
@@ -47,4 +47,70 @@ test "the headline follows a dragged mast, and is just enough to protect everyth
   expect text_of(tab, "#verdict") == "1 item is exposed"
   enter(tab, "Top height", "11.5")
   expect text_of(tab, "#verdict") == "Everything is protected"
+}
+
+fn choices(tab: BrowserTab) -> List<Text> { tab.texts(css("#advice li b, #advice li small")) }
+
+test "a wire is offered where no mast will do, and one step raises it with both its masts" {
+  tab = open_plan(one_wire_yard(top: 12.0))
+  expect schedule_rows(tab) == ["T1, 12.0 m, −1.3 m, Exposed"]
+  pick(tab, 10.0, 30.0)
+  expect tab.has_text(css("#advice .alert"), "No height of M1 up to 60.0 m covers T1.")
+  pick(tab, 30.0, 30.0)
+  expect choices(tab) == ["T1", "+1.7 m, to 16.7 m", "M1 and M2 go up to 16.7 m too."]
+  expect text_of(tab, ".answer") == "+1.7 m is the least that lets W1 cover all that's exposed."
+  tab.click(role(:button, "T1"))
+  expect choices(tab) == ["W1", "+1.7 m, to 16.7 m", "M1 and M2 go up to 16.7 m too."]
+  tab.click("Raise W1 to cover T1")
+  expect tab.value("Fixing height") == "16.7" and tab.value("Sag") == "1.6"
+  expect saved(tab).plan.masts().map(it => it.height) == [16.7, 16.7]
+  expect schedule_rows(tab) == ["T1, 12.0 m, +0.0 m, Protected"]
+  tab.click("Undo")
+  expect saved(tab).plan == one_wire_yard(top: 12.0) and tab.is_disabled("Undo")
+}
+
+test "a wire that's fixed at the radius, or above it, offers no increase" {
+  var plan = one_wire_yard(top: 12.0)
+  plan.raise(:wire(copy plan.wires[0]), 25.0)
+  plan.radius = 20.0
+  (height, margin) = each((20.0, "−0.9 m"), (25.0, "none"))
+  tab = open_plan(plan)
+  pick(tab, 30.0, 30.0)
+  enter(tab, "Fixing height", height.to_fixed(1))
+  expect schedule_rows(tab) == ["T1, 12.0 m, {margin}, Exposed"] and choices(tab).is_empty()
+  expect tab.has_text(css("#advice .alert"), "No height of W1 up to 20.0 m covers T1.")
+}
+
+test "in the example, one wire and its advice leave nothing exposed" {
+  tab = open_tab("/")
+  expect tab.count(css("#plan .wire")) == 0
+  string_wire(tab, "M6", "M7")
+  expect tab.value("Fixing height") == "14.0" and tab.value("Sag") == "1.2"
+  expect schedule_rows(tab).filter(it => it.contains("Exposed"))
+    == ["Control room, 4.0 m, −0.6 m, Exposed"]
+  expect choices(tab) == ["Control room", "+1.4 m, to 15.4 m", "M7 goes up to 15.4 m too."]
+  tab.click(role(:button, "Control room"))
+  expect text_of(tab, "#advice li b") == "M7 | W1"
+  tab.click("Raise W1 to cover Control room")
+  expect saved(tab).plan.masts()[5..].map(it => it.height) == [24.0, 15.4]
+  expect text_of(tab, "#verdict") == "Everything is protected"
+}
+
+// The items are too high to cover. T4 is long, so its centre is far from M1 but its end is near.
+test "advice names the five nearest items that it can't cover, and counts the rest" {
+  tab = open_plan(
+    strung(
+      yard([
+        mast(1, 10.0, 10.0, 8.0), mast(2, 90.0, 10.0, 8.0), item(3, 90.0, 14.0, 2.0, 2.0, 60.0),
+        item(4, 55.0, 30.0, 80.0, 2.0, 60.0), item(5, 50.0, 10.0, 2.0, 18.0, 60.0),
+        item(6, 10.0, 50.0, 2.0, 2.0, 60.0), item(7, 10.0, 20.0, 2.0, 2.0, 60.0),
+        item(8, 70.0, 55.0, 2.0, 2.0, 60.0), item(9, 35.0, 15.0, 2.0, 2.0, 60.0),
+      ]),
+      [(1, 2)],
+    )
+  )
+  tab.click(role(:button, "M1"))
+  expect tab.has_text(css("#advice .alert"), "covers T7, T4, T9, T5, T6 or 2 others.")
+  pick(tab, 25.0, 10.0)
+  expect tab.has_text(css("#advice .alert"), "covers T5, T3, T9, T7, T4 or 2 others.")
 }

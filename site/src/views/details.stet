@@ -24,6 +24,7 @@ pub view Details() {
     }
   } else if editing.selected_wire is some(wire) {
     <WireForm key={wire.id} wire={wire}/>
+    <SupportAdvice support={:wire(wire)}/>
   } else if stringing.is_active {
     <MastPicker/>
   } else {
