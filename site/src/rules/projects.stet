@@ -1,8 +1,9 @@
 // What's saved: a plan, and the line along which its section is drawn.
 import json { Json }
 import ./metres { Metres }
-import ./pieces { Position }
-import ./plans { Plan, Site }
+import ./pieces { Piece, Position }
+import ./plans { Plan, Refusal, Site }
+import ./wires { Wire }
 
 pub data Spot { x: Position, y: Position }
 pub Spot is Json
@@ -30,6 +31,25 @@ pub Project is StandIn {
   fn stand_in(self) -> Stored { Stored { plan: @plan, line: @line } }
 
   fn from_stand_in(take stored: Stored) -> Project? { Project(stored.plan, stored.line) }
+}
+
+// Just enough of a file to say what's wrong with its wires.
+data Sketch { plan: Parts }
+data Parts { site: Site, pieces: List<Piece>, wires: List<Wire> }
+Sketch is Json
+Parts is Json
+
+// Why a file was refused, if it's because of a wire that couldn't have been strung.
+pub fn objection_to_wires(text: Str) -> Refusal? {
+  parts = (try json.try_decode<Sketch>(text)).plan
+  var plan = Plan("Sketch", parts.site)
+  for piece in parts.pieces { plan.put(piece) catch _ { return none } }
+  for wire in parts.wires {
+    if plan.wire(wire.id) is not none { return :id_in_use }
+    plan.string(wire) catch refusal { return refusal }
+  }
+
+  none
 }
 
 // A line that has an end outside the fence goes back to the middle of the site.

@@ -12,6 +12,7 @@ import ../state/editing
 import ../state/plan_pointer
 import ../state/stringing
 import ../state/work
+import ../wording
 
 // The fullest plan's file is under a tenth of this size.
 const max_file_bytes = 1_000_000
@@ -52,7 +53,11 @@ action open_file(file: File) {
   if json.try_decode<Project>(text else "") is some(project) {
     switch_to(project)
   } else {
-    toasts.show("{Files.name(file)} isn't a valid plan, so nothing was changed.", kind: :error)
+    reason = projects.objection_to_wires(text else "").map(it => " {wording.explain(it)}") else ""
+    toasts.show(
+      "{Files.name(file)} isn't a valid plan, so nothing was changed.{reason}",
+      kind: :error,
+    )
   }
 }
 

@@ -1,7 +1,7 @@
 import csv
 import test_tabs { BrowserTab, css }
-import ../rules/yards { coarsely_sampled_yard, one_mast_yard }
-import ../steps { open_plan, saved, text_of }
+import ../rules/yards { coarsely_sampled_yard, one_mast_yard, one_wire_yard }
+import ../steps { open_plan, saved, schedule_rows, text_of }
 
 with test_tabs
 
@@ -100,4 +100,28 @@ test "the spreadsheet names its columns, and notes a touch between samples" {
       + "Sphere radius (m),Note",
     "T5,Transformer,13.1,Protected,0,4,-0.2,5.0,25.0,Touched between samples",
   ]
+}
+
+test "a wire is downloaded with its plan, and has no row in the spreadsheet" {
+  tab = open_plan(one_wire_yard())
+  choose(tab, "Download the verdicts as CSV")
+  expect csv.rows(tab.downloads()[0].text(), ',')[1..].map(cells => cells.join(","))
+    == ["T1,Transformer,8.0,Protected,0,81,2.7,0.5,30.0,"]
+  choose(tab, "Download the plan")
+  choose(tab, "Start an empty site")
+  tab.click("Replace")
+  open_text(tab, tab.downloads()[1].text())
+  expect saved(tab).plan == one_wire_yard()
+  expect schedule_rows(tab) == ["T1, 8.0 m, +2.7 m, Protected"]
+}
+
+test "a file whose wire has lost a mast, or is too high for one, is refused with the reason" {
+  tab = open_plan(one_wire_yard())
+  (good, bad, reason) = each(
+    ("{json.encode(one_wire_yard().pieces[1])},", "", "One of W1's masts is missing."),
+    (`"height":15.0,"sag"`, `"height":15.1,"sag"`, "W1 would be fixed higher than M1."),
+  )
+  open_text(tab, json.encode(saved(tab)).replace(good, bad))
+  expect tab.is_visible("yard.json isn't a valid plan, so nothing was changed. {reason}")
+  expect saved(tab).plan == one_wire_yard() and tab.is_disabled("Undo")
 }
