@@ -8,7 +8,11 @@ pub data Cable { name: Text, start: Vector, direction: Vector, length: F64, heig
 
 pub fn Cable.new(plan: Plan, wire: Wire) -> Cable {
   (from, to) = plan.ends(wire)
-  Cable { ..between(centre_of(from), centre_of(to)), name: wire.name, height: to_float(wire.level()) }
+  Cable {
+    ..between(centre_of(from), centre_of(to)),
+    name: wire.name,
+    height: to_float(wire.level()),
+  }
 }
 
 // A line along the ground.

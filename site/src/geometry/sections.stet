@@ -3,7 +3,9 @@ import ../rules/findings { Finding }
 import ../rules/metres { to_float }
 import ../rules/pieces { Piece }
 import ../rules/projects { Line, Spot }
+import ./cables { Cable }
 import ./canopy { Canopy }
+import ./rolling { slack }
 import ./shapes { Rectangle, outline, shading }
 import ./vector { Vector }
 
@@ -12,6 +14,11 @@ const profile_steps = 240
 // A step of the profile is divided until it's this near the canopy, or it's this short.
 const profile_tolerance = 0.01
 const least_step = 0.0001
+
+// A wire runs along the line while it's within a footing's reach of it, unless it veers from the
+// line by more than this much in each metre.
+const along_reach = 1.0
+const most_veer = 0.1
 
 pub data Cut { start: Vector, direction: Vector, length: F64 }
 
@@ -53,6 +60,22 @@ fn while_between(low: F64, high: F64, start: F64, rate: F64) -> Stretch? {
   Stretch { from: min(one, other), to: max(one, other) }
 }
 
+// Where the line runs along a wire, or else the one place where it crosses it.
+pub fn Cut.meeting(self, wire: Cable) -> Stretch? {
+  line = cables.between(@start, @at(@length))
+  (start, veer) = (line.aside(wire.start), wire.direction.dot(@direction.quarter_turned()))
+  near = if veer.abs() <= most_veer {
+    try while_between(-along_reach, along_reach, start, veer)
+  } else {
+    Stretch { from: -start / veer, to: -start / veer }
+  }
+
+  if near.to < -slack or near.from > wire.length + slack { return none }
+  (one, other) = (@along(wire.at(max(near.from, 0.0))), @along(wire.at(min(near.to, wire.length))))
+  if max(one, other) < -slack or min(one, other) > @length + slack { return none }
+  Stretch { from: min(one, other).clamp(0.0, @length), to: max(one, other).clamp(0.0, @length) }
+}
+
 pub fn Cut.crossings(self, found: [Finding]) -> List<Crossed> {
   found.filter_map(finding => Crossed {
     item: finding.item,
@@ -62,10 +85,14 @@ pub fn Cut.crossings(self, found: [Finding]) -> List<Crossed> {
   })
 }
 
-// The canopy's height along the line. It peaks beside each mast, so those places are added.
+// The canopy's height along the line. It peaks beside each mast and over each wire, so those places
+// are added.
 pub fn Cut.profile(self, cover: Canopy) -> List<Vector> {
   steps = List.filled_by(profile_steps + 1, i => @length * F64(i) / F64(profile_steps))
-  peaks = cover.field.masts.map(mast => @along(mast.at)).filter(it => 0.0 < it < @length)
+  over_wires =
+    cover.field.wires.filter_map(wire => @meeting(wire)).map(it => (it.from + it.to) / 2.0)
+  peaks =
+    (cover.field.masts.map(mast => @along(mast.at)) + over_wires).filter(it => 0.0 < it < @length)
   var points = List<Vector>()
   for distance in (steps + peaks).sorted() {
     next = @canopy_at(cover, distance)

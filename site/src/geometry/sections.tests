@@ -1,8 +1,8 @@
 import random
 import ../rules/findings { assess }
 import ../rules/metres { Metres }
-import ../rules/plans { Radius }
-import ../rules/yards { mast, one_mast_yard }
+import ../rules/plans { Plan, Radius, Site }
+import ../rules/yards { mast, one_mast_yard, strung }
 
 // This runs back through T3's far corner to M1 and beyond, on a 3-4-5 slope.
 fn slanting() -> Cut {
@@ -56,7 +56,29 @@ test "all along a section, the drawn line is within 5 cm of the canopy" (seed: u
     to: Spot { x: 300.0, y: 150.0 + slant },
   })
 
-  cover = Canopy(masts, radius)
+  expect_close_profile(cut, Canopy(masts, radius), edit rng)
+}
+
+test "the drawn line is as close where it passes under wires, or along them" (seed: u64) {
+  set_time_limit(120s)
+  var rng = random.new(seed)
+  var plan = Plan("Test field", Site { width: 300.0, depth: 300.0 })
+  plan.radius = Metres.units(100 + rng.below(501))
+  for id in 1..=3 {
+    (x, y) = (1000 + 250 * id + rng.below(230), 1500 + [0, rng.below(800) - 400][rng.below(2)])
+    plan.put(mast(id, Metres.units(x), Metres.units(y), Metres.units(rng.below(601))))
+  }
+
+  plan = strung(plan, [(1, 2), (2, 3), (1, 3)])
+  cut = Cut(Line { from: Spot { x: 0.0, y: 150.0 }, to: Spot { x: 300.0, y: 150.0 } })
+  expect_close_profile(
+    cut,
+    Canopy(plan.masts(), plan.radius, wires: cables.counted(plan)),
+    edit rng,
+  )
+}
+
+fn expect_close_profile(cut: Cut, cover: Canopy, edit rng: random.Rng) {
   profile = cut.profile(cover)
   for i in 1..profile.size {
     distance = profile[i - 1].x + (profile[i].x - profile[i - 1].x) * rng.float()
@@ -89,4 +111,25 @@ test "a line in any direction is cut just where it's inside a box" (
       expect box.grown(-0.001).distance_to(at) > 0.0
     }
   }
+}
+
+// The line runs east from (10, 30) for 40 m.
+fn meeting(from: (F64, F64), to: (F64, F64)) -> (F64, F64)? {
+  cut = Cut(Line { from: Spot { x: 10.0, y: 30.0 }, to: Spot { x: 50.0, y: 30.0 } })
+  wire = cables.between(Vector { x: from.0, y: from.1 }, Vector { x: to.0, y: to.1 })
+  cut.meeting(wire).map(it => (it.from.round_to(3), it.to.round_to(3)))
+}
+
+test "a line meets a wire that it crosses, even at an end of either" {
+  expect meeting((20.0, 20.0), (40.0, 60.0)) == (15.0, 15.0)
+  expect meeting((23.3, 7.1), (20.0, 30.0)) == (10.0, 10.0)
+  expect meeting((50.0, 40.0), (50.0, 20.0)) == (40.0, 40.0)
+  expect meeting((50.1, 40.0), (50.1, 20.0)) is none and meeting((20.0, 9.0), (20.0, 29.9)) is none
+}
+
+test "a line runs along a wire for as long as that's within a metre" {
+  expect meeting((90.0, 30.0), (20.0, 30.0)) == (10.0, 40.0)
+  expect meeting((0.0, 31.0), (30.0, 31.0)) == (0.0, 20.0)
+  expect meeting((20.0, 30.0), (80.0, 33.0)) == (10.0, 30.0)
+  expect meeting((0.0, 31.1), (30.0, 31.1)) is none and meeting((60.0, 30.0), (90.0, 30.0)) is none
 }

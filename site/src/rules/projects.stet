@@ -43,7 +43,10 @@ Parts is Json
 pub fn objection_to_wires(text: Str) -> Refusal? {
   parts = (try json.try_decode<Sketch>(text)).plan
   var plan = Plan("Sketch", parts.site)
-  for piece in parts.pieces { plan.put(piece) catch _ { return none } }
+  for piece in parts.pieces {
+    plan.put(piece) catch _ { return none }
+  }
+
   for wire in parts.wires {
     if plan.wire(wire.id) is not none { return :id_in_use }
     plan.string(wire) catch refusal { return refusal }

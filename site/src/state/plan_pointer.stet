@@ -32,7 +32,9 @@ pub fn resize(size: Vector) { @frame = size }
 
 fn place_of(event: PointerEvent) -> Vector { @lens.place_under(Vector { x: event.x, y: event.y }) }
 
-fn slack_of(event: PointerEvent) -> F64 { (if event.touch { 6.0 } else { 4.0 }) / @lens.scale }
+fn slack_of(event: PointerEvent) -> F64 {
+  (if event.touch { 6.0 } else { 4.0 }) / @lens.scale
+}
 
 pub fn press(event: PointerEvent) {
   if event.button != 0 { return }
@@ -62,7 +64,10 @@ pub fn lift(event: PointerEvent) {
 }
 
 fn tap(at: Vector, slack: F64) {
-  if not stringing.is_active { return editing.select(placing.wire_at(work.plan, at, slack)?.id) }
+  if not stringing.is_active {
+    return editing.select(placing.wire_at(work.plan, at, slack)?.id)
+  }
+
   if placing.piece_at(work.plan, at, slack) is some(piece) and piece.kind == :mast {
     stringing.pick(piece)
   }

@@ -25,7 +25,10 @@ pub live height = @lowest.1
 pub live ball = @rolling_at.map(at => work.cover.field.drop_at(at)) else @lowest.0
 pub live is_sweeping = @rolling_at is not none
 
+pub live wires = work.cover.wires_touching(@lowest.0).map(wire => wire.name)
+
 pub live supports: List<Text> = work.cover.masts_touching(@lowest.0).map(mast => mast.name)
+  + @wires
   + if work.cover.is_grounded(@lowest.0) { ["the ground"] } else { [] }
 
 pub fn move_to(along: F64) {

@@ -24,7 +24,10 @@ task give_way {
 
 // The list of masts only takes the focus from a keyboard, since a phone would scroll off the plan.
 pub fn start(by_keyboard: Bool) {
-  if work.masts.size < 2 { return editing.refuse("A wire needs two masts, so add them first.") }
+  if work.masts.size < 2 {
+    return editing.refuse("A wire needs two masts, so add them first.")
+  }
+
   dragging.cancel()
   dragging.set_ruling(false)
   editing.select(none)

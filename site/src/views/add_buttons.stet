@@ -12,7 +12,9 @@ pub view AddButtons() {
   <button
     class="small"
     aria-pressed={stringing.is_active}
-    on.click={if stringing.is_active { stringing.stop() } else { stringing.start(event.click_count == 0) }}
+    on.click={
+      if stringing.is_active { stringing.stop() } else { stringing.start(event.click_count == 0) }
+    }
   >
     <Icon name={icons.utility_pole}/>"String a wire"
   </button>

@@ -1,4 +1,5 @@
-// The panel that describes and edits the selected piece or wire, or else the site and its section's line.
+// The panel that describes and edits the selected piece or wire, or else the site and its section's
+// line.
 import icons
 import ../rules/findings { Finding }
 import ../rules/metres { Limits }

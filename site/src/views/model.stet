@@ -1,5 +1,6 @@
 // The site in 3D, under its canopy.
 import extra/gestures
+import ../geometry/cables { Cable }
 import ../geometry/camera { size_of }
 import ../geometry/mesh { Knot, Mesh, shades }
 import ../geometry/orbit { Eye, Orbit }
@@ -8,6 +9,7 @@ import ../geometry/vector { Vector, centre_of }
 import ../rules/findings { Finding }
 import ../rules/metres { to_float }
 import ../rules/pieces { Piece }
+import ../rules/wires { Wire }
 import ../state/editing
 import ../state/probe
 import ../state/work
@@ -15,6 +17,7 @@ import ./frame { Frame }
 import ./globe { Globe }
 
 const radians_per_pixel = 0.006
+const wire_steps = 16
 
 var viewpoint = Orbit {}
 var size = Vector { x: 800.0, y: 500.0 }
@@ -70,6 +73,7 @@ pub view ModelView() {
         if work.finding_for(piece) is some(finding) { <Solid finding={finding}/> }
       }
       <Net/>
+      for wire in work.plan.wires { <Hanging wire={wire}/> }
       <Globe
         at={@eye.pixel(probe.ball.at, probe.ball.height)}
         radius={work.cover.field.radius * @eye.scale}
@@ -139,6 +143,23 @@ view Pole(mast: Piece) {
     <circle cx={tip.x} cy={tip.y} r="3"/>
     <Tag piece={mast}/>
   </g>
+}
+
+// A wire is drawn as it hangs, so the net only meets it in the middle.
+view Hanging(wire: Wire) {
+  cable = Cable(work.plan, wire)
+  points = List.filled_by(wire_steps + 1, i => {
+    share = F64(i) / F64(wire_steps)
+    droop = to_float(wire.sag) * 4.0 * share * (1.0 - share)
+    @eye.pixel(cable.at(cable.length * share), to_float(wire.height) - droop)
+  })
+
+  <path
+    class="wire"
+    class.ignored={not wire.counts_under(work.plan.radius)}
+    class.selected={editing.selected_id == wire.id}
+    d={line_path(points)}
+  />
 }
 
 view Tag(piece: Piece, ...text) {

@@ -1,5 +1,5 @@
 import test_tabs { css }
-import ../rules/yards { one_mast_yard }
+import ../rules/yards { one_mast_yard, one_wire_yard }
 import ../steps { open_plan, text_of }
 
 with test_tabs
@@ -27,4 +27,14 @@ test "asking to draw a line goes back to the plan" {
   expect not tab.is_visible(css("#plan"))
   tab.click("Draw a line")
   expect tab.is_visible(css("#plan"))
+}
+
+test "a wire hangs between its masts' tips in 3D" {
+  tab = open_plan(one_wire_yard())
+  tab.click("3D")
+  wire = tab.attribute(css("#model .wire"), "d") else ""
+  for mast in ["#model .pole:has(~ .pole) circle", "#model .pole ~ .pole circle"] {
+    tip = ["cx", "cy"].filter_map(name => tab.attribute(css(mast), name)?.to_float())
+    expect wire.contains("{tip[0].round_to(2)} {tip[1].round_to(2)}")
+  }
 }

@@ -92,7 +92,9 @@ view Handle(name: Str, at: Vector, pixel: F64) {
 }
 
 view SphereOverhead(pixel: F64) {
-  spokes = work.cover.masts_touching(probe.ball).map(mast => line_path([probe.ball.at, mast.at]))
+  contacts = work.cover.masts_touching(probe.ball).map(mast => mast.at)
+    + work.cover.wires_touching(probe.ball).map(wire => wire.nearest_to(probe.ball.at))
+  spokes = contacts.map(at => line_path([probe.ball.at, at]))
 
   <g class="overhead">
     <Globe at={probe.ball.at} radius={work.cover.field.radius}/>

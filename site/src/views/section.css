@@ -20,3 +20,5 @@ path.probe { stroke-dasharray: 2 3; }
 input { flex: 0 0 7rem; min-height: 0; height: 18px; }
 #readout { flex: 1; font-variant-numeric: tabular-nums; }
 #readout b { white-space: nowrap; }
+.wire-mark circle.wire { fill: var(--bolt); }
+.wire-mark circle.ignored { fill: none; }

@@ -1,10 +1,13 @@
 // The section along the line from A to B. It's drawn in pixels, at one scale for both directions.
+import ../geometry/cables { Cable }
 import ../geometry/camera { ticks }
 import ../geometry/rolling { Mast, leg }
 import ../geometry/sections { Crossed, Stretch }
 import ../geometry/shapes { line_path, outline, polygon_path }
 import ../geometry/vector { Vector }
 import ../rules/metres { to_float }
+import ../rules/pieces { Id }
+import ../rules/wires { Wire }
 import ../state/probe
 import ../state/work
 import ../wording { listed }
@@ -27,8 +30,17 @@ live masts = work.cover.field.masts.filter(mast => {
   work.cut.aside(mast.at) <= view_depth and -1.0 <= work.cut.along(mast.at) <= work.cut.length + 1.0
 })
 
+data Met { key id: Id, wire: Wire, stretch: Stretch }
+
+live wires = work.plan.wires.filter_map(wire => Met {
+  id: wire.id,
+  wire,
+  stretch: try work.cut.meeting(Cable(work.plan, wire)),
+})
+
 live heights = @profile.map(it => it.y)
   + @masts.map(it => it.height)
+  + @wires.map(it => to_float(it.wire.level()))
   + @crossed.map(it => to_float(it.item.height))
 
 live tallest = max(10.0, @heights.max() else 0.0)
@@ -74,6 +86,7 @@ pub view SectionView() {
       for i, mast in @masts key i { <Pole mast={mast}/> }
       for crossing in @crossed key crossing.item.id { <Item crossing={crossing}/> }
       <path class="canopy" d={line_path(@edge)}/>
+      for met in @wires { <WireMark wire={met.wire} stretch={met.stretch}/> }
       <Probe/>
     </svg>
   </Frame>
@@ -112,6 +125,31 @@ view Pole(mast: Mast) {
   </g>
 }
 
+// A wire is marked at the level where it's judged to be.
+view WireMark(wire: Wire, stretch: Stretch) {
+  ends = level(stretch, to_float(wire.level()))
+  middle = (ends[0] + ends[1]) / 2.0
+
+  <g class="wire-mark">
+    if stretch.from < stretch.to {
+      <path
+        class="wire"
+        class.ignored={not wire.counts_under(work.plan.radius)}
+        d={line_path(ends)}
+      />
+    } else {
+      <circle
+        class="wire"
+        class.ignored={not wire.counts_under(work.plan.radius)}
+        cx={middle.x}
+        cy={middle.y}
+        r="3"
+      />
+    }
+    <text class="name" x={middle.x} y={middle.y - 11.0}>{wire.name}</text>
+  </g>
+}
+
 view Item(crossing: Crossed) {
   (stretch, height) = (crossing.stretch, to_float(crossing.item.height))
   label = pixel((stretch.from + stretch.to) / 2.0, height)
@@ -138,6 +176,9 @@ view Probe() {
 }
 
 view Readout() {
+  // The sphere sags little between wires, so a tenth of a metre would hide what decides a verdict.
+  places = if probe.wires.is_empty() { 1 } else { 2 }
+
   <div class="legend">
     <input
       type="range"
@@ -150,7 +191,7 @@ view Readout() {
     />
     <span id="readout">
       "At {probe.distance.to_fixed(1)} m the sphere comes down to "
-      <b>"{probe.height.to_fixed(1)} m"</b>
+      <b>"{probe.height.to_fixed(places)} m"</b>
       ", resting on {listed(probe.supports)}."
     </span>
   </div>

@@ -1,5 +1,5 @@
 import test_tabs { BrowserTab, css, role, wait }
-import ../rules/yards { one_mast_yard, yard }
+import ../rules/yards { one_mast_yard, one_wire_yard, two_wire_yard, yard }
 import ../steps { enter, hold, let_go, open_plan, pick, saved_place, text_of }
 
 with test_tabs
@@ -108,4 +108,27 @@ test "dragging A leaves B where it is" {
   expect measured(tab, ".struck", 20.0)
     .all(((distance, height)) => 9.0 <= distance <= 11.0 and height == 3.0)
   expect text_of(tab, "#section .item .name") == "T4"
+}
+
+test "the section marks the wires that it crosses, and names those that the sphere rests on" {
+  tab = open_plan(two_wire_yard(top: 13.2))
+  for (field, place) in [
+    ("A, east", "50"), ("A, south", "10"), ("B, east", "50"), ("B, south", "50"),
+  ] {
+    enter(tab, field, place)
+  }
+
+  expect text_of(tab, "#section .wire-mark text") == "W1 | W2"
+  expect tab.count(css("#section circle.wire")) == 2
+  expect [(10.0, 15.0), (20.0, 13.3), (30.0, 15.0)].all(
+    it => measured(tab, ".canopy", 40.0).has(it)
+  )
+  expect text_of(tab, "#readout")
+    == "At 20.0 m the sphere comes down to 13.28 m, resting on W1 and W2."
+}
+
+test "a section along a wire marks it at its height less its sag" {
+  tab = open_plan(one_wire_yard())
+  expect measured(tab, "path.wire", 100.0) == [(10.0, 13.4), (90.0, 13.4)]
+  expect text_of(tab, "#readout") == "At 50.0 m the sphere comes down to 13.40 m, resting on W1."
 }

@@ -110,7 +110,13 @@ pub view ShieldWire(wire: Wire, pixel: F64) {
     class.selected={editing.selected_id == wire.id}
     d={line_path([cable.start, cable.end()])}
   />
-  <Label at={cable.at(cable.length / 2.0)} pixel={pixel} y="-10" class="wire-name" class.ignored={not counts}>
+  <Label
+    at={cable.at(cable.length / 2.0)}
+    pixel={pixel}
+    y="-10"
+    class="wire-name"
+    class.ignored={not counts}
+  >
     <tspan class="name">{wire.name}</tspan>
     if not counts { " counts for nothing" }
   </Label>
