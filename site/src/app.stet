@@ -16,7 +16,7 @@ import ./views/schedule { Schedule }
 import ./views/verdict { Verdict }
 
 // The search runs at every step of a drag, and Wasm doubles its speed.
-const config = site.Config { wasm: ["site/src/rules/sampling"] }
+const config = site.Config { wasm: ["site/src/rules/sampling", "site/src/rules/strike"] }
 
 view Page() {
   <div class="app" on.keydown={keyboard.press(event)}>

@@ -15,7 +15,18 @@ pub data Circle { at: Vector, radius: F64 }
 // A strip's corners go anticlockwise, as a circle is drawn, so that one path fills both.
 pub data Region { circles: List<Circle>, strips: List<List<Vector>> }
 
-pub type Canopy { pub readonly field: Field, balls: List<Ball>, glides: List<Glide> }
+// A glide, with the circle on the plan that its spheres keep within and the least height they
+// reach.
+data Sweep { glide: Glide, bounds: Circle, bottom: F64 }
+
+fn Sweep.new(glide: Glide, radius: F64) -> Sweep {
+  (from, to) = (glide.from, glide.to)
+  bounds = Circle { at: (from.at + to.at) / 2.0, radius: radius + (to.at - from.at).length() / 2.0 }
+  Sweep { glide, bounds, bottom: min(from.height, to.height) - radius }
+}
+
+// The sweeps that reach lowest come first.
+pub type Canopy { pub readonly field: Field, balls: List<Ball>, sweeps: List<Sweep> }
 
 pub fn Canopy.new(masts: [Piece], radius: Radius, wires: List<Cable> = []) -> Canopy {
   field = Field {
@@ -24,7 +35,8 @@ pub fn Canopy.new(masts: [Piece], radius: Radius, wires: List<Cable> = []) -> Ca
     wires,
   }
 
-  Canopy { balls: field.resting_places(), glides: gliding.glides(field), field }
+  sweeps = gliding.glides(field).map(it => Sweep(it, field.radius)).sorted_by(it => it.bottom)
+  Canopy { balls: field.resting_places(), sweeps, field }
 }
 
 // The sphere that reaches lowest over a place, and the height that it reaches down to.
@@ -39,9 +51,11 @@ pub fn Canopy.lowest_over(self, at: Vector) -> (Ball, F64) {
     }
   }
 
-  for glide in @glides {
-    if min(glide.from.height, glide.to.height) - radius >= lowest { continue }
-    ball = glide.lowest_over(at, radius) else continue
+  for sweep in @sweeps {
+    if sweep.bottom >= lowest { break }
+    (east, south) = (sweep.bounds.at.x - at.x, sweep.bounds.at.y - at.y)
+    if east * east + south * south > sweep.bounds.radius * sweep.bounds.radius { continue }
+    ball = sweep.glide.lowest_over(at, radius)
     if underside(ball, radius, at) is some(height) and height < lowest {
       best = ball
       lowest = height
@@ -73,8 +87,9 @@ pub fn Canopy.ground_cover(self) -> Region {
 // What's protected at a height is the ground cover, less what this cuts from it.
 pub fn Canopy.cuts_at(self, height: F64) -> Region {
   var cuts = Region { circles: @slices(@balls, height), strips: [] }
-  for glide in @glides {
-    circles = @slices(glide.balls(@field.radius), height)
+  for sweep in @sweeps {
+    if sweep.bottom >= height { break }
+    circles = @slices(sweep.glide.balls(@field.radius), height)
     for i in 1..circles.size {
       if circles[i - 1].at != circles[i].at { cuts.strips.push(strip(circles[i - 1], circles[i])) }
     }

@@ -5,7 +5,7 @@ import ./rolling { Ball, Field, leg, slack }
 import ./vector { Vector }
 
 // A track is followed to within this many metres.
-const tolerance = 0.0005
+const tolerance = 0.001
 
 // The sphere is tried at least this often, as a share of its radius.
 const stride = 0.05
@@ -196,15 +196,8 @@ pub fn Glide.ball_at(self, share: F64) -> Ball {
   }
 }
 
-// Of the spheres along the glide, the one that comes lowest over a place, if any is over it.
-pub fn Glide.lowest_over(self, at: Vector, radius: F64) -> Ball? {
-  if at.x < min(@from.at.x, @to.at.x) - radius
-      or at.x > max(@from.at.x, @to.at.x) + radius
-      or at.y < min(@from.at.y, @to.at.y) - radius
-      or at.y > max(@from.at.y, @to.at.y) + radius {
-    return none
-  }
-
+// Of the spheres along the glide, the one that comes lowest over a place, or else nearest to it.
+pub fn Glide.lowest_over(self, at: Vector, radius: F64) -> Ball {
   (run, offset) = (@to.at - @from.at, at - @from.at)
   length = run.length()
   if length < slack {

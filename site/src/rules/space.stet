@@ -62,7 +62,18 @@ pub fn Area.overlaps(self, other: Area) -> Bool {
 pub fn Area.halves(self) -> (Area, Area) {
   require not @is_single()
 
-  if @xs.length() >= @ys.length() {
+  @cut(@is_wide())
+}
+
+pub fn Area.is_wide(self) -> Bool { @xs.length() >= @ys.length() }
+
+pub fn Area.is_line(self) -> Bool { @xs.length() == 0 or @ys.length() == 0 }
+
+// Cuts the area into west and east, or else into north and south.
+pub fn Area.cut(self, is_west_from_east: Bool) -> (Area, Area) {
+  require if is_west_from_east { @xs.length() > 0 } else { @ys.length() > 0 }
+
+  if is_west_from_east {
     (west, east) = @xs.halves()
     (Area { xs: west, ys: @ys }, Area { xs: east, ys: @ys })
   } else {

@@ -4,6 +4,9 @@ import ./space { Area, Coordinate, Point, Span }
 import ./sphere { Radius, Shield, clears, fits, is_exposed, square, square_grows, touches }
 import ./strands { Strand }
 
+// It isn't worth sifting this many masts and wires for those that matter.
+const few = 3
+
 pub type Height = Int where 0 <= it <= 100_000
 
 pub data Top { area: Area, height: Height }
@@ -18,8 +21,14 @@ spec fn strikes(shield: Shield, top: Top, centre: Point) -> Bool {
   fits(shield, centre) and touches(shield.radius, centre, top.nearest_to(centre))
 }
 
+spec fn is_part_of(part: Shield, shield: Shield) -> Bool {
+  part.radius == shield.radius
+    and every tip in part.tips { shield.tips.has(tip) }
+    and every strand in part.strands { shield.strands.has(strand) }
+}
+
 // Returns the centre of a sphere that touches the top, or none if all of the top is protected.
-pub fn find(shield: Shield, top: Top) -> Point? {
+export fn find(shield: Shield, top: Top) -> Point? {
   claim if result is some(centre) { strikes(shield, top, centre) }
   claim if result is none {
     every point: Point {
@@ -38,7 +47,7 @@ pub fn find(shield: Shield, top: Top) -> Point? {
     touches_nearest_too(shield.radius, top, centre, point)
   }
 
-  search(shield, top, patch, deepest_dip(shield, top, patch))
+  search(shield, shield, top, patch, deepest_dip(shield, top, patch))
 }
 
 // Whether the sphere can roll all over the top with no mast or wire in its way.
@@ -49,20 +58,21 @@ pub fn is_in_the_open(shield: Shield, top: Top) -> Bool {
     standing_on_it_fits(shield, top, point)
   }
 
-  shield.tips.all(tip => rolls_past(shield.radius, top, tip))
-    and shield.strands.all(strand => rolls_past_wire(shield.radius, top, strand))
+  height = top.height + shield.radius
+  shield.tips.all(tip => rolls_past(shield.radius, top.area, height, tip))
+    and shield.strands.all(strand => rolls_past_wire(shield.radius, top.area, height, strand))
 }
 
-fn rolls_past(radius: Radius, top: Top, tip: Point) -> Bool {
-  nearest = top.nearest_to(tip)
-  (east, south) = (nearest.x - tip.x, nearest.y - tip.y)
-  rise = max(top.height + radius - tip.z, 0)
+// Whether a sphere whose centre is at this height clears the tip, anywhere over the area.
+fn rolls_past(radius: Radius, area: Area, height: Int, tip: Point) -> Bool {
+  (east, south) = (area.xs.nearest_to(tip.x) - tip.x, area.ys.nearest_to(tip.y) - tip.y)
+  rise = max(height - tip.z, 0)
   east * east + south * south + rise * rise >= radius * radius
 }
 
-fn rolls_past_wire(radius: Radius, top: Top, strand: Strand) -> Bool {
-  rise = max(top.height + radius - strand.start.z, 0)
-  strand.gap_squared(top.area) + rise * rise >= radius * radius
+fn rolls_past_wire(radius: Radius, area: Area, height: Int, strand: Strand) -> Bool {
+  rise = max(height - strand.start.z, 0)
+  strand.gap_squared(area) + rise * rise >= radius * radius
 }
 
 // Whether this one sphere reaches every point of the top.
@@ -79,9 +89,11 @@ pub fn engulfs(radius: Radius, centre: Point, top: Top) -> Bool {
   east * east + south * south + rise * rise <= radius * radius
 }
 
-// Tries each sphere whose centre is over the patch.
-fn search(shield: Shield, top: Top, patch: Area, dip: Int) -> Point? {
-  proved require dip == deepest_dip(shield, top, patch)
+// Tries each sphere whose centre is over the patch. `near` is the part of the shield that matters
+// there. It only rules patches out, so leaving too much out of it could cost time but not a
+// verdict.
+fn search(shield: Shield, near: Shield, top: Top, patch: Area, dip: Int) -> Point? {
+  proved require is_part_of(near, shield) and dip == deepest_dip(near, top, patch)
   claim if result is some(centre) { strikes(shield, top, centre) }
   claim if result is none {
     every centre: Point {
@@ -93,13 +105,15 @@ fn search(shield: Shield, top: Top, patch: Area, dip: Int) -> Point? {
     prove every centre: Point {
       if patch.has(centre.x, centre.y) { not strikes(shield, top, centre) }
     } by {
-      a_strike_dips(shield, top, patch, centre)
+      a_strike_dips(near, top, patch, centre)
     }
 
     return none
   }
 
   if patch.is_single() {
+    if deepest_dip(shield, top, patch) < 0 { return none }
+
     // The sphere is sunk as far into the top as it goes, so that it takes in as much as it can.
     height = max(lowest_rest(shield, patch), top.height)
     centre = Point { x: patch.xs.low, y: patch.ys.low, z: height }
@@ -107,13 +121,60 @@ fn search(shield: Shield, top: Top, patch: Area, dip: Int) -> Point? {
     return centre
   }
 
-  (one, other) = patch.halves()
+  if near.tips.size + near.strands.size <= few {
+    return search_halves(shield, near, top, patch, dip)
+  }
+
+  nearer = in_the_way(near, patch, highest_touch(near.radius, top, patch) - dip - 1)
+  search_halves(shield, nearer, top, patch, dip)
+}
+
+fn in_the_way(shield: Shield, patch: Area, height: Int) -> Shield {
+  claim is_part_of(result, shield)
+
+  Shield {
+    radius: shield.radius,
+    tips: shield.tips.filter(tip => not rolls_past(shield.radius, patch, height, tip)),
+    strands: shield.strands.filter(it => not rolls_past_wire(shield.radius, patch, height, it)),
+  }
+}
+
+fn search_halves(shield: Shield, near: Shield, top: Top, patch: Area, dip: Int) -> Point? {
+  proved require is_part_of(near, shield) and not patch.is_single()
+  claim if result is some(centre) { strikes(shield, top, centre) }
+  claim if result is none {
+    every centre: Point {
+      if patch.has(centre.x, centre.y) { not strikes(shield, top, centre) }
+    }
+  }
+
+  var halves = Halves(near, top, patch.halves())
+
+  // Nothing changes along a wire, so a patch beside one may do better to be cut lengthwise.
+  if not near.strands.is_empty() and not patch.is_line() and not halves.gains_on(dip) {
+    lengthwise = Halves(near, top, patch.cut(not patch.is_wide()))
+    if lengthwise.gains_on(dip) { halves = lengthwise }
+  }
+
+  search(shield, near, top, halves.deeper, halves.deeper_dip)
+    else search(shield, near, top, halves.other, halves.other_dip)
+}
+
+data Halves { deeper: Area, deeper_dip: Int, other: Area, other_dip: Int }
+
+fn Halves.new(shield: Shield, top: Top, parts: (Area, Area)) -> Halves {
+  (one, other) = parts
   (one_dip, other_dip) = (deepest_dip(shield, top, one), deepest_dip(shield, top, other))
   if one_dip >= other_dip {
-    search(shield, top, one, one_dip) else search(shield, top, other, other_dip)
+    Halves { deeper: one, deeper_dip: one_dip, other, other_dip }
   } else {
-    search(shield, top, other, other_dip) else search(shield, top, one, one_dip)
+    Halves { deeper: other, deeper_dip: other_dip, other: one, other_dip: one_dip }
   }
+}
+
+// Whether the cut took a quarter off the dip that has to be ruled out, on average.
+fn Halves.gains_on(self, dip: Int) -> Bool {
+  2 * (max(@deeper_dip + 1, 0) + max(@other_dip + 1, 0)) <= 3 * (dip + 1)
 }
 
 // No sphere over the patch sinks further into the top than this. Over a single spot, it's exact.
@@ -237,7 +298,10 @@ proof fn a_dip_strikes(shield: Shield, top: Top, patch: Area, centre: Point) {
 }
 
 proof fn standing_on_it_fits(shield: Shield, top: Top, point: Point) {
-  require top.has(point) and every tip in shield.tips { rolls_past(shield.radius, top, tip) }
+  require top.has(point) and every tip in shield.tips {
+    rolls_past(shield.radius, top.area, top.height + shield.radius, tip)
+  }
+
   claim is_exposed(shield, point)
 
   centre = Point { ..point, z: point.z + shield.radius }

@@ -92,3 +92,17 @@ test "a wire gives the verdicts that a close row of masts would" (seed: u64) {
   row = Shield { radius: 20_000, tips: strands.flat_map(it => as_masts(it, lift)) }
   expect is_struck(row, top) == (lift < 0)
 }
+
+// The sphere misses the top by under 2 mm, all along 290 m. Cut into squares, that would take
+// about a million patches on each side of the wire, for each of these searches.
+test "a long top that's only just protected by a wire is searched in strips" {
+  wire = Strand { start: Point { x: 0, y: 0, z: 18_000 }, east: 3_000, south: 0 }
+  for shorter in 0..200 {
+    area = Area {
+      xs: Span { low: 0, high: 290_000 - shorter },
+      ys: Span { low: -8_999, high: 8_999 },
+    }
+
+    expect not is_struck(with_wires(25_000, [wire]), Top { area, height: 5_000 })
+  }
+}
