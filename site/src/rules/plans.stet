@@ -111,6 +111,9 @@ pub fn Plan.wire(self, id: Id) -> Wire? {
 
 pub fn Plan.ends(self, wire: Wire) -> (Piece, Piece) {
   require @wires.has(wire)
+  claim never panics
+  claim result.0.id == wire.from and result.0.kind == :mast and @pieces.has(result.0)
+  claim result.1.id == wire.to and result.1.kind == :mast and @pieces.has(result.1)
 
   (@get(wire.from) else panic("it has no mast"), @get(wire.to) else panic("it has no mast"))
 }
@@ -148,6 +151,12 @@ pub fn Plan.ignored_wires(self) -> List<Wire> { @wires.filter(it => not it.count
 
 fn Plan.strand(self, wire: Wire) -> Strand {
   require @wires.has(wire)
+  claim never panics
+  claim every from in @pieces {
+    every to in @pieces {
+      if from.id == wire.from and to.id == wire.to { result == wire.strand(from, to) }
+    }
+  }
 
   (from, to) = @ends(wire)
   wire.strand(from, to)
@@ -251,10 +260,10 @@ pub fn Plan.put(edit self, piece: Piece) {
 
   // Either way, each mast is still where it was, and at least as tall.
   prove if (old self).get(piece.id) is none or any mast in old @pieces { is_raised(mast, piece) } {
-    keeps_masts(old self, self)
+    only_rises(old self, self)
   }
 
-  proof keeping_masts_exposes_nothing(old self, self)
+  proof rising_exposes_nothing(old self, self)
 }
 
 // Why the wire can't hang as it says, or none if it can.
@@ -309,11 +318,13 @@ pub fn Plan.string(edit self, wire: Wire) {
     @wires.push(wire)
   }
 
-  proof keeping_masts_exposes_nothing(old self, self)
+  proof rising_exposes_nothing(old self, self)
 }
 
 // The masts come first.
 pub fn Plan.supports(self) -> List<Support> {
+  claim every support: Support { result.has(support) == @has(support) }
+
   @masts().map(mast => Support.mast(mast)) + @wires.map(wire => Support.wire(wire))
 }
 
@@ -339,11 +350,27 @@ pub fn Plan.raise(edit self, support: Support, height: Height) {
   claim @pieces == (old @pieces).map(piece => piece_once_raised(piece, support, height))
   claim @wires == (old @wires).map(wire => wire_once_raised(wire, support, height))
 
+  // Up to its ceiling, that never exposes a point that was protected.
+  claim if height <= (old self).ceiling(support) {
+    every point: Point {
+      if not is_exposed((old self).shield(), point) { not is_exposed(@shield(), point) }
+    }
+  }
+
   @pieces = @pieces.map(piece => piece_once_raised(piece, support, height))
   @wires = @wires.map(wire => wire_once_raised(wire, support, height))
+  prove if height <= (old self).ceiling(support) { only_rises(old self, self) }
+  proof rising_exposes_nothing(old self, self)
 }
 
 fn piece_once_raised(piece: Piece, support: Support, height: Height) -> Piece {
+  spec is_moved = match support {
+    :mast(mast) => piece.id == mast.id
+    :wire(wire) => piece.id == wire.from or piece.id == wire.to
+  }
+
+  claim result == if is_moved and piece.height < height { Piece { ..piece, height } } else { piece }
+
   if support.stands_on(piece.id) {
     Piece { ..piece, height: max(piece.height, height) }
   } else {
@@ -352,23 +379,58 @@ fn piece_once_raised(piece: Piece, support: Support, height: Height) -> Piece {
 }
 
 fn wire_once_raised(wire: Wire, support: Support, height: Height) -> Wire {
+  claim result == Wire { ..wire, height: result.height }
+
   if wire.id == support.id() { Wire { ..wire, height } } else { wire }
 }
 
-spec fn keeps_masts(earlier: Plan, later: Plan) -> Bool {
-  later.radius == earlier.radius and every mast in earlier.pieces {
-    mast.kind != :mast or any piece in later.pieces { is_raised(mast, piece) }
-  }
+// Each mast is where it was and at least as tall, and each wire that counted still does, no lower.
+pub spec fn only_rises(earlier: Plan, later: Plan) -> Bool {
+  later.radius == earlier.radius
+    and every mast in earlier.pieces {
+      mast.kind != :mast or any piece in later.pieces { is_raised(mast, piece) }
+    }
+    and every wire in earlier.wires {
+      wire.height > earlier.radius
+        or any other in later.wires { is_lifted(wire, other) and other.height <= later.radius }
+    }
 }
 
-proof fn keeping_masts_exposes_nothing(earlier: Plan, later: Plan) {
+spec fn is_lifted(wire: Wire, other: Wire) -> Bool {
+  other.height >= wire.height and other == Wire { ..wire, height: other.height }
+}
+
+pub proof fn rising_exposes_nothing(earlier: Plan, later: Plan) {
   claim every point: Point {
-    if keeps_masts(earlier, later) and is_exposed(later.shield(), point) {
+    if only_rises(earlier, later) and is_exposed(later.shield(), point) {
       is_exposed(earlier.shield(), point)
     }
   } by {
+    rising_includes(earlier, later)
     sphere.protection_only_grows(earlier.shield(), later.shield(), point)
   }
+}
+
+proof fn rising_includes(earlier: Plan, later: Plan) {
+  require only_rises(earlier, later)
+  claim sphere.includes(later.shield(), earlier.shield())
+
+  prove every wire in earlier.wires {
+    every other in later.wires {
+      if is_lifted(wire, other) { sphere.runs_over(later.strand(other), earlier.strand(wire)) }
+    }
+  } by {
+    strand_rises(earlier, later, wire, other)
+  }
+}
+
+proof fn strand_rises(earlier: Plan, later: Plan, wire: Wire, other: Wire) {
+  require only_rises(earlier, later) and earlier.wires.has(wire) and later.wires.has(other)
+  require is_lifted(wire, other)
+  claim sphere.runs_over(later.strand(other), earlier.strand(wire))
+
+  prove is_raised(earlier.ends(wire).0, later.ends(other).0)
+  prove is_raised(earlier.ends(wire).1, later.ends(other).1)
 }
 
 // Takes away a piece or a wire. A mast's wires go with it.

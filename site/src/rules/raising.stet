@@ -5,7 +5,6 @@ import ./outcomes { exposed_items }
 import ./pieces { Height, Piece }
 import ./plans { Plan, protects }
 import ./sampling
-import ./space { Point }
 import ./sphere { is_exposed }
 import ./supports { Support }
 
@@ -133,6 +132,10 @@ proof fn raising_exposes_nothing(plan: Plan, support: Support, height: Height, i
   require can_go_to(plan, support, height)
   claim if protects(plan, item) { protects(raised(plan, support, height), item) }
   claim if raised(plan, support, height).equipment().has(item) { plan.equipment().has(item) }
+
+  prove plans.only_rises(plan, raised(plan, support, height))
+
+  plans.rising_exposes_nothing(plan, raised(plan, support, height))
 }
 
 // The masts and wires that could cover the item, with the smallest increase first, and masts first
@@ -257,12 +260,7 @@ proof fn raising_keeps_cover(
   require lower <= higher <= plan.ceiling(support) and covers(plan, support, lower, item)
   claim covers(plan, support, higher, item)
 
-  (weaker, stronger) =
-    (raised(plan, support, lower).shield(), raised(plan, support, higher).shield())
+  prove plans.only_rises(raised(plan, support, lower), raised(plan, support, higher))
 
-  prove every point: Point {
-    if is_exposed(stronger, point) { is_exposed(weaker, point) }
-  } by {
-    sphere.protection_only_grows(weaker, stronger, point)
-  }
+  plans.rising_exposes_nothing(raised(plan, support, lower), raised(plan, support, higher))
 }

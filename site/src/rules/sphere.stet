@@ -1,7 +1,7 @@
 // What "exposed" means in the rolling sphere method. These definitions never run. The code that
 // does run is proved to agree with them.
 import ./space { Point }
-import ./strands { Strand }
+import ./strands { Strand, distance_squared }
 
 pub type Radius = Int where 1 <= it <= 100_000
 
@@ -19,10 +19,8 @@ pub spec fn clears(radius: Int, centre: Point, tip: Point) -> Bool {
 
 // The same goes for the nearest point of a wire, which needn't be on a whole millimetre.
 pub spec fn clears_wire(radius: Int, centre: Point, strand: Strand) -> Bool {
-  square(strand.overshoot(centre.x, centre.y))
-      + square(strand.across(centre.x, centre.y))
-      + strand.scale() * square(max(centre.z - strand.start.z, 0))
-    >= strand.scale() * square(radius)
+  distance_squared(strand, centre.x, centre.y) + square(max(centre.z - strand.start.z, 0))
+    >= square(radius)
 }
 
 // The sphere can be here, since neither the ground, a mast nor a wire is in its way.
@@ -66,6 +64,25 @@ pub spec fn runs_over(upper: Strand, lower: Strand) -> Bool {
 pub proof fn protection_only_grows(weaker: Shield, stronger: Shield, point: Point) {
   require includes(stronger, weaker)
   claim if not is_exposed(weaker, point) { not is_exposed(stronger, point) }
+
+  prove every centre: Point {
+    if fits(stronger, centre) { fits(weaker, centre) }
+  } by {
+    prove every strand in weaker.strands { clears_wire(weaker.radius, centre, strand) } by {
+      prove every other in stronger.strands {
+        if runs_over(other, strand) { clears_wire(weaker.radius, centre, strand) }
+      } by {
+        lower_wire_clears(weaker.radius, centre, other, strand)
+      }
+    }
+  }
+}
+
+proof fn lower_wire_clears(radius: Int, centre: Point, upper: Strand, lower: Strand) {
+  require runs_over(upper, lower) and clears_wire(radius, centre, upper)
+  claim clears_wire(radius, centre, lower)
+
+  square_grows(max(centre.z - upper.start.z, 0), max(centre.z - lower.start.z, 0))
 }
 
 // Whatever is above an exposed point is exposed too, since the sphere can always be lifted.

@@ -1,8 +1,10 @@
 // Looks for a place where the sphere touches a flat top. There are billions of places to try, so
 // the search rules out whole patches of them at once, and halves any patch that it can't rule out.
 import ./space { Area, Coordinate, Point, Span }
-import ./sphere { Radius, Shield, clears, fits, is_exposed, square, square_grows, touches }
-import ./strands { Strand }
+import ./sphere {
+  Radius, Shield, clears, clears_wire, fits, is_exposed, square, square_grows, touches,
+}
+import ./strands { Strand, distance_squared }
 
 // It isn't worth sifting this many masts and wires for those that matter.
 const few = 3
@@ -194,7 +196,11 @@ fn highest_touch(radius: Radius, top: Top, patch: Area) -> Coordinate {
 fn lowest_rest(shield: Shield, patch: Area) -> Int {
   claim result >= shield.radius
   claim every tip in shield.tips { result >= lowest_rest_on(shield.radius, tip, patch) }
-  claim every strand in shield.strands { result >= lowest_rest_along(shield.radius, strand, patch) }
+  claim every strand in shield.strands {
+    lowest_rest_along(shield.radius, strand, patch) returns _
+      and result >= lowest_rest_along(shield.radius, strand, patch)
+  }
+
   claim result == shield.radius
     or any tip in shield.tips { result == lowest_rest_on(shield.radius, tip, patch) }
     or any strand in shield.strands { result == lowest_rest_along(shield.radius, strand, patch) }
@@ -259,6 +265,13 @@ proof fn rest_is_no_lower(radius: Radius, tip: Point, patch: Area, centre: Point
   square_grows(centre.y - tip.y, patch.ys.reach_from(tip.y))
 }
 
+proof fn rest_along_is_no_lower(radius: Radius, strand: Strand, patch: Area, centre: Point) {
+  require patch.has(centre.x, centre.y) and centre.z >= 0 and clears_wire(radius, centre, strand)
+  claim centre.z >= lowest_rest_along(radius, strand, patch)
+
+  prove distance_squared(strand, centre.x, centre.y) <= strand.reach_squared(patch)
+}
+
 // Ruling out a patch never loses a sphere that touches the top.
 proof fn a_strike_dips(shield: Shield, top: Top, patch: Area, centre: Point) {
   require patch.has(centre.x, centre.y)
@@ -268,6 +281,12 @@ proof fn a_strike_dips(shield: Shield, top: Top, patch: Area, centre: Point) {
     touch_is_no_higher(shield.radius, top, patch, centre)
     prove every tip in shield.tips { centre.z >= lowest_rest_on(shield.radius, tip, patch) } by {
       rest_is_no_lower(shield.radius, tip, patch, centre)
+    }
+
+    prove every strand in shield.strands {
+      centre.z >= lowest_rest_along(shield.radius, strand, patch)
+    } by {
+      rest_along_is_no_lower(shield.radius, strand, patch, centre)
     }
   }
 }
@@ -280,6 +299,19 @@ proof fn resting_clears(radius: Radius, tip: Point, patch: Area, centre: Point) 
   square_grows(patch.xs.reach_from(tip.x), centre.x - tip.x)
   square_grows(patch.ys.reach_from(tip.y), centre.y - tip.y)
   root_grows(max(centre.z - tip.z, 0), lowest_rest_on(radius, tip, patch) - tip.z)
+}
+
+proof fn resting_clears_wire(radius: Radius, strand: Strand, patch: Area, centre: Point) {
+  require patch.is_single() and patch.has(centre.x, centre.y)
+  require centre.z >= lowest_rest_along(radius, strand, patch)
+  claim clears_wire(radius, centre, strand)
+
+  prove distance_squared(strand, centre.x, centre.y) == strand.reach_squared(patch)
+
+  root_grows(
+    max(centre.z - strand.start.z, 0),
+    lowest_rest_along(radius, strand, patch) - strand.start.z,
+  )
 }
 
 // A single spot that isn't ruled out really has a sphere that touches the top.
@@ -295,11 +327,19 @@ proof fn a_dip_strikes(shield: Shield, top: Top, patch: Area, centre: Point) {
   prove every tip in shield.tips { clears(shield.radius, centre, tip) } by {
     resting_clears(shield.radius, tip, patch, centre)
   }
+
+  prove every strand in shield.strands { clears_wire(shield.radius, centre, strand) } by {
+    resting_clears_wire(shield.radius, strand, patch, centre)
+  }
 }
 
 proof fn standing_on_it_fits(shield: Shield, top: Top, point: Point) {
   require top.has(point) and every tip in shield.tips {
     rolls_past(shield.radius, top.area, top.height + shield.radius, tip)
+  }
+
+  require every strand in shield.strands {
+    rolls_past_wire(shield.radius, top.area, top.height + shield.radius, strand)
   }
 
   claim is_exposed(shield, point)
@@ -308,5 +348,9 @@ proof fn standing_on_it_fits(shield: Shield, top: Top, point: Point) {
   prove every tip in shield.tips { clears(shield.radius, centre, tip) } by {
     square_grows(top.nearest_to(tip).x - tip.x, centre.x - tip.x)
     square_grows(top.nearest_to(tip).y - tip.y, centre.y - tip.y)
+  }
+
+  prove every strand in shield.strands { clears_wire(shield.radius, centre, strand) } by {
+    prove distance_squared(strand, centre.x, centre.y) >= strand.gap_squared(top.area)
   }
 }

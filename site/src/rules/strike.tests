@@ -106,3 +106,11 @@ test "a long top that's only just protected by a wire is searched in strips" {
     expect not is_struck(with_wires(25_000, [wire]), Top { area, height: 5_000 })
   }
 }
+
+test "the longest wires and the largest sphere don't overflow, from any corner of the site" {
+  (x, y, east, south) = each((0, 0, 3_000, 3_000), (300_000, 0, -3_000, 3_000), (0, 0, 3_000, 1))
+  shield = with_wires(100_000, [Strand { start: Point { x, y, z: 60_000 }, east, south }])
+  side = Span { low: 0, high: 300_000 }
+  expect is_struck(shield, Top { area: Area { xs: side, ys: side }, height: 0 })
+  expect is_struck(shield, spot(each(0, 300_000), each(0, 300_000), 60_000))
+}

@@ -3,6 +3,7 @@ import json { Json }
 import ./metres { Metres, millimetres }
 import ./pieces { Height, Id, Name, Piece }
 import ./space { Point }
+import ./sphere { square }
 import ./strands { Strand }
 
 pub const prefix = "W"
@@ -17,7 +18,7 @@ pub fn Wire.new(id: Id, name: Name, from: Piece, to: Piece, radius: Metres) -> W
   require radius >= 0.0
   claim result.id == id and result.from == from.id and result.to == to.id
   claim result.height == min(min(from.height, to.height), radius)
-  claim result.sag <= result.height
+  claim result.sag == min(usual_sag(from, to), result.height)
 
   height = min(min(from.height, to.height), radius)
   Wire { id, name, from: from.id, to: to.id, height, sag: min(usual_sag(from, to), height) }
@@ -25,10 +26,17 @@ pub fn Wire.new(id: Id, name: Name, from: Piece, to: Piece, radius: Metres) -> W
 
 // It's 2% of the span, rounded up.
 fn usual_sag(from: Piece, to: Piece) -> Metres {
+  spec span_squared = square(to.x.units - from.x.units) + square(to.y.units - from.y.units)
+  claim square(50 * result.units) >= span_squared
+  claim result.units == 0 or square(50 * (result.units - 1)) < span_squared
+
   (east, south) = (to.x.units - from.x.units, to.y.units - from.y.units)
   squared = east * east + south * south
   span = if squared == 0 { 0 } else { (squared - 1).isqrt() + 1 }
-  Metres.units(span.ceil_div(50))
+  fiftieths = span.ceil_div(50)
+  proof sphere.square_grows(span, 50 * fiftieths)
+  proof sphere.square_grows(50 * (fiftieths - 1), max(span - 1, 50 * (1 - fiftieths)))
+  Metres.units(fiftieths)
 }
 
 pub fn Wire.hangs_from(self, mast: Id) -> Bool { @from == mast or @to == mast }
