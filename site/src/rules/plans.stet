@@ -419,18 +419,7 @@ proof fn rising_includes(earlier: Plan, later: Plan) {
     every other in later.wires {
       if is_lifted(wire, other) { sphere.runs_over(later.strand(other), earlier.strand(wire)) }
     }
-  } by {
-    strand_rises(earlier, later, wire, other)
   }
-}
-
-proof fn strand_rises(earlier: Plan, later: Plan, wire: Wire, other: Wire) {
-  require only_rises(earlier, later) and earlier.wires.has(wire) and later.wires.has(other)
-  require is_lifted(wire, other)
-  claim sphere.runs_over(later.strand(other), earlier.strand(wire))
-
-  prove is_raised(earlier.ends(wire).0, later.ends(other).0)
-  prove is_raised(earlier.ends(wire).1, later.ends(other).1)
 }
 
 // Takes away a piece or a wire. A mast's wires go with it.

@@ -245,8 +245,6 @@ proof fn higher_covers_too(plan: Plan, support: Support, height: Height, item: P
     if other <= height and covers(plan, support, other, item) {
       covers(plan, support, height, item)
     }
-  } by {
-    raising_keeps_cover(plan, support, other, height, item)
   }
 }
 

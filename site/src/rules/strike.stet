@@ -268,8 +268,6 @@ proof fn rest_is_no_lower(radius: Radius, tip: Point, patch: Area, centre: Point
 proof fn rest_along_is_no_lower(radius: Radius, strand: Strand, patch: Area, centre: Point) {
   require patch.has(centre.x, centre.y) and centre.z >= 0 and clears_wire(radius, centre, strand)
   claim centre.z >= lowest_rest_along(radius, strand, patch)
-
-  prove distance_squared(strand, centre.x, centre.y) <= strand.reach_squared(patch)
 }
 
 // Ruling out a patch never loses a sphere that touches the top.
@@ -305,13 +303,6 @@ proof fn resting_clears_wire(radius: Radius, strand: Strand, patch: Area, centre
   require patch.is_single() and patch.has(centre.x, centre.y)
   require centre.z >= lowest_rest_along(radius, strand, patch)
   claim clears_wire(radius, centre, strand)
-
-  prove distance_squared(strand, centre.x, centre.y) == strand.reach_squared(patch)
-
-  root_grows(
-    max(centre.z - strand.start.z, 0),
-    lowest_rest_along(radius, strand, patch) - strand.start.z,
-  )
 }
 
 // A single spot that isn't ruled out really has a sphere that touches the top.
@@ -348,9 +339,5 @@ proof fn standing_on_it_fits(shield: Shield, top: Top, point: Point) {
   prove every tip in shield.tips { clears(shield.radius, centre, tip) } by {
     square_grows(top.nearest_to(tip).x - tip.x, centre.x - tip.x)
     square_grows(top.nearest_to(tip).y - tip.y, centre.y - tip.y)
-  }
-
-  prove every strand in shield.strands { clears_wire(shield.radius, centre, strand) } by {
-    prove distance_squared(strand, centre.x, centre.y) >= strand.gap_squared(top.area)
   }
 }

@@ -33,10 +33,7 @@ fn usual_sag(from: Piece, to: Piece) -> Metres {
   (east, south) = (to.x.units - from.x.units, to.y.units - from.y.units)
   squared = east * east + south * south
   span = if squared == 0 { 0 } else { (squared - 1).isqrt() + 1 }
-  fiftieths = span.ceil_div(50)
-  proof sphere.square_grows(span, 50 * fiftieths)
-  proof sphere.square_grows(50 * (fiftieths - 1), max(span - 1, 50 * (1 - fiftieths)))
-  Metres.units(fiftieths)
+  Metres.units(span.ceil_div(50))
 }
 
 pub fn Wire.hangs_from(self, mast: Id) -> Bool { @from == mast or @to == mast }

@@ -6,14 +6,6 @@ proof fn scaled_has(side: Span, origin: Coordinate, factor: Run, at: Coordinate)
   claim scaled(side, origin, factor).least
     <= (at - origin) * factor
     <= scaled(side, origin, factor).most
-
-  if factor >= 0 {
-    mul_monotonic(side.low - origin, at - origin, factor)
-    mul_monotonic(at - origin, side.high - origin, factor)
-  } else {
-    mul_monotonic(side.low - origin, at - origin, -factor)
-    mul_monotonic(at - origin, side.high - origin, -factor)
-  }
 }
 
 proof fn ranges_have(strand: Strand, area: Area, x: Coordinate, y: Coordinate) {
@@ -25,6 +17,7 @@ proof fn ranges_have(strand: Strand, area: Area, x: Coordinate, y: Coordinate) {
       and strand.across_over(area).least == strand.across_over(area).most
   }
 
+  // Each measure is one term in x and one in y, and each term is extreme at an edge of the area.
   scaled_has(area.xs, strand.start.x, strand.east, x)
   scaled_has(area.ys, strand.start.y, strand.south, y)
   scaled_has(area.xs, strand.start.x, strand.south, x)
@@ -35,6 +28,7 @@ proof fn distance_grows(near: (Int, Int), far: (Int, Int), scale: Int) {
   require near.0.abs() <= far.0.abs() and near.1.abs() <= far.1.abs() and scale > 0
   claim (square(near.0) + square(near.1)) / scale <= (square(far.0) + square(far.1)) / scale
 
+  // Both squares grow, and rounding down keeps their sums in order.
   sphere.square_grows(near.0, far.0)
   sphere.square_grows(near.1, far.1)
 }
