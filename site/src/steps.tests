@@ -1,6 +1,7 @@
 // What the page tests have in common.
 import json
 import test_tabs { BrowserTab, css, open_tab }
+import ./geometry/shapes { Rectangle }
 import ./rules/plans { Plan }
 import ./rules/projects { Line, Project, Spot }
 
@@ -53,6 +54,26 @@ pub fn pick(tab: BrowserTab, x: F64, y: F64) {
 pub fn string_wire(tab: BrowserTab, from: Str, to: Str) {
   tab.click("String a wire")
   for mast in [from, to] { tab.click(css("#picker button", text: mast)) }
+}
+
+fn box_of(tab: BrowserTab, selector: Str) -> Rectangle {
+  box = tab.bounding_box(css(selector))
+  Rectangle { west: box.x, north: box.y, east: box.x + box.width, south: box.y + box.height }
+}
+
+// Where the browser has really drawn each of some siblings, less half a pixel for rounding.
+pub fn boxes_of(tab: BrowserTab, parent: Str, child: Str) -> List<Rectangle> {
+  List.filled_by(tab.count(css("{parent} > {child}")), i => {
+    box_of(tab, "{parent} > :nth-child({i + 1} of {child})").grown(-0.5)
+  })
+}
+
+pub fn are_apart(boxes: [Rectangle]) -> Bool {
+  boxes.all(box => boxes.count(other => other.overlaps(box)) == 1)
+}
+
+pub fn are_clear_of(boxes: [Rectangle], others: [Rectangle]) -> Bool {
+  not others.is_empty() and boxes.all(box => not others.any(other => other.overlaps(box)))
 }
 
 pub fn saved(tab: BrowserTab) -> Project {

@@ -4,7 +4,7 @@ import ../rules/plans { Site }
 import ./vector { Vector }
 
 // This many pixels are left around the fence, for its scales.
-const margin = 28.0
+pub const margin = 32.0
 
 // `origin` is the pixel of the site's north-west corner, and `scale` is in pixels a metre.
 pub data Camera { origin: Vector, scale: F64 }

@@ -6,7 +6,7 @@ import ../rules/projects { Line, Spot }
 import ./cables { Cable }
 import ./canopy { Canopy }
 import ./rolling { slack }
-import ./shapes { Rectangle, outline, shading }
+import ./shapes { Rectangle, line_path, outline, shading }
 import ./vector { Vector }
 
 const profile_steps = 240
@@ -29,9 +29,11 @@ pub data Crossed { item: Piece, is_protected: Bool, stretch: Stretch, exposed: L
 
 pub fn place_of(spot: Spot) -> Vector { Vector { x: to_float(spot.x), y: to_float(spot.y) } }
 
-pub fn Cut.new(line: Line) -> Cut {
-  run = place_of(line.to) - place_of(line.from)
-  Cut { start: place_of(line.from), direction: run / run.length(), length: run.length() }
+pub fn Cut.new(line: Line) -> Cut { joining(place_of(line.from), place_of(line.to)) }
+
+pub fn joining(from: Vector, to: Vector) -> Cut {
+  length = (to - from).length()
+  Cut { start: from, direction: (to - from) / length, length }
 }
 
 pub fn Cut.at(self, distance: F64) -> Vector { @start + @direction * distance }
@@ -48,6 +50,18 @@ pub fn Cut.through(self, box: Rectangle) -> Stretch? {
   from = max(0.0, max(eastward.from, southward.from))
   to = min(@length, min(eastward.to, southward.to))
   if from < to { Stretch { from, to } } else { none }
+}
+
+// The path of the line, with a gap wherever it would pass through one of the boxes.
+pub fn Cut.path_around(self, boxes: [Rectangle]) -> Text {
+  var path = "", reached = 0.0
+  gaps = boxes.filter_map(box => @through(box)).sorted_by(gap => gap.from)
+  for gap in gaps + [Stretch { from: @length, to: @length }] {
+    if reached < gap.from { path += line_path([@at(reached), @at(gap.from)]) }
+    reached = max(reached, gap.to)
+  }
+
+  path
 }
 
 // The distances over which one coordinate of the line is from `low` to `high`.

@@ -39,6 +39,27 @@ pub fn Rectangle.gap_to(self, wire: Cable) -> F64 {
   least
 }
 
+pub fn box_around(middle: Vector, size: Vector) -> Rectangle {
+  (from, to) = (middle - size / 2.0, middle + size / 2.0)
+  Rectangle { west: from.x, north: from.y, east: to.x, south: to.y }
+}
+
+pub fn Rectangle.middle(self) -> Vector { Vector { x: @west + @east, y: @north + @south } / 2.0 }
+
+pub fn Rectangle.size(self) -> Vector { Vector { x: @east - @west, y: @south - @north } }
+
+pub fn Rectangle.scaled(self, factor: F64) -> Rectangle {
+  box_around(@middle() * factor, @size() * factor)
+}
+
+pub fn Rectangle.overlaps(self, other: Rectangle) -> Bool {
+  @west < other.east and other.west < @east and @north < other.south and other.north < @south
+}
+
+pub fn Rectangle.holds(self, other: Rectangle) -> Bool {
+  @west <= other.west and other.east <= @east and @north <= other.north and other.south <= @south
+}
+
 pub fn Rectangle.grown(self, margin: F64) -> Rectangle {
   Rectangle {
     west: @west - margin,

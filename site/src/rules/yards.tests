@@ -2,6 +2,7 @@
 import ./pieces { Extent, Height, Id, Piece, Position }
 import ./plans { Plan, Site }
 import ./wires { Wire }
+import ./metres { Metres }
 
 pub fn mast(id: Id, x: Position, y: Position, height: Height) -> Piece {
   Piece { ..Piece(id, "M{id}", :mast, x, y), height }
@@ -86,4 +87,19 @@ pub fn two_wire_yard(top: Height = 8.0) -> Plan {
   plan = strung(plan, [(1, 2), (4, 5)])
   for wire in copy plan.wires { plan.string(Wire { ..wire, sag: 0.0 }) }
   plan
+}
+
+// The largest site, with all 200 pieces: 36 masts, 20 wires and 144 items in tight bays.
+pub fn crowded_yard() -> Plan {
+  var plan = Plan("Crowded yard", Site { width: 300.0, depth: 300.0 })
+  for i in 0..36 {
+    plan.put(mast(i + 1, Metres.units(10 + 560 * (i % 6)), Metres.units(190 + 560 * (i / 6)), 18.0))
+  }
+
+  for i in 0..144 {
+    (x, y) = (150 + 560 * (i % 12 / 3) + 140 * (i % 3), 800 + 130 * (i / 12))
+    plan.put(item(i + 37, Metres.units(x), Metres.units(y), 9.0, 6.0, 6.0))
+  }
+
+  strung(plan, List.filled_by(20, i => (7 + i + i / 5, 8 + i + i / 5)))
 }

@@ -4,21 +4,13 @@
 #site { fill: var(--gravel); }
 .fence { fill: none; stroke: var(--faint-ink); stroke-width: 1.2; stroke-dasharray: 9 2 2 2; }
 .grid { stroke: var(--rule); }
-text.tick { fill: var(--faint-ink); stroke: none; font-size: 10px; }
+text.tick { fill: var(--faint-ink); stroke: var(--paper); font-size: 10px; }
 .selection { fill: none; stroke: var(--chosen); stroke-width: 2; }
 .refused { fill: var(--exposed); fill-opacity: 0.25; stroke: var(--exposed); stroke-dasharray: 3 2; }
 text.objection { fill: var(--exposed); font-weight: 700; }
 .pieces { cursor: move; }
 
-.zoom {
-  position: absolute;
-  right: 6px;
-  bottom: 6px;
-  display: grid;
-  border: 1px solid var(--border);
-  border-radius: var(--radius);
-  background: var(--card);
-}
+.zoom { display: flex; border: 1px solid var(--border); border-radius: var(--radius); background: var(--card); }
 
 .cut { stroke: var(--sphere); stroke-width: 1.5; stroke-dasharray: 12 4 2 4; pointer-events: none; }
 .handle { fill: var(--sphere); cursor: move; }
@@ -42,7 +34,3 @@ text.handle-name { fill: var(--gravel); stroke: none; font-weight: 700; }
 .overhead { opacity: 0.5; pointer-events: none; }
 .overhead path { stroke: var(--sphere); stroke-dasharray: 2 3; }
 .probe { fill: var(--sphere); stroke: var(--gravel); }
-
-@media (max-width: 700px) {
-  .zoom { top: 4px; bottom: auto; grid-auto-flow: column; }
-}

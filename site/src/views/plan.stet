@@ -15,7 +15,8 @@ import ../wording
 import ./frame { Frame }
 import ./globe { Globe }
 import ./icon_button { IconButton }
-import ./symbols { Label }
+import ./plan_labels { PlanLabels }
+import ./symbols { Label, handle_radius }
 import ./zone { Legend, Zone }
 
 pub view PlanView() {
@@ -43,11 +44,15 @@ pub view PlanView() {
         <Ground site={work.plan.site} pixel={@pixel}/>
         <Pieces pixel={@pixel}/>
         <SphereOverhead pixel={@pixel}/>
+        <PlanLabels/>
         <Selection pixel={@pixel}/>
+        <Scales site={work.plan.site} pixel={@pixel}/>
       </g>
     </svg>
     if dragging.is_ruling { <p class="prompt">"Drag across the plan, from A to B."</p> }
     if stringing.is_active { <p class="prompt">{stringing.prompt}</p> }
+  </Frame>
+  <Legend>
     <div class="zoom">
       <IconButton label="Zoom in" icon={icons.plus} on.click={plan_pointer.zoom(1.5)}/>
       <IconButton label="Zoom out" icon={icons.minus} on.click={plan_pointer.zoom(1.0 / 1.5)}/>
@@ -57,8 +62,7 @@ pub view PlanView() {
         on.click={plan_pointer.show_all()}
       />
     </div>
-  </Frame>
-  <Legend/>
+  </Legend>
 }
 
 view Pieces(pixel: F64) {
@@ -69,10 +73,7 @@ view Pieces(pixel: F64) {
     for road in work.plan.roads() { <symbols.Road road={road}/> }
     <Zone/>
     for finding in @by_height key finding.item.id { <symbols.Equipment finding={finding}/> }
-    for finding in work.found key finding.item.id {
-      <symbols.EquipmentLabel finding={finding} pixel={pixel}/>
-    }
-    for wire in work.plan.wires { <symbols.ShieldWire wire={wire} pixel={pixel}/> }
+    for wire in work.plan.wires { <symbols.ShieldWire wire={wire}/> }
     <SectionLine pixel={pixel}/>
     for mast in work.masts { <symbols.Mast mast={mast} pixel={pixel}/> }
   </g>
@@ -81,13 +82,13 @@ view Pieces(pixel: F64) {
 view SectionLine(pixel: F64) {
   (start, end) = (work.cut.start, work.cut.at(work.cut.length))
 
-  <path class="cut" d={line_path([start, end])}/>
+  <path class="cut" d={work.cut.path_around(plan_labels.covered)}/>
   <Handle name="A" at={start} pixel={pixel}/>
   <Handle name="B" at={end} pixel={pixel}/>
 }
 
 view Handle(name: Str, at: Vector, pixel: F64) {
-  <circle class="handle" cx={at.x} cy={at.y} r={9.0 * pixel}/>
+  <circle class="handle" cx={at.x} cy={at.y} r={handle_radius * pixel}/>
   <Label at={at} pixel={pixel} class="handle-name">{name}</Label>
 }
 
@@ -114,7 +115,12 @@ view Selection(pixel: F64) {
   }
   if dragging.refused is some(piece) and work.plan.objection(piece) is some(refusal) {
     <path class="refused" d={polygon_path(outline(piece).corners())}/>
-    <Label at={centre_of(piece)} pixel={pixel} y="28" class="objection">
+    <Label
+      at={centre_of(piece)}
+      pixel={pixel}
+      y={if piece.y * 2 < work.plan.site.depth { 28 } else { -28 }}
+      class="objection"
+    >
       {wording.explain(refusal)}
     </Label>
   }
@@ -124,14 +130,20 @@ view Ground(site: Site, pixel: F64) {
   size = camera.size_of(site)
 
   <rect id="site" width={size.x} height={size.y}/>
-  for x in camera.ticks(size.x, 40.0 * pixel) {
-    <path class="grid" d="M{x} 0V{size.y}"/>
-    <Label at={Vector { x: F64(x), y: size.y }} pixel={pixel} y="12" class="tick">"{x}"</Label>
-  }
-  for y in camera.ticks(size.y, 40.0 * pixel) {
-    <path class="grid" d="M0 {y}H{size.x}"/>
-    <Label at={Vector { y: F64(y) }} pixel={pixel} x="-14" class="tick">"{y}"</Label>
-  }
+  for x in camera.ticks(size.x, 40.0 * pixel) { <path class="grid" d="M{x} 0V{size.y}"/> }
+  for y in camera.ticks(size.y, 40.0 * pixel) { <path class="grid" d="M0 {y}H{size.x}"/> }
   <rect class="fence" width={size.x} height={size.y}/>
   <Label at={Vector { x: size.x }} pixel={pixel} x="17" y="8">"N↑"</Label>
+}
+
+// They're drawn last, and far enough out to clear an end of the section that's on the fence.
+view Scales(site: Site, pixel: F64) {
+  size = camera.size_of(site)
+
+  for x in camera.ticks(size.x, 40.0 * pixel) {
+    <Label at={Vector { x: F64(x), y: size.y }} pixel={pixel} y="17" class="tick">"{x}"</Label>
+  }
+  for y in camera.ticks(size.y, 40.0 * pixel) {
+    <Label at={Vector { y: F64(y) }} pixel={pixel} x="-21" class="tick">"{y}"</Label>
+  }
 }

@@ -7,7 +7,3 @@
 .footing { fill: var(--road); stroke: var(--faint-ink); }
 .mast { fill: #161c33; stroke: var(--bolt); stroke-width: 1.5; }
 .bolt { fill: var(--bolt); }
-.name { font-weight: 700; }
-.height { fill: var(--faint-ink); }
-text.beside { text-anchor: start; }
-text.warns { fill: var(--exposed); }

@@ -12,6 +12,9 @@ import ../state/work
 
 const phases = [-0.33, 0.0, 0.33]
 
+// In pixels, for the ends of the section's line.
+pub const handle_radius = 9.0
+
 // Text that stays the same size at any zoom. Its own x and y shift it by that many pixels.
 pub view Label(at: Vector, pixel: F64, children: view(), ...text) {
   <text transform="translate({at.x} {at.y}) scale({pixel})" ...>children()</text>
@@ -64,66 +67,26 @@ pub view Equipment(finding: Finding) {
   </g>
 }
 
-// The label goes beside a slim item, since bays are tightly packed from north to south.
-pub view EquipmentLabel(finding: Finding, pixel: F64) {
-  item = finding.item
-  (box, centre) = (outline(item), centre_of(item))
-  is_beside = item.depth < 6.0 and item.width < 15.0
-
-  <Label
-    at={
-      if is_beside {
-        Vector { x: box.east, y: centre.y }
-      } else {
-        Vector { x: centre.x, y: box.south }
-      }
-    }
-    pixel={pixel}
-    x={if is_beside { 5 } else { 0 }}
-    y={if is_beside { 0 } else { 10 }}
-    class.beside={is_beside}
-    class.warns={not finding.is_protected()}
-  >
-    <Caption piece={item} pixel={pixel}/>
-  </Label>
-}
+// In metres. A mast's symbol shrinks on a large site, so that it doesn't hide its neighbours.
+pub fn mast_radius(pixel: F64) -> F64 { 9.0 * min(pixel, 0.24) }
 
 pub view Mast(mast: Piece, pixel: F64) {
   at = centre_of(mast)
 
   <path class="footing" d={polygon_path(outline(mast).corners())}/>
-  <g transform="translate({at.x} {at.y}) scale({min(pixel, 0.24)})">
+  <g transform="translate({at.x} {at.y}) scale({mast_radius(pixel) / 9.0})">
     <circle class="mast" r="9"/>
     <path class="bolt" d="M1 -6 -4 1H0L-1 6 4 -1H0Z"/>
   </g>
-  <Label at={at} pixel={pixel} y={-max(18.0, 1.0 / pixel + 14.0)}>
-    <Caption piece={mast} pixel={pixel}/>
-  </Label>
 }
 
-pub view ShieldWire(wire: Wire, pixel: F64) {
-  (cable, counts) = (Cable(work.plan, wire), wire.counts_under(work.plan.radius))
+pub view ShieldWire(wire: Wire) {
+  cable = Cable(work.plan, wire)
 
   <path
     class="wire"
-    class.ignored={not counts}
+    class.ignored={not wire.counts_under(work.plan.radius)}
     class.selected={editing.selected_id == wire.id}
     d={line_path([cable.start, cable.end()])}
   />
-  <Label
-    at={cable.at(cable.length / 2.0)}
-    pixel={pixel}
-    y="-10"
-    class="wire-name"
-    class.ignored={not counts}
-  >
-    <tspan class="name">{wire.name}</tspan>
-    if not counts { " counts for nothing" }
-  </Label>
-}
-
-// The height is left out when the drawing is too small to have room for it.
-view Caption(piece: Piece, pixel: F64) {
-  <tspan class="name">{piece.name}</tspan>
-  if pixel < 0.22 { <tspan class="height">" {piece.height} m"</tspan> }
 }

@@ -33,7 +33,7 @@ pub view Zone() {
   <rect class="zone" width={size.x} height={size.y} mask="url(#sheltered)"/>
 }
 
-pub view Legend() {
+pub view Legend(children: view()) {
   <div class="legend">
     <span><i class="exposed-swatch"></i>"Exposed top"</span>
     if not work.ignored_wires.is_empty() {
@@ -48,5 +48,6 @@ pub view Legend() {
       step="0.1"
       value={edit @level}
     />
+    children()
   </div>
 }

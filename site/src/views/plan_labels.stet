@@ -1,0 +1,135 @@
+// The names on the plan. They're laid out in pixels from the site's north-west corner, so that
+// panning doesn't move them about.
+import ../geometry/cables { Cable }
+import ../geometry/camera
+import ../geometry/labels { Fit, Place, Side, Wish }
+import ../geometry/sections { joining }
+import ../geometry/shapes { Rectangle, box_around, outline }
+import ../geometry/vector { Vector, centre_of }
+import ../rules/pieces { Id, Piece }
+import ../rules/wires { Wire }
+import ../state/editing
+import ../state/plan_pointer
+import ../state/work
+import ./symbols { Label, handle_radius, mast_radius }
+
+// An item that's this many pixels each way can have a label on it, if there's no other place.
+const roomy = 150.0
+
+live scale = plan_pointer.lens.scale
+live site = camera.size_of(work.plan.site) * @scale
+live bodies = work.plan.pieces.filter(it => it.kind != :road).map(it => body_of(it))
+
+live lines = work.plan.wires
+  .map(wire => Cable(work.plan, wire))
+  .map(it => joining(it.start * @scale, it.end() * @scale))
+
+// The scales are beyond the west and south fences.
+live bounds = Rectangle {
+  west: -handle_radius,
+  north: -camera.margin,
+  east: @site.x + camera.margin,
+  south: @site.y + handle_radius,
+}
+
+live fixtures = [
+  work.cut.start * @scale,
+  work.cut.at(work.cut.length) * @scale,
+  Vector { x: @site.x + 17.0, y: 8.0 },
+].map(at => box_around(at, Vector { x: 2.0, y: 2.0 } * handle_radius))
+
+// What's wrong is named first.
+live wishes = work.ignored_wires.map(it => wish_for_wire(it))
+  + (work.exposed + work.masts).map(it => wish_for(it))
+  + work.plan.counted_wires().map(it => wish_for_wire(it))
+  + work.found.filter(it => it.is_protected()).map(it => wish_for(it.item))
+
+live placed = labels.arrange(@wishes, editing.selected_id, (_, box) => fit(box))
+
+// Where the labels are on the site, in metres.
+pub live covered = labels.boxes(@placed).map(box => box.grown(1.0).scaled(1.0 / @scale))
+
+fn body_of(piece: Piece) -> Rectangle {
+  if piece.kind != :mast { return outline(piece).scaled(@scale) }
+  box_around(
+    centre_of(piece) * @scale,
+    Vector { x: 2.0, y: 2.0 } * max(mast_radius(1.0 / @scale), 1.0) * @scale,
+  )
+}
+
+fn fit(box: Rectangle) -> Fit {
+  if not @bounds.holds(box) or @fixtures.any(it => it.overlaps(box)) { return :barred }
+  under = @bodies.filter(body => body.overlaps(box))
+  if under.any(body => min(body.size().x, body.size().y) < roomy) { return :hiding }
+  if under.is_empty() and @lines.all(line => line.through(box) is none) {
+    :clear
+  } else {
+    :tolerable
+  }
+}
+
+// The height is left out when the drawing is too small to have room for it.
+fn height_of(piece: Piece) -> Text {
+  if @scale > 1.0 / 0.22 { " {piece.height} m" } else { "" }
+}
+
+fn warning_for(wire: Wire) -> Text {
+  if wire.counts_under(work.plan.radius) { "" } else { " counts for nothing" }
+}
+
+// The label goes beside a slim item, since bays are tightly packed from north to south.
+fn wish_for(piece: Piece) -> Wish {
+  sides: List<Side> = if piece.kind == :mast {
+    [:north, :south, :east, :west]
+  } else if piece.depth < 6.0 and piece.width < 15.0 {
+    [:east, :west, :south, :north]
+  } else {
+    [:south, :north, :east, :west]
+  }
+
+  body = body_of(piece)
+  labels.wish(piece.id, piece.name, height_of(piece), size => {
+    labels.beside(body, size, sides) + [box_around(body.middle(), size)]
+  })
+}
+
+fn wish_for_wire(wire: Wire) -> Wish {
+  cable = Cable(work.plan, wire)
+  labels.wish(wire.id, wire.name, warning_for(wire), size => {
+    labels.alongside(cable.start * @scale, cable.end() * @scale, size)
+  })
+}
+
+pub view PlanLabels() {
+  <g class="labels">
+    for finding in work.found key finding.item.id {
+      item = finding.item
+      <Caption
+        id={item.id}
+        name={item.name}
+        detail={height_of(item)}
+        class.warns={not finding.is_protected()}
+      />
+    }
+    for mast in work.masts {
+      <Caption id={mast.id} name={mast.name} detail={height_of(mast)}/>
+    }
+    for wire in work.plan.wires {
+      <Caption
+        id={wire.id}
+        name={wire.name}
+        detail={warning_for(wire)}
+        class.ignored={not wire.counts_under(work.plan.radius)}
+      />
+    }
+  </g>
+}
+
+view Caption(id: Id, name: Str, detail: Str, ...text) {
+  place = @placed.get(id) else return
+
+  <Label at={place.box.middle() / @scale} pixel={1.0 / @scale} ...>
+    <tspan class="name">{name}</tspan>
+    if not place.is_brief and not detail.is_empty() { <tspan class="detail">{detail}</tspan> }
+  </Label>
+}
