@@ -48,6 +48,11 @@
 .drawing .wire.selected { stroke: var(--chosen); stroke-width: 3; }
 .drawing text.ignored { fill: var(--ignored); }
 
+/* A message keeps to the width of the details, so that it's clear of the drawings. */
+@media (min-width: 1151px) {
+  .toasts { width: 276px; }
+}
+
 .panel { display: grid; gap: 12px; padding: 14px 16px; border-bottom: 1px solid var(--border); }
 .panel h2 { margin: 0; font-size: 0.95rem; overflow-wrap: anywhere; }
 .panel p { margin: 0; font-size: 0.83rem; overflow-wrap: anywhere; }

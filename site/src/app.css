@@ -41,7 +41,7 @@ aside { position: relative; overflow-y: auto; }
 }
 
 @media (max-width: 700px) {
-  .app { grid-template: "header" auto "verdict" auto "main" 690px "details" auto "results" auto / minmax(0, 1fr); }
+  .app { grid-template: "header" auto "verdict" auto "main" 760px "details" auto "results" auto / minmax(0, 1fr); }
   header { gap: 0; padding-inline: 6px; }
   header p { display: none; }
   h1 { flex: 1; font-size: 0.9rem; white-space: normal; }

@@ -2,13 +2,15 @@
 import extra/gestures
 import ../geometry/cables { Cable }
 import ../geometry/camera { size_of }
+import ../geometry/labels { Fit }
 import ../geometry/mesh { Knot, Mesh, shades }
 import ../geometry/orbit { Eye, Orbit }
-import ../geometry/shapes { Rectangle, line_path, outline, polygon_path }
+import ../geometry/sections
+import ../geometry/shapes { Rectangle, box_around, line_path, outline, polygon_path }
 import ../geometry/vector { Vector, centre_of }
 import ../rules/findings { Finding }
 import ../rules/metres { to_float }
-import ../rules/pieces { Piece }
+import ../rules/pieces { Id, Piece }
 import ../rules/wires { Wire }
 import ../state/editing
 import ../state/probe
@@ -41,6 +43,33 @@ fn flat(box: Rectangle, height: F64) -> Text {
 
 fn pixels(knots: [Knot]) -> List<Vector> { knots.map(knot => @eye.pixel(knot.at, knot.height)) }
 
+fn top_of(piece: Piece) -> Rectangle {
+  corners = outline(piece).corners().map(corner => @eye.pixel(corner, to_float(piece.height)))
+  (one, other) = (corners[0] - corners[2], corners[1] - corners[3])
+  extent = Vector { x: max(one.x.abs(), other.x.abs()), y: max(one.y.abs(), other.y.abs()) }
+  box_around((corners[0] + corners[2]) / 2.0, extent)
+}
+
+live tops = work.found.map(finding => (finding.item.id, top_of(finding.item)))
+
+live wishes = (work.exposed + work.masts).map(piece => {
+  middle = box_around(top_of(piece).middle(), Vector { x: 7.0, y: 7.0 })
+  labels.wish(piece.id, piece.name, "", text => {
+    labels.beside(middle, text, [:north, :east, :west])
+      + labels.beside(top_of(piece), text, [:north, :south])
+  })
+})
+
+live placed = labels.arrange(@wishes, editing.selected_id, (id, box) => fit(id, box))
+
+// Things overlap in 3D anyway, so a name can be in front of a top that's wide enough to show past
+// it.
+fn fit(id: Id, box: Rectangle) -> Fit {
+  behind = @tops.filter(((other, top)) => other != id and top.overlaps(box))
+  if behind.any(((_, top)) => top.size().x < 1.5 * box.size().x) { return :hiding }
+  if behind.is_empty() { :clear } else { :tolerable }
+}
+
 pub view ModelView() {
   var pointers = gestures.Pointers.new()
   live far_to_near = work.plan.pieces.sorted_by(piece => @eye.nearness(centre_of(piece)))
@@ -64,10 +93,7 @@ pub view ModelView() {
         d={flat(Rectangle { west: 0.0, north: 0.0, east: @site.x, south: @site.y }, 0.0)}
       />
       for road in work.plan.roads() { <path class="road" d={flat(outline(road), 0.0)}/> }
-      <path
-        class="cut"
-        d={line_path([0.0, work.cut.length].map(it => @eye.pixel(work.cut.at(it), 0.0)))}
-      />
+      <SectionLine/>
       for piece in @far_to_near {
         if piece.kind == :mast { <Pole mast={piece}/> }
         if work.finding_for(piece) is some(finding) { <Solid finding={finding}/> }
@@ -78,12 +104,20 @@ pub view ModelView() {
         at={@eye.pixel(probe.ball.at, probe.ball.height)}
         radius={work.cover.field.radius * @eye.scale}
       />
+      for mast in work.masts { <Tag piece={mast}/> }
       for item in work.exposed { <Tag piece={item} class="warns"/> }
     </svg>
   </Frame>
   <p class="legend">
     "The net shows roughly how low the sphere comes, and red tops are exposed. Drag or use the arrow keys to look around."
   </p>
+}
+
+view SectionLine() {
+  line =
+    sections.joining(@eye.pixel(work.cut.start, 0.0), @eye.pixel(work.cut.at(work.cut.length), 0.0))
+
+  <path class="cut" d={line.path_around(labels.boxes(@placed))}/>
 }
 
 fn faces_viewer(cell: [Vector]) -> Bool {
@@ -141,7 +175,6 @@ view Pole(mast: Piece) {
   <g class="pole" class.selected={editing.selected_id == mast.id}>
     <path d={polygon_path([tip, foot + Vector { x: 2.5 }, foot - Vector { x: 2.5 }])}/>
     <circle cx={tip.x} cy={tip.y} r="3"/>
-    <Tag piece={mast}/>
   </g>
 }
 
@@ -163,6 +196,6 @@ view Hanging(wire: Wire) {
 }
 
 view Tag(piece: Piece, ...text) {
-  top = @eye.pixel(centre_of(piece), to_float(piece.height))
-  <text x={top.x} y={top.y - 13.0} ...>{piece.name}</text>
+  at = (@placed.get(piece.id) else return).box.middle()
+  <text x={at.x} y={at.y} ...>{piece.name}</text>
 }

@@ -1,6 +1,6 @@
-import test_tabs { css }
-import ../rules/yards { one_mast_yard, one_wire_yard }
-import ../steps { open_plan, text_of }
+import test_tabs { css, open_tab }
+import ../rules/yards { crowded_yard, one_mast_yard, one_wire_yard }
+import ../steps { are_apart, boxes_of, open_plan, text_of }
 
 with test_tabs
 
@@ -37,4 +37,19 @@ test "a wire hangs between its masts' tips in 3D" {
     tip = ["cx", "cy"].filter_map(name => tab.attribute(css(mast), name)?.to_float())
     expect wire.contains("{tip[0].round_to(2)} {tip[1].round_to(2)}")
   }
+}
+
+test "on a full site, no name in 3D hides another" {
+  set_time_limit(180s)
+  tab = open_plan(crowded_yard())
+  tab.click("3D")
+  shown = boxes_of(tab, "#model", "text")
+  expect shown.size > 20 and are_apart(shown)
+}
+
+test "the example has room in 3D for the name of each mast and exposed item" {
+  tab = open_tab("/")
+  tab.resize(1440, 900)
+  tab.click("3D")
+  expect text_of(tab, "#model text") == "M1 | M2 | M3 | M4 | M5 | M6 | M7 | T2 | Control room"
 }

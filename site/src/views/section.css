@@ -13,7 +13,7 @@
 .exposed text { fill: var(--exposed); }
 .struck { stroke: var(--exposed); stroke-width: 5; }
 .name { font-weight: 700; }
-text.tick { fill: var(--faint-ink); stroke: none; font-size: 10px; }
+text.tick { fill: var(--faint-ink); stroke: var(--sky); font-size: 10px; }
 .probe { fill: var(--sphere); stroke: var(--sphere); }
 path.probe { stroke-dasharray: 2 3; }
 .legend { flex-wrap: nowrap; padding-top: 0; }

@@ -1,6 +1,8 @@
 import test_tabs { BrowserTab, css, role, wait }
-import ../rules/yards { one_mast_yard, one_wire_yard, two_wire_yard, yard }
-import ../steps { enter, hold, let_go, open_plan, pick, saved_place, text_of }
+import ../rules/yards { crowded_yard, one_mast_yard, one_wire_yard, two_wire_yard, yard }
+import ../steps {
+  are_apart, are_clear_of, boxes_of, enter, hold, let_go, open_plan, pick, saved_place, text_of,
+}
 
 with test_tabs
 
@@ -131,4 +133,18 @@ test "a section along a wire marks it at its height less its sag" {
   tab = open_plan(one_wire_yard())
   expect measured(tab, "path.wire", 100.0) == [(10.0, 13.4), (90.0, 13.4)]
   expect text_of(tab, "#readout") == "At 50.0 m the sphere comes down to 13.40 m, resting on W1."
+}
+
+// The line runs through twelve items, and starts at a mast whose label would reach the scale.
+test "on a full site, no label in the section hides another or a scale" {
+  set_time_limit(180s)
+  tab = open_plan(crowded_yard())
+  tab.press("escape")
+  for (field, place) in [("A, south", "80"), ("B, south", "80"), ("B, east", "300")] {
+    enter(tab, field, place)
+  }
+
+  shown = boxes_of(tab, "#section .labels", "g")
+  expect shown.size > 5 and are_apart(shown)
+  expect are_clear_of(shown, boxes_of(tab, "#section", "text"))
 }
