@@ -1,6 +1,6 @@
-import test_tabs { BrowserTab, css, role }
+import test_tabs { BrowserTab, css, open_tab, role }
 import ../rules/pieces { Piece }
-import ../rules/yards { mast, one_wire_yard, wide_yard, yard }
+import ../rules/yards { mast, one_wire_yard, two_wire_yard, wide_yard, yard }
 import ../steps { enter, hold, let_go, open_plan, pick, saved, schedule_rows, string_wire, text_of }
 
 with test_tabs
@@ -134,4 +134,29 @@ test "what would break a wire's limits is refused with the reason, and changes n
   enter(tab, "Top height", "14.9")
   expect tab.is_visible("W1 would be fixed higher than M2.") and tab.value("Top height") == "15.0"
   expect saved(tab).plan == one_wire_yard() and tab.is_disabled("Undo")
+}
+
+test "another tab can delete the mast of a wire that's selected, or that's half strung" {
+  set_time_limit(120s)
+  tab = open_plan(one_wire_yard())
+  if each(true, false) {
+    pick(tab, 30.0, 30.0)
+  } else {
+    tab.click("String a wire")
+    pick(tab, 90.0, 30.0)
+  }
+
+  other = open_tab("/")
+  other.click(role(:button, "M2"))
+  other.click("Delete")
+  expect tab.count(css("#wire, #plan .wire")) == 0
+  pick(tab, 10.0, 30.0)
+  expect saved(tab).plan.wires.is_empty() and schedule_rows(tab) == ["T1, 8.0 m, none, Exposed"]
+}
+
+test "nothing panics under random use, starting from a selected wire" {
+  set_time_limit(120s)
+  tab = open_plan(two_wire_yard(top: 14.0))
+  pick(tab, 30.0, 20.0)
+  tab.run_random_steps(60)
 }
