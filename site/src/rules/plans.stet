@@ -89,7 +89,11 @@ pub type Plan {
 // A plan with no wires is written as it was before there were any.
 pub Plan is Json { omits_defaults = true }
 
-fn has_mast(among: [Piece], id: Id) -> Bool { among.any(it => it.id == id and it.kind == :mast) }
+fn has_mast(among: [Piece], id: Id) -> Bool {
+  claim result == any piece in among { piece.id == id and piece.kind == :mast }
+
+  among.any(it => it.id == id and it.kind == :mast)
+}
 
 pub fn Plan.new(name: Name, site: Site) -> Plan {
   Plan { name, radius: 30.0, spacing: 0.5, site, pieces: [] }
@@ -380,6 +384,11 @@ fn piece_once_raised(piece: Piece, support: Support, height: Height) -> Piece {
 
 fn wire_once_raised(wire: Wire, support: Support, height: Height) -> Wire {
   claim result == Wire { ..wire, height: result.height }
+  claim if support is :wire(raised) {
+    result.height == if raised.id == wire.id { height } else { wire.height }
+  }
+
+  claim if support is :mast(mast) and mast.id != wire.id { result == wire }
 
   if wire.id == support.id() { Wire { ..wire, height } } else { wire }
 }

@@ -36,9 +36,17 @@ fn usual_sag(from: Piece, to: Piece) -> Metres {
   Metres.units(span.ceil_div(50))
 }
 
-pub fn Wire.hangs_from(self, mast: Id) -> Bool { @from == mast or @to == mast }
+pub fn Wire.hangs_from(self, mast: Id) -> Bool {
+  claim result == [@from, @to].has(mast)
+
+  @from == mast or @to == mast
+}
 
 pub fn Wire.doubles(self, other: Wire) -> Bool {
+  claim result
+    == (min(@from, @to) == min(other.from, other.to)
+      and max(@from, @to) == max(other.from, other.to))
+
   (@from == other.from and @to == other.to) or (@from == other.to and @to == other.from)
 }
 
