@@ -25,7 +25,9 @@ It opens on a made-up yard, with two items exposed.
 - It's judged as straight and level at its height less its sag, from mast centre to mast centre, and holds the sphere off as a mast's tip does, all along. **One that's fixed higher than the radius counts for nothing,** and the page warns of it. Wires get no verdict or CSV row.
 - A moved mast takes its wires along, and a raised one leaves them where they are. A mast can't be lowered below one of its wires. Deleting it deletes them, and duplicating it copies none.
 - A wire's advice keeps its sag, goes up to the radius or 60 m, whichever is less, and takes either mast up with it if that would be too short. An item lists masts before wires on a tie.
-- A file is refused if a wire in it has a missing mast, or breaks one of the first two rules here.
+- A file is refused if a wire in it has a missing mast, or is outside the limits above. One that's only above the radius opens. An older version of the page opens a plan without its wires, and loses them if it saves it.
+- The section marks a wire at the level where it's judged. It runs along a wire that's within 1 m of it and veers by no more than 1 in 10. Where the sphere rests on a wire, its height is read out to a centimetre, and elsewhere to a tenth of a metre. The 3D view draws a wire as it hangs.
+- Where a wire passes over equipment, pointing picks the equipment. Every wire is also listed in the site's panel.
 
 ## Limits
 
@@ -41,18 +43,21 @@ It's a planning aid. Clearances and earthing aren't modelled.
 
 - Only masts, wires and the ground hold the sphere off, and a graze counts as a touch. A mast is a vertical line, which the sphere can also lean on from the side.
 - Equipment is a box that's square to the fence, and its footprint is its foundation. Equipment and roads may cross each other. A mast needs a clear footing of 2 m by 2 m.
-- A label that would hide another label, equipment or a scale is left out, until there's room for it or its piece is selected.
+- A label tries each side of its piece, and then its name alone. If it would still hide another label, equipment or a scale, it's left out until there's room or its piece is selected. It may lie on an item that's much larger than itself.
 - Advice names five items at most that it can't cover, and counts the rest. The nearest come first, going by the gap on the plan from the item's footprint to the mast's centre or the wire.
-- Lengths go in steps of 0.1 m, and drags in steps of 0.5 m. A site goes up to 300 m a side and 200 pieces. With that many, a move takes up to about a second at the finest sampling, or 3 s if they're all masts and packed together.
+- Lengths go in steps of 0.1 m, and drags in steps of 0.5 m. A site goes up to 300 m a side and 200 pieces. With that many, a move takes under a second in an ordinary yard, and 2 to 5 s if the masts are packed together or nearly all the pieces are wires that cross. The slowest case found is a 290 m square top that's exposed in strips between 55 slanting wires. That takes 7 s when it's sampled every 0.5 m, and over a minute at 0.1 m.
 
 ## What's proved
 
-A point is *exposed* if a sphere can touch it without entering the ground or a mast ([sphere.stet](site/src/rules/sphere.stet)).
+A point is *exposed* if a sphere can touch it without entering the ground, a mast or a wire that counts ([sphere.stet](site/src/rules/sphere.stet)).
 
 **The plan**
 
-- **Adding a mast never exposes a point that was protected.** Nor does raising one, which is never refused up to 60 m.
-- The id that's found for a new piece is no other piece's, and there is one until all 200 are in use.
+- **Adding a mast or a wire never exposes a point that was protected.** Nor does raising a mast, which is never refused up to 60 m.
+- **Every wire joins two different masts of the plan, and is fixed no higher than either.** Its sag is no more than its height, and no two wires join the same masts. A wire is refused only for breaking those rules, or for having a piece's id.
+- A new wire starts with the height and sag that are given above. Changing a mast changes no wire, and deleting one deletes just its own wires.
+- The sphere is held off by each wire that's fixed no higher than the radius, and by no other, at its height less its sag, between its masts' centres.
+- The id that's found for a new piece or wire is no other's, and there is one until all 200 are in use.
 - No mast stands on a road, a foundation or another mast's footing. Every piece is inside the fence, and so are both ends of the section's line.
 
 **The verdicts**
@@ -64,30 +69,31 @@ A point is *exposed* if a sphere can touch it without entering the ground or a m
 - The height that a margin comes from is the greatest at which the item's whole footprint is protected. There's none only if the ground there is exposed.
 - The site's verdict is "Everything is protected" if it has equipment and no point of any top is exposed, and only then. The items that it counts as exposed are just those that fail.
 
-**How much taller**
+**How much higher**
 
-- Putting a mast in the plan at the height that's found makes the item pass, and no smaller increase does. If none is found, no height up to 60 m does.
-- A mast's headline figure is the least increase that covers, at once, all the exposed items that it can cover. If that's all of them, every item on the site then passes.
-- A mast's advice leaves out no exposed item, and an item's leaves out no mast that could cover it. Both have the smallest increase first.
+- **Raising a mast or a wire to the height that's found makes the item pass and exposes no point, and no smaller increase makes it pass. If none is found, no height within the limit does.** A raised wire keeps its sag, and a mast of its that's too short goes up to the new height.
+- The headline figure is the least increase that covers, at once, all the exposed items that the mast or wire can cover. If that's all of them, every item on the site then passes.
+- A mast's or a wire's advice leaves out no exposed item, and an item's leaves out no mast or wire that could cover it. Both have the smallest increase first, and masts come first on a tie.
 
 **Where the proofs stop**
 
-- They cover points and spheres' centres on whole millimetres (see Limits), and heights in steps of 0.1 m. They take the meaning of *exposed* as given, and tests compare it with the textbook's figures.
-- They're about calls that return, so they don't rule out a panic or a slow search.
+- They cover points and spheres' centres on whole millimetres (see Limits), and heights in steps of 0.1 m. They take the meaning of *exposed* as given, with its formula for the distance from a wire. Tests compare it with the textbook's figures, and a wire with a close row of masts.
+- They're about calls that return, so they don't rule out a panic or a slow search. That a wire's sums don't overflow on the largest site is only tested.
 - They end at the values that rules/ gives the page. They don't cover what the page passes in, or what it does with the answers.
 
 ## What's checked as it runs
 
-- A file or a saved plan is checked as it's read. It's refused if a number is out of range, an id is repeated, a piece is outside the fence or a mast's footing isn't clear.
-- Advice for a mast is only worked out if that mast is in the plan as it stands.
+- A file or a saved plan is checked as it's read. It's refused if a number is out of range, an id is repeated, a piece is outside the fence, a mast's footing isn't clear or a wire breaks its rules.
+- Advice for a mast or a wire is only worked out, or taken, if that is in the plan as it stands.
 
 ## What's only tested
 
-- All that the page shows and does: the table, the figures, drawing the shaded patches, **that the sampling distance is shown**, each level's radius, dragging, the keys, finding a place for a new piece, Undo, saving and files. Page tests read back figures and drawings, and compare them with answers worked out by hand.
+- All that the page shows and does: the table, the figures, drawing the shaded patches, **that the sampling distance is shown**, each level's radius, dragging, stringing, the keys, finding a place for a new piece, the warnings for a wire that counts for nothing, which items the advice names, Undo, saving and files. Page tests read back figures and drawings, and compare them with answers worked out by hand.
+- That labels keep clear of each other, the equipment, the section's line and the scales. Their widths are estimated, and tests measure them in Chromium, so a much wider font could make two touch.
 - That the work on a top grows with its sides and not its area, going by the number of patches.
 - That the plan is saved in the storage that Stet restores after a crash. No test kills a browser.
 - The subtractions that turn a proved height into a margin or a listed increase, and that the Raise button passes on that height.
-- The protected zone, the section and the 3D net. They come from a quicker method in floating point, which no verdict depends on. On generated layouts, its heights agree with the proved search to within 5 cm. Those have up to eight masts of up to 60 m, scattered or in a ring, at all four levels and under spheres of 10 m and 100 m. If a mast is as tall as the radius, the sphere leaves a sheer wall beside it, so the two may also be 5 mm apart on the plan.
+- The protected zone, the section and the 3D net. They come from a quicker method in floating point, which no verdict depends on. On generated layouts, its heights agree with the proved search to within 5 cm. Those have up to eight masts of up to 60 m, scattered, in a ring or with up to six wires, at all four levels and under spheres of 10 m and 100 m. If a mast is as tall as the radius, the sphere leaves a sheer wall beside it, so the two may also be 5 mm apart on the plan.
 - The section's drawn line, which is within another 5 cm of those heights, or 5 mm to one side. The 3D net only has them at its knots. It runs straight between those, and on a large site can be several metres too high beside a mast.
 
 ## The code
