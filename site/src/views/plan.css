@@ -19,10 +19,10 @@ text.handle-name { fill: var(--gravel); stroke: none; font-weight: 700; }
 
 .prompt {
   position: absolute;
-  top: 6px;
+  top: 2px;
   left: 50%;
   margin: 0;
-  padding: 3px 14px;
+  padding: 1px 14px;
   border-radius: 1rem;
   background: var(--sphere);
   color: var(--gravel);

@@ -22,6 +22,7 @@ pub view MastPicker() {
         <button
           id="pick-{mast.id}"
           class="small"
+          class.primary={stringing.first == mast}
           aria-pressed={stringing.first == mast}
           on.click={stringing.pick(mast)}
         >
