@@ -7,6 +7,10 @@ A web page that rolls an imaginary sphere over a substation's lightning masts an
     stet test           # the page's tests need Chromium
     stet release        # writes the site to site/dist
 
+## Open question
+
+Should a wire follow its mast past the sphere's radius? The request was that it goes up "as far as it can", and named only the other mast as a limit. But above the radius it would count for nothing, so a taller mast could expose equipment, and raising a mast must never do that. For now **a wire that counts stops at the radius.** It can still be typed higher.
+
 ## Using it
 
 It opens on a made-up yard, with two items exposed.
@@ -23,8 +27,13 @@ It opens on a made-up yard, with two items exposed.
 - A wire joins two different masts, may cross anything, and counts toward the 200 pieces. Two masts share one wire at most.
 - It has one fixing height, no higher than either mast, and a sag from 0 up to that height. The height starts as the shorter mast's, or the sphere's radius if less. The sag starts as 2% of the span, rounded up, or the height if less.
 - It's judged as straight and level at its height less its sag, from mast centre to mast centre, and holds the sphere off as a mast's tip does, all along. **One that's fixed higher than the radius counts for nothing,** and the page warns of it. Wires get no verdict or CSV row.
-- A moved mast takes its wires along, and a raised one leaves them where they are. A mast can't be lowered below one of its wires. Deleting it deletes them, and duplicating it copies none.
-- A wire's advice keeps its sag, goes up to the radius or 60 m, whichever is less, and takes either mast up with it if that would be too short. An item lists masts before wires on a tie.
+- A moved mast takes its wires along. Deleting it deletes them, and duplicating it copies none.
+- **A wire that's fixed at a mast's top follows it,** when the mast's height is changed by typing, by the keys or by its Raise. It keeps its sag, no other mast changes, and it's all one Undo step.
+  - Going up, it stops at the top of its other mast, or at the radius if that's lower. One that's already above the radius stops only at its other mast.
+  - Going down, the change is refused, naming the wire, if it would be fixed lower than its sag.
+- A wire that's fixed below the top stays where it is, and the mast can't be lowered below it.
+- A mast's advice counts the wires that would go up with it, and names each with its new height.
+- A wire's advice keeps its sag, goes up to the radius or 60 m, whichever is less, and takes either mast up with it if that would be too short. It moves no other wire. An item lists masts before wires on a tie.
 - A file is refused if a wire in it has a missing mast, or is outside the limits above. One that's only above the radius opens. An older version of the page opens a plan without its wires, and loses them if it saves it.
 - The section marks a wire at the level where it's judged. It runs along a wire that's within 1 m of it and veers by no more than 1 in 10. Where the sphere rests on a wire, its height is read out to a centimetre, and elsewhere to a tenth of a metre. The 3D view draws a wire as it hangs.
 - Where a wire passes over equipment, pointing picks the equipment. Every wire is also listed in the site's panel.
