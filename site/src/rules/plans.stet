@@ -203,6 +203,43 @@ pub spec fn protects(plan: Plan, item: Piece) -> Bool {
   all_protected(plan.shield(), plan.grid(item), plan.grid(item).whole())
 }
 
+spec fn is_at_top(plan: Plan, wire: Wire, mast: Id) -> Bool {
+  wire.hangs_from(mast)
+    and any piece in plan.pieces { piece.id == mast and piece.height == wire.height }
+}
+
+// The wire as it would hang if a mast were given a new height. Only one at that mast's top moves.
+fn Plan.carried(self, wire: Wire, mast: Id, height: Height) -> Wire {
+  require @wires.has(wire)
+  claim never panics
+  claim result == Wire { ..wire, height: result.height }
+  claim if not is_at_top(self, wire, mast) { result == wire }
+
+  // It comes all the way down, and goes up as far as it can.
+  claim if is_at_top(self, wire, mast) and height <= wire.height { result.height == height }
+  claim if is_at_top(self, wire, mast) and height > wire.height {
+    wire.height <= result.height <= height
+      and (result.height == height or result.height == @radius or any other in @pieces {
+        other.id != mast and wire.hangs_from(other.id) and other.height == result.height
+      })
+  }
+
+  claim every other in @pieces {
+    if other.id != mast and wire.hangs_from(other.id) { result.height <= other.height }
+  }
+
+  claim if wire.height <= @radius { result.height <= @radius }
+
+  if not wire.hangs_from(mast) { return wire }
+  (from, to) = @ends(wire)
+  (own, other) = if from.id == mast { (from, to) } else { (to, from) }
+  if wire.height != own.height { return wire }
+
+  // Past the radius it would stop counting, and a taller mast must never expose anything.
+  limit = if wire.counts_under(@radius) { min(other.height, @radius) } else { other.height }
+  Wire { ..wire, height: min(height, limit) }
+}
+
 // Why the piece can't go where it says, or none if it can.
 pub fn Plan.objection(self, piece: Piece) -> Refusal? {
   claim (result is none)
@@ -210,14 +247,24 @@ pub fn Plan.objection(self, piece: Piece) -> Refusal? {
       and every other in @pieces { other.id == piece.id or not clash(other, piece) }
       and every wire in @wires {
         wire.id != piece.id
-          and if wire.hangs_from(piece.id) { piece.kind == :mast and piece.height >= wire.height }
+          and if wire.hangs_from(piece.id) {
+            piece.kind == :mast
+              and piece.height
+                >= if is_at_top(self, wire, piece.id) { wire.sag } else { wire.height }
+          }
       })
 
   if not @site.holds(piece) { return :outside(piece.name) }
   if @wire(piece.id) is not none { return :id_in_use }
-  if @wires.filter(it => it.hangs_from(piece.id)).max_by(it => it.height) is some(highest) {
+  hung =
+    @wires.filter(it => it.hangs_from(piece.id)).map(it => @carried(it, piece.id, piece.height))
+  if hung.max_by(it => it.height) is some(highest) {
     if piece.kind != :mast { return :missing_mast(highest.name) }
     if piece.height < highest.height { return :above_mast(highest.name, piece.name) }
+  }
+
+  if hung.first_where(it => it.sag > it.height) is some(slack) {
+    return :sags_to_below_ground(slack.name)
   }
 
   obstacle = try @pieces.first_where(other => other.id != piece.id and clash(other, piece))
@@ -230,16 +277,30 @@ spec fn is_raised(mast: Piece, piece: Piece) -> Bool {
     and piece == Piece { ..mast, height: piece.height }
 }
 
-// Adds the piece, or replaces the one that has its id.
+// The wires are as they were, but for the heights of those that were at the mast's top.
+spec fn keeps_wires(earlier: Plan, later: Plan, mast: Id) -> Bool {
+  later.wires.size == earlier.wires.size and every i in 0..earlier.wires.size {
+    later.wires[i] == Wire { ..earlier.wires[i], height: later.wires[i].height }
+      and (later.wires[i] == earlier.wires[i] or is_at_top(earlier, earlier.wires[i], mast))
+  }
+}
+
+// Adds the piece, or replaces the one that has its id. The wires at a mast's top follow it.
 pub fn Plan.put(edit self, piece: Piece) {
   claim succeeds == ((old self).objection(piece) is none)
   claim if fails { identical(self, old self) } else { @pieces.has(piece) }
   claim every other in old @pieces { other.id == piece.id or @pieces.has(other) }
   claim every other in @pieces { other == piece or (old @pieces).has(other) }
   claim @radius == old @radius and @spacing == old @spacing and @site == old @site
+  claim if succeeds {
+    @wires == (old @wires).map(wire => (old self).carried(wire, piece.id, piece.height))
+  }
 
-  // A mast's wires keep their height and sag, wherever it goes and however tall it is.
-  claim @wires == old @wires
+  // No wire's sag changes, and nor does a wire that wasn't at the top of a mast with a new height.
+  claim keeps_wires(old self, self, piece.id)
+  claim if every other in old @pieces { other.id != piece.id or other.height == piece.height } {
+    @wires == old @wires
+  }
 
   // Adding a mast, or anything else, never exposes a point that was protected.
   claim if (old self).get(piece.id) is none {
@@ -256,6 +317,7 @@ pub fn Plan.put(edit self, piece: Piece) {
   }
 
   if @objection(piece) is some(refusal) { fail refusal }
+  @wires = @wires.map(wire => @carried(wire, piece.id, piece.height))
   if @pieces.find_where(other => other.id == piece.id) is some(position) {
     @pieces[position] = piece
   } else {

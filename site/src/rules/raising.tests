@@ -97,12 +97,15 @@ test "a mast's rise counts in its wire's advice, and the mast comes first on a t
 
 // This makes each change as a person would, one field at a time, and tries every height.
 fn least_by_hand(take plan: Plan, wire: Wire) -> Height? {
+  others = plan.wires.filter(it => it.id != wire.id)
   for units in wire.height.units..=min(plan.radius, max_height).units {
     height: Height = Metres.units(units)
     for end in plan.masts().filter(it => wire.hangs_from(it.id) and it.height < height) {
       plan.put(Piece { ..end, height })
     }
 
+    // A wire's Raise moves no other wire, so any that followed its masts are put back.
+    for other in others { plan.string(other) }
     plan.string(Wire { ..wire, height })
     grid = plan.grid(plan.equipment()[0])
     if sampling.passes(plan.shield(), grid, grid.whole()) { return height }

@@ -76,6 +76,13 @@ pub fn wide_yard(top: Height = 8.0) -> Plan {
 // W1 is at 15.0 m, and sags 1.6 m.
 pub fn one_wire_yard(top: Height = 8.0) -> Plan { strung(wide_yard(top: top), [(1, 2)]) }
 
+// The same, but M1 is 20 m tall, so W1 is only at the top of M2.
+pub fn uneven_yard(top: Height = 8.0) -> Plan {
+  var plan = wide_yard(top: top)
+  plan.put(mast(1, 10.0, 30.0, 20.0))
+  strung(plan, [(1, 2)])
+}
+
 // W1 and W2 are at 15.0 m with no sag, and run 10 m to each side of T1's centre.
 pub fn two_wire_yard(top: Height = 8.0) -> Plan {
   var plan = wide_yard(top: top)

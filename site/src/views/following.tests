@@ -1,0 +1,80 @@
+// A wire at the top of a mast follows when that mast's height is changed on the page.
+import test_tabs { BrowserTab, css }
+import ../rules/pieces { Piece }
+import ../rules/yards { mast, uneven_yard }
+import ../steps { enter, open_plan, pick, saved, schedule_rows, string_wire }
+
+with test_tabs
+
+fn make(tab: BrowserTab, name: Str, height: Str) {
+  tab.press_in("Site plan", "escape")
+  tab.click(css(".panel button", text: name))
+  enter(tab, if name.starts_with("W") { "Fixing height" } else { "Top height" }, height)
+}
+
+fn heights(tab: BrowserTab) -> Text {
+  saved(tab).plan.supports().map(it => "{it.name()} {it.height()}").join(", ")
+}
+
+test "a wire goes up with its mast in one step, by typing or by the keys" {
+  tab = open_plan(uneven_yard())
+  expect schedule_rows(tab) == ["T1, 8.0 m, +2.7 m, Protected"]
+  make(tab, "M2", "18")
+  expect schedule_rows(tab) == ["T1, 8.0 m, +5.0 m, Protected"]
+  pick(tab, 30.0, 30.0)
+  expect tab.value("Fixing height") == "18.0" and tab.value("Sag") == "1.6"
+  tab.click("Undo")
+  expect saved(tab).plan == uneven_yard() and tab.is_disabled("Undo")
+  pick(tab, 90.0, 30.0)
+  tab.press("]")
+  expect heights(tab) == "M1 20.0, M2 15.1, W1 15.1"
+  tab.press("[")
+  expect saved(tab).plan == uneven_yard()
+}
+
+test "a wire stops at the top of its other mast, and then follows that one" {
+  tab = open_plan(uneven_yard())
+  make(tab, "M2", "24")
+  expect heights(tab) == "M1 20.0, M2 24.0, W1 20.0"
+  expect schedule_rows(tab) == ["T1, 8.0 m, +6.4 m, Protected"]
+  make(tab, "M2", "19")
+  expect tab.is_visible("W1 would be fixed higher than M2.") and tab.value("Top height") == "24.0"
+  expect heights(tab) == "M1 20.0, M2 24.0, W1 20.0"
+  make(tab, "M1", "22")
+  expect heights(tab) == "M1 22.0, M2 24.0, W1 22.0"
+}
+
+test "a wire that's below the top stays where it is" {
+  tab = open_plan(uneven_yard())
+  make(tab, "M1", "22")
+  expect heights(tab) == "M1 22.0, M2 15.0, W1 15.0"
+  make(tab, "W1", "14")
+  make(tab, "M2", "18")
+  expect heights(tab) == "M1 22.0, M2 18.0, W1 14.0"
+  expect schedule_rows(tab) == ["T1, 8.0 m, +1.9 m, Protected"]
+}
+
+test "a wire comes down with its mast, as far as its sag" {
+  tab = open_plan(uneven_yard())
+  make(tab, "M2", "13")
+  expect heights(tab) == "M1 20.0, M2 13.0, W1 13.0"
+  expect schedule_rows(tab) == ["T1, 8.0 m, +1.1 m, Protected"]
+  before = saved(tab)
+  make(tab, "M2", "1.5")
+  expect tab.is_visible("W1 can't sag by more than its fixing height.")
+  expect saved(tab) == before and tab.value("Top height") == "13.0"
+  make(tab, "M2", "1.6")
+  expect heights(tab) == "M1 20.0, M2 1.6, W1 1.6"
+}
+
+test "each of two wires goes as far as it can, and one Undo puts both back" {
+  var plan = uneven_yard()
+  plan.put(Piece { ..mast(5, 90.0, 55.0, 16.0), name: "M3" })
+  tab = open_plan(plan)
+  string_wire(tab, "M2", "M3")
+  expect heights(tab) == "M1 20.0, M2 15.0, M3 16.0, W1 15.0, W2 15.0"
+  make(tab, "M2", "18")
+  expect heights(tab) == "M1 20.0, M2 18.0, M3 16.0, W1 18.0, W2 16.0"
+  tab.click("Undo")
+  expect heights(tab) == "M1 20.0, M2 15.0, M3 16.0, W1 15.0, W2 15.0"
+}
