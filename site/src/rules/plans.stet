@@ -409,12 +409,13 @@ pub fn Plan.ceiling(self, support: Support) -> Height {
 }
 
 // Takes a mast or a wire up to a height. A wire keeps its sag, and takes up with it whichever of
-// its masts would be too short. A mast leaves its wires where they are.
+// its masts would be too short, but no other wire. A mast takes up the wires at its top.
 pub fn Plan.raise(edit self, support: Support, height: Height) {
   require @has(support) and height >= support.height()
   claim @radius == old @radius and @spacing == old @spacing and @site == old @site
   claim @pieces == (old @pieces).map(piece => piece_once_raised(piece, support, height))
-  claim @wires == (old @wires).map(wire => wire_once_raised(wire, support, height))
+  claim @wires == (old @wires).map(wire => (old self).wire_once_raised(wire, support, height))
+  claim if support is :mast(mast) { keeps_wires(old self, self, mast.id) }
 
   // Up to its ceiling, that never exposes a point that was protected.
   claim if height <= (old self).ceiling(support) {
@@ -423,8 +424,8 @@ pub fn Plan.raise(edit self, support: Support, height: Height) {
     }
   }
 
+  @wires = @wires.map(wire => @wire_once_raised(wire, support, height))
   @pieces = @pieces.map(piece => piece_once_raised(piece, support, height))
-  @wires = @wires.map(wire => wire_once_raised(wire, support, height))
   prove if height <= (old self).ceiling(support) { only_rises(old self, self) }
   proof rising_exposes_nothing(old self, self)
 }
@@ -444,15 +445,19 @@ fn piece_once_raised(piece: Piece, support: Support, height: Height) -> Piece {
   }
 }
 
-fn wire_once_raised(wire: Wire, support: Support, height: Height) -> Wire {
+fn Plan.wire_once_raised(self, wire: Wire, support: Support, height: Height) -> Wire {
+  require @wires.has(wire)
   claim result == Wire { ..wire, height: result.height }
   claim if support is :wire(raised) {
     result.height == if raised.id == wire.id { height } else { wire.height }
   }
 
-  claim if support is :mast(mast) and mast.id != wire.id { result == wire }
+  claim if support is :mast(mast) { result == @carried(wire, mast.id, height) }
 
-  if wire.id == support.id() { Wire { ..wire, height } } else { wire }
+  match support {
+    :mast(mast) => @carried(wire, mast.id, height)
+    :wire(raised) => if raised.id == wire.id { Wire { ..wire, height } } else { wire }
+  }
 }
 
 // Each mast is where it was and at least as tall, and each wire that counted still does, no lower.

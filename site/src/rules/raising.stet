@@ -22,6 +22,21 @@ fn raised(plan: Plan, support: Support, height: Height) -> Plan {
   changed
 }
 
+// The other masts and wires that Raise would take up too, at their new heights.
+pub fn taken_along(plan: Plan, support: Support, height: Height) -> List<Support> {
+  require plan.has(support) and height >= support.height()
+  claim every other: Support {
+    result.has(other)
+      == (other.id() != support.id()
+        and raised(plan, support, height).has(other)
+        and not plan.has(other))
+  }
+
+  raised(plan, support, height)
+    .supports()
+    .filter(it => it.id() != support.id() and not plan.has(it))
+}
+
 spec fn can_go_to(plan: Plan, support: Support, height: Height) -> Bool {
   plan.has(support) and support.height() <= height <= plan.ceiling(support)
 }

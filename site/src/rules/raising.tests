@@ -2,7 +2,7 @@ import random
 import ./findings
 import ./pieces { max_height }
 import ./wires { Wire }
-import ./yards { item, mast, one_mast_yard, one_wire_yard, strung, yard }
+import ./yards { item, mast, one_mast_yard, one_wire_yard, strung, uneven_yard, yard }
 
 // T3's far corner is 10 m away and 5 m high, so the sphere has to be kept more than 10 + 15 m from
 // the mast. That's its whole radius, and no mast can do better. At 9.5 m, √(h(50 − h)) has to
@@ -70,7 +70,7 @@ fn offers(plan: Plan, item: Piece) -> List<Text> {
 test "a wire is raised with its sag, and takes up the masts that would be too short" {
   var plan = one_wire_yard(top: 12.0)
   plan.put(mast(2, 90.0, 30.0, 20.0))
-  expect offers(plan, plan.pieces[2]) == ["W1 1.7"]
+  expect offers(plan, plan.pieces[2]) == ["M1 1.7", "W1 1.7"]
   plan.raise(:wire(copy plan.wires[0]), 16.7)
   expect plan.pieces.map(it => it.height) == [16.7, 20.0, 12.0]
   expect plan.wires.map(it => (it.height, it.sag)) == [(16.7, 1.6)]
@@ -95,6 +95,36 @@ test "a mast's rise counts in its wire's advice, and the mast comes first on a t
   expect offers(plan, plan.pieces[2]) == ["M1 12.1", "W1 12.1"]
 }
 
+test "a wire's Raise moves no other wire, even one at the top of a mast that it takes up" {
+  var plan = uneven_yard()
+  plan.put(mast(5, 90.0, 55.0, 20.0))
+  plan = strung(plan, [(2, 5)])
+  expect taken_along(plan, :wire(plan.wires[0]), 18.0) == [:mast(mast(2, 90.0, 30.0, 18.0))]
+  plan.raise(:wire(copy plan.wires[0]), 18.0)
+  expect plan.wires.map(it => it.height) == [18.0, 15.0]
+}
+
+// The search tries 60 m first. If W1 went past the radius there, M2 would seem to be no help.
+test "a mast is offered for its wire's sake, though its other mast is taller than the radius" {
+  var plan = uneven_yard(top: 12.0)
+  plan.put(mast(1, 10.0, 30.0, 40.0))
+  expect offers(plan, plan.pieces[2]) == ["M2 1.7", "W1 1.7"]
+  plan.raise(:mast(copy plan.pieces[1]), 60.0)
+  expect plan.wires[0].height == 30.0
+}
+
+test "a mast isn't offered if its wire is below its top, or would be stopped too low" {
+  var plan = uneven_yard(top: 12.0)
+  if each(true, false) {
+    plan.put(mast(2, 90.0, 30.0, 15.1))
+    plan.string(Wire { ..plan.wires[0], height: 15.0 })
+  } else {
+    plan.put(mast(1, 10.0, 30.0, 16.6))
+  }
+
+  expect offers(plan, plan.pieces[2]) == ["W1 1.7"]
+}
+
 // This makes each change as a person would, one field at a time, and tries every height.
 fn least_by_hand(take plan: Plan, wire: Wire) -> Height? {
   others = plan.wires.filter(it => it.id != wire.id)
@@ -114,8 +144,7 @@ fn least_by_hand(take plan: Plan, wire: Wire) -> Height? {
   none
 }
 
-test "a wire's advice is the first height that works when each is tried by hand" (seed: u64) {
-  set_time_limit(120s)
+fn random_strung_yard(seed: u64) -> Plan {
   var rng = random.new(seed)
   var plan = yard([item(1, 50.0, 30.0, 4.0, 3.0, Metres.units(rng.below(100)))])
   plan.radius = Metres.units(100 + rng.below(100))
@@ -124,7 +153,34 @@ test "a wire's advice is the first height that works when each is tried by hand"
     plan.put(mast(id, Metres.units(x + 10), Metres.units(y), Metres.units(rng.below(200))))
   }
 
-  plan = strung(plan, [(2, 3), (2, 4)])
+  strung(plan, [(2, 3), (2, 4)])
+}
+
+test "a wire's advice is the first height that works when each is tried by hand" (seed: u64) {
+  set_time_limit(120s)
+  plan = random_strung_yard(seed)
   expect least_height(plan, :wire(plan.wires[0]), plan.pieces[0])
     == least_by_hand(plan, plan.wires[0])
+}
+
+fn typed(take plan: Plan, piece: Piece, height: Height) -> Plan {
+  plan.put(Piece { ..piece, height })
+  plan
+}
+
+test "a mast's advice is the first height that works when each is typed" (seed: u64) {
+  set_time_limit(120s)
+  plan = random_strung_yard(seed)
+  (chosen, grid) = (plan.masts()[each(0, 1)], plan.grid(plan.pieces[0]))
+  var first: Height? = none
+  for units in chosen.height.units..=max_height.units {
+    height: Height = Metres.units(units)
+    expect raised(plan, :mast(chosen), height) == typed(plan, chosen, height)
+    if sampling.passes(typed(plan, chosen, height).shield(), grid, grid.whole()) {
+      first = height
+      break
+    }
+  }
+
+  expect least_height(plan, :mast(chosen), plan.pieces[0]) == first
 }

@@ -3,7 +3,7 @@ import ../geometry/cables { Cable }
 import ../geometry/shapes { outline }
 import ../geometry/vector { centre_of }
 import ../rules/pieces { Height, Piece, max_height }
-import ../rules/raising { Remedy, advise_item, advise_support }
+import ../rules/raising { Remedy, advise_item, advise_support, taken_along }
 import ../rules/supports { Support }
 import ../state/editing
 import ../state/work
@@ -89,25 +89,28 @@ pub view ItemAdvice(item: Piece) {
   </section>
 }
 
-// The masts that have to go up with a wire.
-fn too_short(support: Support, height: Height) -> List<Text> {
-  :wire(wire) = support else return []
-  work.masts
-    .filter(mast => wire.hangs_from(mast.id) and mast.height < height)
-    .map(mast => mast.name)
+// The highest come first.
+fn names_by_height(supports: [Support]) -> Map<Height, List<Text>> {
+  var names = Map<Height, List<Text>>()
+  for support in supports.sorted_by(it => -it.height().units) {
+    names.get_or_insert(support.height(), []).push(support.name())
+  }
+
+  names
 }
 
 view Choice(title: Str, remedy: Remedy) {
   height = remedy.height else return
   increase = remedy.increase() else return
-  lifted = too_short(remedy.support, height)
+  lifted = names_by_height(taken_along(work.plan, remedy.support, height))
 
   <li>
     <div>
       <b>{title}</b>
-      <small>"{signed(increase)}, to {height} m"</small> if not lifted.is_empty() {
+      <small>"{signed(increase)}, to {height} m"</small>
+      for reached, names in lifted {
         <small>
-          "{listed(lifted)} {if lifted.size == 1 { "goes" } else { "go" }} up to {height} m too."
+          "{listed(names)} {if names.size == 1 { "goes" } else { "go" }} up to {reached} m too."
         </small>
       }
     </div>

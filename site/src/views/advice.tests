@@ -1,5 +1,5 @@
 import test_tabs { BrowserTab, css, open_tab, role }
-import ../rules/yards { item, mast, one_wire_yard, strung, yard }
+import ../rules/yards { item, mast, one_wire_yard, strung, uneven_yard, yard }
 import ../steps { enter, hold, open_plan, pick, point, saved, schedule_rows, string_wire, text_of }
 
 with test_tabs
@@ -67,6 +67,38 @@ test "a wire is offered where no mast will do, and one step raises it with both 
   expect schedule_rows(tab) == ["T1, 12.0 m, +0.0 m, Protected"]
   tab.click("Undo")
   expect saved(tab).plan == one_wire_yard(top: 12.0) and tab.is_disabled("Undo")
+}
+
+test "a mast's advice counts the wire at its top, and one step raises both" {
+  tab = open_plan(uneven_yard(top: 12.0))
+  expect schedule_rows(tab) == ["T1, 12.0 m, −1.3 m, Exposed"]
+  pick(tab, 90.0, 30.0)
+  expect choices(tab) == ["T1", "+1.7 m, to 16.7 m", "W1 goes up to 16.7 m too."]
+  expect text_of(tab, ".answer") == "+1.7 m is the least that lets M2 cover all that's exposed."
+  tab.click(role(:button, "T1"))
+  expect choices(tab) == [
+    "M2", "+1.7 m, to 16.7 m", "W1 goes up to 16.7 m too.",
+    "W1", "+1.7 m, to 16.7 m", "M2 goes up to 16.7 m too.",
+  ]
+  tab.click("Raise M2 to cover T1")
+  expect saved(tab).plan.supports().map(it => it.height()) == [20.0, 16.7, 16.7]
+  expect schedule_rows(tab) == ["T1, 12.0 m, +0.0 m, Protected"]
+  tab.click("Undo")
+  expect saved(tab).plan == uneven_yard(top: 12.0) and tab.is_disabled("Undo")
+}
+
+// W2 is stopped by M5, and W4 can't go up at all.
+test "a mast's advice names each wire that would go up, with its own new height" {
+  var plan = uneven_yard(top: 12.0)
+  plan.put(mast(5, 90.0, 55.0, 16.0))
+  plan.put(mast(6, 90.0, 5.0, 18.0))
+  plan.put(mast(7, 98.0, 30.0, 15.0))
+  tab = open_plan(strung(plan, [(2, 5), (6, 2), (2, 7)]))
+  pick(tab, 90.0, 30.0)
+  expect choices(tab)
+    == ["T1", "+1.7 m, to 16.7 m", "W1 and W3 go up to 16.7 m too.", "W2 goes up to 16.0 m too."]
+  tab.click("Raise M2 to cover T1")
+  expect saved(tab).plan.wires.map(it => it.height) == [16.7, 16.0, 16.7, 15.0]
 }
 
 test "a wire that's fixed at the radius, or above it, offers no increase" {
