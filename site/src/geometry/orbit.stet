@@ -20,8 +20,10 @@ pub fn Eye.new(orbit: Orbit, site: Vector, tallest: F64, frame: Vector) -> Eye {
 
 fn Eye.rightward(self) -> Vector { at_angle(@orbit.turn) }
 
+pub fn Eye.to_viewer(self) -> Vector { @rightward().quarter_turned() }
+
 // This grows toward the viewer.
-pub fn Eye.nearness(self, at: Vector) -> F64 { (at - @middle).dot(@rightward().quarter_turned()) }
+pub fn Eye.nearness(self, at: Vector) -> F64 { (at - @middle).dot(@to_viewer()) }
 
 pub fn Eye.pixel(self, at: Vector, height: F64) -> Vector {
   x = (at - @middle).dot(@rightward())

@@ -3,6 +3,7 @@ import extra/gestures
 import ../geometry/cables { Cable }
 import ../geometry/camera { size_of }
 import ../geometry/labels { Fit }
+import ../geometry/layering
 import ../geometry/mesh { Knot, Mesh, shades }
 import ../geometry/orbit { Eye, Orbit }
 import ../geometry/sections
@@ -72,7 +73,7 @@ fn fit(id: Id, box: Rectangle) -> Fit {
 
 pub view ModelView() {
   var pointers = gestures.Pointers.new()
-  live far_to_near = work.plan.pieces.sorted_by(piece => @eye.nearness(centre_of(piece)))
+  live far_to_near = layering.far_to_near(work.plan.pieces.filter(it => it.kind != :road), @eye)
 
   <Frame on.resize={@size = value}>
     <svg

@@ -1,4 +1,4 @@
-import test_tabs { css, open_tab }
+import test_tabs { css, open_tab, role }
 import ../rules/yards { crowded_yard, one_mast_yard, one_wire_yard }
 import ../steps { are_apart, boxes_of, open_plan, text_of }
 
@@ -52,4 +52,16 @@ test "the example has room in 3D for the name of each mast and exposed item" {
   tab.resize(1440, 900)
   tab.click("3D")
   expect text_of(tab, "#model text") == "M1 | M2 | M3 | M4 | M5 | M6 | M7 | T2 | Control room"
+}
+
+test "as the example opens in 3D, M5 is drawn over Main bus, and Main bus over M3" {
+  tab = open_tab("/")
+  tab.resize(1440, 900)
+  tab.click("3D")
+  (name, expected) = each(("M5", 1), ("M3", 0))
+  tab.press("escape")
+  tab.click(role(:button, name))
+  tip = tab.attribute(css("#model .pole.selected circle"), "cx") else panic("no mast is selected")
+  tab.click(role(:button, "Main bus"))
+  expect tab.count(css("#model .solid.selected ~ .pole circle[cx='{tip}']")) == expected
 }
