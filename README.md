@@ -46,6 +46,7 @@ It's a planning aid. Clearances and earthing aren't modelled.
 - **The sphere has no tolerance,** since a real mast is thicker than 1 mm. Its centre is only tried on whole millimetres, so a gap that it fits by less than that can count as closed. A top below is then "Protected" while the section shows the sphere on the ground. For example, take Level I, masts of 40 m at (69.5, 25.5), (37.5, 45.5) and (38.5, 13.5), and a 2 m square top, 3 m high, at (50, 30).
 - The ground is level, and equipment shelters nothing.
 - Masts and wires go up to 60 m.
+- The 3D view draws each piece whole, after those behind it. Where items cross there may be no right order, and one can then cover a piece that's in front of it.
 - If an end of the section's line is outside the fence, because the site shrank or a file says so, the line goes back to the middle of the site, with no message. The plan is kept. But a file with an end that's outside 0 to 300 m is refused, as for any number out of range.
 
 ## Where the brief was silent
@@ -62,9 +63,10 @@ A point is *exposed* if a sphere can touch it without entering the ground, a mas
 
 **The plan**
 
-- **Adding a mast or a wire never exposes a point that was protected.** Nor does raising a mast, which is never refused up to 60 m.
+- **Adding a mast or a wire never exposes a point that was protected.** Nor does raising a mast, with the wires that follow it, and that's never refused up to 60 m.
 - **Every wire joins two different masts of the plan, and is fixed no higher than either.** Its sag is no more than its height, and no two wires join the same masts. A wire is refused only for breaking those rules, or for having a piece's id.
-- A new wire starts with the height and sag that are given above. Changing a mast changes no wire, and deleting one deletes just its own wires.
+- A new wire starts with the height and sag that are given above. Moving or renaming a mast changes no wire, and deleting one deletes just its own wires.
+- **Changing a mast's height changes no other mast, no wire's sag, and no wire that wasn't at its top.** Each wire at the top follows it down, or up as far as is given above. Lowering a mast is refused only if a wire at its top would be lower than its sag, or another of its wires would be above it.
 - The sphere is held off by each wire that's fixed no higher than the radius, and by no other, at its height less its sag, between its masts' centres.
 - The id that's found for a new piece or wire is no other's, and there is one until all 200 are in use.
 - No mast stands on a road, a foundation or another mast's footing. Every piece is inside the fence, and so are both ends of the section's line.
@@ -80,7 +82,8 @@ A point is *exposed* if a sphere can touch it without entering the ground, a mas
 
 **How much higher**
 
-- **Raising a mast or a wire to the height that's found makes the item pass and exposes no point, and no smaller increase makes it pass. If none is found, no height within the limit does.** A raised wire keeps its sag, and a mast of its that's too short goes up to the new height.
+- **Raising a mast or a wire to the height that's found makes the item pass and exposes no point, and no smaller increase makes it pass. If none is found, no height within the limit does.** A raised mast takes up the wires at its top. A raised wire keeps its sag and moves no other wire, and a mast of its that's too short goes up to the new height.
+- The masts or wires that are found to go up too are just the others that Raise changes, at the heights that it gives them.
 - The headline figure is the least increase that covers, at once, all the exposed items that the mast or wire can cover. If that's all of them, every item on the site then passes.
 - A mast's or a wire's advice leaves out no exposed item, and an item's leaves out no mast or wire that could cover it. Both have the smallest increase first, and masts come first on a tie.
 
@@ -97,7 +100,7 @@ A point is *exposed* if a sphere can touch it without entering the ground, a mas
 
 ## What's only tested
 
-- All that the page shows and does: the table, the figures, drawing the shaded patches, **that the sampling distance is shown**, each level's radius, dragging, stringing, the keys, finding a place for a new piece, the warnings for a wire that counts for nothing, which items the advice names, Undo, saving and files. Page tests read back figures and drawings, and compare them with answers worked out by hand.
+- All that the page shows and does: the table, the figures, drawing the shaded patches, **that the sampling distance is shown**, each level's radius, dragging, stringing, the keys, finding a place for a new piece, the warnings for a wire that counts for nothing, which items the advice names, how it words what goes up too, which wire a refusal names, the order of drawing in 3D, Undo, saving and files. Page tests read back figures and drawings, and compare them with answers worked out by hand.
 - That labels keep clear of each other, the equipment, the section's line and the scales. Their widths are estimated, and tests measure them in Chromium, so a much wider font could make two touch.
 - That the work on a top grows with its sides and not its area, going by the number of patches.
 - That the plan is saved in the storage that Stet restores after a crash. No test kills a browser.
