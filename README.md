@@ -63,12 +63,13 @@ A point is *exposed* if a sphere can touch it without entering the ground, a mas
 
 **The plan**
 
-- **Adding a mast or a wire never exposes a point that was protected.** Nor does raising a mast, with the wires that follow it, and that's never refused up to 60 m.
+- **Adding a mast or a wire never exposes a point that was protected.** Nor does raising a mast, with the wires that follow it. A mast can always be raised, up to 60 m.
 - **Every wire joins two different masts of the plan, and is fixed no higher than either.** Its sag is no more than its height, and no two wires join the same masts. A wire is refused only for breaking those rules, or for having a piece's id.
-- A new wire starts with the height and sag that are given above. Moving or renaming a mast changes no wire, and deleting one deletes just its own wires.
-- **Changing a mast's height changes no other mast, no wire's sag, and no wire that wasn't at its top.** Each wire at the top follows it down, or up as far as is given above. Lowering a mast is refused only if a wire at its top would be lower than its sag, or another of its wires would be above it.
-- The sphere is held off by each wire that's fixed no higher than the radius, and by no other, at its height less its sag, between its masts' centres.
-- The id that's found for a new piece or wire is no other's, and there is one until all 200 are in use.
+- A new wire starts with the height and sag that are given above. Moving or renaming a mast changes no wire's height or sag, even if the span grows. Deleting a mast deletes just its own wires.
+- **Changing a mast's height changes no other mast, no wire's sag, and no wire that wasn't at its top.** Each wire at the top follows it. Going up, the wire stops at the top of its other mast, and one that counts also stops at the radius.
+- Lowering a mast is refused only if that would fix a wire lower than its sag, or leave one above the mast.
+- A wire counts if it's fixed no higher than the radius, and only then. It holds the sphere off at its height less its sag, between its masts' centres.
+- A new piece or wire never takes another's id, and there's an id for it until the plan has 200.
 - No mast stands on a road, a foundation or another mast's footing. Every piece is inside the fence, and so are both ends of the section's line.
 
 **The verdicts**
@@ -77,19 +78,23 @@ A point is *exposed* if a sphere can touch it without entering the ground, a mas
 - **Every item gets exactly one verdict,** protected or exposed.
 - An item's count of exposed samples is exact. The patches to shade take in just those samples.
 - An item has the * mark if it passes though some point of its top is exposed, and only then.
-- The height that a margin comes from is the greatest at which the item's whole footprint is protected. There's none only if the ground there is exposed.
+- A margin goes by the greatest height at which the item's whole top would be protected. An item has no margin only if some of the ground under it is exposed.
 - The site's verdict is "Everything is protected" if it has equipment and no point of any top is exposed, and only then. The items that it counts as exposed are just those that fail.
 
 **How much higher**
 
-- **Raising a mast or a wire to the height that's found makes the item pass and exposes no point, and no smaller increase makes it pass. If none is found, no height within the limit does.** A raised mast takes up the wires at its top. A raised wire keeps its sag and moves no other wire, and a mast of its that's too short goes up to the new height.
-- The masts or wires that are found to go up too are just the others that Raise changes, at the heights that it gives them.
+Advice only looks at raising one mast or wire, and to *cover* an item is to make it pass. Lowering is never tried, though a wire that's above the radius may cover an item once it's brought down.
+
+- **Raising a mast or a wire to the height that's found covers the item and exposes no point, and no smaller increase covers it. If none is found, no increase does,** up to 60 m for a mast, and up to the radius or 60 m for a wire, whichever is less.
+- A raised mast takes up the wires at its top. A raised wire keeps its sag and moves no other wire, and a mast of its that's too short goes up to the new height.
+- What the advice lists as going up too is exactly what else Raise changes, with the right heights.
 - The headline figure is the least increase that covers, at once, all the exposed items that the mast or wire can cover. If that's all of them, every item on the site then passes.
 - A mast's or a wire's advice leaves out no exposed item, and an item's leaves out no mast or wire that could cover it. Both have the smallest increase first, and masts come first on a tie.
 
 **Where the proofs stop**
 
-- They cover points and spheres' centres on whole millimetres (see Limits), and heights in steps of 0.1 m. They take the meaning of *exposed* as given, with its formula for the distance from a wire. Tests compare it with the textbook's figures, and a wire with a close row of masts.
+- They cover points and spheres' centres on whole millimetres, and heights in steps of 0.1 m. So a top can be called protected below a gap that the sphere fits by less than a millimetre (see Limits).
+- They take the formulas for *exposed* as given. Tests compare those with the textbook's figures, and compare a wire with a close row of masts.
 - They're about calls that return, so they don't rule out a panic or a slow search. That a wire's sums don't overflow on the largest site is only tested.
 - They end at the values that rules/ gives the page. They don't cover what the page passes in, or what it does with the answers.
 
