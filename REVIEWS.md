@@ -37,3 +37,30 @@ README.md names all but the first of these.
 - **Editing:** a half-typed field followed by a click, a drag or Raise; odd numbers; the keys, held and under dialogs and menus; a shaky click; sorting the table; a phone's screen; crossing items in 3D.
 - **Saving:** two tabs, a killed browser, full storage, a damaged saved plan, files that are cut short or break a rule, and odd names in the CSV.
 - **Size:** 200 pieces on the largest site, where the table listed every item and a key press took up to 1.4 s at 0.1 m sampling. The 3D view took 5 s to open with 64 masts and 56 wires.
+
+## 2027-01-08, a second review, at 9e92a20
+
+One more bug was found, and it can leave an unsafe "Everything is protected". The code hasn't changed since the review above, so its two bugs are still open. The cases here were seen in the release build, in Chromium. *The ticket's yard* is the one under Cases in TICKET.md.
+
+### Bug
+
+**3. On a touch screen, a typed height is thrown away by a tap on the plan.**
+
+- *Input:* In the ticket's yard, tap T1, tap Top height, and type 12 in place of 8. Without pressing Enter, tap M2 on the plan. A tap on W1 or on bare ground does the same. This was with Chromium's emulated touch, at widths of 390, 820 and 1180 pixels, and not on a real device.
+- *Right answer:* T1 is 12 m high and exposed, with −1.3 m. That's what the same steps give with a mouse, and by touch if the tap is on T1, Deselect or the section. The project's own test expects it too: "an entry that's left unfinished goes to its own piece".
+- *What it did:* T1 stayed at 8.0 m, and the headline still said "Everything is protected". There was no message, and T1's panel had closed.
+
+### For the owner to decide
+
+- **A wire can hang through equipment with no warning.** README.md says that clearances aren't modelled. Put 20 m masts at (40, 30) and (60, 30), and a 4 m square busbar, 8 m high, at (50, 30). Fix their wire at 8 m, so that it sags to 7.6 m, inside the busbar. The page says "Everything is protected" and "W1 is high enough".
+- **Ctrl+Z straight after Enter changes the field, but not the plan.** In the ticket's yard with T1 12 m high, enter 8.5 as its height and press Ctrl+Z. The field reads 12.0 while T1 is still "Protected" with +2.2 m, though it's exposed at 12 m. Tab then applies the 12.0.
+- **Four pieces can take 9 s for each key press.** String 15 m masts at (10, 25) and (90, 35), with a sag of 1.6 m, over a 72 m by 4 m busbar, 13.2 m high, at (50, 30). Choose Level IV and 0.1 m sampling, select M1 and press `]`. At 0.5 m it takes 0.7 s. README.md only warns of such waits for very full plans.
+- **The CSV has no byte-order mark.** `stet doc csv.Writer.for_people` says that Excel then shows non-ASCII letters wrongly, as in an item named "Môrewag – 132 kV". The bytes were checked, but there was no Excel to try.
+
+### What else was tried
+
+- **Regular yards,** where ties are common: over 15,000 runs on grids of up to 20 masts, with no wires, or wires in rows, squares or diagonals, at all four levels. At up to 40 places in each, the section and the zone agreed with the proved search within README.md's limits. This ran as a native test, and not in the browser.
+- **Random use:** 3,120 clicks, drags, keys, entries and window sizes, in 52 sessions. Nothing panicked. In each, Undo led back to the first plan and Redo to the last, and a reload gave the same verdicts.
+- **Editing:** a half-typed field followed by Escape, Undo, Duplicate, Delete or another button; keys and a right click during a drag; typing while the sphere rolls; a double click on Raise.
+- **Saving:** a tab that was frozen, or left and restored by Back, while another changed the plan. Neither overwrote the other's work. Also a file with a byte-order mark, one with the plan twice, and odd site names, downloaded and opened again.
+- **Size:** 189 gridded yards of up to 110 items, with advice open. The slowest step took 11 s, nearly all of it for one top that was level with slanting wires. Wires from corner to corner of the largest site, under a 100 m sphere, didn't overflow.
