@@ -51,6 +51,12 @@ pub fn pick(tab: BrowserTab, x: F64, y: F64) {
   tab.pointer_up()
 }
 
+pub fn touch(tab: BrowserTab, x: F64, y: F64) {
+  (left, top) = pixel_of(tab, x, y)
+  tab.finger_down(css("#plan"), left, top)
+  tab.finger_up()
+}
+
 pub fn string_wire(tab: BrowserTab, from: Str, to: Str) {
   tab.click("String a wire")
   for mast in [from, to] { tab.click(css("#picker button", text: mast)) }
