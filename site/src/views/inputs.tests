@@ -1,6 +1,7 @@
-import test_tabs { css }
+import test_tabs { BrowserTab, css }
+import ../rules/metres { Metres }
 import ../rules/yards { uneven_yard }
-import ../steps { open_plan, saved, schedule_rows, text_of, touch }
+import ../steps { enter, open_plan, pick, saved, schedule_rows, touch }
 
 with test_tabs
 
@@ -36,4 +37,86 @@ test "a tap finishes a typed sag, as one step to undo" {
   expect schedule_rows(tab) == ["T1, 8.0 m, +0.7 m, Protected"]
   tab.tap("Undo")
   expect saved(tab).plan == uneven_yard() and tab.is_disabled("Undo")
+}
+
+// T1, M2, W1 and bare ground, which between them open every panel that has a field.
+const places = [(50.0, 30.0), (90.0, 30.0), (30.0, 30.0), (70.0, 50.0)]
+
+// They're read from the page, so a field that's added later is tried too.
+fn fields_in(tab: BrowserTab, selector: Str) -> List<Text> {
+  labels = tab.texts(css(selector)).map(it => Text(it.strip_suffix(" m") else it))
+  expect not labels.is_empty()
+  labels
+}
+
+// Something that the field would take, and doesn't hold already.
+fn another_entry(tab: BrowserTab, field: Str) -> Text {
+  length = Metres.read(tab.value(field)) else return "Renamed"
+  "{(length - 0.1).abs()}"
+}
+
+test "in every field, a tap on the plan does with an entry what Enter does" {
+  set_time_limit(120s)
+  tab = open_plan(uneven_yard())
+  at = each(0..places.size)
+  (own, other) = (places[at], places[(at + 1) % places.size])
+  pick(tab, own.0, own.1)
+  for field in fields_in(tab, "label:has(input)") {
+    typed = another_entry(tab, field)
+    enter(tab, field, typed)
+    entered = saved(tab)
+    tab.click("Undo")
+    expect saved(tab) != entered
+    tab.type(field, typed)
+    touch(tab, other.0, other.1)
+    expect saved(tab) == entered
+    tab.click("Undo")
+    pick(tab, own.0, own.1)
+  }
+}
+
+test "wherever a mouse finishes an entry, a finger does too, whether it taps or drags" {
+  set_time_limit(120s)
+  (angle, selector, slide) = each(
+    ("3D", "#model", 0.0),
+    ("3D", "#model", 60.0),
+    ("Plan", "#plan", 0.0),
+    ("Plan", "#plan", 60.0),
+    ("Plan", "#section", 0.0),
+    ("Plan", "#section", 60.0),
+    ("Plan", "#level + input", 60.0),
+    ("Plan", "main [role=separator]", 60.0),
+    ("Plan", "main button.primary", 0.0),
+    ("Plan", "#verdict", 0.0),
+    ("Plan", "[aria-label=Deselect]", 0.0),
+    ("Plan", "[aria-label='Sphere radius']", 0.0),
+  )
+  tab = open_plan(uneven_yard())
+  tab.click(angle)
+  for (is_finger, height) in [(false, "11.0"), (true, "12.0")] {
+    tab.click(css(".schedule .row-link"))
+    tab.type("Top height", height)
+    target = css(selector)
+    y = tab.bounding_box(target).height / 2.0
+    if is_finger {
+      tab.finger_down(target, 10.0, y)
+      if slide > 0.0 { tab.finger_move(target, 10.0 + slide, y) }
+      tab.finger_up()
+    } else {
+      tab.point_at(target, 10.0, y)
+      tab.pointer_down()
+      tab.point_at(target, 10.0 + slide, y)
+      tab.pointer_up()
+    }
+
+    expect "{saved(tab).plan.equipment()[0].height}" == height
+  }
+}
+
+test "a tap in the field that's being typed in leaves the entry open" {
+  tab = open_plan(uneven_yard())
+  touch(tab, 50.0, 30.0)
+  tab.type("Top height", "1")
+  tab.tap("Top height")
+  expect tab.value("Top height") == "1" and tab.is_disabled("Undo")
 }
