@@ -1,3 +1,4 @@
+import browser
 import icons
 import site
 import widgets/dialog
@@ -11,6 +12,7 @@ import ./views/file_menu { FileMenu }
 import ./views/globe { Glass }
 import ./views/help { HelpButton, Primer }
 import ./views/icon_button { IconButton }
+import ./views/inputs { finish_entries_on_press }
 import ./views/method { Method }
 import ./views/schedule { Schedule }
 import ./views/verdict { Verdict }
@@ -44,7 +46,7 @@ view Page() {
       <Method/>
       <Schedule/>
     </aside>
-    <main>
+    <main on.mount={finish_entries_on_press(element)}>
       <Drawings/>
     </main>
     <aside class="details" aria-label="Details"><Details/><Primer/></aside>

@@ -1,3 +1,4 @@
+import browser
 import unicode
 import widgets/toasts
 import ../rules/metres { Limits, Metres }
@@ -41,4 +42,18 @@ pub view NameField(label: Str, name: Str, on.change: Name) {
   }
 
   <label>{label} <input value={name} on.change={accept(value)}/></label>
+}
+
+// A mouse's press finishes an entry before anything else hears it. A finger or a pen would only do
+// so once it had been lifted from a tap, and by then its press may have closed the field's panel.
+pub fn finish_entries_on_press(area: HTMLElement) {
+  area.on_pointerdown(event => {
+    // A button waits for the tap, and mustn't be moved from under the finger meanwhile.
+    is_on_button = event.target?.as<Element>()?.closest("button") is not none
+    if event.pointer_type != "mouse" and not is_on_button {
+      if document.query_selector(".panel input:focus")?.as<HTMLElement>() is some(field) {
+        field.blur()
+      }
+    }
+  }, capture: true)
 }
