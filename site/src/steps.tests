@@ -1,14 +1,16 @@
 // What the page tests have in common.
 import json
-import test_tabs { BrowserTab, css, open_tab }
+import test_tabs { BrowserTab, css, open_blank_tab }
 import ./geometry/shapes { Rectangle }
 import ./rules/plans { Plan }
 import ./rules/projects { Line, Project, Spot }
 
 // Its section runs from west to east, 30 m from the north fence.
-pub fn open_plan(plan: Plan) -> BrowserTab {
+pub fn open_plan(plan: Plan, language: Str? = none) -> BrowserTab {
   line = Line { from: Spot { x: 0.0, y: 30.0 }, to: Spot { x: 100.0, y: 30.0 } }
-  tab = open_tab("/")
+  tab = open_blank_tab()
+  if language is some(chosen) { tab.set_language(chosen) }
+  tab.visit("/")
   tab.resize(1440, 900)
   tab.store(:unsent, "project", json.encode(Project(plan, line)))
   tab

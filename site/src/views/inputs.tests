@@ -1,7 +1,7 @@
 import test_tabs { BrowserTab, css }
 import ../rules/metres { Metres }
 import ../rules/yards { uneven_yard }
-import ../steps { enter, open_plan, pick, saved, schedule_rows, touch }
+import ../steps { enter, open_plan, pick, saved, schedule_rows, text_of, touch }
 
 with test_tabs
 
@@ -119,4 +119,29 @@ test "a tap in the field that's being typed in leaves the entry open" {
   tab.type("Top height", "1")
   tab.tap("Top height")
   expect tab.value("Top height") == "1" and tab.is_disabled("Undo")
+}
+
+test "a decimal comma means what a point does, whatever the browser's language" {
+  tab = open_plan(uneven_yard(), language: each("en-US", "en-ZA", "de"))
+  pick(tab, 50.0, 30.0)
+  enter(tab, "Top height", "12,5")
+  expect schedule_rows(tab) == ["T1, 12.5 m, −1.8 m, Exposed"] and tab.value("Top height") == "12.5"
+  enter(tab, "Top height", "12")
+  pick(tab, 90.0, 30.0)
+  enter(tab, "Top height", "5,5")
+  expect saved(tab).plan.supports().map(it => it.height()) == [20.0, 5.5, 5.5]
+  expect schedule_rows(tab) == ["T1, 12.0 m, −9.2 m, Exposed"]
+  enter(tab, "Sampling distance", "0,2")
+  expect text_of(tab, "#tally") == "0 of 1 protected · sampled every 0.2 m"
+}
+
+test "what isn't one length is refused with a message, and the up key still steps the field" {
+  tab = open_plan(uneven_yard())
+  pick(tab, 50.0, 30.0)
+  enter(tab, "Top height", each("5,55", "1,2.3", "5 5"))
+  expect tab.is_visible("Top height: enter 0.0 to 60.0 m, in steps of 0.1 m.")
+  expect tab.value("Top height") == "8.0" and tab.is_disabled("Undo")
+  tab.press("up")
+  expect tab.value("Top height") == "8.1"
+  expect schedule_rows(tab) == ["T1, 8.1 m, +2.6 m, Protected"]
 }
