@@ -1,4 +1,4 @@
-import test_tabs { BrowserTab, css }
+import test_tabs { BrowserTab, css, wait }
 import ../rules/metres { Metres }
 import ../rules/yards { uneven_yard }
 import ../steps { enter, open_plan, pick, saved, schedule_rows, text_of, touch }
@@ -144,4 +144,79 @@ test "what isn't one length is refused with a message, and the up key still step
   tab.press("up")
   expect tab.value("Top height") == "8.1"
   expect schedule_rows(tab) == ["T1, 8.1 m, +2.6 m, Protected"]
+}
+
+// A slow model of what a person means by some digits, marks and spaces, a key at a time.
+fn meant_by(typed: Str) -> Metres? {
+  var tenths = 0, has_digit = false
+  var decimals: Int? = none
+  for key in typed.trim().chars {
+    if key is ',' | '.' and decimals is none {
+      decimals = 0
+      continue
+    }
+
+    digit = try key.to_digit(10)
+    has_digit = true
+    match decimals {
+      none => tenths = 10 * (tenths + digit)
+      some(0) => tenths += digit
+      else => if digit != 0 { return none }
+    }
+
+    decimals = decimals.map(it => it + 1)
+  }
+
+  if has_digit { Metres.units(tenths) } else { none }
+}
+
+test "any few keys are taken as they're written, or else refused with a message" {
+  set_time_limit(120s)
+  tab = open_plan(uneven_yard())
+  pick(tab, 50.0, 30.0)
+  keys = ["5", ",", ".", " ", "x"]
+  first = keys[each(0..keys.size)]
+  pairs = keys.map(key => "{first}{key}")
+  for typed in [Text(first)] + pairs + pairs.flat_map(pair => keys.map(key => "{pair}{key}")) {
+    before = saved(tab).plan.equipment()[0].height
+    enter(tab, "Top height", typed)
+    after = (saved(tab).plan.equipment()[0].height, tab.count(css(".toast")))
+    if meant_by(typed) is some(meant) and meant <= 60.0 {
+      expect (typed, after) == (typed, (meant, 0))
+    } else {
+      expect (typed, after) == (typed, (before, 1))
+      wait(6s)
+    }
+  }
+}
+
+test "every field for a length takes a comma, and steps by 0.1 m with the up and down keys" {
+  set_time_limit(120s)
+  tab = open_plan(uneven_yard())
+  (x, y) = places[each(0..places.size)]
+  pick(tab, x, y)
+  for field in fields_in(tab, "label:has(.input)") {
+    (before, held, typed) = (saved(tab), tab.value(field), another_entry(tab, field))
+    enter(tab, field, typed.replace(".", ","))
+    expect tab.value(field) == typed and saved(tab) != before
+    tab.press(if held == "0.0" { "down" } else { "up" })
+    expect tab.value(field) == held and saved(tab).plan == before.plan
+  }
+}
+
+test "the up and down keys step from what's been typed, and stop at the field's limits" {
+  tab = open_plan(uneven_yard())
+  pick(tab, 50.0, 30.0)
+  tab.type("Top height", "12,5")
+  tab.press("shift+down")
+  expect tab.value("Top height") == "12.4" and saved(tab).plan.equipment()[0].height == 12.4
+
+  // That's what the field held when the typing began, so the browser might see no change.
+  enter(tab, "Top height", "8.0")
+  expect saved(tab).plan == uneven_yard()
+  (typed, key) = each(("60", "up"), ("0", "down"), ("5 5", "up"))
+  tab.type("Top height", typed)
+  tab.press(key)
+  expect tab.is_visible("Top height: enter 0.0 to 60.0 m, in steps of 0.1 m.")
+  expect tab.value("Top height") == "8.0" and saved(tab).plan == uneven_yard()
 }
