@@ -17,6 +17,7 @@ It opens on a made-up yard, with two items exposed.
 
 - **Add** masts, equipment and roads. Drag them, or type their places and heights. The verdicts follow as you drag.
 - **An entry is finished** by Enter, by Tab, or by a click or a tap elsewhere. A finger on any of the drawings finishes it too, even to drag. Escape closes the selected piece's or wire's panel, and so cancels an entry in it.
+- **A length can have a decimal comma or a point,** in any language, so `1,000` is 1.0 m. Anything that isn't one number, in steps of 0.1 m and within the field's limits, is refused with a message. The up and down keys step a field by 0.1 m. The page and its files write a point.
 - **String a wire,** and pick its two masts, on the plan or from the list in the panel.
 - **Choose** a protection level or a radius for the sphere, and the sampling distance.
 - **Select a mast or a wire** to see the least increase that covers each exposed item, or **select an exposed item** to see which of them could cover it. Raise makes the change.
@@ -108,6 +109,7 @@ Advice only looks at raising one mast or wire, and to *cover* an item is to make
 
 - All that the page shows and does: the table, the figures, drawing the shaded patches, **that the sampling distance is shown**, each level's radius, dragging, stringing, the keys, finding a place for a new piece, the warnings for a wire that counts for nothing, which items the advice names, how it words what goes up too, which wire a refusal names, the order of drawing in 3D, Undo, saving and files. Page tests read back figures and drawings, and compare them with answers worked out by hand.
 - That a finger finishes an entry in every field, as a mouse does. The tests use Chromium's emulated touch, and not a real device.
+- That a length is taken as it's written, or refused with a message. A test compares short runs of keys with a slow model.
 - That labels keep clear of each other, the equipment, the section's line and the scales. Their widths are estimated, and tests measure them in Chromium, so a much wider font could make two touch.
 - That the work on a top grows with its sides and not its area, going by the number of patches.
 - That the plan is saved in the storage that Stet restores after a crash. No test kills a browser.

@@ -214,6 +214,9 @@ test "the up and down keys step from what's been typed, and stop at the field's 
   // That's what the field held when the typing began, so the browser might see no change.
   enter(tab, "Top height", "8.0")
   expect saved(tab).plan == uneven_yard()
+  tab.type("Top height", "8,1")
+  tab.press("down")
+  expect tab.value("Top height") == "8.0" and tab.is_focused("Top height")
   (typed, key) = each(("60", "up"), ("0", "down"), ("5 5", "up"))
   tab.type("Top height", typed)
   tab.press(key)
