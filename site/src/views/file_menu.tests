@@ -1,7 +1,7 @@
 import csv
-import test_tabs { BrowserTab, css }
-import ../rules/yards { coarsely_sampled_yard, one_mast_yard, one_wire_yard }
-import ../steps { open_plan, saved, schedule_rows, text_of }
+import test_tabs { BrowserTab, css, role }
+import ../rules/yards { coarsely_sampled_yard, one_mast_yard, one_wire_yard, uneven_yard }
+import ../steps { open_plan, saved, saved_place, schedule_rows, text_of }
 
 with test_tabs
 
@@ -34,6 +34,24 @@ test "a file that isn't a plan changes nothing, and loading the example can be u
   expect tab.count(css("#plan .equipment")) == 15
   tab.click("Undo")
   expect saved(tab).plan == one_mast_yard() and tab.is_disabled("Undo")
+}
+
+test "a replaced plan comes back after 201 nudges, and so do the nudges" {
+  set_time_limit(5m)
+  tab = open_plan(uneven_yard())
+  choose(tab, "Load the example")
+  tab.click("Replace")
+  tab.click(role(:button, "M7"))
+  tab.focus("Site plan")
+  for i in 0..201 {
+    tab.press(if i % 2 == 0 { "right" } else { "left" })
+  }
+
+  for _ in 0..202 { tab.press("ctrl+z") }
+  expect saved(tab).plan.name == "Test yard"
+  expect saved(tab).plan == uneven_yard() and tab.is_disabled("Undo")
+  for _ in 0..202 { tab.press("ctrl+shift+z") }
+  expect saved_place(tab, "M7") == "96.5, 53.0" and tab.is_disabled("Redo")
 }
 
 test "asking for the example doesn't by itself throw away the only copy of a plan" {
