@@ -12,7 +12,9 @@ import ../rules/pieces { Piece }
 import ../rules/plans { Plan }
 import ../rules/projects { Project }
 
-var history = undo.History<Project>.new(200)
+fn new_history() -> undo.History<Project> { undo.History<Project>.new(200) }
+
+var history = new_history()
 
 // This area outlasts a browser that's killed.
 live store =
