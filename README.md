@@ -22,7 +22,7 @@ It opens on a made-up yard, with two items exposed.
 - **Choose** a protection level or a radius for the sphere, and the sampling distance.
 - **Select a mast or a wire** to see the least increase that covers each exposed item, or **select an exposed item** to see which of them could cover it. Raise makes the change.
 - **Drag A and B,** type their places, or draw a new line, for the section. Point along it to see what holds the sphere up, or watch it roll in **3D**.
-- The browser keeps one plan, even through a crash, and the page asks before another replaces it. Changes can be undone until the page is reloaded, or another tab changes the plan. **File** downloads the plan, or the verdicts as CSV. **Help** lists the keys.
+- The browser keeps one plan, even through a crash, and the page asks before another replaces it. Any number of changes can be undone, until the page is reloaded, or another tab changes the plan. **File** downloads the plan, or the verdicts as CSV. **Help** lists the keys.
 
 ## Wires
 
@@ -110,6 +110,7 @@ Advice only looks at raising one mast or wire, and to *cover* an item is to make
 - All that the page shows and does: the table, the figures, drawing the shaded patches, **that the sampling distance is shown**, each level's radius, dragging, stringing, the keys, finding a place for a new piece, the warnings for a wire that counts for nothing, which items the advice names, how it words what goes up too, which wire a refusal names, the order of drawing in 3D, Undo, saving and files. Page tests read back figures and drawings, and compare them with answers worked out by hand.
 - That a finger finishes an entry in every field, as a mouse does. The tests use Chromium's emulated touch, and not a real device.
 - That a length is taken as it's written, or refused with a message. A test compares short runs of keys with a slow model.
+- That Undo has no limit. The page is tested over 202 changes, and its history over 20,000. On the fullest plan, each move adds about 1 KB.
 - That labels keep clear of each other, the equipment, the section's line and the scales. Their widths are estimated, and tests measure them in Chromium, so a much wider font could make two touch.
 - That the work on a top grows with its sides and not its area, going by the number of patches.
 - That the plan is saved in the storage that Stet restores after a crash. No test kills a browser.

@@ -12,7 +12,8 @@ import ../rules/pieces { Piece }
 import ../rules/plans { Plan }
 import ../rules/projects { Project }
 
-fn new_history() -> undo.History<Project> { undo.History<Project>.new(200) }
+// No step is ever forgotten, since the oldest may be the only copy of a plan that was replaced.
+fn new_history() -> undo.History<Project> { undo.History<Project>.new(max_steps: Size.max_items()) }
 
 var history = new_history()
 
