@@ -1,6 +1,10 @@
-import test_tabs { css }
-import ../rules/yards { mast, wide_yard }
-import ../steps { enter, hold, let_go, open_plan, pick, schedule_rows, string_wire, text_of }
+import test_tabs { BrowserTab, css }
+import ../rules/metres { Metres }
+import ../rules/wires { Wire }
+import ../rules/yards { mast, strung, two_wire_yard, wide_yard, yard }
+import ../steps {
+  enter, hold, let_go, open_plan, pick, point, saved, schedule_rows, string_wire, text_of,
+}
 
 with test_tabs
 
@@ -26,4 +30,68 @@ test "a stretched wire keeps its sag and its verdicts, but is warned of until it
   enter(tab, "Sag", "0.8")
   expect tab.count(css(".verdict .alert, #wire .alert")) == 0
   expect schedule_rows(tab) == ["T1, 11.5 m, −0.2 m, Exposed"]
+}
+
+fn named(tab: BrowserTab) -> List<Text> {
+  text_of(tab, "#taut")
+    .words()
+    .list()
+    .filter(it => it.starts_with("W"))
+    .map(it => it.replace(",", ""))
+}
+
+// This goes by the saved plan, in floating point, and shares nothing with the page's own rule.
+fn expect_right_warning(tab: BrowserTab, names: [Text]) {
+  plan = saved(tab).plan
+  taut = plan.wires.filter(wire => {
+    (from, to) = plan.ends(wire)
+    span = F64(to.x.units - from.x.units).hypot(F64(to.y.units - from.y.units))
+    wire.height <= plan.radius and F64(wire.sag.units) / span < 0.01
+  })
+
+  expect named(tab) == taut.map(it => it.name) and named(tab) == names
+}
+
+test "the headline names just the wires that count and sag under 1%, however that came about" {
+  set_time_limit(120s)
+  var plan = two_wire_yard()
+  for wire in copy plan.wires { plan.string(Wire { ..wire, sag: 0.8 }) }
+  tab = open_plan(plan)
+  expect_right_warning(tab, [])
+
+  // A mast is nudged sideways, typed further away, and then dragged back.
+  pick(tab, 90.0, 20.0)
+  tab.press("up")
+  expect_right_warning(tab, ["W1"])
+  pick(tab, 90.0, 40.0)
+  enter(tab, "Centre, east", "90.1")
+  expect_right_warning(tab, ["W1", "W2"])
+  hold(tab, 90.0, 19.5)
+  point(tab, 80.0, 20.0)
+  expect named(tab) == ["W2"]
+  tab.pointer_up()
+  expect_right_warning(tab, ["W2"])
+  tab.click("Undo")
+  expect_right_warning(tab, ["W1", "W2"])
+
+  // The wires stop counting, and then one is brought down with its mast.
+  enter(tab, "Sphere radius", "14.9")
+  expect_right_warning(tab, [])
+  pick(tab, 30.0, 40.0)
+  expect tab.value("Name") == "W2" and not text_of(tab, "#wire").contains("1%")
+  pick(tab, 10.0, 40.0)
+  enter(tab, "Top height", "14.9")
+  expect_right_warning(tab, ["W2"])
+  tab.reload()
+  expect_right_warning(tab, ["W2"])
+  pick(tab, 30.0, 40.0)
+  enter(tab, "Sag", "0.9")
+  expect_right_warning(tab, [])
+}
+
+test "every wire that sags too little is named, however many there are" {
+  var plan = yard(List.filled_by(8, i => mast(i + 1, Metres.units(100 + 100 * i), 30.0, 15.0)))
+  plan = strung(plan, List.filled_by(7, i => (i + 1, i + 2)))
+  for wire in copy plan.wires { plan.string(Wire { ..wire, sag: 0.0 }) }
+  expect_right_warning(open_plan(plan), ["W1", "W2", "W3", "W4", "W5", "W6", "W7"])
 }
