@@ -29,6 +29,7 @@ It opens on a made-up yard, with two items exposed.
 - A wire joins two different masts, may cross anything, and counts toward the 200 pieces. Two masts share one wire at most.
 - It has one fixing height, no higher than either mast, and a sag from 0 up to that height. The height starts as the shorter mast's, or the sphere's radius if less. The sag starts as 2% of the span, rounded up, or the height if less.
 - It's judged as straight and level at its height less its sag, from mast centre to mast centre, and holds the sphere off as a mast's tip does, all along. **One that's fixed higher than the radius counts for nothing,** and the page warns of it. Wires get no verdict or CSV row.
+- **A wire that counts, and sags less than 1% of its span, is named in a warning under the headline,** however that came about. Its panel warns too, and gives the sag that a new wire would start with there. Exactly 1% gets no warning. The sag and the verdicts are left alone, since only you know the true sag. **A smaller error goes unnoticed:** a sag of 1% or more may still be less than the real one.
 - A moved mast takes its wires along. Deleting it deletes them, and duplicating it copies none.
 - **A wire that's fixed at a mast's top follows it,** when the mast's height is changed by typing, by the keys or by its Raise. It keeps its sag, no other mast changes, and it's all one Undo step.
   - Going up, it stops at the top of its other mast, or at the radius if that's lower. One that's already above the radius stops only at its other mast.
@@ -71,6 +72,7 @@ A point is *exposed* if a sphere can touch it without entering the ground, a mas
 - **Changing a mast's height changes no other mast, no wire's sag, and no wire that wasn't at its top.** Each wire at the top follows it. Going up, the wire stops at the top of its other mast, and one that counts also stops at the radius.
 - Lowering a mast is refused only if that would fix a wire lower than its sag, or leave one above the mast.
 - A wire counts if it's fixed no higher than the radius, and only then. It holds the sphere off at its height less its sag, between its masts' centres.
+- The wires that are found to sag too little are just those that count and sag less than 1% of their span.
 - A new piece or wire never takes another's id, and there's an id for it until the plan has 200.
 - No mast stands on a road, a foundation or another mast's footing. Every piece is inside the fence, and so are both ends of the section's line.
 
@@ -107,7 +109,7 @@ Advice only looks at raising one mast or wire, and to *cover* an item is to make
 
 ## What's only tested
 
-- All that the page shows and does: the table, the figures, drawing the shaded patches, **that the sampling distance is shown**, each level's radius, dragging, stringing, the keys, finding a place for a new piece, the warnings for a wire that counts for nothing, which items the advice names, how it words what goes up too, which wire a refusal names, the order of drawing in 3D, Undo, saving and files. Page tests read back figures and drawings, and compare them with answers worked out by hand.
+- All that the page shows and does: the table, the figures, drawing the shaded patches, **that the sampling distance is shown**, each level's radius, dragging, stringing, the keys, finding a place for a new piece, the warnings for a wire that counts for nothing or sags too little, which items the advice names, how it words what goes up too, which wire a refusal names, the order of drawing in 3D, Undo, saving and files. Page tests read back figures and drawings, and compare them with answers worked out by hand.
 - That a finger finishes an entry in every field, as a mouse does. The tests use Chromium's emulated touch, and not a real device.
 - That a length is taken as it's written, or refused with a message. A test compares short runs of keys with a slow model.
 - That Undo has no limit. The page is tested over 202 changes, and its history over 20,000. On the fullest plan, each move adds about 1 KB.

@@ -5,7 +5,7 @@ import ./metres { Limits, Metres, millimetres }
 import ./pieces { Height, Id, Name, Piece, Position, clash, max_height }
 import ./sampling { Grid, all_protected }
 import ./space { Point }
-import ./sphere { Shield, is_exposed }
+import ./sphere { Shield, is_exposed, square }
 import ./strands { Strand }
 import ./supports { Support }
 import ./wires { Wire }
@@ -152,6 +152,29 @@ pub fn Plan.unused_name(self, prefix: Str) -> Name {
 pub fn Plan.counted_wires(self) -> List<Wire> { @wires.filter(it => it.counts_under(@radius)) }
 
 pub fn Plan.ignored_wires(self) -> List<Wire> { @wires.filter(it => not it.counts_under(@radius)) }
+
+pub fn Plan.taut_wires(self) -> List<Wire> {
+  claim every wire in result { @wires.has(wire) }
+
+  // A wire is listed if it counts and sags less than 1% of its span, and only then.
+  claim every wire in @wires {
+    every from in @pieces {
+      every to in @pieces {
+        if from.id == wire.from and to.id == wire.to {
+          result.has(wire)
+            == (wire.height <= @radius
+              and square(100 * wire.sag.units)
+                < square(to.x.units - from.x.units) + square(to.y.units - from.y.units))
+        }
+      }
+    }
+  }
+
+  @counted_wires().filter(wire => {
+    (from, to) = @ends(wire)
+    wire.is_taut(from, to)
+  })
+}
 
 fn Plan.strand(self, wire: Wire) -> Strand {
   require @wires.has(wire)

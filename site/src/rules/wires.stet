@@ -53,6 +53,12 @@ pub fn Wire.doubles(self, other: Wire) -> Bool {
 // The sphere could get beneath a wire that's fixed higher than its radius.
 pub fn Wire.counts_under(self, radius: Metres) -> Bool { @height <= radius }
 
+// A sag that's under 1% of the span is likely to be less than the real one.
+pub fn Wire.is_taut(self, from: Piece, to: Piece) -> Bool {
+  (east, south, longest) = (to.x.units - from.x.units, to.y.units - from.y.units, 100 * @sag.units)
+  longest * longest < east * east + south * south
+}
+
 // To be safe, the whole wire is judged to be as low as its middle.
 pub fn Wire.level(self) -> Metres { @height - @sag }
 

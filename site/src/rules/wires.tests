@@ -50,6 +50,15 @@ test "a wire that's fixed above the radius counts for nothing, even if it sags b
   expect verdict(plan) == (true, some(3.1)) and plan.ignored_wires().is_empty()
 }
 
+// The span is 50 m, on the slant.
+test "a sag of exactly 1% isn't too little, and a new wire's is only if its masts are very short" {
+  plan = strung(yard([mast(1, 10.0, 10.0, 15.0), mast(2, 40.0, 50.0, 0.4)]), [(1, 2)])
+  (from, to) = plan.ends(plan.wires[0])
+  expect plan.wires[0].sag == 0.4 and plan.taut_wires() == plan.wires
+  wire = Wire { ..plan.wires[0], sag: 0.5 }
+  expect not wire.is_taut(from, to) and wire.is_taut(from, Piece { ..to, x: 40.1 })
+}
+
 test "a wire follows its mast, can't rise past its other mast, and goes when it goes" {
   var plan = one_wire_yard()
   plan.put(mast(2, 90.0, 40.0, 15.0))

@@ -34,6 +34,7 @@ pub live project = @draft else @saved
 pub live plan = @project.plan
 pub live masts = @plan.masts()
 pub live ignored_wires = @plan.ignored_wires()
+pub live taut_wires = @plan.taut_wires()
 live radius = @plan.radius
 pub live found = assess(@plan)
 pub live exposed = outcomes.exposed_items(@found)

@@ -5,4 +5,5 @@
 .unsafe { background: var(--destructive-soft); color: var(--destructive); }
 h2 { margin: 0; color: inherit; font-size: 1.15rem; }
 p { margin: 2px 0 0; color: var(--foreground); font-size: 0.8rem; }
-#ignored { margin-top: 8px; padding: 6px 10px; overflow-wrap: anywhere; }
+#ignored, #taut { margin-top: 8px; padding: 6px 10px; overflow-wrap: anywhere; }
+#taut { max-height: 9rem; overflow-y: auto; }

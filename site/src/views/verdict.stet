@@ -43,6 +43,11 @@ pub view Verdict() {
           {wording.ignored(work.ignored_wires.map(wire => wire.name), work.plan.radius)}
         </p>
       }
+      if not work.taut_wires.is_empty() {
+        <p id="taut" class="alert warning">
+          {wording.taut(work.taut_wires.map(wire => wire.name))}
+        </p>
+      }
     </div>
   </section>
 }

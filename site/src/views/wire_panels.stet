@@ -74,5 +74,11 @@ pub view WireForm(wire: Wire) {
         "{wording.ignored([wire.name], work.plan.radius)} The sphere could get beneath it."
       </p>
     }
+    if work.taut_wires.has(wire) {
+      fresh = Wire(wire.id, wire.name, from, to, work.plan.radius)
+      <p class="alert warning">
+        "{wording.taut([wire.name])} A new wire here would start with a sag of {fresh.sag} m."
+      </p>
+    }
   </section>
 }
