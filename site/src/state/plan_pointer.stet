@@ -28,6 +28,8 @@ pub live lens = Camera {
 
 pub live middle = @lens.place_under(@frame / 2.0)
 
+pub live is_pressed = @pointers.count() > 0
+
 pub fn resize(size: Vector) { @frame = size }
 
 fn place_of(event: PointerEvent) -> Vector { @lens.place_under(Vector { x: event.x, y: event.y }) }

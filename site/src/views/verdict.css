@@ -1,4 +1,7 @@
-.verdict { grid-area: verdict; display: flex; gap: 12px; align-items: center; padding: 14px 16px; background: var(--muted); }
+.room { grid-area: verdict; z-index: 1; }
+@media (max-width: 1150px) { .room { height: var(--height); } }
+.banner { background: var(--background); }
+.verdict { display: flex; gap: 12px; align-items: center; padding: 14px 16px; background: var(--muted); }
 .verdict > :global(svg) { flex: none; width: 30px; height: 30px; }
 .safe { background: var(--success-soft); color: var(--success); }
 .doubtful { background: var(--warning-soft); color: var(--warning); }

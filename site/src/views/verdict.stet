@@ -1,6 +1,8 @@
 // The verdict on the whole site.
+import browser
 import icons { Icon }
 import ../rules/outcomes { Outcome }
+import ../state/plan_pointer
 import ../state/work
 import ../wording
 
@@ -13,7 +15,30 @@ table icon_for(of: Outcome) -> icons.Drawing {
   :safe     => icons.shield_check
 }
 
+// In a narrow window this is above the plan. So the room that it takes only follows its height
+// while the plan isn't pressed, or else a new warning would move the plan from under the pointer.
 pub view Verdict() {
+  var height = 0.0
+  var room = 0.0
+
+  fn watch(element: HTMLElement) {
+    @height = element.get_bounding_client_rect().height
+    ResizeObserver(_ => @height = element.get_bounding_client_rect().height).observe(element)
+  }
+
+  task make_room {
+    run while not plan_pointer.is_pressed
+    restart on @height
+
+    @room = @height
+  }
+
+  <div class="room" style.--height="{@room}px">
+    <div class="banner" on.mount={watch(element)}><Headline/></div>
+  </div>
+}
+
+view Headline() {
   (total, exposed) = (work.found.size, work.exposed.size)
 
   <section class="verdict {@outcome.name}" role="status">

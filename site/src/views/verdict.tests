@@ -1,9 +1,10 @@
 import test_tabs { BrowserTab, css }
 import ../rules/metres { Metres }
 import ../rules/wires { Wire }
-import ../rules/yards { mast, strung, two_wire_yard, wide_yard, yard }
+import ../rules/yards { mast, one_wire_yard, strung, two_wire_yard, wide_yard, yard }
 import ../steps {
-  enter, hold, let_go, open_plan, pick, point, saved, schedule_rows, string_wire, text_of,
+  enter, hold, let_go, open_plan, pick, pixel_of, point, saved, saved_place, schedule_rows,
+  string_wire, text_of, touch,
 }
 
 with test_tabs
@@ -94,4 +95,31 @@ test "every wire that sags too little is named, however many there are" {
   plan = strung(plan, List.filled_by(7, i => (i + 1, i + 2)))
   for wire in copy plan.wires { plan.string(Wire { ..wire, sag: 0.0 }) }
   expect_right_warning(open_plan(plan), ["W1", "W2", "W3", "W4", "W5", "W6", "W7"])
+}
+
+// In a narrow window the headline is above the plan.
+test "a warning that comes during a drag doesn't move the plan from under the finger" {
+  var plan = wide_yard()
+  plan.put(mast(2, 20.0, 30.0, 15.0))
+  tab = open_plan(strung(plan, [(1, 2)]))
+  tab.resize(each(390, 820), 1000)
+  (start, end) = (pixel_of(tab, 20.0, 30.0), pixel_of(tab, 90.0, 30.0))
+  before = tab.bounding_box(css("#plan"))
+  tab.finger_down(css("#plan"), start.0, start.1)
+  tab.finger_move(css("#plan"), end.0, end.1)
+  expect named(tab) == ["W1"] and tab.bounding_box(css("#plan")) == before
+  tab.finger_up()
+  expect saved_place(tab, "M2") == "90.0, 30.0" and tab.bounding_box(css("#plan")).y > before.y
+}
+
+test "a press that finishes a sag, and so brings a warning, still picks what it was aimed at" {
+  tab = open_plan(one_wire_yard())
+  tab.resize(820, 1400)
+  (x, name) = each((90.0, "M2"), (30.0, "W1"))
+  pick(tab, 30.0, 30.0)
+  tab.type("Sag", "0.5")
+  tab.scroll_by(css("header"), 0.0, -2000.0)
+  if each(false, true) { touch(tab, x, 30.0) } else { pick(tab, x, 30.0) }
+  expect named(tab) == ["W1"] and tab.value("Name") == name
+  expect saved(tab).plan.pieces == one_wire_yard().pieces
 }
