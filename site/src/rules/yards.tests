@@ -83,6 +83,14 @@ pub fn uneven_yard(top: Height = 8.0) -> Plan {
   strung(plan, [(1, 2)])
 }
 
+// Both masts and W1 are at 25 m, so at Level I the wire counts for nothing.
+pub fn high_wire_yard(top: Height = 8.0) -> Plan {
+  var plan = one_wire_yard(top: top)
+  plan.raise(:wire(copy plan.wires[0]), 25.0)
+  plan.radius = 20.0
+  plan
+}
+
 // W1 and W2 are at 15.0 m with no sag, and run 10 m to each side of T1's centre.
 pub fn two_wire_yard(top: Height = 8.0) -> Plan {
   var plan = wide_yard(top: top)

@@ -1,5 +1,5 @@
 import test_tabs { BrowserTab, css, open_tab, role }
-import ../rules/yards { item, mast, one_wire_yard, strung, uneven_yard, yard }
+import ../rules/yards { high_wire_yard, item, mast, one_wire_yard, strung, uneven_yard, yard }
 import ../steps { enter, hold, open_plan, pick, point, saved, schedule_rows, string_wire, text_of }
 
 with test_tabs
@@ -111,6 +111,32 @@ test "a wire that's fixed at the radius, or above it, offers no increase" {
   enter(tab, "Fixing height", height.to_fixed(1))
   expect schedule_rows(tab) == ["T1, 12.0 m, {margin}, Exposed"] and choices(tab).is_empty()
   expect tab.has_text(css("#advice .alert"), "No height of W1 up to 20.0 m covers T1.")
+}
+
+test "a wire that's too high is offered at the radius, in its own panel and the item's" {
+  tab = open_plan(high_wire_yard())
+  offer = "Fixing W1 at 20.0 m, with its sag kept, would cover T1."
+  tab.click(role(:button, "T1"))
+  expect text_of(tab, "#advice p") == offer
+  pick(tab, 10.0, 30.0)
+  expect text_of(tab, "#advice p")
+    == "Raising M1 as far as 60.0 m wouldn't cover T1. Try another mast, or move this one."
+  pick(tab, 30.0, 30.0)
+  expect text_of(tab, "#advice p") == offer and tab.count(css("#advice button")) == 0
+  enter(tab, "Fixing height", "20")
+  expect schedule_rows(tab) == ["T1, 8.0 m, +3.1 m, Protected"]
+}
+
+test "a wire that's too high isn't offered if it wouldn't be enough at the radius" {
+  tab = open_plan(high_wire_yard(top: 12.0))
+  tab.click(role(:button, "T1"))
+  expect text_of(tab, "#advice p")
+    == "Raising any one mast as far as 60.0 m wouldn't cover it. Nor would raising a wire. "
+      + "Move a mast closer, add one, or string a wire."
+  pick(tab, 30.0, 30.0)
+  expect text_of(tab, "#advice p") == "Raising W1 wouldn't cover T1. Try another wire, or a mast."
+  enter(tab, "Fixing height", "20")
+  expect schedule_rows(tab) == ["T1, 12.0 m, −0.9 m, Exposed"]
 }
 
 test "in the example, one wire and its advice leave nothing exposed" {
