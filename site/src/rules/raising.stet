@@ -7,6 +7,7 @@ import ./plans { Plan, protects }
 import ./sampling
 import ./sphere { is_exposed }
 import ./supports { Support }
+import ./wires { Wire }
 
 // `height` is the least at which the support protects the item, or none if no allowed height does.
 pub data Remedy { support: Support, item: Piece, height: Height? }
@@ -141,6 +142,21 @@ pub proof fn taking_the_advice_protects_all(plan: Plan, support: Support, height
     prove protects(plan, item) or exposed_items(assess(plan)).has(item)
     prove protects(plan, item) or advice.possible.any(it => it.item == item)
   }
+}
+
+// The plan as it would be if this were typed as the wire's fixing height, or none if that's refused.
+fn refixed(plan: Plan, wire: Wire, height: Height) -> Plan? {
+  var changed = copy plan
+  changed.string(Wire { ..wire, height }) catch _ { return none }
+  changed
+}
+
+// Another harm. A wire's advice mustn't give up on an exposed item that any fixing height would
+// cover, whether that's higher or lower.
+pub proof fn no_fixing_height_is_missed(plan: Plan, wire: Wire, height: Height, item: Piece) {
+  require plan.wires.has(wire) and not protects(plan, item)
+  require refixed(plan, wire, height) is some(changed) and protects(changed, item)
+  claim every items: List<Piece> { not advise_support(plan, :wire(wire), items).beyond.has(item) }
 }
 
 proof fn raising_exposes_nothing(plan: Plan, support: Support, height: Height, item: Piece) {

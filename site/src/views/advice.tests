@@ -1,4 +1,10 @@
 import test_tabs { BrowserTab, css, open_tab, role }
+import ../rules/findings { assess }
+import ../rules/metres { Metres }
+import ../rules/pieces { Height, Piece }
+import ../rules/plans { Plan }
+import ../rules/supports { Support }
+import ../rules/wires { Wire }
 import ../rules/yards { high_wire_yard, item, mast, one_wire_yard, strung, uneven_yard, yard }
 import ../steps { enter, hold, open_plan, pick, point, saved, schedule_rows, string_wire, text_of }
 
@@ -137,6 +143,59 @@ test "a wire that's too high isn't offered if it wouldn't be enough at the radiu
   expect text_of(tab, "#advice p") == "Raising W1 wouldn't cover T1. Try another wire, or a mast."
   enter(tab, "Fixing height", "20")
   expect schedule_rows(tab) == ["T1, 12.0 m, −0.9 m, Exposed"]
+}
+
+// Whether the only item passes once this is typed as the mast's or the wire's height.
+fn is_covered_at(take plan: Plan, support: Support, height: Height) -> Bool {
+  match support {
+    :mast(mast) => plan.put(Piece { ..mast, height }) catch _ { return false }
+    :wire(wire) => plan.string(Wire { ..wire, height }) catch _ { return false }
+  }
+
+  assess(plan)[0].is_protected()
+}
+
+// The first and last yards are covered by a lower mast or wire, and the second by nothing. In the
+// last, it takes both of M1's wires, so only lowering M1 will do.
+fn yards_with_high_wires() -> List<Plan> {
+  var forked = high_wire_yard(top: 13.0)
+  forked.put(mast(2, 90.0, 20.0, 25.0))
+  forked.put(mast(5, 90.0, 40.0, 25.0))
+  forked.radius = 30.0
+  forked = strung(forked, [(1, 5)])
+  forked.radius = 20.0
+  [high_wire_yard(), high_wire_yard(top: 12.0), forked]
+}
+
+test "no panel rules out a height that covers the item when it's typed, or offers one that doesn't" {
+  set_time_limit(120s)
+  which = each(0, 1, 2)
+  plan = copy yards_with_high_wires()[which]
+  tab = open_plan(plan)
+  tab.click(role(:button, "T1"))
+  for_item = text_of(tab, "#advice p")
+  var helpful = List<Text>()
+  for support in plan.supports() {
+    tab.press("escape")
+    tab.click(css(".details button", text: support.name()))
+    covering = List
+      .filled_by(61, i => Height(Metres.units(10 * i)))
+      .filter(it => is_covered_at(plan, support, it))
+    if not covering.is_empty() { helpful.push(support.name()) }
+    for said in [text_of(tab, "#advice p"), for_item] {
+      for sentence in said.split_text(". ") {
+        is_denial = ["No", "n't", "not"].any(it => sentence.contains(it))
+        expect not is_denial or covering.is_empty() or sentence.lower_ascii().contains("raising")
+      }
+
+      expect said.contains("Fixing {support.name()} at 20.0 m")
+        == (support is :wire(_) and covering.has(20.0))
+    }
+
+    expect covering.all(it => it < support.height())
+  }
+
+  expect helpful.join(" ") == ["M1 M2 W1", "", "M1"][which]
 }
 
 test "in the example, one wire and its advice leave nothing exposed" {
