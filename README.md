@@ -37,6 +37,7 @@ It opens on a made-up yard, with two items exposed.
 - A wire that's fixed below the top stays where it is, and the mast can't be lowered below it.
 - A mast's advice counts the wires that would go up with it, and names each with its new height.
 - A wire's advice keeps its sag, goes up to the radius or 60 m, whichever is less, and takes either mast up with it if that would be too short. It moves no other wire. An item lists masts before wires on a tie.
+- Advice that has only tried raising says just that. If a wire is above the radius, and fixing it at the radius with its sag kept would cover an exposed item, the wire's panel and the item's both say so, with that height. It has no button, so type the height.
 - A file is refused if a wire in it has a missing mast, or is outside the limits above. One that's only above the radius opens. An older version of the page opens a plan without its wires, and loses them if it saves it.
 - The section marks a wire at the level where it's judged. It runs along a wire that's within 1 m of it and veers by no more than 1 in 10. Where the sphere rests on a wire, its height is read out to a centimetre, and elsewhere to a tenth of a metre. The 3D view draws a wire as it hangs.
 - Where a wire passes over equipment, pointing picks the equipment. Every wire is also listed in the site's panel.
@@ -87,13 +88,14 @@ A point is *exposed* if a sphere can touch it without entering the ground, a mas
 
 **How much higher**
 
-Advice only looks at raising one mast or wire, and to *cover* an item is to make it pass. Lowering is never tried, though a wire that's above the radius may cover an item once it's brought down.
+Advice looks at raising one mast or wire, and at lowering one wire to the radius. To *cover* an item is to make it pass. Lowering a mast is never tried, though that may cover an item by bringing down wires that are above the radius.
 
 - **Raising a mast or a wire to the height that's found covers the item and exposes no point, and no smaller increase covers it. If none is found, no increase does,** up to 60 m for a mast, and up to the radius or 60 m for a wire, whichever is less.
 - A raised mast takes up the wires at its top. A raised wire keeps its sag and moves no other wire, and a mast of its that's too short goes up to the new height.
 - What the advice lists as going up too is exactly what else Raise changes, with the right heights.
 - The headline figure is the least increase that covers, at once, all the exposed items that the mast or wire can cover. If that's all of them, every item on the site then passes.
-- A mast's or a wire's advice leaves out no exposed item, and an item's leaves out no mast or wire that could cover it. Both have the smallest increase first, and masts come first on a tie.
+- **A wire is offered at the radius if it's above it, and fixing it there with its sag kept is allowed and covers the item, and only then.** If any fixing height would cover an exposed item, higher or lower, then the wire's advice and the item's both offer a height.
+- A mast's or a wire's advice leaves out no exposed item, and an item's leaves out no mast or wire that could cover it by being raised. Both have the smallest increase first, and masts come first on a tie.
 
 **Where the proofs stop**
 
@@ -109,7 +111,7 @@ Advice only looks at raising one mast or wire, and to *cover* an item is to make
 
 ## What's only tested
 
-- All that the page shows and does: the table, the figures, drawing the shaded patches, **that the sampling distance is shown**, each level's radius, dragging, stringing, the keys, finding a place for a new piece, the warnings for a wire that counts for nothing or sags too little, which items the advice names, how it words what goes up too, which wire a refusal names, the order of drawing in 3D, Undo, saving and files. Page tests read back figures and drawings, and compare them with answers worked out by hand.
+- All that the page shows and does: the table, the figures, drawing the shaded patches, **that the sampling distance is shown**, each level's radius, dragging, stringing, the keys, finding a place for a new piece, the warnings for a wire that counts for nothing or sags too little, which items the advice names, how it words what goes up too and that it only tried raising, which wire a refusal names, the order of drawing in 3D, Undo, saving and files. Page tests read back figures and drawings, and compare them with answers worked out by hand.
 - That a finger finishes an entry in every field, as a mouse does. The tests use Chromium's emulated touch, and not a real device.
 - That a length is taken as it's written, or refused with a message. A test compares short runs of keys with a slow model.
 - That Undo has no limit. The page is tested over 202 changes, and its history over 20,000. On the fullest plan, each move adds about 1 KB.

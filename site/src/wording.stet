@@ -45,6 +45,11 @@ pub fn ignored(wires: [Text], radius: Metres) -> Text {
 
 // Each of them is named, since nothing else on the page would show which they are.
 pub fn taut(wires: [Text]) -> Text {
-  (sags, its, it) = if wires.size == 1 { ("sags", "its span", "it") } else { ("sag", "their spans", "they") }
+  (sags, its, it) = if wires.size == 1 {
+    ("sags", "its span", "it")
+  } else {
+    ("sag", "their spans", "they")
+  }
+
   "{listed(wires)} {sags} less than 1% of {its}, so {it} may protect less than is shown."
 }

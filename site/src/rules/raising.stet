@@ -1,4 +1,5 @@
-// How much higher one mast or wire has to be to protect an exposed item.
+// How much higher one mast or wire has to be to protect an exposed item, and whether a wire that's
+// too high to count would protect it once lowered.
 import ./findings { assess }
 import ./metres { Metres }
 import ./outcomes { exposed_items }
@@ -9,7 +10,7 @@ import ./sphere { is_exposed }
 import ./supports { Support }
 import ./wires { Wire }
 
-// `height` is the least at which the support protects the item, or none if no allowed height does.
+// `height` is the least at which the support protects the item, or none if no increase does.
 pub data Remedy { support: Support, item: Piece, height: Height? }
 
 pub fn Remedy.increase(self) -> Metres? { (try @height) - @support.height() }
@@ -21,6 +22,38 @@ fn raised(plan: Plan, support: Support, height: Height) -> Plan {
   var changed = copy plan
   changed.raise(support, height)
   changed
+}
+
+// The plan as it would be if this were typed as the wire's fixing height, or none if that's
+// refused.
+fn refixed(plan: Plan, wire: Wire, height: Height) -> Plan? {
+  claim (result is none) == (plan.objection_to_wire(Wire { ..wire, height }) is not none)
+  claim if result is some(changed) {
+    changed.wires.has(Wire { ..wire, height }) and changed.pieces == plan.pieces
+  }
+
+  var changed = copy plan
+  changed.string(Wire { ..wire, height }) catch _ { return none }
+  changed
+}
+
+// It's a wire that's above the radius, and it would cover the item if it were fixed there.
+spec fn helps_if_lowered(plan: Plan, support: Support, item: Piece) -> Bool {
+  opaque
+  support is :wire(wire)
+    and wire.height > plan.radius
+    and refixed(plan, wire, plan.radius) is some(changed)
+    and protects(changed, item)
+}
+
+fn covers_if_lowered(plan: Plan, support: Support, item: Piece) -> Bool {
+  claim result == helps_if_lowered(plan, support, item)
+
+  :wire(wire) = support else return false
+  if wire.counts_under(plan.radius) { return false }
+  lowered = refixed(plan, wire, plan.radius) else return false
+  grid = lowered.grid(item)
+  sampling.passes(lowered.shield(), grid, grid.whole())
 }
 
 // The other masts and wires that Raise would take up too, at their new heights.
@@ -42,7 +75,7 @@ spec fn can_go_to(plan: Plan, support: Support, height: Height) -> Bool {
   plan.has(support) and support.height() <= height <= plan.ceiling(support)
 }
 
-// The remedy's height is enough, and no lower one is. If it has none, no height is enough.
+// The remedy's height is enough, and no lower one is. If it has none, no increase is enough.
 spec fn is_least(plan: Plan, remedy: Remedy) -> Bool {
   (if remedy.height is some(least) { can_go_to(plan, remedy.support, least) })
     and every height: Height {
@@ -67,9 +100,14 @@ spec fn is_in_order(listed: [Remedy]) -> Bool {
   }
 }
 
-// What one support can do for some items. No height covers those that are `beyond` it, and
-// `increase` is the least that covers all of the others at once.
-pub data Advice { possible: List<Remedy>, beyond: List<Piece>, increase: Metres? }
+// What one support can do for some items. `increase` is the least that covers all of the `possible`
+// at once. No increase covers the rest, but a wire would cover those in `if_lowered` at the radius.
+pub data Advice {
+  possible: List<Remedy>,
+  if_lowered: List<Piece>,
+  beyond: List<Piece>,
+  increase: Metres?,
+}
 
 spec fn can_cover(plan: Plan, support: Support, item: Piece) -> Bool {
   any height: Height {
@@ -80,13 +118,24 @@ spec fn can_cover(plan: Plan, support: Support, item: Piece) -> Bool {
 pub fn advise_support(plan: Plan, support: Support, items: [Piece]) -> Advice {
   require plan.has(support)
 
-  // Each item is in one list or the other.
-  claim result.possible.size + result.beyond.size == items.size
+  // Each item is in one of the lists.
+  claim result.possible.size + result.if_lowered.size + result.beyond.size == items.size
   claim every item in items {
-    result.beyond.has(item) or result.possible.any(it => it.item == item)
+    result.beyond.has(item)
+      or result.if_lowered.has(item)
+      or result.possible.any(it => it.item == item)
   }
 
-  claim every item in result.beyond { items.has(item) and not can_cover(plan, support, item) }
+  claim every item in result.beyond {
+    items.has(item)
+      and not can_cover(plan, support, item)
+      and not helps_if_lowered(plan, support, item)
+  }
+
+  claim every item in result.if_lowered {
+    items.has(item) and helps_if_lowered(plan, support, item)
+  }
+
   claim every remedy in result.possible {
     remedy.support == support
       and items.has(remedy.item)
@@ -112,14 +161,31 @@ pub fn advise_support(plan: Plan, support: Support, items: [Piece]) -> Advice {
 
   all = remedies(plan, [support], items)
   possible = all.filter(remedy => remedy.height is not none)
-  beyond = all.filter(remedy => remedy.height is none).map(remedy => remedy.item)
+  rest = all.filter(remedy => remedy.height is none).map(remedy => remedy.item)
+  (if_lowered, beyond) = split_by_lowering(plan, support, rest)
   prove all.count(it => it.height is not none) + all.count(it => it.height is none) == all.size
   prove every remedy in all { remedy.support == support and is_least(plan, remedy) }
   prove every remedy in all {
     if remedy.height is none { not can_cover(plan, support, remedy.item) }
   }
 
-  Advice { increase: possible.last()?.increase(), possible, beyond }
+  Advice { increase: possible.last()?.increase(), possible, if_lowered, beyond }
+}
+
+fn split_by_lowering(plan: Plan, support: Support, items: [Piece]) -> (List<Piece>, List<Piece>) {
+  claim result.0.size + result.1.size == items.size
+  claim every item in items { result.0.has(item) or result.1.has(item) }
+  claim every item in result.0 { items.has(item) and helps_if_lowered(plan, support, item) }
+  claim every item in result.1 {
+    items.has(item) and not helps_if_lowered(plan, support, item)
+  }
+
+  var covered = List<Piece>(), rest = List<Piece>()
+  for item in items {
+    if covers_if_lowered(plan, support, item) { covered.push(item) } else { rest.push(item) }
+  }
+
+  (covered, rest)
 }
 
 // The harm that the advice mustn't do. If it's said to cover all that's exposed, then taking it
@@ -144,19 +210,43 @@ pub proof fn taking_the_advice_protects_all(plan: Plan, support: Support, height
   }
 }
 
-// The plan as it would be if this were typed as the wire's fixing height, or none if that's refused.
-fn refixed(plan: Plan, wire: Wire, height: Height) -> Plan? {
-  var changed = copy plan
-  changed.string(Wire { ..wire, height }) catch _ { return none }
-  changed
-}
-
-// Another harm. A wire's advice mustn't give up on an exposed item that any fixing height would
-// cover, whether that's higher or lower.
+// Another harm. If any fixing height would cover an exposed item, whether it's higher or lower, the
+// wire's advice mustn't give up on the item, and the item's mustn't leave out the wire.
 pub proof fn no_fixing_height_is_missed(plan: Plan, wire: Wire, height: Height, item: Piece) {
   require plan.wires.has(wire) and not protects(plan, item)
   require refixed(plan, wire, height) is some(changed) and protects(changed, item)
-  claim every items: List<Piece> { not advise_support(plan, :wire(wire), items).beyond.has(item) }
+  claim every items: List<Piece> {
+    not advise_support(plan, :wire(wire), items).beyond.has(item)
+  }
+
+  claim wires_to_lower(plan, item).has(wire)
+    or advise_item(plan, item).any(remedy => remedy.support == :wire(wire))
+
+  some_advice_covers(plan, wire, height, item)
+}
+
+proof fn some_advice_covers(plan: Plan, wire: Wire, height: Height, item: Piece) {
+  require plan.wires.has(wire) and not protects(plan, item)
+  require refixed(plan, wire, height) is some(changed) and protects(changed, item)
+  claim can_cover(plan, :wire(wire), item) or helps_if_lowered(plan, :wire(wire), item)
+
+  spec typed = refixed(plan, wire, height) else plan
+  if height > plan.radius {
+    // There it would count for nothing, and so couldn't have covered the item.
+    prove plans.only_rises(typed, plan)
+    plans.rising_exposes_nothing(typed, plan)
+  } else if wire.height > plan.radius {
+    spec lowered = refixed(plan, wire, plan.radius) else plan
+    prove refixed(plan, wire, plan.radius) is not none
+    prove plans.only_rises(typed, lowered)
+    plans.rising_exposes_nothing(typed, lowered)
+    prove protects(lowered, item)
+  } else {
+    spec highest = raised(plan, :wire(wire), plan.ceiling(:wire(wire)))
+    prove plans.only_rises(typed, highest)
+    plans.rising_exposes_nothing(typed, highest)
+    prove protects(highest, item)
+  }
 }
 
 proof fn raising_exposes_nothing(plan: Plan, support: Support, height: Height, item: Piece) {
@@ -186,6 +276,15 @@ pub fn advise_item(plan: Plan, item: Piece) -> List<Remedy> {
   claim is_in_order(result)
 
   remedies(plan, plan.supports(), [item]).filter(remedy => remedy.height is not none)
+}
+
+// The wires that are above the radius, and that would each cover the item if fixed there.
+pub fn wires_to_lower(plan: Plan, item: Piece) -> List<Wire> {
+  claim every wire: Wire {
+    result.has(wire) == (plan.wires.has(wire) and helps_if_lowered(plan, :wire(wire), item))
+  }
+
+  plan.wires.filter(wire => covers_if_lowered(plan, :wire(wire), item))
 }
 
 // A remedy for each pair of a support and an item, with the smallest increase first.

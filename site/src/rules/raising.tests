@@ -2,7 +2,9 @@ import random
 import ./findings
 import ./pieces { max_height }
 import ./wires { Wire }
-import ./yards { item, mast, one_mast_yard, one_wire_yard, strung, uneven_yard, yard }
+import ./yards {
+  high_wire_yard, item, mast, one_mast_yard, one_wire_yard, strung, uneven_yard, yard,
+}
 
 // T3's far corner is 10 m away and 5 m high, so the sphere has to be kept more than 10 + 15 m from
 // the mast. That's its whole radius, and no mast can do better. At 9.5 m, √(h(50 − h)) has to
@@ -85,6 +87,22 @@ test "a wire is offered up to the radius, and no higher" {
   expect offers(plan, plan.pieces[2]) == if is_low { ["W1 4.8"] } else { [] }
   plan.radius = 14.9
   expect offers(plan, plan.pieces[2]).is_empty()
+}
+
+test "a wire above the radius is offered for just the items that it would cover there" {
+  var plan = high_wire_yard()
+  plan.put(item(5, 40.0, 30.0, 4.0, 4.0, 11.1))
+  plan.put(item(6, 60.0, 30.0, 4.0, 4.0, 11.2))
+  advice = advise_support(plan, :wire(plan.wires[0]), plan.equipment())
+  expect advice.if_lowered.map(it => it.name) == ["T1", "T5"]
+  expect advice.beyond.map(it => it.name) == ["T6"] and advice.increase is none
+  expect plan.equipment().map(it => wires_to_lower(plan, it).size) == [1, 1, 0]
+}
+
+test "a wire isn't offered at the radius if it sags by more than that" {
+  var plan = high_wire_yard(top: 0.0)
+  plan.string(Wire { ..plan.wires[0], sag: each(10.0, 20.1) })
+  expect wires_to_lower(plan, plan.pieces[2]).is_empty() == (plan.wires[0].sag == 20.1)
 }
 
 // The wire sags to the ground, so it only helps by taking M1 up with it.

@@ -1,9 +1,9 @@
-// How much higher a mast or a wire has to be, seen from it or from the exposed item.
+// How high a mast or a wire has to be, seen from it or from the exposed item.
 import ../geometry/cables { Cable }
 import ../geometry/shapes { outline }
 import ../geometry/vector { centre_of }
 import ../rules/pieces { Height, Piece, max_height }
-import ../rules/raising { Remedy, advise_item, advise_support, taken_along }
+import ../rules/raising { Remedy, advise_item, advise_support, taken_along, wires_to_lower }
 import ../rules/supports { Support }
 import ../state/editing
 import ../state/work
@@ -23,6 +23,8 @@ pub view SupportAdvice(support: Support) {
   live advice = advise_support(work.plan, support, work.exposed)
   live beyond = @advice.beyond.sorted_by(item => gap(support, item)).map(item => item.name)
   live is_wire = support is :wire(_)
+  live ceiling = work.plan.ceiling(support)
+  live reach = if support.height() < @ceiling { " as far as {@ceiling} m" } else { "" }
 
   <section id="advice" class="panel">
     <h2>
@@ -48,9 +50,12 @@ pub view SupportAdvice(support: Support) {
         "Nothing is exposed, so {support.name()} is {if @is_wire { "high" } else { "tall" }} enough."
       </p>
     }
+    if not @advice.if_lowered.is_empty() {
+      <Lowering wire={support.name()} items={@advice.if_lowered.map(item => item.name)}/>
+    }
     if not @beyond.is_empty() {
       <p class="alert warning">
-        "No height of {support.name()} up to {work.plan.ceiling(support)} m covers {some_of(@beyond, last_word: "or")}. "
+        "Raising {support.name()}{@reach} wouldn't cover {some_of(@beyond, last_word: "or")}. "
         if @is_wire {
           "Try another wire, or a mast."
         } else {
@@ -67,26 +72,36 @@ fn share(covered: Int, exposed: Int) -> Text {
 
 pub view ItemAdvice(item: Piece) {
   live possible = advise_item(work.plan, item)
+  live too_high = wires_to_lower(work.plan, item)
   live has_wires = not work.plan.wires.is_empty()
 
   <section id="advice" class="panel">
     <h2>
       if @has_wires { "Which mast or wire could cover it?" } else { "Which mast could cover it?" }
     </h2>
-    if @possible.is_empty() {
-      <p class="alert warning">
-        "No one mast covers it at any height up to {max_height} m. "
-        if @has_wires { "Nor does raising a wire. " }
-        "Move a mast closer, add one, or string a wire."
-      </p>
-    } else {
+    for wire in @too_high { <Lowering wire={wire.name} items={[item.name]}/> }
+    if not @possible.is_empty() {
       <ul class="list">
         for remedy in @possible key remedy.support.id() {
           <Choice title={remedy.support.name()} remedy={remedy}/>
         }
       </ul>
+    } else if @too_high.is_empty() {
+      <p class="alert warning">
+        "Raising any one mast as far as {max_height} m wouldn't cover it. "
+        if @has_wires { "Nor would raising a wire. " }
+        "Move a mast closer, add one, or string a wire."
+      </p>
     }
   </section>
+}
+
+view Lowering(wire: Str, items: [Text]) {
+  <p>
+    "Fixing {wire} at "
+    <b>"{work.plan.radius} m"</b>
+    ", with its sag kept, would cover {listed(items)}."
+  </p>
 }
 
 // The highest come first.

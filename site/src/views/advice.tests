@@ -22,13 +22,13 @@ test "a mast lists the least increase for each item, and names those that it can
     == ["T3", "+2.1 m, to 10.1 m", "T2", "+12.1 m, to 20.1 m"]
   expect text_of(tab, ".answer strong") == "+12.1 m"
   expect tab.has_text(css(".answer"), "cover 2 of the 3 exposed items.")
-  expect tab.has_text(css("#advice .alert"), "No height of M1 up to 60.0 m covers T4.")
+  expect tab.has_text(css("#advice .alert"), "Raising M1 as far as 60.0 m wouldn't cover T4.")
   tab.double_click("Raise M1 to cover T3")
   expect tab.value("Top height") == "10.1" and text_of(tab, "#plan .warns .name") == "T2 | T4"
   tab.click("Raise M1 to cover T2")
   expect tab.value("Top height") == "20.1" and text_of(tab, "#plan .warns .name") == "T4"
   tab.click(role(:button, "T4"))
-  expect tab.has_text(css("#advice"), "No one mast covers it")
+  expect tab.has_text(css("#advice"), "Raising any one mast as far as 60.0 m wouldn't cover it.")
 }
 
 test "an exposed item lists the masts that could cover it, and raising one does" {
@@ -61,7 +61,7 @@ test "a wire is offered where no mast will do, and one step raises it with both 
   tab = open_plan(one_wire_yard(top: 12.0))
   expect schedule_rows(tab) == ["T1, 12.0 m, −1.3 m, Exposed"]
   pick(tab, 10.0, 30.0)
-  expect tab.has_text(css("#advice .alert"), "No height of M1 up to 60.0 m covers T1.")
+  expect tab.has_text(css("#advice .alert"), "Raising M1 as far as 60.0 m wouldn't cover T1.")
   pick(tab, 30.0, 30.0)
   expect choices(tab) == ["T1", "+1.7 m, to 16.7 m", "M1 and M2 go up to 16.7 m too."]
   expect text_of(tab, ".answer") == "+1.7 m is the least that lets W1 cover all that's exposed."
@@ -116,7 +116,7 @@ test "a wire that's fixed at the radius, or above it, offers no increase" {
   pick(tab, 30.0, 30.0)
   enter(tab, "Fixing height", height.to_fixed(1))
   expect schedule_rows(tab) == ["T1, 12.0 m, {margin}, Exposed"] and choices(tab).is_empty()
-  expect tab.has_text(css("#advice .alert"), "No height of W1 up to 20.0 m covers T1.")
+  expect tab.has_text(css("#advice .alert"), "Raising W1 wouldn't cover T1.")
 }
 
 test "a wire that's too high is offered at the radius, in its own panel and the item's" {
@@ -184,7 +184,7 @@ test "no panel rules out a height that covers the item when it's typed, or offer
     if not covering.is_empty() { helpful.push(support.name()) }
     for said in [text_of(tab, "#advice p"), for_item] {
       for sentence in said.split_text(". ") {
-        is_denial = ["No", "n't", "not"].any(it => sentence.contains(it))
+        is_denial = ["No ", "Nor ", "n't ", " not "].any(it => sentence.contains(it))
         expect not is_denial or covering.is_empty() or sentence.lower_ascii().contains("raising")
       }
 
@@ -227,7 +227,7 @@ test "advice names the five nearest items that it can't cover, and counts the re
     )
   )
   tab.click(role(:button, "M1"))
-  expect tab.has_text(css("#advice .alert"), "covers T7, T4, T9, T5, T6 or 2 others.")
+  expect tab.has_text(css("#advice .alert"), "cover T7, T4, T9, T5, T6 or 2 others.")
   pick(tab, 25.0, 10.0)
-  expect tab.has_text(css("#advice .alert"), "covers T5, T3, T9, T7, T4 or 2 others.")
+  expect tab.has_text(css("#advice .alert"), "cover T5, T3, T9, T7, T4 or 2 others.")
 }
