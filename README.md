@@ -7,10 +7,6 @@ A web page that rolls an imaginary sphere over a substation's lightning masts an
     stet test           # the page's tests need Chromium
     stet release        # writes the site to site/dist
 
-## Open question
-
-Should a wire follow its mast past the sphere's radius? The request was that it goes up "as far as it can", and named only the other mast as a limit. But above the radius it would count for nothing, so a taller mast could expose equipment, and raising a mast must never do that. For now **a wire that counts stops at the radius.** It can still be typed higher.
-
 ## Using it
 
 It opens on a made-up yard, with two items exposed.
@@ -32,7 +28,7 @@ It opens on a made-up yard, with two items exposed.
 - **A wire that counts, and sags less than 1% of its span, is named in a warning under the headline,** however that came about. Its panel warns too, and gives the sag that a new wire would start with there. Exactly 1% gets no warning. The sag and the verdicts are left alone, since only you know the true sag. **A smaller error goes unnoticed:** a sag of 1% or more may still be less than the real one.
 - A moved mast takes its wires along. Deleting it deletes them, and duplicating it copies none.
 - **A wire that's fixed at a mast's top follows it,** when the mast's height is changed by typing, by the keys or by its Raise. It keeps its sag, no other mast changes, and it's all one Undo step.
-  - Going up, it stops at the top of its other mast, or at the radius if that's lower. One that's already above the radius stops only at its other mast.
+  - Going up, it stops at the top of its other mast, or at the radius if that's lower, since above that it would count for nothing. It can still be typed higher. One that's already above the radius stops only at its other mast.
   - Going down, the change is refused, naming the wire, if it would be fixed lower than its sag.
 - A wire that's fixed below the top stays where it is, and the mast can't be lowered below it.
 - A mast's advice counts the wires that would go up with it, and names each with its new height.
