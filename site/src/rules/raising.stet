@@ -233,20 +233,19 @@ proof fn some_advice_covers(plan: Plan, wire: Wire, height: Height, item: Piece)
   spec typed = refixed(plan, wire, height) else plan
   if height > plan.radius {
     // There it would count for nothing, and so couldn't have covered the item.
-    prove plans.only_rises(typed, plan)
-    plans.rising_exposes_nothing(typed, plan)
+    stays_protected(typed, plan, item)
   } else if wire.height > plan.radius {
-    spec lowered = refixed(plan, wire, plan.radius) else plan
-    prove refixed(plan, wire, plan.radius) is not none
-    prove plans.only_rises(typed, lowered)
-    plans.rising_exposes_nothing(typed, lowered)
-    prove protects(lowered, item)
+    stays_protected(typed, refixed(plan, wire, plan.radius) else plan, item)
   } else {
-    spec highest = raised(plan, :wire(wire), plan.ceiling(:wire(wire)))
-    prove plans.only_rises(typed, highest)
-    plans.rising_exposes_nothing(typed, highest)
-    prove protects(highest, item)
+    stays_protected(typed, raised(plan, :wire(wire), plan.ceiling(:wire(wire))), item)
   }
+}
+
+proof fn stays_protected(earlier: Plan, later: Plan, item: Piece) {
+  require plans.only_rises(earlier, later) and later.spacing == earlier.spacing
+  claim if protects(earlier, item) { protects(later, item) }
+
+  plans.rising_exposes_nothing(earlier, later)
 }
 
 proof fn raising_exposes_nothing(plan: Plan, support: Support, height: Height, item: Piece) {
