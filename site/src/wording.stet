@@ -51,5 +51,5 @@ pub fn taut(wires: [Text]) -> Text {
     ("sag", "their spans", "they")
   }
 
-  "{listed(wires)} {sags} less than 1% of {its}, so {it} may protect less than is shown."
+  "Check the sag. {listed(wires)} {sags} less than 1% of {its}, so {it} may protect less than is shown."
 }

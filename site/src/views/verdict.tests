@@ -9,7 +9,8 @@ import ../steps {
 
 with test_tabs
 
-const warning = "W1 sags less than 1% of its span, so it may protect less than is shown."
+const warning =
+  "Check the sag. W1 sags less than 1% of its span, so it may protect less than is shown."
 
 test "a stretched wire keeps its sag and its verdicts, but is warned of until it sags 1%" {
   var plan = wide_yard(top: 11.5)
