@@ -28,7 +28,7 @@ It opens on a made-up yard, with two items exposed.
 - **A wire that counts, and sags less than 1% of its span, is named in a warning under the headline,** however that came about. Its panel warns too, and gives the sag that a new wire would start with there. Exactly 1% gets no warning. The sag and the verdicts are left alone, since only you know the true sag. **A smaller error goes unnoticed:** a sag of 1% or more may still be less than the real one.
 - A moved mast takes its wires along. Deleting it deletes them, and duplicating it copies none.
 - **A wire that's fixed at a mast's top follows it,** when the mast's height is changed by typing, by the keys or by its Raise. It keeps its sag, no other mast changes, and it's all one Undo step.
-  - Going up, it stops at the top of its other mast, or at the radius if that's lower, since above that it would count for nothing. It can still be typed higher. One that's already above the radius stops only at its other mast.
+  - Going up, it stops at the top of its other mast, or at the radius if that's lower, since above that it would count for nothing. One that's already above the radius stops only at its other mast.
   - Going down, the change is refused, naming the wire, if it would be fixed lower than its sag.
 - A wire that's fixed below the top stays where it is, and the mast can't be lowered below it.
 - A mast's advice counts the wires that would go up with it, and names each with its new height.

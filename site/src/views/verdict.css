@@ -1,5 +1,5 @@
 .room { grid-area: verdict; z-index: 1; }
-@media (max-width: 1150px) { .room { height: var(--height); } }
+@media (max-width: 1150px) { .measured { height: var(--height); } }
 .banner { background: var(--background); }
 .verdict { display: flex; gap: 12px; align-items: center; padding: 14px 16px; background: var(--muted); }
 .verdict > :global(svg) { flex: none; width: 30px; height: 30px; }

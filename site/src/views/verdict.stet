@@ -33,7 +33,7 @@ pub view Verdict() {
     @room = @height
   }
 
-  <div class="room" style.--height="{@room}px">
+  <div class="room" class.measured={@room > 0.0} style.--height="{@room}px">
     <div class="banner" on.mount={watch(element)}><Headline/></div>
   </div>
 }
