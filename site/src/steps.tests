@@ -23,14 +23,26 @@ pub fn enter(tab: BrowserTab, field: Str, text: Str) {
 
 pub fn text_of(tab: BrowserTab, selector: Str) -> Text { tab.texts(css(selector)).join(" | ") }
 
+pub fn number_in(tab: BrowserTab, selector: Str, attribute: Str) -> F64 {
+  tab.attribute(css(selector), attribute)?.to_float() else panic("that isn't a number")
+}
+
+// The corners of a path that's made of straight lines, in its drawing's own units.
+pub fn corners_of(tab: BrowserTab, selector: Str) -> List<(F64, F64)> {
+  path = tab.attribute(css(selector), "d") else ""
+  words = path.replace("M", " ").replace("L", " ").replace("Z", "").words().list()
+  words.filter_map(it => it.to_float()).chunks(2).map(pair => (pair[0], pair[1]))
+}
+
 pub fn schedule_rows(tab: BrowserTab) -> List<Text> {
   tab.texts(css(".schedule td")).chunks(4).map(cells => cells.join(", "))
 }
 
-// The pixel of the plan that shows a place in a test yard, going by where its fence is drawn.
+// The pixel of the plan that shows a place on the site, going by where its fence is drawn.
 pub fn pixel_of(tab: BrowserTab, x: F64, y: F64) -> (F64, F64) {
   (frame, site) = (tab.bounding_box(css("#plan")), tab.bounding_box(css("#site")))
-  (site.x - frame.x + site.width * x / 100.0, site.y - frame.y + site.height * y / 60.0)
+  (width, depth) = (number_in(tab, "#site", "width"), number_in(tab, "#site", "height"))
+  (site.x - frame.x + site.width * x / width, site.y - frame.y + site.height * y / depth)
 }
 
 pub fn point(tab: BrowserTab, x: F64, y: F64) {

@@ -6,7 +6,9 @@ import ../rules/plans { Plan, Site }
 import ../rules/space { Area, Span }
 import ../rules/strike { Top }
 import ../rules/wires { Wire }
-import ../rules/yards { mast, one_mast_yard, one_wire_yard, strung, two_wire_yard, yard }
+import ../rules/yards {
+  largest_yard, mast, one_mast_yard, one_wire_yard, strung, two_wire_yard, yard,
+}
 import ./vector { at_angle }
 
 fn over(plan: Plan) -> Canopy {
@@ -34,10 +36,14 @@ type Whole = Int where 1 <= it <= 59
 
 fn whole(length: Whole) -> Metres { Metres.units(length * 10) }
 
-fn is_struck(plan: Plan, x: Whole, y: Whole, height: F64) -> Bool {
-  area = Area { xs: Span.at(x * 1000), ys: Span.at(y * 1000) }
-  strike.find(plan.shield(), Top { area, height: (height * 1000.0).to_int_clamped(0, 100_000) })
-    is not none
+fn spot_at(x: Position, y: Position) -> Area {
+  Area { xs: Span.at(millimetres(x)), ys: Span.at(millimetres(y)) }
+}
+
+// Whether the proved search finds any of the area exposed at this height.
+fn is_struck(plan: Plan, area: Area, height: F64) -> Bool {
+  top = Top { area, height: (height * 1000.0).to_int_clamped(0, 100_000) }
+  strike.find(plan.shield(), top) is not none
 }
 
 // It has to be to the left of each side, so this also checks which way the corners go.
@@ -71,21 +77,21 @@ test "the drawn canopy is within 5 cm of what the proved search finds" (
     if plan.objection(piece) is none { plan.put(piece) }
   }
 
-  at = Vector { x: F64(x), y: F64(y) }
+  (at, spot) = (Vector { x: F64(x), y: F64(y) }, spot_at(whole(x), whole(y)))
 
   // The canopy is a spike along a mast itself, and has no one height there.
   if plan.masts().any(piece => centre_of(piece) == at) { return }
   canopy = over(plan)
   (above, below) = (canopy.height_at(at) + 0.05, canopy.height_at(at) - 0.05)
-  expect is_struck(plan, x, y, above) and not is_in_zone(canopy, at, above)
+  expect is_struck(plan, spot, above) and not is_in_zone(canopy, at, above)
   if below >= 0.0 {
-    expect not is_struck(plan, x, y, below) and is_in_zone(canopy, at, below)
+    expect not is_struck(plan, spot, below) and is_in_zone(canopy, at, below)
   }
 }
 
 // The largest site, with each of these masts that there's room for.
 fn under(radius: Radius, masts: [(Position, Position, Height)]) -> Plan {
-  var plan = Plan("Test field", Site { width: 300.0, depth: 300.0 })
+  var plan = largest_yard()
   plan.radius = radius
   for i, (x, y, height) in masts {
     piece = mast(i + 1, x, y, height)
@@ -95,11 +101,6 @@ fn under(radius: Radius, masts: [(Position, Position, Height)]) -> Plan {
   plan
 }
 
-fn is_struck_within(plan: Plan, area: Area, height: F64) -> Bool {
-  top = Top { area, height: (height * 1000.0).to_int_clamped(0, 100_000) }
-  strike.find(plan.shield(), top) is not none
-}
-
 // Whether the section and the zone are within 5 cm of what the proved search finds at a place.
 //
 // Beside a mast that's as tall as the radius, the canopy is a sheer wall. The search's own steps of
@@ -107,7 +108,7 @@ fn is_struck_within(plan: Plan, area: Area, height: F64) -> Bool {
 fn agrees_at(plan: Plan, canopy: Canopy, x: Position, y: Position) -> Bool {
   leeway = if plan.masts().any(it => it.height >= plan.radius) { 5 } else { 0 }
   at = Vector { x: to_float(x), y: to_float(y) }
-  spot = Area { xs: Span.at(millimetres(x)), ys: Span.at(millimetres(y)) }
+  spot = spot_at(x, y)
   shifts = [-leeway, 0, leeway].map(it => F64(it) / 1000.0)
   nearby = shifts.flat_map(east => shifts.map(south => at + Vector { x: east, y: south }))
   lowest = nearby.map(it => canopy.height_at(it)).min() else panic("there are nine places")
@@ -116,9 +117,9 @@ fn agrees_at(plan: Plan, canopy: Canopy, x: Position, y: Position) -> Bool {
   // Along a wire, the zone is drawn from fewer spheres than the section, so its wall may shift too.
   zone_places: List<Vector> = if plan.wires.is_empty() or leeway == 0 { [at] } else { nearby }
 
-  is_struck_within(plan, spot.widened(leeway), drawn + 0.05)
+  is_struck(plan, spot.widened(leeway), drawn + 0.05)
     and zone_places.any(it => not is_in_zone(canopy, it, drawn + 0.05))
-    and (lowest < 0.05 or not is_struck_within(plan, spot, lowest - 0.05))
+    and (lowest < 0.05 or not is_struck(plan, spot, lowest - 0.05))
     and (drawn < 0.05 or is_in_zone(canopy, at, drawn - 0.05))
 }
 

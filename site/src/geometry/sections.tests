@@ -2,7 +2,7 @@ import random
 import ../rules/findings { assess }
 import ../rules/metres { Metres }
 import ../rules/plans { Plan, Radius, Site }
-import ../rules/yards { mast, one_mast_yard, strung }
+import ../rules/yards { largest_yard, mast, one_mast_yard, strung }
 
 // This runs back through T3's far corner to M1 and beyond, on a 3-4-5 slope.
 fn slanting() -> Cut {
@@ -62,7 +62,7 @@ test "all along a section, the drawn line is within 5 cm of the canopy" (seed: u
 test "the drawn line is as close where it passes under wires, or along them" (seed: u64) {
   set_time_limit(120s)
   var rng = random.new(seed)
-  var plan = Plan("Test field", Site { width: 300.0, depth: 300.0 })
+  var plan = largest_yard()
   plan.radius = Metres.units(100 + rng.below(501))
   for id in 1..=3 {
     (x, y) = (1000 + 250 * id + rng.below(230), 1500 + [0, rng.below(800) - 400][rng.below(2)])

@@ -1,5 +1,5 @@
 import random
-import ./yards { item, mast, one_mast_yard, yard }
+import ./yards { coarsely_sampled_yard, item, mast, one_mast_yard, yard }
 
 test "each item gets a verdict, a count of samples and a margin" {
   found = assess(one_mast_yard())
@@ -19,16 +19,8 @@ test "tall equipment doesn't shelter its neighbours" {
   expect found.map(it => it.is_protected()) == [false, false]
 }
 
-// The sphere rests 20 m above the four tips, and sags to 13 m at the middle of the item. Its
-// corners are 3.5 m from there, where the sphere is 0.25 m higher.
 test "a touch that falls between coarse samples is pointed out, and finer samples catch it" {
-  masts = [
-    mast(1, 35.0, 30.0, 18.0), mast(2, 65.0, 30.0, 18.0), mast(3, 50.0, 15.0, 18.0),
-    mast(4, 50.0, 45.0, 18.0),
-  ]
-  var plan = yard(masts)
-  plan.put(item(5, 50.0, 30.0, 5.0, 5.0, 13.1))
-  plan.spacing = 5.0
+  var plan = coarsely_sampled_yard()
   expect assess(plan)[0].is_protected() and assess(plan)[0].is_touched_between_samples
   plan.spacing = 0.5
   expect not assess(plan)[0].is_protected()

@@ -1,8 +1,8 @@
 // Small plans whose answers can be worked out by hand.
+import ./metres { Metres }
 import ./pieces { Extent, Height, Id, Piece, Position }
 import ./plans { Plan, Site }
 import ./wires { Wire }
-import ./metres { Metres }
 
 pub fn mast(id: Id, x: Position, y: Position, height: Height) -> Piece {
   Piece { ..Piece(id, "M{id}", :mast, x, y), height }
@@ -28,6 +28,9 @@ pub fn yard(contents: [Piece]) -> Plan {
   plan
 }
 
+// The largest site, with nothing on it.
+pub fn largest_yard() -> Plan { Plan("Largest yard", Site { width: 300.0, depth: 300.0 }) }
+
 // The sphere sits on the ground 24 m from M1, so at a distance d from M1 its underside is at
 // 25 − √(25² − (24 − d)²). The far corners of T2, T3 and T4 are 5 m, 10 m and 61 m from M1, which
 // gives 8.75 m, 4.29 m and the ground.
@@ -40,7 +43,8 @@ pub fn one_mast_yard() -> Plan {
   ])
 }
 
-// The sphere sags to 13 m at the middle of T5, whose only samples are its corners.
+// The sphere rests 20 m above the four tips, and sags to 13 m at the middle of T5. The only samples
+// are T5's corners, which are 3.5 m from there, where the sphere is 0.25 m higher.
 pub fn coarsely_sampled_yard() -> Plan {
   var plan = yard([
     mast(1, 35.0, 30.0, 18.0), mast(2, 65.0, 30.0, 18.0), mast(3, 50.0, 15.0, 18.0),
@@ -58,6 +62,12 @@ pub fn strung(take plan: Plan, pairs: [(Id, Id)]) -> Plan {
     plan.string(Wire(id, plan.unused_name(wires.prefix), one, other, plan.radius))
   }
 
+  plan
+}
+
+// The plan with this sag on every wire.
+pub fn sagging(take plan: Plan, sag: Height) -> Plan {
+  for wire in copy plan.wires { plan.string(Wire { ..wire, sag }) }
   plan
 }
 
@@ -98,15 +108,12 @@ pub fn two_wire_yard(top: Height = 8.0) -> Plan {
   plan.put(mast(2, 90.0, 20.0, 15.0))
   plan.put(mast(4, 10.0, 40.0, 15.0))
   plan.put(mast(5, 90.0, 40.0, 15.0))
-
-  plan = strung(plan, [(1, 2), (4, 5)])
-  for wire in copy plan.wires { plan.string(Wire { ..wire, sag: 0.0 }) }
-  plan
+  sagging(strung(plan, [(1, 2), (4, 5)]), 0.0)
 }
 
 // The largest site, with all 200 pieces: 36 masts, 20 wires and 144 items in tight bays.
 pub fn crowded_yard() -> Plan {
-  var plan = Plan("Crowded yard", Site { width: 300.0, depth: 300.0 })
+  var plan = largest_yard()
   for i in 0..36 {
     plan.put(mast(i + 1, Metres.units(10 + 560 * (i % 6)), Metres.units(190 + 560 * (i / 6)), 18.0))
   }

@@ -1,8 +1,13 @@
-import test_tabs { css, open_tab, role }
+import test_tabs { BrowserTab, css, open_tab, role }
 import ../rules/yards { crowded_yard, one_mast_yard, one_wire_yard }
-import ../steps { are_apart, boxes_of, open_plan, text_of }
+import ../steps { are_apart, boxes_of, corners_of, number_in, open_plan, text_of }
 
 with test_tabs
+
+// It's rounded as a path's corners are.
+fn tip_of(tab: BrowserTab, circle: Str) -> (F64, F64) {
+  (number_in(tab, circle, "cx").round_to(2), number_in(tab, circle, "cy").round_to(2))
+}
 
 test "the 3D view marks the exposed tops, and its net hangs from the mast's tip as it turns" {
   tab = open_plan(one_mast_yard())
@@ -15,10 +20,7 @@ test "the 3D view marks the exposed tops, and its net hangs from the mast's tip 
   tab.point_at(css("#model"), 500.0, 120.0)
   tab.pointer_up()
   expect tab.bounding_box(css("#model .pole")).x > before.x + 100.0
-  tip = ["cx", "cy"].filter_map(name => tab.attribute(css("#model .pole circle"), name)?.to_float())
-  expect (tab.attribute(css(".threads"), "d") else "").contains(
-    "{tip[0].round_to(2)} {tip[1].round_to(2)}"
-  )
+  expect corners_of(tab, ".threads").has(tip_of(tab, "#model .pole circle"))
 }
 
 test "asking to draw a line goes back to the plan" {
@@ -32,10 +34,8 @@ test "asking to draw a line goes back to the plan" {
 test "a wire hangs between its masts' tips in 3D" {
   tab = open_plan(one_wire_yard())
   tab.click("3D")
-  wire = tab.attribute(css("#model .wire"), "d") else ""
   for mast in ["#model .pole:has(~ .pole) circle", "#model .pole ~ .pole circle"] {
-    tip = ["cx", "cy"].filter_map(name => tab.attribute(css(mast), name)?.to_float())
-    expect wire.contains("{tip[0].round_to(2)} {tip[1].round_to(2)}")
+    expect corners_of(tab, "#model .wire").has(tip_of(tab, mast))
   }
 }
 

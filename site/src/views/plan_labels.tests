@@ -1,6 +1,6 @@
 import test_tabs { BrowserTab, css, open_tab }
 import ../rules/yards { crowded_yard, one_mast_yard }
-import ../steps { are_apart, are_clear_of, boxes_of, enter, open_plan, pick }
+import ../steps { are_apart, are_clear_of, boxes_of, corners_of, enter, open_plan, pick }
 
 with test_tabs
 
@@ -26,9 +26,7 @@ test "a label that's left out comes back when its piece is selected, or on zoomi
   set_time_limit(180s)
   tab = open_plan(crowded_yard())
   expect not names(tab).has("T98")
-
-  // It's at (29, 145), and `pick` takes the site to be 100 m by 60 m.
-  pick(tab, 29.0 / 3.0, 145.0 / 5.0)
+  pick(tab, 29.0, 145.0)
   expect names(tab).has("T98")
   tab.click("Deselect")
   expect not names(tab).has("T98")
@@ -40,14 +38,7 @@ test "a label that's left out comes back when its piece is selected, or on zoomi
 test "the section's line has a gap where a label is" {
   tab = open_plan(one_mast_yard())
   for name in ["A", "B"] { enter(tab, "{name}, south", "35") }
-  path = tab.attribute(css("#plan .cut"), "d") else ""
-  xs = path
-    .replace("M", " ")
-    .replace("L", " ")
-    .words()
-    .list()
-    .chunks(2)
-    .filter_map(it => it[0].to_float())
+  xs = corners_of(tab, "#plan .cut").map(it => it.0)
   [start, _, _, west, east, end] = xs else panic("there should be two gaps")
   expect start == 0.0 and end == 100.0
   fence = tab.bounding_box(css("#site"))

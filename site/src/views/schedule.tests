@@ -1,7 +1,6 @@
 import test_tabs { css, role }
 import ../rules/pieces { Piece }
-import ../rules/plans { Plan, Site }
-import ../rules/yards { coarsely_sampled_yard, item, mast, one_mast_yard, yard }
+import ../rules/yards { coarsely_sampled_yard, item, largest_yard, mast, one_mast_yard, yard }
 import ../steps { enter, open_plan, schedule_rows, text_of }
 
 with test_tabs
@@ -37,12 +36,8 @@ test "two items with the same name and place are each listed and counted" {
 }
 
 test "a pass that depends on coarse sampling is marked" {
-  masts = [
-    mast(1, 35.0, 30.0, 18.0), mast(2, 65.0, 30.0, 18.0), mast(3, 50.0, 15.0, 18.0),
-    mast(4, 50.0, 45.0, 18.0),
-  ]
-  var plan = yard(masts)
-  plan.put(item(5, 50.0, 30.0, 5.0, 5.0, 13.1))
+  var plan = coarsely_sampled_yard()
+  plan.spacing = 1.0
   tab = open_plan(plan)
   expect schedule_rows(tab) == ["T5, 13.1 m, −0.2 m, Exposed"]
   enter(tab, "Sampling distance", "5")
@@ -67,7 +62,7 @@ test "a touch between the finest samples doesn't ask for finer ones" {
 }
 
 test "the largest top can be sampled at the finest distance" {
-  var plan = Plan("Test field", Site { width: 300.0, depth: 300.0 })
+  var plan = largest_yard()
   plan.put(mast(1, 1.0, 1.0, 18.0))
   plan.put(item(2, 151.0, 150.0, 298.0, 300.0, 8.0))
   tab = open_plan(plan)

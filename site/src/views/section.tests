@@ -1,29 +1,18 @@
 import test_tabs { BrowserTab, css, role, wait }
 import ../rules/yards { crowded_yard, one_mast_yard, one_wire_yard, two_wire_yard, yard }
 import ../steps {
-  are_apart, are_clear_of, boxes_of, enter, hold, let_go, open_plan, pick, saved_place, text_of,
+  are_apart, are_clear_of, boxes_of, corners_of, enter, hold, let_go, open_plan, pick, saved_place,
+  text_of,
 }
 
 with test_tabs
 
-// The corners of a path that's made of straight lines, in pixels.
-fn corners(tab: BrowserTab, selector: Str) -> List<(F64, F64)> {
-  path = tab.attribute(css("#section {selector}"), "d") else ""
-  numbers = path
-    .replace("M", " ")
-    .replace("L", " ")
-    .replace("Z", "")
-    .words()
-    .list()
-    .filter_map(it => it.to_float())
-  numbers.chunks(2).map(pair => (pair[0], pair[1]))
-}
-
-// The same in metres, going by the ends of the ground line.
+// The corners of one of the section's paths in metres, going by the ends of the ground line.
 fn measured(tab: BrowserTab, selector: Str, length: F64) -> List<(F64, F64)> {
-  [.., (right, _), (start, base)] = corners(tab, ".sheltered") else panic("there's no ground line")
+  [.., (right, _), (start, base)] =
+    corners_of(tab, "#section .sheltered") else panic("there's no ground line")
   metre = (right - start) / length
-  corners(tab, selector)
+  corners_of(tab, "#section {selector}")
     .map(((x, y)) => (((x - start) / metre).round_to(1), ((base - y) / metre).round_to(1)))
 }
 

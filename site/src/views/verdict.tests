@@ -1,7 +1,6 @@
 import test_tabs { BrowserTab, css }
 import ../rules/metres { Metres }
-import ../rules/wires { Wire }
-import ../rules/yards { mast, one_wire_yard, strung, two_wire_yard, wide_yard, yard }
+import ../rules/yards { mast, one_wire_yard, sagging, strung, two_wire_yard, wide_yard, yard }
 import ../steps {
   enter, hold, let_go, open_plan, pick, pixel_of, point, saved, saved_place, schedule_rows,
   string_wire, text_of, touch,
@@ -56,9 +55,7 @@ fn expect_right_warning(tab: BrowserTab, names: [Text]) {
 
 test "the headline names just the wires that count and sag under 1%, however that came about" {
   set_time_limit(120s)
-  var plan = two_wire_yard()
-  for wire in copy plan.wires { plan.string(Wire { ..wire, sag: 0.8 }) }
-  tab = open_plan(plan)
+  tab = open_plan(sagging(two_wire_yard(), 0.8))
   expect_right_warning(tab, [])
 
   // A mast is nudged sideways, typed further away, and then dragged back.
@@ -93,8 +90,7 @@ test "the headline names just the wires that count and sag under 1%, however tha
 
 test "every wire that sags too little is named, however many there are" {
   var plan = yard(List.filled_by(8, i => mast(i + 1, Metres.units(100 + 100 * i), 30.0, 15.0)))
-  plan = strung(plan, List.filled_by(7, i => (i + 1, i + 2)))
-  for wire in copy plan.wires { plan.string(Wire { ..wire, sag: 0.0 }) }
+  plan = sagging(strung(plan, List.filled_by(7, i => (i + 1, i + 2))), 0.0)
   expect_right_warning(open_plan(plan), ["W1", "W2", "W3", "W4", "W5", "W6", "W7"])
 }
 
