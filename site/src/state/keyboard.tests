@@ -26,25 +26,6 @@ test "Escape or Undo ends a drag, and the rest of that drag does nothing" {
   expect saved(tab).plan == one_mast_yard() and tab.value("Name") == "M1"
 }
 
-test "a slanting section can be set without a pointer" {
-  tab = open_plan(one_mast_yard())
-  for (field, place) in [("A, east", "30"), ("B, east", "46"), ("B, south", "42")] {
-    enter(tab, field, place)
-  }
-
-  expect text_of(tab, "#section-length") == "20.0 m"
-    and text_of(tab, "#section .item .name") == "T3"
-}
-
-test "an end of the section can't be typed outside the fence, or onto the other end" {
-  tab = open_plan(one_mast_yard())
-  enter(tab, "A, south", "60.1")
-  expect tab.is_visible("A, south: enter 0.0 to 60.0 m, in steps of 0.1 m.")
-  enter(tab, "A, east", "100")
-  expect tab.is_visible("A and B can't be in the same place.")
-  expect tab.value("A, east") == "0.0" and tab.is_disabled("Undo")
-}
-
 test "each way that a drag moves a view of the site, an arrow key moves it too" {
   set_time_limit(120s)
   tab = open_plan(one_mast_yard())

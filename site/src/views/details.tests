@@ -50,15 +50,6 @@ test "an entry that would break the plan is turned down, with the reason" {
   expect tab.value("Name") == "M1" and tab.is_disabled("Undo")
 }
 
-test "an entry that's left unfinished goes to its own piece, and not to the next one selected" {
-  tab = open_plan(one_mast_yard())
-  pick(tab, 37.0, 35.0)
-  tab.type("Top height", "4")
-  pick(tab, 27.0, 28.0)
-  expect tab.value("Name") == "T2" and tab.value("Top height") == "5.0"
-  expect schedule_rows(tab).has("T3, 4.0 m, +0.2 m, Protected")
-}
-
 test "a piece is resized, rotated, duplicated and deleted" {
   tab = open_plan(yard([item(1, 50.0, 30.0, 8.0, 2.0, 7.5)]))
   pick(tab, 50.0, 30.0)

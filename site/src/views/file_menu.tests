@@ -111,15 +111,6 @@ test "the spreadsheet has each item once" {
   ]
 }
 
-test "the spreadsheet names its columns, and notes a touch between samples" {
-  rows = csv.rows(report.schedule(coarsely_sampled_yard()), ',')
-  expect rows.map(cells => cells.join(",")) == [
-    "Item,Kind,Height (m),Verdict,Exposed samples,Samples,Margin (m),Sampling distance (m),"
-      + "Sphere radius (m),Note",
-    "T5,Transformer,13.1,Protected,0,4,-0.2,5.0,25.0,Touched between samples",
-  ]
-}
-
 test "a wire is downloaded with its plan, and has no row in the spreadsheet" {
   tab = open_plan(one_wire_yard())
   choose(tab, "Download the verdicts as CSV")

@@ -1,6 +1,6 @@
 import test_tabs { BrowserTab, css, wait }
 import ../rules/metres { Metres }
-import ../rules/yards { uneven_yard }
+import ../rules/yards { one_mast_yard, uneven_yard }
 import ../steps { enter, open_plan, pick, saved, schedule_rows, text_of, touch }
 
 with test_tabs
@@ -222,4 +222,13 @@ test "the up and down keys step from what's been typed, and stop at the field's 
   tab.press(key)
   expect tab.is_visible("Top height: enter 0.0 to 60.0 m, in steps of 0.1 m.")
   expect tab.value("Top height") == "8.0" and saved(tab).plan == uneven_yard()
+}
+
+test "an entry that's left unfinished goes to its own piece, and not to the next one selected" {
+  tab = open_plan(one_mast_yard())
+  pick(tab, 37.0, 35.0)
+  tab.type("Top height", "4")
+  pick(tab, 27.0, 28.0)
+  expect tab.value("Name") == "T2" and tab.value("Top height") == "5.0"
+  expect schedule_rows(tab).has("T3, 4.0 m, +0.2 m, Protected")
 }

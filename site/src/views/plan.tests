@@ -1,7 +1,9 @@
 import test_tabs { css }
 import ../rules/pieces { Piece }
-import ../rules/yards { mast, one_mast_yard, yard }
-import ../steps { hold, let_go, open_plan, pick, pixel_of, point, saved_place, text_of }
+import ../rules/yards { mast, one_mast_yard, one_wire_yard, yard }
+import ../steps {
+  hold, let_go, open_plan, pick, pixel_of, point, saved_place, schedule_rows, text_of,
+}
 
 with test_tabs
 
@@ -78,4 +80,15 @@ test "a click selects a piece without pulling it onto the grid" {
   expect tab.count(css("#plan .selection")) == 1 and tab.is_disabled("Undo")
   pick(tab, 70.0, 50.0)
   expect tab.count(css("#plan .selection")) == 0
+}
+
+test "equipment under a wire can still be dragged, and the wire is selected over a road" {
+  var plan = one_wire_yard()
+  plan.put(Piece(5, "Road 1", :road, 30.0, 30.0))
+  tab = open_plan(plan)
+  pick(tab, 30.0, 30.0)
+  expect tab.value("Name") == "W1"
+  hold(tab, 50.0, 30.0)
+  let_go(tab, 50.0, 10.0)
+  expect schedule_rows(tab) == ["T1, 8.0 m, −7.9 m, Exposed"]
 }

@@ -137,3 +137,22 @@ test "on a full site, no label in the section hides another or a scale" {
   expect shown.size > 5 and are_apart(shown)
   expect are_clear_of(shown, boxes_of(tab, "#section", "text"))
 }
+
+test "a slanting section can be set without a pointer" {
+  tab = open_plan(one_mast_yard())
+  for (field, place) in [("A, east", "30"), ("B, east", "46"), ("B, south", "42")] {
+    enter(tab, field, place)
+  }
+
+  expect text_of(tab, "#section-length") == "20.0 m"
+    and text_of(tab, "#section .item .name") == "T3"
+}
+
+test "an end of the section can't be typed outside the fence, or onto the other end" {
+  tab = open_plan(one_mast_yard())
+  enter(tab, "A, south", "60.1")
+  expect tab.is_visible("A, south: enter 0.0 to 60.0 m, in steps of 0.1 m.")
+  enter(tab, "A, east", "100")
+  expect tab.is_visible("A and B can't be in the same place.")
+  expect tab.value("A, east") == "0.0" and tab.is_disabled("Undo")
+}

@@ -1,12 +1,46 @@
-import test_tabs { BrowserTab, css }
+import test_tabs { BrowserTab, css, role }
 import ../rules/metres { Metres }
-import ../rules/yards { mast, one_wire_yard, sagging, strung, two_wire_yard, wide_yard, yard }
+import ../rules/yards {
+  coarsely_sampled_yard, item, mast, one_wire_yard, sagging, strung, two_wire_yard, wide_yard, yard,
+}
 import ../steps {
   enter, hold, let_go, open_plan, pick, pixel_of, point, saved, saved_place, schedule_rows,
   string_wire, text_of, touch,
 }
 
 with test_tabs
+
+test "an empty yard says so" {
+  tab = open_plan(yard([]))
+  expect text_of(tab, "#verdict") == "No equipment yet"
+  expect tab.is_visible("Equipment will be listed here.")
+}
+
+test "a pass that depends on coarse sampling is marked" {
+  var plan = coarsely_sampled_yard()
+  plan.spacing = 1.0
+  tab = open_plan(plan)
+  expect schedule_rows(tab) == ["T5, 13.1 m, −0.2 m, Exposed"]
+  enter(tab, "Sampling distance", "5")
+  expect schedule_rows(tab) == ["T5, 13.1 m, −0.2 m, Protected*"]
+  expect text_of(tab, "#verdict") == "Sample more finely"
+  expect text_of(tab, "#tally") == "1 of 1 protected · sampled every 5.0 m"
+  tab.click(role(:button, "M1"))
+  expect tab.has_text(css("#advice"), "Sample more finely first.")
+}
+
+// The sphere sags to 13 m at the middle of T5, which is half way between the finest samples.
+test "a touch between the finest samples doesn't ask for finer ones" {
+  var plan = coarsely_sampled_yard()
+  plan.put(item(5, 50.0, 30.0, 5.1, 5.1, 13.0))
+  plan.spacing = 0.1
+  tab = open_plan(plan)
+  tab.click(role(:button, "M1"))
+  expect schedule_rows(tab) == ["T5, 13.0 m, −0.1 m, Protected*"]
+  expect text_of(tab, "#verdict") == "Touched between samples"
+  expect tab.texts(css(".results .alert, #advice p")).all(it => it.contains("Raise or move a mast"))
+  expect not tab.screen().contains("finely") and not tab.screen().contains("smaller sampling")
+}
 
 const warning =
   "Check the sag. W1 sags less than 1% of its span, so it may protect less than is shown."

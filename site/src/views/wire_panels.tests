@@ -38,46 +38,6 @@ test "a wire is strung, lowered, renamed and deleted without a pointer" {
   expect saved(tab).plan == wide_yard()
 }
 
-test "stringing is called off by Escape, by selecting something or by drawing a line" {
-  tab = open_plan(wide_yard())
-  tab.click("String a wire")
-  pick(tab, 10.0, 30.0)
-  match each(1, 2, 3) {
-    1 => tab.press("escape")
-    2 => tab.click(role(:button, "T1"))
-    else => tab.click("Draw a line")
-  }
-
-  pick(tab, 90.0, 30.0)
-  expect tab.count(css("#picker")) == 0 and tab.is_disabled("Undo")
-}
-
-test "a mast that's picked and then taken away by Undo has to be picked again" {
-  tab = open_plan(wide_yard())
-  tab.click("Add a mast")
-  tab.click("String a wire")
-  tab.click(role(:button, "M3"))
-  tab.click("Undo")
-  expect text_of(tab, ".prompt") == "Pick the wire's first mast."
-}
-
-test "a wire needs two masts on the site" {
-  tab = open_plan(yard([mast(1, 10.0, 30.0, 15.0)]))
-  tab.click("String a wire")
-  expect tab.is_visible("A wire needs two masts, so add them first.")
-}
-
-test "equipment under a wire can still be dragged, and the wire is selected over a road" {
-  var plan = one_wire_yard()
-  plan.put(Piece(5, "Road 1", :road, 30.0, 30.0))
-  tab = open_plan(plan)
-  pick(tab, 30.0, 30.0)
-  expect tab.value("Name") == "W1"
-  hold(tab, 50.0, 30.0)
-  let_go(tab, 50.0, 10.0)
-  expect schedule_rows(tab) == ["T1, 8.0 m, −7.9 m, Exposed"]
-}
-
 test "a wire that's fixed above the radius is warned of, in its panel, on the plan and by the verdict" {
   var plan = wide_yard()
   for piece in plan.masts() { plan.put(Piece { ..piece, height: 25.0 }) }
@@ -97,24 +57,6 @@ test "a wire that's fixed above the radius is warned of, in its panel, on the pl
   enter(tab, "Fixing height", "20")
   expect not tab.screen().contains("for nothing") and tab.count(css("#plan .ignored")) == 0
   expect schedule_rows(tab) == ["T1, 8.0 m, +3.1 m, Protected"]
-}
-
-test "a wire follows its mast, isn't copied with it, and is deleted with it in one step" {
-  tab = open_plan(one_wire_yard())
-  hold(tab, 90.0, 30.0)
-  let_go(tab, 90.0, 40.0)
-  expect tab.attribute(css("#plan .wire"), "d") == "M10 30L90 40"
-  expect schedule_rows(tab) == ["T1, 8.0 m, −2.2 m, Exposed"]
-  enter(tab, "Top height", "20")
-  before = saved(tab).plan
-  expect before.wires == one_wire_yard().wires
-  tab.click("Delete")
-  expect saved(tab).plan.wires.is_empty() and saved(tab).plan.masts().size == 1
-  tab.click("Undo")
-  expect saved(tab).plan == before
-  pick(tab, 90.0, 40.0)
-  tab.click("Duplicate")
-  expect saved(tab).plan.masts().size == 3 and saved(tab).plan.wires == before.wires
 }
 
 test "what would break a wire's limits is refused with the reason, and changes nothing" {

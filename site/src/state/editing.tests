@@ -1,8 +1,7 @@
-// A wire at the top of a mast follows when that mast's height is changed on the page.
 import test_tabs { BrowserTab, css }
 import ../rules/pieces { Piece }
-import ../rules/yards { mast, uneven_yard }
-import ../steps { enter, open_plan, pick, saved, schedule_rows, string_wire }
+import ../rules/yards { mast, one_wire_yard, uneven_yard }
+import ../steps { enter, hold, let_go, open_plan, pick, saved, schedule_rows, string_wire }
 
 with test_tabs
 
@@ -77,4 +76,22 @@ test "each of two wires goes as far as it can, and one Undo puts both back" {
   expect heights(tab) == "M1 20.0, M2 18.0, M3 16.0, W1 18.0, W2 16.0"
   tab.click("Undo")
   expect heights(tab) == "M1 20.0, M2 15.0, M3 16.0, W1 15.0, W2 15.0"
+}
+
+test "a wire follows its mast, isn't copied with it, and is deleted with it in one step" {
+  tab = open_plan(one_wire_yard())
+  hold(tab, 90.0, 30.0)
+  let_go(tab, 90.0, 40.0)
+  expect tab.attribute(css("#plan .wire"), "d") == "M10 30L90 40"
+  expect schedule_rows(tab) == ["T1, 8.0 m, −2.2 m, Exposed"]
+  enter(tab, "Top height", "20")
+  before = saved(tab).plan
+  expect before.wires == one_wire_yard().wires
+  tab.click("Delete")
+  expect saved(tab).plan.wires.is_empty() and saved(tab).plan.masts().size == 1
+  tab.click("Undo")
+  expect saved(tab).plan == before
+  pick(tab, 90.0, 40.0)
+  tab.click("Duplicate")
+  expect saved(tab).plan.masts().size == 3 and saved(tab).plan.wires == before.wires
 }
