@@ -1,6 +1,8 @@
 import test_tabs { BrowserTab, css }
+import ../rules/metres { Metres }
 import ../rules/pieces { Piece }
-import ../rules/yards { mast, one_wire_yard, uneven_yard }
+import ../rules/plans { Plan }
+import ../rules/yards { item, mast, one_wire_yard, uneven_yard, yard }
 import ../steps { enter, hold, let_go, open_plan, pick, saved, schedule_rows, string_wire }
 
 with test_tabs
@@ -94,4 +96,26 @@ test "a wire follows its mast, isn't copied with it, and is deleted with it in o
   pick(tab, 90.0, 40.0)
   tab.click("Duplicate")
   expect saved(tab).plan.masts().size == 3 and saved(tab).plan.wires == before.wires
+}
+
+// Two masts and 198 small items, which leave the south of the site open.
+fn full_yard() -> Plan {
+  items = List.filled_by(198, i => {
+    item(i + 3, Metres.units(50 + 40 * (i % 22)), Metres.units(20 + 20 * (i / 22)), 1.0, 1.0, 3.0)
+  })
+
+  var plan = yard([mast(1, 10.0, 30.0, 15.0), mast(2, 90.0, 30.0, 15.0)] + items)
+  plan.radius = 30.0
+  plan.spacing = 0.5
+  plan
+}
+
+test "a full plan takes no new mast, copy or wire, and says why" {
+  set_time_limit(180s)
+  tab = open_plan(full_yard())
+  pick(tab, 10.0, 30.0)
+  step = each("Add a mast", "Duplicate", "String a wire")
+  if step == "String a wire" { string_wire(tab, "M1", "M2") } else { tab.click(step) }
+  expect tab.is_visible("A plan holds at most 200 pieces.")
+  expect saved(tab).plan == full_yard() and tab.is_disabled("Undo")
 }

@@ -1,5 +1,6 @@
 import test_tabs { css }
-import ../rules/yards { one_mast_yard }
+import ../rules/pieces { Piece }
+import ../rules/yards { mast, one_mast_yard, uneven_yard }
 import ../steps { enter, hold, let_go, open_plan, pick, point, saved, saved_place, text_of }
 
 with test_tabs
@@ -40,4 +41,21 @@ test "each way that a drag moves a view of the site, an arrow key moves it too" 
   }
 
   expect tab.is_disabled("Undo")
+}
+
+test "the key for taller does nothing to a road or a 60 m mast, and says why a wire can't rise" {
+  var plan = uneven_yard()
+  plan.put(Piece(5, "Road 1", :road, 50.0, 50.0))
+  plan.put(mast(1, 10.0, 30.0, 60.0))
+  tab = open_plan(plan)
+  for (name, x, y) in [("Road 1", 50.0, 50.0), ("M1", 10.0, 30.0)] {
+    pick(tab, x, y)
+    tab.press("]")
+    expect tab.value("Name") == name and tab.count(css(".toast")) == 0
+  }
+
+  pick(tab, 30.0, 30.0)
+  tab.press("]")
+  expect tab.is_visible("W1 would be fixed higher than M2.") and tab.count(css(".toast")) == 1
+  expect saved(tab).plan == plan and tab.is_disabled("Undo")
 }

@@ -231,3 +231,26 @@ test "advice names the five nearest items that it can't cover, and counts the re
   pick(tab, 25.0, 10.0)
   expect tab.has_text(css("#advice .alert"), "cover T5, T3, T9, T7, T4 or 2 others.")
 }
+
+test "on a first visit, M7's advice covers both exposed items with one Raise" {
+  tab = open_tab("/")
+  expect schedule_rows(tab).filter(it => it.contains("Exposed"))
+    == ["T2, 6.5 m, −1.9 m, Exposed", "Control room, 4.0 m, −0.6 m, Exposed"]
+  expect text_of(tab, ".answer") == "+5.4 m is the least that lets M7 cover all that's exposed."
+  expect choices(tab) == ["Control room", "+1.4 m, to 15.4 m", "T2", "+5.4 m, to 19.4 m"]
+  tab.click("Raise M7 to cover T2")
+  expect tab.value("Name") == "M7" and tab.value("Top height") == "19.4"
+  expect text_of(tab, "#tally") == "15 of 15 protected · sampled every 0.5 m"
+}
+
+test "an item is offered a lower wire and then a taller mast, whose Raise leaves the wire alone" {
+  var plan = high_wire_yard(top: 4.0)
+  plan.put(Piece { ..mast(5, 50.0, 35.0, 10.0), name: "M3" })
+  tab = open_plan(plan)
+  tab.click(role(:button, "T1"))
+  expect tab.texts(css("#advice p, #advice li b, #advice li small"))
+    == ["Fixing W1 at 20.0 m, with its sag kept, would cover T1.", "M3", "+4.7 m, to 14.7 m"]
+  tab.click("Raise M3 to cover T1")
+  expect schedule_rows(tab) == ["T1, 4.0 m, +0.0 m, Protected"]
+  expect saved(tab).plan.wires.map(it => it.height) == [25.0]
+}

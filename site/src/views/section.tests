@@ -1,5 +1,5 @@
 import test_tabs { BrowserTab, css, role, wait }
-import ../rules/yards { crowded_yard, one_mast_yard, one_wire_yard, two_wire_yard, yard }
+import ../rules/yards { crowded_yard, mast, one_mast_yard, one_wire_yard, two_wire_yard, yard }
 import ../steps {
   are_apart, are_clear_of, boxes_of, corners_of, enter, hold, let_go, open_plan, pick, saved_place,
   text_of,
@@ -155,4 +155,20 @@ test "an end of the section can't be typed outside the fence, or onto the other 
   enter(tab, "A, east", "100")
   expect tab.is_visible("A and B can't be in the same place.")
   expect tab.value("A, east") == "0.0" and tab.is_disabled("Undo")
+}
+
+test "a mast is faint if the line misses its footing, and isn't drawn from over 15 m away" {
+  var plan = yard([
+    mast(1, 20.0, 31.0, 18.0), mast(2, 40.0, 31.1, 18.0),
+    mast(3, 60.0, 45.0, 18.0), mast(4, 80.0, 45.1, 18.0),
+  ])
+  plan.radius = 30.0
+  plan.spacing = 0.5
+  tab = open_plan(plan)
+  faint = "M2 (1 m off the line) | M3 (15 m off the line)"
+  expect text_of(tab, "#section .pole text") == "M1 | {faint}"
+  expect text_of(tab, "#section .beyond text") == faint
+  expect tab.count(css("#section .pole path")) == 3 and tab.count(css("#section .beyond path")) == 2
+  solid = tab.bounding_box(css("#section .pole:not(.beyond) path"))
+  expect tab.bounding_boxes(css("#section .beyond path")).all(it => it.x > solid.x)
 }

@@ -1,5 +1,8 @@
 import test_tabs { BrowserTab, css, role }
 import ../rules/metres { Metres }
+import ../rules/pieces { Piece }
+import ../rules/plans { Plan }
+import ../rules/wires { Wire }
 import ../rules/yards {
   coarsely_sampled_yard, item, mast, one_wire_yard, sagging, strung, two_wire_yard, wide_yard, yard,
 }
@@ -153,4 +156,39 @@ test "a press that finishes a sag, and so brings a warning, still picks what it 
   if each(false, true) { touch(tab, x, 30.0) } else { pick(tab, x, 30.0) }
   expect named(tab) == ["W1"] and tab.value("Name") == name
   expect saved(tab).plan.pieces == one_wire_yard().pieces
+}
+
+// At Level I, W1 is at 25 m over T1 and so counts for nothing. W2 is at 15 m over T2, and sags 0.3
+// m.
+fn yard_with_two_faults() -> Plan {
+  var plan = yard([
+    mast(1, 10.0, 20.0, 25.0),
+    mast(2, 90.0, 20.0, 25.0),
+    mast(3, 10.0, 45.0, 15.0),
+    mast(4, 90.0, 45.0, 15.0),
+    Piece { ..item(5, 50.0, 20.0, 4.0, 4.0, 8.0), name: "T1" },
+    Piece { ..item(6, 50.0, 45.0, 4.0, 4.0, 10.5), name: "T2" },
+  ])
+  plan = strung(plan, [(1, 2), (3, 4)])
+  plan.string(Wire { ..plan.wires[1], sag: 0.3 })
+  plan.radius = 20.0
+  plan.spacing = 0.5
+  plan
+}
+
+test "a wire that counts for nothing is warned of before a sag, and each has its own advice" {
+  tab = open_plan(yard_with_two_faults())
+  expect tab.texts(css(".verdict .alert")) == [
+    "W1 counts for nothing, since it's fixed higher than the sphere's radius of 20.0 m.",
+    "Check the sag. W2 sags less than 1% of its span, so it may protect less than is shown.",
+  ]
+  expect schedule_rows(tab) == ["T1, 8.0 m, none, Exposed", "T2, 10.5 m, −0.6 m, Exposed"]
+  pick(tab, 30.0, 20.0)
+  expect tab.texts(css("#advice p")) == [
+    "Fixing W1 at 20.0 m, with its sag kept, would cover T1.",
+    "Raising W1 wouldn't cover T2. Try another wire, or a mast.",
+  ]
+  pick(tab, 30.0, 45.0)
+  expect tab.texts(css("#advice li b, #advice li small"))
+    == ["T2", "+1.4 m, to 16.4 m", "M3 and M4 go up to 16.4 m too."]
 }
