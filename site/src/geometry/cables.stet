@@ -1,4 +1,4 @@
-// A wire as it's judged, in metres: straight and level, from one mast's centre to another's.
+// A wire as the drawings' sphere meets it. rules/wires.stet compares a wire's three forms.
 import ../rules/metres { to_float }
 import ../rules/plans { Plan }
 import ../rules/wires { Wire }

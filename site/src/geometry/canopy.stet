@@ -73,8 +73,7 @@ fn underside(ball: Ball, radius: F64, at: Vector) -> F64? {
 
 pub fn Canopy.height_at(self, at: Vector) -> F64 { @lowest_over(at).1 }
 
-// The ground that's protected.
-pub fn Canopy.ground_cover(self) -> Region {
+pub fn Canopy.protected_ground(self) -> Region {
   Region {
     circles: @field.masts.map(mast => Circle { at: mast.at, radius: @field.standoff(mast.height) }),
     strips: @field.wires.map(wire => {
@@ -84,7 +83,7 @@ pub fn Canopy.ground_cover(self) -> Region {
   }
 }
 
-// What's protected at a height is the ground cover, less what this cuts from it.
+// What's protected at a height is the protected ground, less what this cuts from it.
 pub fn Canopy.cuts_at(self, height: F64) -> Region {
   var cuts = Region { circles: @slices(@balls, height), strips: [] }
   for sweep in @sweeps {

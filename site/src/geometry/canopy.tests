@@ -62,7 +62,7 @@ fn is_in(region: Region, at: Vector) -> Bool {
 }
 
 fn is_in_zone(canopy: Canopy, at: Vector, height: F64) -> Bool {
-  is_in(canopy.ground_cover(), at) and not is_in(canopy.cuts_at(height), at)
+  is_in(canopy.protected_ground(), at) and not is_in(canopy.cuts_at(height), at)
 }
 
 // The two share no code, so this checks the definitions behind the proofs as well as the drawings.
@@ -106,18 +106,18 @@ fn under(radius: Radius, masts: [(Position, Position, Height)]) -> Plan {
 // Beside a mast that's as tall as the radius, the canopy is a sheer wall. The search's own steps of
 // 1 mm are then worth metres of height, so the two may also be 5 mm apart each way on the plan.
 fn agrees_at(plan: Plan, canopy: Canopy, x: Position, y: Position) -> Bool {
-  leeway = if plan.masts().any(it => it.height >= plan.radius) { 5 } else { 0 }
+  drift = if plan.masts().any(it => it.height >= plan.radius) { 5 } else { 0 }
   at = Vector { x: to_float(x), y: to_float(y) }
   spot = spot_at(x, y)
-  shifts = [-leeway, 0, leeway].map(it => F64(it) / 1000.0)
+  shifts = [-drift, 0, drift].map(it => F64(it) / 1000.0)
   nearby = shifts.flat_map(east => shifts.map(south => at + Vector { x: east, y: south }))
   lowest = nearby.map(it => canopy.height_at(it)).min() else panic("there are nine places")
   drawn = canopy.height_at(at)
 
   // Along a wire, the zone is drawn from fewer spheres than the section, so its wall may shift too.
-  zone_places: List<Vector> = if plan.wires.is_empty() or leeway == 0 { [at] } else { nearby }
+  zone_places: List<Vector> = if plan.wires.is_empty() or drift == 0 { [at] } else { nearby }
 
-  is_struck(plan, spot.widened(leeway), drawn + 0.05)
+  is_struck(plan, spot.widened(drift), drawn + 0.05)
     and zone_places.any(it => not is_in_zone(canopy, it, drawn + 0.05))
     and (lowest < 0.05 or not is_struck(plan, spot, lowest - 0.05))
     and (drawn < 0.05 or is_in_zone(canopy, at, drawn - 0.05))
@@ -239,7 +239,7 @@ fn with_some_wires(take plan: Plan, edit rng: random.Rng) -> Plan {
     if rng.below(2) == 0 { continue }
     height: Height =
       Metres.units(wire.height.units - rng.below(2) * rng.below(wire.height.units + 1))
-    plan.string(Wire { ..wire, height, sag: 0.0 })
+    plan.put_wire(Wire { ..wire, height, sag: 0.0 })
   }
 
   plan

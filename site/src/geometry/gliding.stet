@@ -1,7 +1,7 @@
 // Rolls the sphere along the wires, as rolling.stet does around the masts. It reaches lowest where
 // it touches a wire and one more thing, so each such pair gives a track to follow.
 import ./cables { Cable }
-import ./rolling { Ball, Field, leg, slack }
+import ./rolling { Ball, Field, leg, rounding_error }
 import ./vector { Vector }
 
 // A track is followed to within this many metres.
@@ -67,7 +67,7 @@ fn tracks_between(radius: F64, wire: Cable, other: Cable) -> List<Track> {
 
   // Seen from the end, the sphere sits on two points.
   apart = Vector { x: wire.aside(other.start), y: other.height - wire.height }
-  if apart.x.abs() < slack or apart.length() > 2.0 * radius { return [] }
+  if apart.x.abs() < rounding_error or apart.length() > 2.0 * radius { return [] }
   upward = apart.quarter_turned() * (apart.x.abs() / apart.x / apart.length())
   centre = apart / 2.0 + upward * leg(radius, apart.length() / 2.0)
   if wire.height + centre.y < radius { [] } else { [:level(centre.x, wire.height + centre.y)] }
@@ -107,7 +107,7 @@ fn Route.ball_at(self, progress: F64) -> Ball {
 
 fn Route.stop(self, progress: F64, near: [Cable]) -> Stop {
   ball = @ball_at(progress)
-  Stop { progress, ball, is_free: near.all(other => @depth(other, ball) <= slack) }
+  Stop { progress, ball, is_free: near.all(other => @depth(other, ball) <= rounding_error) }
 }
 
 // How far a wire or a mast reaches into the sphere.
@@ -127,7 +127,7 @@ fn Route.follow(self, edit found: List<Glide>, from: Stop, to: Stop, near: [Cabl
 
   // What blocks both ends of a straight line blocks all of it, so it blocks a track that's near
   // one.
-  deep = max(slack, 2.0 * (bend - tolerance))
+  deep = max(rounding_error, 2.0 * (bend - tolerance))
   if near.any(other => {
     @depth(other, ball) > deep and @depth(other, from.ball) > deep and @depth(other, to.ball) > deep
   }) {
@@ -149,7 +149,8 @@ fn Route.follow(self, edit found: List<Glide>, from: Stop, to: Stop, near: [Cabl
 fn Route.has_left(self, from: Ball, middle: Ball, to: Ball, margin: F64) -> Bool {
   is_past_end(@wire, from, middle, to, margin) or match @track {
     :level(_, _) => false
-    :past_tip(tip, _) => max(@depth(tip, middle), max(@depth(tip, from), @depth(tip, to))) < -slack
+    :past_tip(tip, _) =>
+      max(@depth(tip, middle), max(@depth(tip, from), @depth(tip, to))) < -rounding_error
     :past_wire(other, _) => is_past_end(other, from, middle, to, margin)
   }
 }
@@ -200,7 +201,7 @@ pub fn Glide.ball_at(self, share: F64) -> Ball {
 pub fn Glide.lowest_over(self, at: Vector, radius: F64) -> Ball {
   (run, offset) = (@to.at - @from.at, at - @from.at)
   length = run.length()
-  if length < slack {
+  if length < rounding_error {
     return if @from.height < @to.height { @from } else { @to }
   }
 

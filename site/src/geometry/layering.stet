@@ -1,4 +1,4 @@
-// The order in which the 3D view draws its pieces, so that each covers those that are behind it.
+// The order in which the 3D view draws its pieces, so that each hides those that are behind it.
 import ../rules/pieces { Piece }
 import ./orbit { Eye }
 import ./shapes { Rectangle, outline }

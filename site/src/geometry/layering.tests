@@ -8,7 +8,7 @@ fn eye_at(degrees: Int) -> Eye {
 }
 
 // This walks toward the viewer from each corner and centre, a metre at a time.
-fn is_covered(piece: Piece, others: [Piece], eye: Eye) -> Bool {
+fn is_behind_any(piece: Piece, others: [Piece], eye: Eye) -> Bool {
   for start in outline(piece).grown(-0.1).corners() + [centre_of(piece)] {
     for metres in 1..130 {
       at = start + eye.to_viewer() * F64(metres)
@@ -25,7 +25,7 @@ test "from every side of the example, no piece is drawn over one that's in front
   eye = eye_at(each(0, 23, 60, 90, 115, 160, 180, 205, 250, 270, 300, 340))
   order = far_to_near(standing, eye)
   expect order.sorted_by(it => it.id) == standing
-  for i, piece in order { expect not is_covered(piece, order[..i], eye) }
+  for i, piece in order { expect not is_behind_any(piece, order[..i], eye) }
 }
 
 test "a long item that's drawn early, for a mast's sake, still covers a low one beneath it" {

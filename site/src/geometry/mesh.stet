@@ -11,15 +11,17 @@ pub data Knot { at: Vector, height: F64 }
 // `threads` run across the site in both directions. `facets` has a list of cells for each shade.
 pub data Mesh { threads: List<List<Knot>>, facets: List<List<List<Knot>>> }
 
-pub fn Mesh.new(cover: Canopy, site: Vector) -> Mesh {
+pub fn Mesh.new(canopy: Canopy, site: Vector) -> Mesh {
   step = max(site.x, site.y) / cells_along
   (even_xs, even_ys) = (evenly(site.x, step), evenly(site.y, step))
 
   // A knot on each mast lets the net rise to its tip.
-  xs = (even_xs + cover.field.masts.map(mast => mast.at.x)).sorted()
-  ys = (even_ys + cover.field.masts.map(mast => mast.at.y)).sorted()
-  rows =
-    ys.map(y => xs.map(x => Knot { at: Vector { x, y }, height: cover.height_at(Vector { x, y }) }))
+  xs = (even_xs + canopy.field.masts.map(mast => mast.at.x)).sorted()
+  ys = (even_ys + canopy.field.masts.map(mast => mast.at.y)).sorted()
+  rows = ys.map(y => xs.map(x => Knot {
+    at: Vector { x, y },
+    height: canopy.height_at(Vector { x, y }),
+  }))
 
   var threads = rows.filter(row => even_ys.has(row[0].at.y))
   for column, x in xs {

@@ -14,18 +14,18 @@ pub const grid_step: Metres = 0.5
 const elbow_room = 2_000
 
 // The piece at a place. Masts come first and roads last, and a small item wins over a large one.
-// A press may miss by `slack`, or by three times that from a mast's centre.
-pub fn piece_at(plan: Plan, at: Vector, slack: F64) -> Piece? {
-  near = plan.masts().filter(mast => (centre_of(mast) - at).length() <= max(3.0 * slack, 1.0))
+// A press may miss by `leeway`, or by three times that from a mast's centre.
+pub fn piece_at(plan: Plan, at: Vector, leeway: F64) -> Piece? {
+  near = plan.masts().filter(mast => (centre_of(mast) - at).length() <= max(3.0 * leeway, 1.0))
   if near.min_by(mast => (centre_of(mast) - at).length()) is some(mast) { return mast }
-  under = plan.pieces.filter(piece => outline(piece).distance_to(at) <= slack)
+  under = plan.pieces.filter(piece => outline(piece).distance_to(at) <= leeway)
   under.min_by(piece => (piece.kind == :road, piece.width.units * piece.depth.units))
 }
 
 // The wire at a place. It may cross anything, so it leaves masts and equipment to be picked up.
-pub fn wire_at(plan: Plan, at: Vector, slack: F64) -> Wire? {
-  if piece_at(plan, at, slack) is some(piece) and piece.kind != :road { return none }
-  near = plan.wires.filter(wire => Cable(plan, wire).distance_to(at) <= slack)
+pub fn wire_at(plan: Plan, at: Vector, leeway: F64) -> Wire? {
+  if piece_at(plan, at, leeway) is some(piece) and piece.kind != :road { return none }
+  near = plan.wires.filter(wire => Cable(plan, wire).distance_to(at) <= leeway)
   near.min_by(wire => Cable(plan, wire).distance_to(at))
 }
 

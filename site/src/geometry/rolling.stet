@@ -9,7 +9,7 @@ const step = tau / F64(steps_per_turn)
 const least_step = step / 1000.0
 
 // Lengths that differ by less than this are the same, apart from rounding.
-pub const slack = 0.000001
+pub const rounding_error = 0.000001
 
 pub data Mast { name: Text, at: Vector, height: F64 }
 
@@ -43,12 +43,12 @@ pub fn Field.drop_at(self, at: Vector) -> Ball {
 // How high this one mast holds the sphere's centre, or none if the sphere passes it.
 fn Field.height_on(self, mast: Mast, at: Vector) -> F64? {
   distance = (mast.at - at).length()
-  if distance < @radius - slack { mast.height + leg(@radius, distance) } else { none }
+  if distance < @radius - rounding_error { mast.height + leg(@radius, distance) } else { none }
 }
 
 fn Field.height_along(self, wire: Cable, at: Vector) -> F64? {
   distance = wire.distance_to(at)
-  if distance < @radius - slack { wire.height + leg(@radius, distance) } else { none }
+  if distance < @radius - rounding_error { wire.height + leg(@radius, distance) } else { none }
 }
 
 // The third side of a right-angled triangle.
@@ -118,7 +118,7 @@ fn Field.on_track(self, track: Track, angle: F64) -> Ball? {
     :around(mast) => @leaning_on(mast, mast.at + at_angle(angle) * @standoff(mast.height))
     :between(one, other) => {
       pivoted = @pivot(one, other, angle)
-      if pivoted.height + slack < @radius { return none }
+      if pivoted.height + rounding_error < @radius { return none }
       if @masts.any(mast => lifts(@height_on(mast, pivoted.at), pivoted)) { return none }
       if @wires.any(wire => lifts(@height_along(wire, pivoted.at), pivoted)) {
         none
@@ -129,11 +129,13 @@ fn Field.on_track(self, track: Track, angle: F64) -> Ball? {
   }
 }
 
-fn lifts(held: F64?, ball: Ball) -> Bool { held is some(height) and height > ball.height + slack }
+fn lifts(held: F64?, ball: Ball) -> Bool {
+  held is some(height) and height > ball.height + rounding_error
+}
 
 fn Field.leaning_on(self, mast: Mast, at: Vector) -> Ball? {
   ball = @drop_at(at)
-  if ball.height <= max(@radius, mast.height) + slack { ball } else { none }
+  if ball.height <= max(@radius, mast.height) + rounding_error { ball } else { none }
 }
 
 // Turns the sphere about the line that joins two tips, while it touches both.
@@ -153,7 +155,7 @@ fn Field.pivot(self, one: Mast, other: Mast, angle: F64) -> Ball {
 fn Field.wedge(self, one: Mast, other: Mast) -> Ball? {
   run = other.at - one.at
   (apart, near, far) = (run.length(), @standoff(one.height), @standoff(other.height))
-  if apart <= (near - far).abs() or apart > near + far + slack { return none }
+  if apart <= (near - far).abs() or apart > near + far + rounding_error { return none }
   forward = (apart * apart + near * near - far * far) / (2.0 * apart)
   @leaning_on(one, one.at + (run * forward + run.quarter_turned() * leg(near, forward)) / apart)
 }

@@ -5,7 +5,7 @@ import ../rules/pieces { Piece }
 import ../rules/projects { Line, Spot }
 import ./cables { Cable }
 import ./canopy { Canopy }
-import ./rolling { slack }
+import ./rolling { rounding_error }
 import ./shapes { Rectangle, line_path, outline, shading }
 import ./vector { Vector }
 
@@ -84,9 +84,9 @@ pub fn Cut.meeting(self, wire: Cable) -> Stretch? {
     Stretch { from: -start / veer, to: -start / veer }
   }
 
-  if near.to < -slack or near.from > wire.length + slack { return none }
+  if near.to < -rounding_error or near.from > wire.length + rounding_error { return none }
   (one, other) = (@along(wire.at(max(near.from, 0.0))), @along(wire.at(min(near.to, wire.length))))
-  if max(one, other) < -slack or min(one, other) > @length + slack { return none }
+  if max(one, other) < -rounding_error or min(one, other) > @length + rounding_error { return none }
   Stretch { from: min(one, other).clamp(0.0, @length), to: max(one, other).clamp(0.0, @length) }
 }
 
@@ -101,39 +101,39 @@ pub fn Cut.crossings(self, found: [Finding]) -> List<Crossed> {
 
 // The canopy's height along the line. It peaks beside each mast and over each wire, so those places
 // are added.
-pub fn Cut.profile(self, cover: Canopy) -> List<Vector> {
+pub fn Cut.profile(self, canopy: Canopy) -> List<Vector> {
   steps = List.filled_by(profile_steps + 1, i => @length * F64(i) / F64(profile_steps))
   over_wires =
-    cover.field.wires.filter_map(wire => @meeting(wire)).map(it => (it.from + it.to) / 2.0)
+    canopy.field.wires.filter_map(wire => @meeting(wire)).map(it => (it.from + it.to) / 2.0)
   peaks =
-    (cover.field.masts.map(mast => @along(mast.at)) + over_wires).filter(it => 0.0 < it < @length)
+    (canopy.field.masts.map(mast => @along(mast.at)) + over_wires).filter(it => 0.0 < it < @length)
   var points = List<Vector>()
   for distance in (steps + peaks).sorted() {
-    next = @canopy_at(cover, distance)
-    if points.last() is some(last) { points.append(@between(cover, last, next)) }
+    next = @canopy_at(canopy, distance)
+    if points.last() is some(last) { points.append(@between(canopy, last, next)) }
     points.push(next)
   }
 
   points
 }
 
-fn Cut.canopy_at(self, cover: Canopy, distance: F64) -> Vector {
-  Vector { x: distance, y: cover.height_at(@at(distance)) }
+fn Cut.canopy_at(self, canopy: Canopy, distance: F64) -> Vector {
+  Vector { x: distance, y: canopy.height_at(@at(distance)) }
 }
 
 // The points that the profile needs between two others, where a straight line would cut a corner.
 // It tries two places, since the middle of an S-bend lies on the straight line.
-fn Cut.between(self, cover: Canopy, from: Vector, to: Vector) -> List<Vector> {
+fn Cut.between(self, canopy: Canopy, from: Vector, to: Vector) -> List<Vector> {
   if to.x - from.x <= least_step { return [] }
   third = (to - from) / 3.0
-  (one, other) = (@canopy_at(cover, from.x + third.x), @canopy_at(cover, to.x - third.x))
+  (one, other) = (@canopy_at(canopy, from.x + third.x), @canopy_at(canopy, to.x - third.x))
   if max((from.y + third.y - one.y).abs(), (to.y - third.y - other.y).abs()) <= profile_tolerance {
     return [one, other]
   }
 
-  @between(cover, from, one)
+  @between(canopy, from, one)
     + [one]
-    + @between(cover, one, other)
+    + @between(canopy, one, other)
     + [other]
-    + @between(cover, other, to)
+    + @between(canopy, other, to)
 }

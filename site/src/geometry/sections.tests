@@ -78,13 +78,13 @@ test "the drawn line is as close where it passes under wires, or along them" (se
   )
 }
 
-fn expect_close_profile(cut: Cut, cover: Canopy, edit rng: random.Rng) {
-  profile = cut.profile(cover)
+fn expect_close_profile(cut: Cut, canopy: Canopy, edit rng: random.Rng) {
+  profile = cut.profile(canopy)
   for i in 1..profile.size {
     distance = profile[i - 1].x + (profile[i].x - profile[i - 1].x) * rng.float()
     (near, far) = (distance - 0.005, distance + 0.005)
     nearby = [near, max(near, profile[i - 1].x), distance, min(profile[i].x, far), far].map(
-      it => cover.height_at(cut.at(it))
+      it => canopy.height_at(cut.at(it))
     )
     drawn = drawn_at(profile, distance)
     expect nearby.any(it => drawn <= it + 0.05) and nearby.any(it => drawn >= it - 0.05)

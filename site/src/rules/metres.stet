@@ -1,4 +1,5 @@
-// People enter and read lengths in metres, to a tenth. The geometry works in millimetres.
+// People enter and read lengths in metres, to a tenth. The proved search works in whole
+// millimetres, and its kinds of length have names that end in Mm.
 
 pub type Metres = Decimal(1)
 

@@ -286,8 +286,8 @@ pub fn Plan.objection(self, piece: Piece) -> Refusal? {
     if piece.height < highest.height { return :above_mast(highest.name, piece.name) }
   }
 
-  if hung.first_where(it => it.sag > it.height) is some(slack) {
-    return :sags_to_below_ground(slack.name)
+  if hung.first_where(it => it.sag > it.height) is some(too_low) {
+    return :sags_to_below_ground(too_low.name)
   }
 
   obstacle = try @pieces.first_where(other => other.id != piece.id and clash(other, piece))
@@ -385,7 +385,7 @@ pub fn Plan.objection_to_wire(self, wire: Wire) -> Refusal? {
 }
 
 // Adds the wire, or replaces the one that has its id.
-pub fn Plan.string(edit self, wire: Wire) {
+pub fn Plan.put_wire(edit self, wire: Wire) {
   claim succeeds == ((old self).objection_to_wire(wire) is none)
   claim if fails { identical(self, old self) } else { @wires.has(wire) }
   claim every other in old @wires { other.id == wire.id or @wires.has(other) }

@@ -49,7 +49,7 @@ pub fn objection_to_wires(text: Str) -> Refusal? {
 
   for wire in parts.wires {
     if plan.wire(wire.id) is not none { return :id_in_use }
-    plan.string(wire) catch refusal { return refusal }
+    plan.put_wire(wire) catch refusal { return refusal }
   }
 
   none

@@ -33,7 +33,7 @@ fn refixed(plan: Plan, wire: Wire, height: Height) -> Plan? {
   }
 
   var changed = copy plan
-  changed.string(Wire { ..wire, height }) catch _ { return none }
+  changed.put_wire(Wire { ..wire, height }) catch _ { return none }
   changed
 }
 

@@ -101,14 +101,14 @@ test "a wire above the radius is offered for just the items that it would cover 
 
 test "a wire isn't offered at the radius if it sags by more than that" {
   var plan = high_wire_yard(top: 0.0)
-  plan.string(Wire { ..plan.wires[0], sag: each(10.0, 20.1) })
+  plan.put_wire(Wire { ..plan.wires[0], sag: each(10.0, 20.1) })
   expect wires_to_lower(plan, plan.pieces[2]).is_empty() == (plan.wires[0].sag == 20.1)
 }
 
 // The wire sags to the ground, so it only helps by taking M1 up with it.
 test "a mast's rise counts in its wire's advice, and the mast comes first on a tie" {
   var plan = strung(yard([mast(1, 30.0, 30.0, 8.0), mast(2, 5.0, 5.0, 8.0)]), [(1, 2)])
-  plan.string(Wire { ..plan.wires[0], sag: 8.0 })
+  plan.put_wire(Wire { ..plan.wires[0], sag: 8.0 })
   plan.put(item(4, 36.6, 34.7, 2.0, 2.0, 5.0))
   expect offers(plan, plan.pieces[2]) == ["M1 12.1", "W1 12.1"]
 }
@@ -135,7 +135,7 @@ test "a mast isn't offered if its wire is below its top, or would be stopped too
   var plan = uneven_yard(top: 12.0)
   if each(true, false) {
     plan.put(mast(2, 90.0, 30.0, 15.1))
-    plan.string(Wire { ..plan.wires[0], height: 15.0 })
+    plan.put_wire(Wire { ..plan.wires[0], height: 15.0 })
   } else {
     plan.put(mast(1, 10.0, 30.0, 16.6))
   }
@@ -153,8 +153,8 @@ fn least_by_hand(take plan: Plan, wire: Wire) -> Height? {
     }
 
     // A wire's Raise moves no other wire, so any that followed its masts are put back.
-    for other in others { plan.string(other) }
-    plan.string(Wire { ..wire, height })
+    for other in others { plan.put_wire(other) }
+    plan.put_wire(Wire { ..wire, height })
     grid = plan.grid(plan.equipment()[0])
     if sampling.passes(plan.shield(), grid, grid.whole()) { return height }
   }

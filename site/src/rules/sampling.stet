@@ -1,7 +1,7 @@
 // The points at which a top is tested. They start at its north-west corner and are evenly spaced,
 // except that the last column and the last row always lie on its edges.
 import ./space { Area, Coordinate, Point, Span }
-import ./sphere { Radius, Shield, fits, is_exposed, square, touches }
+import ./sphere { RadiusMm, Shield, fits, is_exposed, square, touches }
 import ./strike { Top }
 
 part proofs/counting
@@ -9,25 +9,25 @@ part proofs/counting
 // The longest span has this many steps at the finest spacing.
 const max_index = 40_000
 
-pub type Spacing = Int where 100 <= it <= 10_000
+pub type SpacingMm = Int where 100 <= it <= 10_000
 pub type Index = Int where 0 <= it <= max_index
 
-pub data Grid { top: Top, spacing: Spacing }
+pub data Grid { top: Top, spacing: SpacingMm }
 
 // A rectangle of samples, given by the numbers of its columns and rows.
 pub type Block = Area
   where it.xs.low >= 0 and it.ys.low >= 0 and it.xs.high <= max_index and it.ys.high <= max_index
 
-fn place(side: Span, spacing: Spacing, index: Index) -> Coordinate {
+fn place(side: Span, spacing: SpacingMm, index: Index) -> Coordinate {
   min(side.low + index * spacing, side.high)
 }
 
-fn indexes(side: Span, spacing: Spacing) -> Span {
+fn indexes(side: Span, spacing: SpacingMm) -> Span {
   Span { low: 0, high: side.length().ceil_div(spacing) }
 }
 
 // Samples reach both edges, and neighbours are never further apart than the spacing.
-pub proof fn samples_span_the_side(side: Span, spacing: Spacing, index: Index) {
+pub proof fn samples_span_the_side(side: Span, spacing: SpacingMm, index: Index) {
   claim place(side, spacing, 0) == side.low
   claim place(side, spacing, indexes(side, spacing).high) == side.high
   claim if index < indexes(side, spacing).high {
@@ -67,11 +67,11 @@ pub proof fn samples_cover_the_top(grid: Grid, point: Point) {
   prove grid.whole().has(column, row) and is_beside(grid.sample(column, row), point, grid.spacing)
 }
 
-spec fn is_beside(sample: Point, point: Point, spacing: Spacing) -> Bool {
+spec fn is_beside(sample: Point, point: Point, spacing: SpacingMm) -> Bool {
   2 * (sample.x - point.x).abs() <= spacing and 2 * (sample.y - point.y).abs() <= spacing
 }
 
-spec fn nearest_index(side: Span, spacing: Spacing, at: Coordinate) -> Index {
+spec fn nearest_index(side: Span, spacing: SpacingMm, at: Coordinate) -> Index {
   require side.has(at)
   claim indexes(side, spacing).has(result)
     and 2 * (place(side, spacing, result) - at).abs() <= spacing
@@ -113,7 +113,7 @@ pub fn Grid.surroundings(self, block: Block) -> Area {
   }
 }
 
-fn around(side: Span, spacing: Spacing, first: Index, last: Index) -> Span {
+fn around(side: Span, spacing: SpacingMm, first: Index, last: Index) -> Span {
   require first <= last
   claim side.has(result.low) and side.has(result.high)
   claim every index: Index {

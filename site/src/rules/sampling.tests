@@ -1,7 +1,11 @@
 // At a height of 5 m, this protects whatever is less than 9 m away.
 const one_mast = Shield { radius: 25_000, tips: [Point { x: 0, y: 0, z: 18_000 }] }
 
-fn grid_over(xs: (Coordinate, Coordinate), ys: (Coordinate, Coordinate), spacing: Spacing) -> Grid {
+fn grid_over(
+  xs: (Coordinate, Coordinate),
+  ys: (Coordinate, Coordinate),
+  spacing: SpacingMm,
+) -> Grid {
   area = Area { xs: Span { low: xs.0, high: xs.1 }, ys: Span { low: ys.0, high: ys.1 } }
   Grid { top: Top { area, height: 5_000 }, spacing }
 }

@@ -3,11 +3,11 @@
 import ./space { Point }
 import ./strands { Strand, distance_squared }
 
-pub type Radius = Int where 1 <= it <= 100_000
+pub type RadiusMm = Int where 1 <= it <= 100_000
 
 // The sphere's radius, the tip of each mast, and each wire that counts. A mast stands straight up
 // from level ground.
-pub data Shield { radius: Radius, tips: List<Point>, strands: List<Strand> = [] }
+pub data Shield { radius: RadiusMm, tips: List<Point>, strands: List<Strand> = [] }
 
 pub spec fn square(length: Int) -> Int { length * length }
 

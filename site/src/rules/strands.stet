@@ -1,4 +1,4 @@
-// A wire as the sphere meets it: straight and level.
+// A wire as the sphere meets it: straight and level. wires.stet compares a wire's three forms.
 import ./space { Area, Coordinate, Point, Span }
 import ./sphere { square }
 

@@ -2,16 +2,16 @@
 // the search rules out whole patches of them at once, and halves any patch that it can't rule out.
 import ./space { Area, Coordinate, Point, Span }
 import ./sphere {
-  Radius, Shield, clears, clears_wire, fits, is_exposed, square, square_grows, touches,
+  RadiusMm, Shield, clears, clears_wire, fits, is_exposed, square, square_grows, touches,
 }
 import ./strands { Strand, distance_squared }
 
 // It isn't worth sifting this many masts and wires for those that matter.
 const few = 3
 
-pub type Height = Int where 0 <= it <= 100_000
+pub type HeightMm = Int where 0 <= it <= 100_000
 
-pub data Top { area: Area, height: Height }
+pub data Top { area: Area, height: HeightMm }
 
 pub fn Top.has(self, point: Point) -> Bool { @area.has(point.x, point.y) and point.z == @height }
 
@@ -66,19 +66,19 @@ pub fn is_in_the_open(shield: Shield, top: Top) -> Bool {
 }
 
 // Whether a sphere whose centre is at this height clears the tip, anywhere over the area.
-fn rolls_past(radius: Radius, area: Area, height: Int, tip: Point) -> Bool {
+fn rolls_past(radius: RadiusMm, area: Area, height: Int, tip: Point) -> Bool {
   (east, south) = (area.xs.nearest_to(tip.x) - tip.x, area.ys.nearest_to(tip.y) - tip.y)
   rise = max(height - tip.z, 0)
   east * east + south * south + rise * rise >= radius * radius
 }
 
-fn rolls_past_wire(radius: Radius, area: Area, height: Int, strand: Strand) -> Bool {
+fn rolls_past_wire(radius: RadiusMm, area: Area, height: Int, strand: Strand) -> Bool {
   rise = max(height - strand.start.z, 0)
   strand.gap_squared(area) + rise * rise >= radius * radius
 }
 
 // Whether this one sphere reaches every point of the top.
-pub fn engulfs(radius: Radius, centre: Point, top: Top) -> Bool {
+pub fn engulfs(radius: RadiusMm, centre: Point, top: Top) -> Bool {
   claim every point: Point {
     if result and top.has(point) { touches(radius, centre, point) }
   } by {
@@ -185,7 +185,7 @@ fn deepest_dip(shield: Shield, top: Top, patch: Area) -> Int {
 }
 
 // A sphere over the patch misses the top if its centre is any higher than this.
-fn highest_touch(radius: Radius, top: Top, patch: Area) -> Coordinate {
+fn highest_touch(radius: RadiusMm, top: Top, patch: Area) -> Coordinate {
   (east, south) = (patch.xs.gap_to(top.area.xs), patch.ys.gap_to(top.area.ys))
   rise_squared = radius * radius - east * east - south * south
   if rise_squared < 0 { 0 } else { top.height + rise_squared.isqrt() }
@@ -217,12 +217,12 @@ fn lowest_rest(shield: Shield, patch: Area) -> Int {
   lowest
 }
 
-fn lowest_rest_on(radius: Radius, tip: Point, patch: Area) -> Int {
+fn lowest_rest_on(radius: RadiusMm, tip: Point, patch: Area) -> Int {
   (east, south) = (patch.xs.reach_from(tip.x), patch.ys.reach_from(tip.y))
   rest_above(tip.z, radius * radius - east * east - south * south)
 }
 
-fn lowest_rest_along(radius: Radius, strand: Strand, patch: Area) -> Int {
+fn lowest_rest_along(radius: RadiusMm, strand: Strand, patch: Area) -> Int {
   rest_above(strand.start.z, radius * radius - strand.reach_squared(patch))
 }
 
@@ -237,7 +237,7 @@ proof fn root_grows(smaller: Int, larger: Int) {
   claim if square(smaller) < square(larger) { smaller.abs() < larger.abs() }
 }
 
-proof fn touches_nearest_too(radius: Radius, top: Top, centre: Point, point: Point) {
+proof fn touches_nearest_too(radius: RadiusMm, top: Top, centre: Point, point: Point) {
   require top.has(point) and touches(radius, centre, point)
   claim touches(radius, centre, top.nearest_to(centre))
   claim top.area.widened(radius).has(centre.x, centre.y)
@@ -248,7 +248,7 @@ proof fn touches_nearest_too(radius: Radius, top: Top, centre: Point, point: Poi
   root_grows(centre.y - point.y, radius + 1)
 }
 
-proof fn touch_is_no_higher(radius: Radius, top: Top, patch: Area, centre: Point) {
+proof fn touch_is_no_higher(radius: RadiusMm, top: Top, patch: Area, centre: Point) {
   require patch.has(centre.x, centre.y) and touches(radius, centre, top.nearest_to(centre))
   claim centre.z <= highest_touch(radius, top, patch)
 
@@ -257,7 +257,7 @@ proof fn touch_is_no_higher(radius: Radius, top: Top, patch: Area, centre: Point
   root_grows(centre.z - top.height, highest_touch(radius, top, patch) - top.height + 1)
 }
 
-proof fn rest_is_no_lower(radius: Radius, tip: Point, patch: Area, centre: Point) {
+proof fn rest_is_no_lower(radius: RadiusMm, tip: Point, patch: Area, centre: Point) {
   require patch.has(centre.x, centre.y) and centre.z >= 0 and clears(radius, centre, tip)
   claim centre.z >= lowest_rest_on(radius, tip, patch)
 
@@ -265,7 +265,7 @@ proof fn rest_is_no_lower(radius: Radius, tip: Point, patch: Area, centre: Point
   square_grows(centre.y - tip.y, patch.ys.reach_from(tip.y))
 }
 
-proof fn rest_along_is_no_lower(radius: Radius, strand: Strand, patch: Area, centre: Point) {
+proof fn rest_along_is_no_lower(radius: RadiusMm, strand: Strand, patch: Area, centre: Point) {
   require patch.has(centre.x, centre.y) and centre.z >= 0 and clears_wire(radius, centre, strand)
   claim centre.z >= lowest_rest_along(radius, strand, patch)
 }
@@ -289,7 +289,7 @@ proof fn a_strike_dips(shield: Shield, top: Top, patch: Area, centre: Point) {
   }
 }
 
-proof fn resting_clears(radius: Radius, tip: Point, patch: Area, centre: Point) {
+proof fn resting_clears(radius: RadiusMm, tip: Point, patch: Area, centre: Point) {
   require patch.is_single() and patch.has(centre.x, centre.y)
   require centre.z >= lowest_rest_on(radius, tip, patch)
   claim clears(radius, centre, tip)
@@ -299,7 +299,7 @@ proof fn resting_clears(radius: Radius, tip: Point, patch: Area, centre: Point) 
   root_grows(max(centre.z - tip.z, 0), lowest_rest_on(radius, tip, patch) - tip.z)
 }
 
-proof fn resting_clears_wire(radius: Radius, strand: Strand, patch: Area, centre: Point) {
+proof fn resting_clears_wire(radius: RadiusMm, strand: Strand, patch: Area, centre: Point) {
   require patch.is_single() and patch.has(centre.x, centre.y)
   require centre.z >= lowest_rest_along(radius, strand, patch)
   claim clears_wire(radius, centre, strand)

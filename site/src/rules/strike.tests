@@ -1,12 +1,12 @@
 import random
 
-fn spot(x: Coordinate, y: Coordinate, height: Height) -> Top {
+fn spot(x: Coordinate, y: Coordinate, height: HeightMm) -> Top {
   Top { area: Area { xs: Span.at(x), ys: Span.at(y) }, height }
 }
 
 fn is_struck(shield: Shield, top: Top) -> Bool { find(shield, top) is not none }
 
-fn one_mast(radius: Radius, height: Height) -> Shield {
+fn one_mast(radius: RadiusMm, height: HeightMm) -> Shield {
   Shield { radius, tips: [Point { x: 0, y: 0, z: height }] }
 }
 
@@ -43,7 +43,9 @@ test "a top is struck if any part of it is" {
   expect is_struck(shield, Top { area: strip.widened(100), height: 5_000 })
 }
 
-fn with_wires(radius: Radius, strands: [Strand]) -> Shield { Shield { radius, tips: [], strands } }
+fn with_wires(radius: RadiusMm, strands: [Strand]) -> Shield {
+  Shield { radius, tips: [], strands }
+}
 
 // It's 50 m long, and runs on a 3-4-5 slope.
 const slanting = Strand { start: Point { x: 0, y: 0, z: 18_000 }, east: 400, south: 300 }

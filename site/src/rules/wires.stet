@@ -1,4 +1,10 @@
-// A shield wire, which is strung between two masts.
+// A shield wire, which is strung between two masts. The program has it in three forms.
+//
+// - A `Wire` is what a person edits and a plan saves: its masts' ids, a fixing height and a sag.
+// - A `Strand` (strands.stet) is a wire as the verdicts judge it. It's straight and level, at its
+//   height less its sag, and is in whole numbers so that the search can be proved.
+// - A `Cable` (geometry/cables.stet) is that same straight wire in floating-point metres, for the
+//   drawings' own search. No verdict depends on it.
 import json { Json }
 import ./metres { Metres, millimetres }
 import ./pieces { Height, Id, Name, Piece }

@@ -28,7 +28,7 @@ test "a wire protects what's under it, at its height less its sag" {
   expect verdict(wide_yard()) == (false, none)
   var plan = one_wire_yard()
   expect verdict(plan) == (true, some(2.7))
-  plan.string(Wire { ..plan.wires[0], sag: 0.0 })
+  plan.put_wire(Wire { ..plan.wires[0], sag: 0.0 })
   expect verdict(plan) == (true, some(3.9))
 }
 
@@ -44,9 +44,9 @@ test "a wire that's fixed above the radius counts for nothing, even if it sags b
   plan = strung(plan, [(1, 2)])
   expect verdict(plan) == (true, some(9.4))
   plan.radius = 20.0
-  plan.string(Wire { ..plan.wires[0], height: 20.1 })
+  plan.put_wire(Wire { ..plan.wires[0], height: 20.1 })
   expect verdict(plan) == (false, none) and plan.ignored_wires() == plan.wires
-  plan.string(Wire { ..plan.wires[0], height: 20.0 })
+  plan.put_wire(Wire { ..plan.wires[0], height: 20.0 })
   expect verdict(plan) == (true, some(3.1)) and plan.ignored_wires().is_empty()
 }
 
@@ -72,11 +72,11 @@ test "a wire follows its mast, can't rise past its other mast, and goes when it 
 test "a change that would break a wire's limits is refused" {
   var plan = one_wire_yard()
   wire = copy plan.wires[0]
-  expect plan.string(Wire { ..wire, id: 5, from: 2, to: 1 }) fails Refusal.already_joined("W1")
-  expect plan.string(Wire { ..wire, to: 1 }) fails Refusal.same_mast
-  expect plan.string(Wire { ..wire, to: each(3, 9) }) fails Refusal.missing_mast("W1")
-  expect plan.string(Wire { ..wire, height: 15.1 }) fails Refusal.above_mast("W1", "M1")
-  expect plan.string(Wire { ..wire, sag: 15.1 }) fails Refusal.sags_to_below_ground("W1")
+  expect plan.put_wire(Wire { ..wire, id: 5, from: 2, to: 1 }) fails Refusal.already_joined("W1")
+  expect plan.put_wire(Wire { ..wire, to: 1 }) fails Refusal.same_mast
+  expect plan.put_wire(Wire { ..wire, to: each(3, 9) }) fails Refusal.missing_mast("W1")
+  expect plan.put_wire(Wire { ..wire, height: 15.1 }) fails Refusal.above_mast("W1", "M1")
+  expect plan.put_wire(Wire { ..wire, sag: 15.1 }) fails Refusal.sags_to_below_ground("W1")
   expect plan.put(mast(1, 10.0, 30.0, 1.5)) fails Refusal.sags_to_below_ground("W1")
   expect plan == one_wire_yard()
 }
@@ -137,8 +137,8 @@ test "wires follow a run of changes to their masts as a slow model does" (
 ) {
   var plan = yard([mast(1, 10.0, 10.0, 10.3), mast(2, 50.0, 10.0, 10.3), mast(3, 30.0, 40.0, 10.3)])
   plan = strung(plan, [(1, 2), (2, 3), (3, 1)])
-  plan.string(Wire { ..plan.wires[0], sag: sags.0 })
-  plan.string(Wire { ..plan.wires[1], height: sags.1, sag: 9.7 })
+  plan.put_wire(Wire { ..plan.wires[0], sag: sags.0 })
+  plan.put_wire(Wire { ..plan.wires[1], height: sags.1, sag: 9.7 })
   plan.radius = 10.0
   for (id, height) in changes {
     before = copy plan

@@ -59,7 +59,7 @@ pub fn strung(take plan: Plan, pairs: [(Id, Id)]) -> Plan {
   for (from, to) in pairs {
     id = plan.unused_id() else panic("the plan is full")
     (one, other) = (plan.get(from) else panic("no mast"), plan.get(to) else panic("no mast"))
-    plan.string(Wire(id, plan.unused_name(wires.prefix), one, other, plan.radius))
+    plan.put_wire(Wire(id, plan.unused_name(wires.prefix), one, other, plan.radius))
   }
 
   plan
@@ -67,7 +67,7 @@ pub fn strung(take plan: Plan, pairs: [(Id, Id)]) -> Plan {
 
 // The plan with this sag on every wire.
 pub fn sagging(take plan: Plan, sag: Height) -> Plan {
-  for wire in copy plan.wires { plan.string(Wire { ..wire, sag }) }
+  for wire in copy plan.wires { plan.put_wire(Wire { ..wire, sag }) }
   plan
 }
 

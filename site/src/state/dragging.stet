@@ -32,25 +32,25 @@ pub live refused: Piece? = if @is_active
 pub fn set_ruling(is_on: Bool) { @is_ruling = is_on }
 
 // Takes hold of whatever is at a place, if anything is.
-pub fn grab(at: Vector, slack: F64) {
-  held = grip_at(at, slack) else return
+pub fn grab(at: Vector, leeway: F64) {
+  held = grip_at(at, leeway) else return
   if held is :piece(id, _) { editing.select(id) }
   @grip = held
   @wanted = none
   work.try_out(work.project)
 }
 
-fn grip_at(at: Vector, slack: F64) -> Grip? {
+fn grip_at(at: Vector, leeway: F64) -> Grip? {
   if @is_ruling { return :line_end(placing.spot_near(at, work.plan.site)) }
-  under = placing.piece_at(work.plan, at, slack)
+  under = placing.piece_at(work.plan, at, leeway)
   if under?.kind != :mast {
     line = work.project.line
-    if (place_of(line.to) - at).length() <= 3.0 * slack { return :line_end(line.from) }
-    if (place_of(line.from) - at).length() <= 3.0 * slack { return :line_start(line.to) }
+    if (place_of(line.to) - at).length() <= 3.0 * leeway { return :line_end(line.from) }
+    if (place_of(line.from) - at).length() <= 3.0 * leeway { return :line_start(line.to) }
   }
 
   // A wire can't be dragged, but it can be selected where it crosses a road.
-  if placing.wire_at(work.plan, at, slack) is not none { return none }
+  if placing.wire_at(work.plan, at, leeway) is not none { return none }
   piece = try under
   :piece(piece.id, centre_of(piece) - at)
 }

@@ -36,16 +36,16 @@ pub fn put(piece: Piece) {
 }
 
 // The same for a wire.
-pub fn string(wire: Wire) {
+pub fn put_wire(wire: Wire) {
   var plan = copy work.plan
-  plan.string(wire) catch refusal { return refuse(wording.explain(refusal)) }
+  plan.put_wire(wire) catch refusal { return refuse(wording.explain(refusal)) }
   work.save_plan(plan)
   select(wire.id)
 }
 
 pub fn add_wire(from: Piece, to: Piece) {
   id = work.plan.unused_id() else return refuse(plan_is_full)
-  string(Wire(id, work.plan.unused_name(wires.prefix), from, to, work.plan.radius))
+  put_wire(Wire(id, work.plan.unused_name(wires.prefix), from, to, work.plan.radius))
 }
 
 pub fn raise(support: Support, height: Height) {

@@ -59,8 +59,8 @@ fn apply(change: Change, piece: Piece) {
 
 fn apply_to_wire(change: Change, wire: Wire) {
   match change {
-    :taller => editing.string(Wire { ..wire, height: Height.of(wire.height + 0.1) else return })
-    :shorter => editing.string(Wire { ..wire, height: Height.of(wire.height - 0.1) else return })
+    :taller => editing.put_wire(Wire { ..wire, height: Height.of(wire.height + 0.1) else return })
+    :shorter => editing.put_wire(Wire { ..wire, height: Height.of(wire.height - 0.1) else return })
     :rotate | :duplicate => {}
     :delete => editing.remove(wire.id)
   }

@@ -34,7 +34,8 @@ pub fn resize(size: Vector) { @frame = size }
 
 fn place_of(event: PointerEvent) -> Vector { @lens.place_under(Vector { x: event.x, y: event.y }) }
 
-fn slack_of(event: PointerEvent) -> F64 {
+// How far a press may miss what it's aimed at, in metres.
+fn leeway_of(event: PointerEvent) -> F64 {
   (if event.touch { 6.0 } else { 4.0 }) / @lens.scale
 }
 
@@ -45,7 +46,7 @@ pub fn press(event: PointerEvent) {
   // A second finger calls off the drag, and makes this a pinch.
   dragging.cancel()
   if @pointers.count() == 1 and not stringing.is_active {
-    dragging.grab(place_of(event), slack_of(event))
+    dragging.grab(place_of(event), leeway_of(event))
   }
 
   @is_panning = not dragging.is_active
@@ -61,16 +62,16 @@ pub fn lift(event: PointerEvent) {
   if dragging.is_active {
     dragging.finish()
   } else if was_tap and @is_panning {
-    tap(place_of(event), slack_of(event))
+    tap(place_of(event), leeway_of(event))
   }
 }
 
-fn tap(at: Vector, slack: F64) {
+fn tap(at: Vector, leeway: F64) {
   if not stringing.is_active {
-    return editing.select(placing.wire_at(work.plan, at, slack)?.id)
+    return editing.select(placing.wire_at(work.plan, at, leeway)?.id)
   }
 
-  if placing.piece_at(work.plan, at, slack) is some(piece) and piece.kind == :mast {
+  if placing.piece_at(work.plan, at, leeway) is some(piece) and piece.kind == :mast {
     stringing.pick(piece)
   }
 }

@@ -20,16 +20,16 @@ pub live distance =
   @chosen_fraction.map(it => it * work.cut.length) else @last_exposure else (work.cut.length / 2.0)
 
 pub live place = work.cut.at(@distance)
-live lowest = work.cover.lowest_over(@place)
+live lowest = work.canopy.lowest_over(@place)
 pub live height = @lowest.1
-pub live ball = @rolling_at.map(at => work.cover.field.drop_at(at)) else @lowest.0
+pub live ball = @rolling_at.map(at => work.canopy.field.drop_at(at)) else @lowest.0
 pub live is_sweeping = @rolling_at is not none
 
-pub live wires = work.cover.wires_touching(@lowest.0).map(wire => wire.name)
+pub live wires = work.canopy.wires_touching(@lowest.0).map(wire => wire.name)
 
-pub live supports: List<Text> = work.cover.masts_touching(@lowest.0).map(mast => mast.name)
+pub live supports: List<Text> = work.canopy.masts_touching(@lowest.0).map(mast => mast.name)
   + @wires
-  + if work.cover.is_grounded(@lowest.0) { ["the ground"] } else { [] }
+  + if work.canopy.is_grounded(@lowest.0) { ["the ground"] } else { [] }
 
 pub fn move_to(along: F64) {
   stop()

@@ -41,7 +41,7 @@ pub live exposed = outcomes.exposed_items(@found)
 pub live has_doubts = outcomes.has_doubts(@found)
 pub live can_sample_finer = @plan.spacing > plans.spacings.least
 live counted_wires = cables.counted(@plan)
-pub live cover = Canopy(@masts, @radius, wires: @counted_wires)
+pub live canopy = Canopy(@masts, @radius, wires: @counted_wires)
 live line = @project.line
 pub live cut = Cut(@line)
 pub live crossed = @cut.crossings(@found)

@@ -149,7 +149,7 @@ test "a wire that's too high isn't offered if it wouldn't be enough at the radiu
 fn is_covered_at(take plan: Plan, support: Support, height: Height) -> Bool {
   match support {
     :mast(mast) => plan.put(Piece { ..mast, height }) catch _ { return false }
-    :wire(wire) => plan.string(Wire { ..wire, height }) catch _ { return false }
+    :wire(wire) => plan.put_wire(Wire { ..wire, height }) catch _ { return false }
   }
 
   assess(plan)[0].is_protected()

@@ -103,7 +103,7 @@ pub view ModelView() {
       for wire in work.plan.wires { <Hanging wire={wire}/> }
       <Globe
         at={@eye.pixel(probe.ball.at, probe.ball.height)}
-        radius={work.cover.field.radius * @eye.scale}
+        radius={work.canopy.field.radius * @eye.scale}
       />
       for mast in work.masts { <Tag piece={mast}/> }
       for item in work.exposed { <Tag piece={item} class="warns"/> }
@@ -126,7 +126,7 @@ fn faces_viewer(cell: [Vector]) -> Bool {
 }
 
 view Net() {
-  live net = Mesh(work.cover, @site)
+  live net = Mesh(work.canopy, @site)
 
   for shade, cells in @net.facets key shade {
     <path

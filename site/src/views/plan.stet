@@ -82,7 +82,7 @@ view Pieces(pixel: F64) {
 view SectionLine(pixel: F64) {
   (start, end) = (work.cut.start, work.cut.at(work.cut.length))
 
-  <path class="cut" d={work.cut.path_around(plan_labels.covered)}/>
+  <path class="cut" d={work.cut.path_around(plan_labels.taken_up)}/>
   <Handle name="A" at={start} pixel={pixel}/>
   <Handle name="B" at={end} pixel={pixel}/>
 }
@@ -93,12 +93,12 @@ view Handle(name: Str, at: Vector, pixel: F64) {
 }
 
 view SphereOverhead(pixel: F64) {
-  contacts = work.cover.masts_touching(probe.ball).map(mast => mast.at)
-    + work.cover.wires_touching(probe.ball).map(wire => wire.nearest_to(probe.ball.at))
+  contacts = work.canopy.masts_touching(probe.ball).map(mast => mast.at)
+    + work.canopy.wires_touching(probe.ball).map(wire => wire.nearest_to(probe.ball.at))
   spokes = contacts.map(at => line_path([probe.ball.at, at]))
 
   <g class="overhead">
-    <Globe at={probe.ball.at} radius={work.cover.field.radius}/>
+    <Globe at={probe.ball.at} radius={work.canopy.field.radius}/>
     <path d={spokes.join("")}/>
   </g>
   <circle class="probe" cx={probe.place.x} cy={probe.place.y} r={4.0 * pixel}/>

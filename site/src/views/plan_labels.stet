@@ -47,7 +47,7 @@ live wishes = work.ignored_wires.map(it => wish_for_wire(it))
 live placed = labels.arrange(@wishes, editing.selected_id, (_, box) => fit(box))
 
 // Where the labels are on the site, in metres.
-pub live covered = labels.boxes(@placed).map(box => box.grown(1.0).scaled(1.0 / @scale))
+pub live taken_up = labels.boxes(@placed).map(box => box.grown(1.0).scaled(1.0 / @scale))
 
 fn body_of(piece: Piece) -> Rectangle {
   if piece.kind != :mast { return outline(piece).scaled(@scale) }

@@ -26,7 +26,7 @@ const view_depth = 15.0
 var size = Vector { x: 800.0, y: 220.0 }
 
 live crossed = work.crossed.sorted_by(it => -it.item.height)
-live profile = work.cut.profile(work.cover)
+live profile = work.cut.profile(work.canopy)
 
 live masts = work.masts.filter(mast => {
   aside(mast) <= view_depth and -1.0 <= work.cut.along(centre_of(mast)) <= work.cut.length + 1.0
@@ -270,7 +270,7 @@ view Item(crossing: Crossed) {
 // The sphere's centre is usually off the line, so the plane cuts a circle smaller than the sphere.
 view Probe() {
   (foot, head) = (pixel(probe.distance, 0.0), pixel(probe.distance, probe.height))
-  slice = leg(work.cover.field.radius, work.cut.aside(probe.ball.at))
+  slice = leg(work.canopy.field.radius, work.cut.aside(probe.ball.at))
 
   <Globe at={pixel(work.cut.along(probe.ball.at), probe.ball.height)} radius={slice * @scale}/>
   <path class="probe" d={line_path([foot, head])}/>

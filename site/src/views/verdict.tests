@@ -170,7 +170,7 @@ fn yard_with_two_faults() -> Plan {
     Piece { ..item(6, 50.0, 45.0, 4.0, 4.0, 10.5), name: "T2" },
   ])
   plan = strung(plan, [(1, 2), (3, 4)])
-  plan.string(Wire { ..plan.wires[1], sag: 0.3 })
+  plan.put_wire(Wire { ..plan.wires[1], sag: 0.3 })
   plan.radius = 20.0
   plan.spacing = 0.5
   plan

@@ -3,7 +3,7 @@ import icons
 import ../geometry/cables { Cable }
 import ../rules/pieces { heights }
 import ../rules/wires { Wire }
-import ../state/editing { string }
+import ../state/editing { put_wire }
 import ../state/stringing
 import ../state/work
 import ../wording
@@ -47,19 +47,19 @@ pub view WireForm(wire: Wire) {
       />
       <IconButton label="Deselect" icon={icons.x} on.click={editing.select(none)}/>
     </div>
-    <NameField label="Name" name={wire.name} on.change={string(Wire { ..wire, name: value })}/>
+    <NameField label="Name" name={wire.name} on.change={put_wire(Wire { ..wire, name: value })}/>
     <div class="fields">
       <LengthField
         label="Fixing height"
         length={wire.height}
         limits={heights}
-        on.change={string(Wire { ..wire, height: value })}
+        on.change={put_wire(Wire { ..wire, height: value })}
       />
       <LengthField
         label="Sag"
         length={wire.sag}
         limits={heights}
-        on.change={string(Wire { ..wire, sag: value })}
+        on.change={put_wire(Wire { ..wire, sag: value })}
       />
     </div>
     <p id="span">

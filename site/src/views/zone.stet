@@ -27,8 +27,8 @@ pub view Zone() {
   size = camera.size_of(work.plan.site)
 
   <mask id="sheltered">
-    <path fill="white" d={region_path(work.cover.ground_cover())}/>
-    <path fill="black" d={region_path(work.cover.cuts_at(to_float(@level)))}/>
+    <path fill="white" d={region_path(work.canopy.protected_ground())}/>
+    <path fill="black" d={region_path(work.canopy.cuts_at(to_float(@level)))}/>
   </mask>
   <rect class="zone" width={size.x} height={size.y} mask="url(#sheltered)"/>
 }
