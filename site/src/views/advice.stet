@@ -2,8 +2,10 @@
 import ../geometry/cables { Cable }
 import ../geometry/shapes { outline }
 import ../geometry/vector { centre_of }
+import ../rules/advice { advise_item, advise_support }
+import ../rules/lowering { wires_to_lower }
 import ../rules/pieces { Height, Piece, max_height }
-import ../rules/raising { Remedy, advise_item, advise_support, taken_along, wires_to_lower }
+import ../rules/raising { Remedy, taken_along }
 import ../rules/supports { Support }
 import ../state/editing
 import ../state/work

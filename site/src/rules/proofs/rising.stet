@@ -17,7 +17,7 @@ spec fn is_lifted(wire: Wire, other: Wire) -> Bool {
   other.height >= wire.height and other == Wire { ..wire, height: other.height }
 }
 
-pub proof fn rising_exposes_nothing(earlier: Plan, later: Plan) {
+proof fn rising_exposes_nothing(earlier: Plan, later: Plan) {
   claim every point: Point {
     if only_rises(earlier, later) and is_exposed(later.shield(), point) {
       is_exposed(earlier.shield(), point)
@@ -37,4 +37,12 @@ proof fn rising_includes(earlier: Plan, later: Plan) {
       if is_lifted(wire, other) { sphere.runs_over(later.strand(other), earlier.strand(wire)) }
     }
   }
+}
+
+// So an item that passed still does.
+pub proof fn stays_protected(earlier: Plan, later: Plan, item: Piece) {
+  require only_rises(earlier, later) and later.spacing == earlier.spacing
+  claim if protects(earlier, item) { protects(later, item) }
+
+  rising_exposes_nothing(earlier, later)
 }
