@@ -78,7 +78,7 @@ pub fn Canopy.protected_ground(self) -> Region {
     circles: @field.masts.map(mast => Circle { at: mast.at, radius: @field.standoff(mast.height) }),
     strips: @field.wires.map(wire => {
       radius = @field.standoff(wire.height)
-      strip(Circle { at: wire.start, radius }, Circle { at: wire.end(), radius })
+      strip(Circle { at: wire.segment.start, radius }, Circle { at: wire.segment.end(), radius })
     }),
   }
 }
@@ -125,7 +125,7 @@ pub fn Canopy.masts_touching(self, ball: Ball) -> List<Mast> {
 
 pub fn Canopy.wires_touching(self, ball: Ball) -> List<Cable> {
   @field.wires.filter(wire => {
-    wire.distance_to(ball.at).hypot(ball.height - wire.height) < @field.radius + contact
+    wire.segment.distance_to(ball.at).hypot(ball.height - wire.height) < @field.radius + contact
   })
 }
 

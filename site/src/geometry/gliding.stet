@@ -1,7 +1,8 @@
 // Rolls the sphere along the wires, as rolling.stet does around the masts. It reaches lowest where
 // it touches a wire and one more thing, so each such pair gives a track to follow.
 import ./cables { Cable }
-import ./rolling { Ball, Field, leg, rounding_error }
+import ./rolling { Ball, Field, Mast, leg, rounding_error }
+import ./segments { Segment }
 import ./vector { Vector }
 
 // A track is followed to within this many metres.
@@ -17,40 +18,33 @@ pub data Glide { from: Ball, to: Ball }
 // by the angle that the sphere has swung from over the wire, and have a branch to each `side`.
 type Track =
   | level(aside: F64, height: F64)
-  | past_tip(tip: Cable, side: F64)
+  | past_tip(tip: Mast, side: F64)
   | past_wire(other: Cable, side: F64)
 
 type Route { radius: F64, wire: Cable, track: Track }
+
+// Something that may be in the sphere's way.
+type Obstacle = mast(Mast) | wire(Cable)
 
 // A place on a track, and whether nothing else is in the sphere's way there.
 data Stop { progress: F64, ball: Ball, is_free: Bool }
 
 pub fn glides(field: Field) -> List<Glide> {
   radius = field.radius
-
-  // A tip holds the sphere off as a wire with no length would.
-  tips = field.masts.map(mast => Cable {
-    name: mast.name,
-    start: mast.at,
-    direction: Vector { x: 1.0 },
-    length: 0.0,
-    height: mast.height,
-  })
-
   var found = List<Glide>()
   lowest_first = field.wires.sorted_by(wire => wire.height)
-  all = tips + lowest_first
   reach = (2.0 + 2.0 * stride) * radius
   for i, wire in lowest_first {
-    near = all.filter(other => wire.gap_to(other) < reach)
+    masts = field.masts.filter(mast => wire.segment.distance_to(mast.at) < reach)
+    wires = lowest_first.filter(other => wire.segment.gap_to(other.segment) < reach)
+    near = masts.map(mast => Obstacle.mast(mast)) + wires.map(other => Obstacle.wire(other))
     standoff = field.standoff(wire.height)
     var tracks: List<Track> = [:level(standoff, radius), :level(-standoff, radius)]
-    for tip in near.filter(it => it.length == 0.0) {
-      tracks.extend([:past_tip(tip, 1.0), :past_tip(tip, -1.0)])
-    }
-
+    for mast in masts { tracks.extend([:past_tip(mast, 1.0), :past_tip(mast, -1.0)]) }
     for other in lowest_first[i + 1..] {
-      if wire.gap_to(other) < reach { tracks.append(tracks_between(radius, wire, other)) }
+      if wire.segment.gap_to(other.segment) < reach {
+        tracks.append(tracks_between(radius, wire, other))
+      }
     }
 
     for track in tracks { Route { radius, wire, track }.explore(edit found, near) }
@@ -61,29 +55,34 @@ pub fn glides(field: Field) -> List<Glide> {
 
 fn tracks_between(radius: F64, wire: Cable, other: Cable) -> List<Track> {
   // Masts stand on whole tenths of a metre, so wires that aren't parallel differ by more than this.
-  if wire.direction.dot(other.direction.quarter_turned()).abs() > 0.00000001 {
+  if wire.segment.veer_from(other.segment).abs() > 0.00000001 {
     return [:past_wire(other, 1.0), :past_wire(other, -1.0)]
   }
 
   // Seen from the end, the sphere sits on two points.
-  apart = Vector { x: wire.aside(other.start), y: other.height - wire.height }
+  apart = Vector { x: wire.segment.aside(other.segment.start), y: other.height - wire.height }
   if apart.x.abs() < rounding_error or apart.length() > 2.0 * radius { return [] }
   upward = apart.quarter_turned() * (apart.x.abs() / apart.x / apart.length())
   centre = apart / 2.0 + upward * leg(radius, apart.length() / 2.0)
   if wire.height + centre.y < radius { [] } else { [:level(centre.x, wire.height + centre.y)] }
 }
 
-fn Route.explore(self, edit found: List<Glide>, near: [Cable]) {
+fn Route.explore(self, edit found: List<Glide>, near: [Obstacle]) {
   // The ground stops the sphere from swinging any further than this.
   swing = (1.0 - @wire.height / @radius).acos()
-  marks: List<F64> = if @track is :level(_, _) { [0.0, @wire.length] } else { [-swing, 0.0, swing] }
+  marks: List<F64> = if @track is :level(_, _) {
+    [0.0, @wire.segment.length]
+  } else {
+    [-swing, 0.0, swing]
+  }
+
   stops = marks.map(progress => @stop(progress, near))
   for i in 1..stops.size { @follow(edit found, stops[i - 1], stops[i], near) }
 }
 
 fn Route.ball_at(self, progress: F64) -> Ball {
   if @track is :level(aside, height) {
-    return Ball { at: @wire.at(progress, aside: aside), height }
+    return Ball { at: @wire.segment.at(progress, aside: aside), height }
   }
 
   (aside, rise) = (@radius * progress.sin(), @radius * progress.cos())
@@ -92,32 +91,44 @@ fn Route.ball_at(self, progress: F64) -> Ball {
     :level(_, _) => progress
     :past_tip(tip, side) => {
       slice = leg(@radius, max(height - tip.height, 0.0))
-      @wire.along(tip.start) + side * leg(slice, aside - @wire.aside(tip.start))
+      @wire.segment.along(tip.at) + side * leg(slice, aside - @wire.segment.aside(tip.at))
     }
     :past_wire(other, side) => {
       higher = other.height - @wire.height
       wanted = side * max(aside * aside + higher * (2.0 * rise - higher), 0.0).sqrt()
-      (wanted - other.aside(@wire.at(0.0, aside: aside)))
-        / @wire.direction.dot(other.direction.quarter_turned())
+      (wanted - other.segment.aside(@wire.segment.at(0.0, aside: aside)))
+        / @wire.segment.veer_from(other.segment)
     }
   }
 
-  Ball { at: @wire.at(along, aside: aside), height }
+  Ball { at: @wire.segment.at(along, aside: aside), height }
 }
 
-fn Route.stop(self, progress: F64, near: [Cable]) -> Stop {
+fn Route.stop(self, progress: F64, near: [Obstacle]) -> Stop {
   ball = @ball_at(progress)
   Stop { progress, ball, is_free: near.all(other => @depth(other, ball) <= rounding_error) }
 }
 
-// How far a wire or a mast reaches into the sphere.
-fn Route.depth(self, other: Cable, ball: Ball) -> F64 {
-  (distance, rise) = (other.distance_to(ball.at), max(ball.height - other.height, 0.0))
+// How far a mast or a wire reaches into the sphere.
+fn Route.depth(self, other: Obstacle, ball: Ball) -> F64 {
+  match other {
+    :mast(mast) => @depth_of_tip(mast, ball)
+    :wire(wire) => @depth_at(wire.segment.distance_to(ball.at), ball.height - wire.height)
+  }
+}
+
+fn Route.depth_of_tip(self, tip: Mast, ball: Ball) -> F64 {
+  @depth_at((ball.at - tip.at).length(), ball.height - tip.height)
+}
+
+// The sphere's centre is this far from something on the plan, and this far above its top.
+fn Route.depth_at(self, distance: F64, above: F64) -> F64 {
+  rise = max(above, 0.0)
   @radius - (distance * distance + rise * rise).sqrt()
 }
 
 // Halves a stretch of the track until it's all blocked, or it's free, short and straight.
-fn Route.follow(self, edit found: List<Glide>, from: Stop, to: Stop, near: [Cable]) {
+fn Route.follow(self, edit found: List<Glide>, from: Stop, to: Stop, near: [Obstacle]) {
   progress = (from.progress + to.progress) / 2.0
   if not (from.progress < progress < to.progress) { return }
   ball = @ball_at(progress)
@@ -147,15 +158,16 @@ fn Route.follow(self, edit found: List<Glide>, from: Stop, to: Stop, near: [Cabl
 
 // Whether the sphere is out of touch with one of the track's two things at all three places.
 fn Route.has_left(self, from: Ball, middle: Ball, to: Ball, margin: F64) -> Bool {
-  is_past_end(@wire, from, middle, to, margin) or match @track {
+  is_past_end(@wire.segment, from, middle, to, margin) or match @track {
     :level(_, _) => false
-    :past_tip(tip, _) =>
-      max(@depth(tip, middle), max(@depth(tip, from), @depth(tip, to))) < -rounding_error
-    :past_wire(other, _) => is_past_end(other, from, middle, to, margin)
+    :past_tip(tip, _) => @misses(tip, from) and @misses(tip, middle) and @misses(tip, to)
+    :past_wire(other, _) => is_past_end(other.segment, from, middle, to, margin)
   }
 }
 
-fn is_past_end(wire: Cable, from: Ball, middle: Ball, to: Ball, margin: F64) -> Bool {
+fn Route.misses(self, tip: Mast, ball: Ball) -> Bool { @depth_of_tip(tip, ball) < -rounding_error }
+
+fn is_past_end(wire: Segment, from: Ball, middle: Ball, to: Ball, margin: F64) -> Bool {
   (one, two, three) = (wire.along(from.at), wire.along(middle.at), wire.along(to.at))
   max(one, max(two, three)) < -margin or min(one, min(two, three)) > wire.length + margin
 }

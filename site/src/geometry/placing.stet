@@ -4,7 +4,7 @@ import ../rules/pieces { Extent, Piece, Position }
 import ../rules/plans { Plan, Side, Site }
 import ../rules/projects { Spot }
 import ../rules/wires { Wire }
-import ./cables { Cable }
+import ./segments { segment_of }
 import ./shapes { outline }
 import ./vector { Vector, centre_of }
 
@@ -25,8 +25,8 @@ pub fn piece_at(plan: Plan, at: Vector, leeway: F64) -> Piece? {
 // The wire at a place. It may cross anything, so it leaves masts and equipment to be picked up.
 pub fn wire_at(plan: Plan, at: Vector, leeway: F64) -> Wire? {
   if piece_at(plan, at, leeway) is some(piece) and piece.kind != :road { return none }
-  near = plan.wires.filter(wire => Cable(plan, wire).distance_to(at) <= leeway)
-  near.min_by(wire => Cable(plan, wire).distance_to(at))
+  near = plan.wires.filter(wire => segment_of(plan, wire).distance_to(at) <= leeway)
+  near.min_by(wire => segment_of(plan, wire).distance_to(at))
 }
 
 // The piece with its centre on the grid, as near to `at` as the fence allows.

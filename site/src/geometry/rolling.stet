@@ -47,7 +47,7 @@ fn Field.height_on(self, mast: Mast, at: Vector) -> F64? {
 }
 
 fn Field.height_along(self, wire: Cable, at: Vector) -> F64? {
-  distance = wire.distance_to(at)
+  distance = wire.segment.distance_to(at)
   if distance < @radius - rounding_error { wire.height + leg(@radius, distance) } else { none }
 }
 

@@ -1,12 +1,13 @@
-// What a vertical plane along a line cuts through. Distances are in metres from the line's start.
+// What a vertical plane along the section's line passes through. The `cut` is that line as a
+// Segment, and distances are in metres from its start.
 import ../rules/findings { Finding }
 import ../rules/metres { to_float }
 import ../rules/pieces { Piece }
 import ../rules/projects { Line, Spot }
-import ./cables { Cable }
 import ./canopy { Canopy }
 import ./rolling { rounding_error }
-import ./shapes { Rectangle, line_path, outline, shading }
+import ./segments { Segment, Stretch, while_between }
+import ./shapes { outline, shading }
 import ./vector { Vector }
 
 const profile_steps = 240
@@ -20,64 +21,18 @@ const least_step = 0.0001
 const along_reach = 1.0
 const most_veer = 0.1
 
-pub data Cut { start: Vector, direction: Vector, length: F64 }
-
-pub data Stretch { from: F64, to: F64 }
-
 // An item that the line crosses, and the stretches of its top that are exposed there.
 pub data Crossed { item: Piece, is_protected: Bool, stretch: Stretch, exposed: List<Stretch> }
 
 pub fn place_of(spot: Spot) -> Vector { Vector { x: to_float(spot.x), y: to_float(spot.y) } }
 
-pub fn Cut.new(line: Line) -> Cut { joining(place_of(line.from), place_of(line.to)) }
-
-pub fn joining(from: Vector, to: Vector) -> Cut {
-  length = (to - from).length()
-  Cut { start: from, direction: (to - from) / length, length }
-}
-
-pub fn Cut.at(self, distance: F64) -> Vector { @start + @direction * distance }
-
-pub fn Cut.along(self, place: Vector) -> F64 { (place - @start).dot(@direction) }
-
-pub fn Cut.aside(self, place: Vector) -> F64 {
-  (place - @start).dot(@direction.quarter_turned()).abs()
-}
-
-pub fn Cut.through(self, box: Rectangle) -> Stretch? {
-  eastward = try while_between(box.west, box.east, @start.x, @direction.x)
-  southward = try while_between(box.north, box.south, @start.y, @direction.y)
-  from = max(0.0, max(eastward.from, southward.from))
-  to = min(@length, min(eastward.to, southward.to))
-  if from < to { Stretch { from, to } } else { none }
-}
-
-// The path of the line, with a gap wherever it would pass through one of the boxes.
-pub fn Cut.path_around(self, boxes: [Rectangle]) -> Text {
-  var path = "", reached = 0.0
-  gaps = boxes.filter_map(box => @through(box)).sorted_by(gap => gap.from)
-  for gap in gaps + [Stretch { from: @length, to: @length }] {
-    if reached < gap.from { path += line_path([@at(reached), @at(gap.from)]) }
-    reached = max(reached, gap.to)
-  }
-
-  path
-}
-
-// The distances over which one coordinate of the line is from `low` to `high`.
-fn while_between(low: F64, high: F64, start: F64, rate: F64) -> Stretch? {
-  if rate == 0.0 {
-    return if low <= start <= high { Stretch { from: 0.0, to: F64.infinity() } } else { none }
-  }
-
-  (one, other) = ((low - start) / rate, (high - start) / rate)
-  Stretch { from: min(one, other), to: max(one, other) }
-}
+pub fn cut_along(line: Line) -> Segment { Segment(place_of(line.from), place_of(line.to)) }
 
 // Where the line runs along a wire, or else the one place where it crosses it.
-pub fn Cut.meeting(self, wire: Cable) -> Stretch? {
-  line = cables.between(@start, @at(@length))
-  (start, veer) = (line.aside(wire.start), wire.direction.dot(@direction.quarter_turned()))
+pub fn meeting(cut: Segment, wire: Segment) -> Stretch? {
+  // This is the cut again, but for rounding, which decides how a wire that ends on it is marked.
+  line = Segment(cut.start, cut.end())
+  (start, veer) = (line.aside(wire.start), wire.veer_from(cut))
   near = if veer.abs() <= most_veer {
     try while_between(-along_reach, along_reach, start, veer)
   } else {
@@ -85,55 +40,63 @@ pub fn Cut.meeting(self, wire: Cable) -> Stretch? {
   }
 
   if near.to < -rounding_error or near.from > wire.length + rounding_error { return none }
-  (one, other) = (@along(wire.at(max(near.from, 0.0))), @along(wire.at(min(near.to, wire.length))))
-  if max(one, other) < -rounding_error or min(one, other) > @length + rounding_error { return none }
-  Stretch { from: min(one, other).clamp(0.0, @length), to: max(one, other).clamp(0.0, @length) }
+  (one, other) =
+    (cut.along(wire.at(max(near.from, 0.0))), cut.along(wire.at(min(near.to, wire.length))))
+  if max(one, other) < -rounding_error or min(one, other) > cut.length + rounding_error {
+    return none
+  }
+
+  Stretch {
+    from: min(one, other).clamp(0.0, cut.length),
+    to: max(one, other).clamp(0.0, cut.length),
+  }
 }
 
-pub fn Cut.crossings(self, found: [Finding]) -> List<Crossed> {
+pub fn crossings(cut: Segment, found: [Finding]) -> List<Crossed> {
   found.filter_map(finding => Crossed {
     item: finding.item,
     is_protected: finding.is_protected(),
-    stretch: try @through(outline(finding.item)),
-    exposed: shading(finding).filter_map(box => @through(box)),
+    stretch: try outline(finding.item).stretch_of(cut),
+    exposed: shading(finding).filter_map(box => box.stretch_of(cut)),
   })
 }
 
 // The canopy's height along the line. It peaks beside each mast and over each wire, so those places
 // are added.
-pub fn Cut.profile(self, canopy: Canopy) -> List<Vector> {
-  steps = List.filled_by(profile_steps + 1, i => @length * F64(i) / F64(profile_steps))
-  over_wires =
-    canopy.field.wires.filter_map(wire => @meeting(wire)).map(it => (it.from + it.to) / 2.0)
-  peaks =
-    (canopy.field.masts.map(mast => @along(mast.at)) + over_wires).filter(it => 0.0 < it < @length)
+pub fn profile(cut: Segment, canopy: Canopy) -> List<Vector> {
+  steps = List.filled_by(profile_steps + 1, i => cut.length * F64(i) / F64(profile_steps))
+  over_wires = canopy.field.wires
+    .filter_map(wire => meeting(cut, wire.segment))
+    .map(it => (it.from + it.to) / 2.0)
+  beside_masts = canopy.field.masts.map(mast => cut.along(mast.at))
+  peaks = (beside_masts + over_wires).filter(it => 0.0 < it < cut.length)
   var points = List<Vector>()
   for distance in (steps + peaks).sorted() {
-    next = @canopy_at(canopy, distance)
-    if points.last() is some(last) { points.append(@between(canopy, last, next)) }
+    next = canopy_at(cut, canopy, distance)
+    if points.last() is some(last) { points.append(between(cut, canopy, last, next)) }
     points.push(next)
   }
 
   points
 }
 
-fn Cut.canopy_at(self, canopy: Canopy, distance: F64) -> Vector {
-  Vector { x: distance, y: canopy.height_at(@at(distance)) }
+fn canopy_at(cut: Segment, canopy: Canopy, distance: F64) -> Vector {
+  Vector { x: distance, y: canopy.height_at(cut.at(distance)) }
 }
 
 // The points that the profile needs between two others, where a straight line would cut a corner.
 // It tries two places, since the middle of an S-bend lies on the straight line.
-fn Cut.between(self, canopy: Canopy, from: Vector, to: Vector) -> List<Vector> {
+fn between(cut: Segment, canopy: Canopy, from: Vector, to: Vector) -> List<Vector> {
   if to.x - from.x <= least_step { return [] }
   third = (to - from) / 3.0
-  (one, other) = (@canopy_at(canopy, from.x + third.x), @canopy_at(canopy, to.x - third.x))
+  (one, other) = (canopy_at(cut, canopy, from.x + third.x), canopy_at(cut, canopy, to.x - third.x))
   if max((from.y + third.y - one.y).abs(), (to.y - third.y - other.y).abs()) <= profile_tolerance {
     return [one, other]
   }
 
-  @between(canopy, from, one)
+  between(cut, canopy, from, one)
     + [one]
-    + @between(canopy, one, other)
+    + between(cut, canopy, one, other)
     + [other]
-    + @between(canopy, other, to)
+    + between(cut, canopy, other, to)
 }

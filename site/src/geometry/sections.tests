@@ -3,14 +3,15 @@ import ../rules/findings { assess }
 import ../rules/metres { Metres }
 import ../rules/plans { Plan, Radius, Site }
 import ../rules/yards { largest_yard, mast, one_mast_yard, strung }
+import ./cables
 
 // This runs back through T3's far corner to M1 and beyond, on a 3-4-5 slope.
-fn slanting() -> Cut {
-  Cut(Line { from: Spot { x: 46.0, y: 42.0 }, to: Spot { x: 28.4, y: 28.8 } })
+fn slanting() -> Segment {
+  cut_along(Line { from: Spot { x: 46.0, y: 42.0 }, to: Spot { x: 28.4, y: 28.8 } })
 }
 
 test "a slanting line crosses only what lies between its ends" {
-  [crossed] = slanting().crossings(assess(one_mast_yard())) else panic("it should cross one item")
+  [crossed] = crossings(slanting(), assess(one_mast_yard())) else panic("it should cross one item")
   expect crossed.item.name == "T3"
   expect crossed.stretch.from.is_near(10.0, 0.001) and crossed.stretch.to.is_near(12.5, 0.001)
   expect crossed.exposed.all(it => 9.999 < it.from and it.to < 10.9)
@@ -19,23 +20,23 @@ test "a slanting line crosses only what lies between its ends" {
 
 test "the profile reaches the tip of a mast that's on the line" {
   plan = one_mast_yard()
-  peak = slanting().profile(Canopy(plan.masts(), plan.radius)).max_by(it => it.y)
+  peak = profile(slanting(), Canopy(plan.masts(), plan.radius)).max_by(it => it.y)
     else panic("it's empty")
   expect peak.x.is_near(20.0, 0.001) and peak.y.is_near(18.0, 0.001)
 }
 
 // The height of the drawn line, which runs straight from each point of the profile to the next.
-fn drawn_at(profile: [Vector], distance: F64) -> F64 {
-  next = profile.find_where(it => it.x > distance) else panic("that's beyond the line")
-  (from, to) = (profile[next - 1], profile[next])
+fn drawn_at(points: [Vector], distance: F64) -> F64 {
+  next = points.find_where(it => it.x > distance) else panic("that's beyond the line")
+  (from, to) = (points[next - 1], points[next])
   from.y + (to.y - from.y) * (distance - from.x) / (to.x - from.x)
 }
 
 // At 0.4 m from the mast, the sphere's underside is 20 − √(20² − 19.6²) = 16.02 m up.
 test "a long section follows the steep canopy beside a tall mast" {
-  cut = Cut(Line { from: Spot { x: 0.0, y: 150.0 }, to: Spot { x: 300.0, y: 150.0 } })
-  profile = cut.profile(Canopy([mast(1, 150.0, 150.0, 30.0)], 20.0))
-  expect drawn_at(profile, 150.4).is_near(16.02, 0.05)
+  cut = cut_along(Line { from: Spot { x: 0.0, y: 150.0 }, to: Spot { x: 300.0, y: 150.0 } })
+  points = profile(cut, Canopy([mast(1, 150.0, 150.0, 30.0)], 20.0))
+  expect drawn_at(points, 150.4).is_near(16.02, 0.05)
 }
 
 // canopy.tests compares the canopy with the proved search, and this compares the drawn line with
@@ -51,7 +52,7 @@ test "all along a section, the drawn line is within 5 cm of the canopy" (seed: u
   }
 
   slant = Metres.units([0, rng.below(300)][rng.below(2)])
-  cut = Cut(Line {
+  cut = cut_along(Line {
     from: Spot { x: 0.0, y: 150.0 - slant },
     to: Spot { x: 300.0, y: 150.0 + slant },
   })
@@ -70,7 +71,7 @@ test "the drawn line is as close where it passes under wires, or along them" (se
   }
 
   plan = strung(plan, [(1, 2), (2, 3), (1, 3)])
-  cut = Cut(Line { from: Spot { x: 0.0, y: 150.0 }, to: Spot { x: 300.0, y: 150.0 } })
+  cut = cut_along(Line { from: Spot { x: 0.0, y: 150.0 }, to: Spot { x: 300.0, y: 150.0 } })
   expect_close_profile(
     cut,
     Canopy(plan.masts(), plan.radius, wires: cables.counted(plan)),
@@ -78,58 +79,36 @@ test "the drawn line is as close where it passes under wires, or along them" (se
   )
 }
 
-fn expect_close_profile(cut: Cut, canopy: Canopy, edit rng: random.Rng) {
-  profile = cut.profile(canopy)
-  for i in 1..profile.size {
-    distance = profile[i - 1].x + (profile[i].x - profile[i - 1].x) * rng.float()
+fn expect_close_profile(cut: Segment, canopy: Canopy, edit rng: random.Rng) {
+  points = profile(cut, canopy)
+  for i in 1..points.size {
+    distance = points[i - 1].x + (points[i].x - points[i - 1].x) * rng.float()
     (near, far) = (distance - 0.005, distance + 0.005)
-    nearby = [near, max(near, profile[i - 1].x), distance, min(profile[i].x, far), far].map(
+    nearby = [near, max(near, points[i - 1].x), distance, min(points[i].x, far), far].map(
       it => canopy.height_at(cut.at(it))
     )
-    drawn = drawn_at(profile, distance)
+    drawn = drawn_at(points, distance)
     expect nearby.any(it => drawn <= it + 0.05) and nearby.any(it => drawn >= it - 0.05)
   }
 }
 
-type Near = Metres where 0.0 <= it <= 12.0
-
-test "a line in any direction is cut just where it's inside a box" (
-  from: (Near, Near),
-  to: (Near, Near),
-) {
-  if from == to { return }
-  line = Line { from: Spot { x: from.0, y: from.1 }, to: Spot { x: to.0, y: to.1 } }
-  box = Rectangle { west: 2.0, north: 1.0, east: 9.0, south: 5.0 }
-  stretch = Cut(line).through(box)
-  run = place_of(line.to) - place_of(line.from)
-  for i in 1..50 {
-    moved = run * (F64(i) / 50.0)
-    at = place_of(line.from) + moved
-    if stretch is some(inside) and inside.from <= moved.length() <= inside.to {
-      expect box.distance_to(at) < 0.001
-    } else {
-      expect box.grown(-0.001).distance_to(at) > 0.0
-    }
-  }
-}
-
 // The line runs east from (10, 30) for 40 m.
-fn meeting(from: (F64, F64), to: (F64, F64)) -> (F64, F64)? {
-  cut = Cut(Line { from: Spot { x: 10.0, y: 30.0 }, to: Spot { x: 50.0, y: 30.0 } })
-  wire = cables.between(Vector { x: from.0, y: from.1 }, Vector { x: to.0, y: to.1 })
-  cut.meeting(wire).map(it => (it.from.round_to(3), it.to.round_to(3)))
+fn met_at(from: (F64, F64), to: (F64, F64)) -> (F64, F64)? {
+  cut = cut_along(Line { from: Spot { x: 10.0, y: 30.0 }, to: Spot { x: 50.0, y: 30.0 } })
+  wire = Segment(Vector { x: from.0, y: from.1 }, Vector { x: to.0, y: to.1 })
+  meeting(cut, wire).map(it => (it.from.round_to(3), it.to.round_to(3)))
 }
 
 test "a line meets a wire that it crosses, even at an end of either" {
-  expect meeting((20.0, 20.0), (40.0, 60.0)) == (15.0, 15.0)
-  expect meeting((23.3, 7.1), (20.0, 30.0)) == (10.0, 10.0)
-  expect meeting((50.0, 40.0), (50.0, 20.0)) == (40.0, 40.0)
-  expect meeting((50.1, 40.0), (50.1, 20.0)) is none and meeting((20.0, 9.0), (20.0, 29.9)) is none
+  expect met_at((20.0, 20.0), (40.0, 60.0)) == (15.0, 15.0)
+  expect met_at((23.3, 7.1), (20.0, 30.0)) == (10.0, 10.0)
+  expect met_at((50.0, 40.0), (50.0, 20.0)) == (40.0, 40.0)
+  expect met_at((50.1, 40.0), (50.1, 20.0)) is none and met_at((20.0, 9.0), (20.0, 29.9)) is none
 }
 
 test "a line runs along a wire for as long as that's within a metre" {
-  expect meeting((90.0, 30.0), (20.0, 30.0)) == (10.0, 40.0)
-  expect meeting((0.0, 31.0), (30.0, 31.0)) == (0.0, 20.0)
-  expect meeting((20.0, 30.0), (80.0, 33.0)) == (10.0, 30.0)
-  expect meeting((0.0, 31.1), (30.0, 31.1)) is none and meeting((60.0, 30.0), (90.0, 30.0)) is none
+  expect met_at((90.0, 30.0), (20.0, 30.0)) == (10.0, 40.0)
+  expect met_at((0.0, 31.0), (30.0, 31.0)) == (0.0, 20.0)
+  expect met_at((20.0, 30.0), (80.0, 33.0)) == (10.0, 30.0)
+  expect met_at((0.0, 31.1), (30.0, 31.1)) is none and met_at((60.0, 30.0), (90.0, 30.0)) is none
 }

@@ -2,8 +2,8 @@
 import ../rules/findings { Finding }
 import ../rules/pieces { Piece }
 import ../rules/space { Area }
-import ./cables { Cable }
 import ./canopy { Circle, Region }
+import ./segments { Segment, Stretch, while_between }
 import ./vector { Vector }
 
 pub data Rectangle { west: F64, north: F64, east: F64, south: F64 }
@@ -28,15 +28,24 @@ pub fn Rectangle.distance_to(self, at: Vector) -> F64 {
   (at - Vector { x: at.x.clamp(@west, @east), y: at.y.clamp(@north, @south) }).length()
 }
 
-// The least distance on the plan from the rectangle to a wire, which is 0 if the wire crosses it.
-pub fn Rectangle.gap_to(self, wire: Cable) -> F64 {
+// The least distance from the rectangle to a segment, which is 0 if that crosses it.
+pub fn Rectangle.gap_to(self, segment: Segment) -> F64 {
   corners = @corners()
-  var least = @distance_to(wire.start)
+  var least = @distance_to(segment.start)
   for i, corner in corners {
-    least = min(least, wire.gap_to(cables.between(corner, corners[(i + 1) % corners.size])))
+    least = min(least, segment.gap_to(Segment(corner, corners[(i + 1) % corners.size])))
   }
 
   least
+}
+
+// The part of the segment that's inside the rectangle, if any is.
+pub fn Rectangle.stretch_of(self, segment: Segment) -> Stretch? {
+  eastward = try while_between(@west, @east, segment.start.x, segment.direction.x)
+  southward = try while_between(@north, @south, segment.start.y, segment.direction.y)
+  from = max(0.0, max(eastward.from, southward.from))
+  to = min(segment.length, min(eastward.to, southward.to))
+  if from < to { Stretch { from, to } } else { none }
 }
 
 pub fn box_around(middle: Vector, size: Vector) -> Rectangle {
@@ -82,6 +91,21 @@ pub fn Rectangle.corners(self) -> List<Vector> {
 fn pair(point: Vector) -> Text { "{point.x.round_to(2)} {point.y.round_to(2)}" }
 
 pub fn line_path(points: [Vector]) -> Text { "M" + points.map(pair).join("L") }
+
+// The path of a segment, with a gap wherever it would pass through one of the boxes.
+pub fn path_around(segment: Segment, boxes: [Rectangle]) -> Text {
+  var path = "", reached = 0.0
+  gaps = boxes.filter_map(box => box.stretch_of(segment)).sorted_by(gap => gap.from)
+  for gap in gaps + [Stretch { from: segment.length, to: segment.length }] {
+    if reached < gap.from {
+      path += line_path([segment.at(reached), segment.at(gap.from)])
+    }
+
+    reached = max(reached, gap.to)
+  }
+
+  path
+}
 
 pub fn polygon_path(points: [Vector]) -> Text { line_path(points) + "Z" }
 

@@ -1,9 +1,11 @@
 import ../rules/findings { assess }
 import ../rules/metres { Metres }
 import ../rules/plans { Spacing }
+import ../rules/projects { Line, Spot }
 import ../rules/space { Span }
 import ../rules/strike { Top }
 import ../rules/yards { item, mast, yard }
+import ./sections { cut_along, place_of }
 
 type Small = Metres where 0.2 <= it <= 4.0
 
@@ -26,6 +28,28 @@ test "a sample is shaded just if a search of that one point finds it exposed" (
       at = Vector { x: F64(sample.x) / 1000.0, y: F64(sample.y) / 1000.0 }
       expect shaded.any(box => box.distance_to(at) == 0.0)
         == (strike.find(plan.shield(), spot) is not none)
+    }
+  }
+}
+
+type Near = Metres where 0.0 <= it <= 12.0
+
+test "a line in any direction is cut just where it's inside a box" (
+  from: (Near, Near),
+  to: (Near, Near),
+) {
+  if from == to { return }
+  line = Line { from: Spot { x: from.0, y: from.1 }, to: Spot { x: to.0, y: to.1 } }
+  box = Rectangle { west: 2.0, north: 1.0, east: 9.0, south: 5.0 }
+  stretch = box.stretch_of(cut_along(line))
+  run = place_of(line.to) - place_of(line.from)
+  for i in 1..50 {
+    moved = run * (F64(i) / 50.0)
+    at = place_of(line.from) + moved
+    if stretch is some(inside) and inside.from <= moved.length() <= inside.to {
+      expect box.distance_to(at) < 0.001
+    } else {
+      expect box.grown(-0.001).distance_to(at) > 0.0
     }
   }
 }

@@ -4,7 +4,7 @@ import extra/undo
 import widgets/toasts
 import ../geometry/cables
 import ../geometry/canopy { Canopy }
-import ../geometry/sections { Cut }
+import ../geometry/sections
 import ../rules/example
 import ../rules/findings { Finding, assess }
 import ../rules/outcomes
@@ -43,8 +43,8 @@ pub live can_sample_finer = @plan.spacing > plans.spacings.least
 live counted_wires = cables.counted(@plan)
 pub live canopy = Canopy(@masts, @radius, wires: @counted_wires)
 live line = @project.line
-pub live cut = Cut(@line)
-pub live crossed = @cut.crossings(@found)
+pub live cut = sections.cut_along(@line)
+pub live crossed = sections.crossings(@cut, @found)
 pub live can_undo = @history.can_undo()
 pub live can_redo = @history.can_redo()
 

@@ -1,5 +1,5 @@
 // How high a mast or a wire has to be, seen from it or from the exposed item.
-import ../geometry/cables { Cable }
+import ../geometry/segments { segment_of }
 import ../geometry/shapes { outline }
 import ../geometry/vector { centre_of }
 import ../rules/advice { advise_item, advise_support }
@@ -15,7 +15,7 @@ import ../wording { listed, signed, some_of }
 fn gap(support: Support, item: Piece) -> F64 {
   distance = match support {
     :mast(mast) => outline(item).distance_to(centre_of(mast))
-    :wire(wire) => outline(item).gap_to(Cable(work.plan, wire))
+    :wire(wire) => outline(item).gap_to(segment_of(work.plan, wire))
   }
 
   distance.round_to(3)

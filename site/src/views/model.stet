@@ -1,12 +1,11 @@
 // The site in 3D, under its canopy.
 import extra/gestures
-import ../geometry/cables { Cable }
 import ../geometry/camera { size_of }
 import ../geometry/labels { Fit }
 import ../geometry/layering
 import ../geometry/mesh { Knot, Mesh, shades }
 import ../geometry/orbit { Eye, Orbit }
-import ../geometry/sections
+import ../geometry/segments { Segment, segment_of }
 import ../geometry/shapes { Rectangle, box_around, line_path, outline, polygon_path }
 import ../geometry/vector { Vector, centre_of }
 import ../rules/findings { Finding }
@@ -115,10 +114,9 @@ pub view ModelView() {
 }
 
 view SectionLine() {
-  line =
-    sections.joining(@eye.pixel(work.cut.start, 0.0), @eye.pixel(work.cut.at(work.cut.length), 0.0))
+  line = Segment(@eye.pixel(work.cut.start, 0.0), @eye.pixel(work.cut.end(), 0.0))
 
-  <path class="cut" d={line.path_around(labels.boxes(@placed))}/>
+  <path class="cut" d={shapes.path_around(line, labels.boxes(@placed))}/>
 }
 
 fn faces_viewer(cell: [Vector]) -> Bool {
@@ -181,11 +179,11 @@ view Pole(mast: Piece) {
 
 // A wire is drawn as it hangs, so the net only meets it in the middle.
 view Hanging(wire: Wire) {
-  cable = Cable(work.plan, wire)
+  segment = segment_of(work.plan, wire)
   points = List.filled_by(wire_steps + 1, i => {
     share = F64(i) / F64(wire_steps)
     droop = to_float(wire.sag) * 4.0 * share * (1.0 - share)
-    @eye.pixel(cable.at(cable.length * share), to_float(wire.height) - droop)
+    @eye.pixel(segment.at(segment.length * share), to_float(wire.height) - droop)
   })
 
   <path

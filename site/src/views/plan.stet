@@ -1,7 +1,7 @@
 // The site from above.
 import icons
 import ../geometry/camera
-import ../geometry/shapes { line_path, outline, polygon_path }
+import ../geometry/shapes { line_path, outline, path_around, polygon_path }
 import ../geometry/vector { Vector, centre_of }
 import ../rules/plans { Site }
 import ../state/dragging
@@ -80,11 +80,9 @@ view Pieces(pixel: F64) {
 }
 
 view SectionLine(pixel: F64) {
-  (start, end) = (work.cut.start, work.cut.at(work.cut.length))
-
-  <path class="cut" d={work.cut.path_around(plan_labels.taken_up)}/>
-  <Handle name="A" at={start} pixel={pixel}/>
-  <Handle name="B" at={end} pixel={pixel}/>
+  <path class="cut" d={path_around(work.cut, plan_labels.taken_up)}/>
+  <Handle name="A" at={work.cut.start} pixel={pixel}/>
+  <Handle name="B" at={work.cut.end()} pixel={pixel}/>
 }
 
 view Handle(name: Str, at: Vector, pixel: F64) {
@@ -94,7 +92,7 @@ view Handle(name: Str, at: Vector, pixel: F64) {
 
 view SphereOverhead(pixel: F64) {
   contacts = work.canopy.masts_touching(probe.ball).map(mast => mast.at)
-    + work.canopy.wires_touching(probe.ball).map(wire => wire.nearest_to(probe.ball.at))
+    + work.canopy.wires_touching(probe.ball).map(wire => wire.segment.nearest_to(probe.ball.at))
   spokes = contacts.map(at => line_path([probe.ball.at, at]))
 
   <g class="overhead">

@@ -1,9 +1,8 @@
 // The names on the plan. They're laid out in pixels from the site's north-west corner, so that
 // panning doesn't move them about.
-import ../geometry/cables { Cable }
 import ../geometry/camera
 import ../geometry/labels { Fit, Place, Side, Wish }
-import ../geometry/sections { joining }
+import ../geometry/segments { Segment, segment_of }
 import ../geometry/shapes { Rectangle, box_around, outline }
 import ../geometry/vector { Vector, centre_of }
 import ../rules/pieces { Id, Piece }
@@ -21,8 +20,8 @@ live site = camera.size_of(work.plan.site) * @scale
 live bodies = work.plan.pieces.filter(it => it.kind != :road).map(it => body_of(it))
 
 live lines = work.plan.wires
-  .map(wire => Cable(work.plan, wire))
-  .map(it => joining(it.start * @scale, it.end() * @scale))
+  .map(wire => segment_of(work.plan, wire))
+  .map(it => Segment(it.start * @scale, it.end() * @scale))
 
 // The scales are beyond the west and south fences.
 live bounds = Rectangle {
@@ -34,7 +33,7 @@ live bounds = Rectangle {
 
 live fixtures = [
   work.cut.start * @scale,
-  work.cut.at(work.cut.length) * @scale,
+  work.cut.end() * @scale,
   Vector { x: @site.x + 17.0, y: 8.0 },
 ].map(at => box_around(at, Vector { x: 2.0, y: 2.0 } * handle_radius))
 
@@ -61,7 +60,7 @@ fn fit(box: Rectangle) -> Fit {
   if not @bounds.holds(box) or @fixtures.any(it => it.overlaps(box)) { return :barred }
   under = @bodies.filter(body => body.overlaps(box))
   if under.any(body => min(body.size().x, body.size().y) < roomy) { return :hiding }
-  if under.is_empty() and @lines.all(line => line.through(box) is none) {
+  if under.is_empty() and @lines.all(line => box.stretch_of(line) is none) {
     :clear
   } else {
     :tolerable
@@ -94,9 +93,9 @@ fn wish_for(piece: Piece) -> Wish {
 }
 
 fn wish_for_wire(wire: Wire) -> Wish {
-  cable = Cable(work.plan, wire)
+  segment = segment_of(work.plan, wire)
   labels.wish(wire.id, wire.name, warning_for(wire), size => {
-    labels.alongside(cable.start * @scale, cable.end() * @scale, size)
+    labels.alongside(segment.start * @scale, segment.end() * @scale, size)
   })
 }
 

@@ -1,9 +1,9 @@
 // The section along the line from A to B. It's drawn in pixels, at one scale for both directions.
-import ../geometry/cables { Cable }
 import ../geometry/camera { ticks }
 import ../geometry/labels { Fit, Wish }
 import ../geometry/rolling { leg }
-import ../geometry/sections { Crossed, Stretch }
+import ../geometry/sections { Crossed }
+import ../geometry/segments { Stretch, segment_of }
 import ../geometry/shapes { Rectangle, box_around, line_path, outline, polygon_path }
 import ../geometry/vector { Vector, centre_of }
 import ../rules/metres { to_float }
@@ -26,7 +26,7 @@ const view_depth = 15.0
 var size = Vector { x: 800.0, y: 220.0 }
 
 live crossed = work.crossed.sorted_by(it => -it.item.height)
-live profile = work.cut.profile(work.canopy)
+live profile = sections.profile(work.cut, work.canopy)
 
 live masts = work.masts.filter(mast => {
   aside(mast) <= view_depth and -1.0 <= work.cut.along(centre_of(mast)) <= work.cut.length + 1.0
@@ -37,7 +37,7 @@ data Met { key id: Id, wire: Wire, stretch: Stretch }
 live wires = work.plan.wires.filter_map(wire => Met {
   id: wire.id,
   wire,
-  stretch: try work.cut.meeting(Cable(work.plan, wire)),
+  stretch: try sections.meeting(work.cut, segment_of(work.plan, wire)),
 })
 
 live heights = @profile.map(it => it.y)
@@ -119,7 +119,7 @@ fn wish_for_mast(mast: Piece) -> Wish {
   labels.wish(mast.id, mast.name, offset_of(mast), text => near(tip_of(mast), text))
 }
 
-fn aside(mast: Piece) -> F64 { work.cut.aside(centre_of(mast)) }
+fn aside(mast: Piece) -> F64 { work.cut.aside(centre_of(mast)).abs() }
 
 fn offset_of(mast: Piece) -> Text {
   if aside(mast) > 1.0 { " ({aside(mast).to_fixed(0)} m off the line)" } else { "" }
@@ -150,7 +150,7 @@ pub view SectionView() {
         d={polygon_path(@edge + [pixel(work.cut.length, 0.0), pixel(0.0, 0.0)])}
       />
       for road in work.plan.roads() {
-        stretch = work.cut.through(outline(road)) else continue
+        stretch = outline(road).stretch_of(work.cut) else continue
         <path class="road" d={line_path(level(stretch, 0.0))}/>
       }
       for mast in @masts { <Pole mast={mast}/> }

@@ -1,6 +1,6 @@
 // How each piece looks from above. Lengths are in metres, and `pixel` is the length of one pixel.
-import ../geometry/cables { Cable }
 import ../geometry/canopy { Circle }
+import ../geometry/segments { segment_of }
 import ../geometry/shapes { circles_path, line_path, outline, polygon_path, rectangles_path }
 import ../geometry/vector { Vector, centre_of }
 import ../rules/findings { Finding }
@@ -81,12 +81,12 @@ pub view Mast(mast: Piece, pixel: F64) {
 }
 
 pub view ShieldWire(wire: Wire) {
-  cable = Cable(work.plan, wire)
+  segment = segment_of(work.plan, wire)
 
   <path
     class="wire"
     class.ignored={not wire.counts_under(work.plan.radius)}
     class.selected={editing.selected_id == wire.id}
-    d={line_path([cable.start, cable.end()])}
+    d={line_path([segment.start, segment.end()])}
   />
 }

@@ -1,6 +1,6 @@
 // The panels that string a wire, and that describe and edit the selected one.
 import icons
-import ../geometry/cables { Cable }
+import ../geometry/segments { segment_of }
 import ../rules/pieces { heights }
 import ../rules/wires { Wire }
 import ../state/editing { put_wire }
@@ -64,7 +64,7 @@ pub view WireForm(wire: Wire) {
     </div>
     <p id="span">
       "Its span is "
-      <b>"{Cable(work.plan, wire).length.to_fixed(1)} m"</b>
+      <b>"{segment_of(work.plan, wire).length.to_fixed(1)} m"</b>
       ", from {from.name} to {to.name}."
     </p>
     if wire.counts_under(work.plan.radius) {
