@@ -4,7 +4,7 @@ import ../geometry/placing
 import ../geometry/vector { Vector, centre_of }
 import ../rules/example
 import ../rules/pieces { Height, Id, Kind, Name, Piece }
-import ../rules/plans { Radius, Refusal, Site, Spacing }
+import ../rules/plans { Plan, Radius, Refusal, Site, Spacing }
 import ../rules/projects { Line, Project, Spot }
 import ../rules/supports { Support }
 import ../rules/wires { Wire }
@@ -27,20 +27,25 @@ pub fn select(id: Id?) { @selected_id = id }
 
 pub fn refuse(reason: Str) { toasts.show(reason, kind: :warning) }
 
-// Adds or changes a piece and selects it, or else says why it can't.
-pub fn put(piece: Piece) {
+// Makes a change as one step to undo, or else says why it can't and returns false.
+fn change_plan(change: fn(edit Plan) fails Refusal) -> Bool {
   var plan = copy work.plan
-  plan.put(piece) catch refusal { return refuse(wording.explain(refusal)) }
-  work.save_plan(plan)
-  select(piece.id)
+  change(edit plan) catch refusal {
+    refuse(wording.explain(refusal))
+    return false
+  }
+
+  work.save(Project(plan, work.project.line))
+  true
 }
 
-// The same for a wire.
+// Adds or changes a piece, and selects it.
+pub fn put(piece: Piece) {
+  if change_plan((edit plan) => plan.put(piece)) { select(piece.id) }
+}
+
 pub fn put_wire(wire: Wire) {
-  var plan = copy work.plan
-  plan.put_wire(wire) catch refusal { return refuse(wording.explain(refusal)) }
-  work.save_plan(plan)
-  select(wire.id)
+  if change_plan((edit plan) => plan.put_wire(wire)) { select(wire.id) }
 }
 
 pub fn add_wire(from: Piece, to: Piece) {
@@ -49,10 +54,7 @@ pub fn add_wire(from: Piece, to: Piece) {
 }
 
 pub fn raise(support: Support, height: Height) {
-  var plan = copy work.plan
-  plan.raise(support, height)
-  work.save_plan(plan)
-  select(support.id())
+  if change_plan((edit plan) => plan.raise(support, height)) { select(support.id()) }
 }
 
 pub fn add(kind: Kind, near: Vector) { add_like(Piece(1, kind.label, kind, 0.0, 0.0), near) }
@@ -70,37 +72,18 @@ pub fn rotate(piece: Piece) {
 }
 
 pub fn remove(id: Id) {
-  var plan = copy work.plan
-  plan.remove(id)
-  work.save_plan(plan)
-  select(none)
+  if change_plan((edit plan) => plan.remove(id)) { select(none) }
 }
 
-pub fn resize_site(site: Site) {
-  var plan = copy work.plan
-  plan.resize(site) catch refusal { return refuse(wording.explain(refusal)) }
-  work.save_plan(plan)
-}
+pub fn resize_site(site: Site) { _ = change_plan((edit plan) => plan.resize(site)) }
+
+pub fn rename_site(name: Name) { _ = change_plan((edit plan) => plan.name = name) }
+
+pub fn set_radius(radius: Radius) { _ = change_plan((edit plan) => plan.radius = radius) }
+
+pub fn set_spacing(spacing: Spacing) { _ = change_plan((edit plan) => plan.spacing = spacing) }
 
 pub fn set_line(from: Spot, to: Spot) {
   if from == to { return refuse("A and B can't be in the same place.") }
   work.save(Project(work.plan, Line { from, to }))
-}
-
-pub fn rename_site(name: Name) {
-  var plan = copy work.plan
-  plan.name = name
-  work.save_plan(plan)
-}
-
-pub fn set_radius(radius: Radius) {
-  var plan = copy work.plan
-  plan.radius = radius
-  work.save_plan(plan)
-}
-
-pub fn set_spacing(spacing: Spacing) {
-  var plan = copy work.plan
-  plan.spacing = spacing
-  work.save_plan(plan)
 }

@@ -10,17 +10,26 @@ import ./plan_pointer
 import ./stringing
 import ./work
 
-pub type Change = taller | shorter | rotate | duplicate | delete
-pub type Shortcut = add_mast | string_wire | change(Change) | back_out | undo | redo
+pub type Shortcut =
+  | add_mast
+  | string_wire
+  | taller
+  | shorter
+  | rotate
+  | duplicate
+  | delete
+  | back_out
+  | undo
+  | redo
 
 pub const commands: List<Command<Shortcut>> = [
   Command { id: :add_mast, label: "Add a mast", keys: "m" },
   Command { id: :string_wire, label: "String a wire", keys: "w" },
-  Command { id: :change(:taller), label: "Make it 0.1 m taller", keys: "]" },
-  Command { id: :change(:shorter), label: "Make it 0.1 m shorter", keys: "[" },
-  Command { id: :change(:rotate), label: "Rotate it", keys: "r" },
-  Command { id: :change(:duplicate), label: "Duplicate it", keys: "d" },
-  Command { id: :change(:delete), label: "Delete it", keys: "delete" },
+  Command { id: :taller, label: "Make it 0.1 m taller", keys: "]" },
+  Command { id: :shorter, label: "Make it 0.1 m shorter", keys: "[" },
+  Command { id: :rotate, label: "Rotate it", keys: "r" },
+  Command { id: :duplicate, label: "Duplicate it", keys: "d" },
+  Command { id: :delete, label: "Delete it", keys: "delete" },
   Command { id: :back_out, label: "Cancel a drag or a wire, or deselect", keys: "escape" },
   Command { id: :undo, label: "Undo", keys: "mod+z" },
   Command { id: :redo, label: "Redo", keys: "mod+shift+z" },
@@ -36,39 +45,23 @@ pub fn press(event: KeyEvent) {
       Window.focus("plan")
     }
     :string_wire => stringing.start(true)
-    :change(change) => if editing.selected_wire is some(wire) {
-      apply_to_wire(change, wire)
-    } else {
-      apply(change, editing.selected else return)
-    }
+    :taller => grow(0.1)
+    :shorter => grow(-0.1)
+    :rotate => editing.rotate(editing.selected else return)
+    :duplicate => editing.duplicate(editing.selected else return)
+    :delete => editing.remove(editing.selected?.id else editing.selected_wire?.id else return)
     :back_out => back_out()
     :undo => work.step_back()
     :redo => work.step_forward()
   }
 }
 
-fn apply(change: Change, piece: Piece) {
-  match change {
-    :taller => grow(piece, 0.1)
-    :shorter => grow(piece, -0.1)
-    :rotate => editing.rotate(piece)
-    :duplicate => editing.duplicate(piece)
-    :delete => editing.remove(piece.id)
+fn grow(amount: Metres) {
+  if editing.selected_wire is some(wire) {
+    editing.put_wire(Wire { ..wire, height: Height.of(wire.height + amount) else return })
+  } else if editing.selected is some(piece) and piece.kind != :road {
+    editing.put(Piece { ..piece, height: Height.of(piece.height + amount) else return })
   }
-}
-
-fn apply_to_wire(change: Change, wire: Wire) {
-  match change {
-    :taller => editing.put_wire(Wire { ..wire, height: Height.of(wire.height + 0.1) else return })
-    :shorter => editing.put_wire(Wire { ..wire, height: Height.of(wire.height - 0.1) else return })
-    :rotate | :duplicate => {}
-    :delete => editing.remove(wire.id)
-  }
-}
-
-fn grow(piece: Piece, amount: Metres) {
-  if piece.kind == :road { return }
-  editing.put(Piece { ..piece, height: Height.of(piece.height + amount) else return })
 }
 
 fn back_out() {

@@ -77,8 +77,6 @@ pub fn save(next: Project) {
   @store.set(next)
 }
 
-pub fn save_plan(next: Plan) { save(Project(next, @project.line)) }
-
 pub fn step_back() {
   drop_draft()
   var current = copy @saved
