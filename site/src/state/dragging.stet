@@ -5,6 +5,7 @@ import ../geometry/vector { Vector, centre_of }
 import ../rules/pieces { Id, Piece }
 import ../rules/projects { Line, Project, Spot }
 import ./editing
+import ./modes
 import ./work
 
 // `offset` leads from the pointer to the piece's centre, so that the piece doesn't jump. A grip
@@ -13,9 +14,6 @@ type Grip = piece(id: Id, offset: Vector) | line_start(to: Spot) | line_end(from
 
 var grip: Grip? = none
 var wanted: Piece? = none
-
-// Whether the next drag draws a new line for the section.
-pub var is_ruling = false
 
 // Anything else that changes the project drops the draft, and so ends the drag.
 pub live is_active = work.draft is not none
@@ -29,8 +27,6 @@ pub live refused: Piece? = if @is_active
   none
 }
 
-pub fn set_ruling(is_on: Bool) { @is_ruling = is_on }
-
 // Takes hold of whatever is at a place, if anything is.
 pub fn grab(at: Vector, leeway: F64) {
   held = grip_at(at, leeway) else return
@@ -41,7 +37,7 @@ pub fn grab(at: Vector, leeway: F64) {
 }
 
 fn grip_at(at: Vector, leeway: F64) -> Grip? {
-  if @is_ruling { return :line_end(placing.spot_near(at, work.plan.site)) }
+  if modes.is_ruling { return :line_end(placing.spot_near(at, work.plan.site)) }
   under = placing.piece_at(work.plan, at, leeway)
   if under?.kind != :mast {
     line = work.project.line
@@ -67,7 +63,7 @@ pub fn move_to(at: Vector) {
 
 fn move_line(from: Spot, to: Spot) {
   if from == to { return }
-  @is_ruling = false
+  modes.stop_ruling()
   work.try_out(Project(work.plan, Line { from, to }))
 }
 

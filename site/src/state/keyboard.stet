@@ -4,8 +4,8 @@ import ../geometry/placing { grid_step }
 import ../rules/metres { Metres }
 import ../rules/pieces { Height, Piece, Position }
 import ../rules/wires { Wire }
-import ./dragging
 import ./editing
+import ./modes
 import ./plan_pointer
 import ./stringing
 import ./work
@@ -50,7 +50,7 @@ pub fn press(event: KeyEvent) {
     :rotate => editing.rotate(editing.selected else return)
     :duplicate => editing.duplicate(editing.selected else return)
     :delete => editing.remove(editing.selected?.id else editing.selected_wire?.id else return)
-    :back_out => back_out()
+    :back_out => modes.back_out()
     :undo => work.step_back()
     :redo => work.step_forward()
   }
@@ -62,13 +62,6 @@ fn grow(amount: Metres) {
   } else if editing.selected is some(piece) and piece.kind != :road {
     editing.put(Piece { ..piece, height: Height.of(piece.height + amount) else return })
   }
-}
-
-fn back_out() {
-  if not dragging.is_active and not dragging.is_ruling { editing.select(none) }
-  dragging.cancel()
-  dragging.set_ruling(false)
-  stringing.stop()
 }
 
 // Only the plan passes its keys here, since sliders and tabs need the arrows for themselves.

@@ -5,6 +5,7 @@ import ../geometry/placing
 import ../geometry/vector { Vector }
 import ./dragging
 import ./editing
+import ./modes
 import ./stringing
 import ./work
 
@@ -45,7 +46,7 @@ pub fn press(event: PointerEvent) {
 
   // A second finger calls off the drag, and makes this a pinch.
   dragging.cancel()
-  if @pointers.count() == 1 and not stringing.is_active {
+  if @pointers.count() == 1 and not modes.is_stringing {
     dragging.grab(place_of(event), leeway_of(event))
   }
 
@@ -67,7 +68,7 @@ pub fn lift(event: PointerEvent) {
 }
 
 fn tap(at: Vector, leeway: F64) {
-  if not stringing.is_active {
+  if not modes.is_stringing {
     return editing.select(placing.wire_at(work.plan, at, leeway)?.id)
   }
 
@@ -82,10 +83,7 @@ pub fn cancel(event: PointerEvent) {
 }
 
 // A plan that's no longer drawn won't hear its pointers lift.
-pub fn let_go_of_all() {
-  @pointers = gestures.Pointers.new()
-  dragging.cancel()
-}
+pub fn let_go_of_all() { @pointers = gestures.Pointers.new() }
 
 pub fn turn_wheel(event: PointerEvent) {
   event.prevent_default()

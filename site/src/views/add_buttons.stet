@@ -2,6 +2,7 @@ import icons { Icon }
 import widgets/menus
 import ../rules/pieces { Kind }
 import ../state/editing
+import ../state/modes
 import ../state/plan_pointer
 import ../state/stringing
 
@@ -11,9 +12,13 @@ pub view AddButtons() {
   <button class="primary small" on.click={add(:mast)}><Icon name={icons.zap}/>"Add a mast"</button>
   <button
     class="small"
-    aria-pressed={stringing.is_active}
+    aria-pressed={modes.is_stringing}
     on.click={
-      if stringing.is_active { stringing.stop() } else { stringing.start(event.click_count == 0) }
+      if modes.is_stringing {
+        modes.stop_stringing()
+      } else {
+        stringing.start(event.click_count == 0)
+      }
     }
   >
     <Icon name={icons.utility_pole}/>"String a wire"

@@ -7,6 +7,7 @@ import ../rules/pieces { Piece, extents, heights, positions }
 import ../rules/plans { Site, sides }
 import ../rules/projects { Line, Spot }
 import ../state/editing { put }
+import ../state/modes
 import ../state/stringing
 import ../state/work
 import ./advice { ItemAdvice, SupportAdvice }
@@ -26,7 +27,7 @@ pub view Details() {
   } else if editing.selected_wire is some(wire) {
     <WireForm key={wire.id} wire={wire}/>
     <SupportAdvice support={:wire(wire)}/>
-  } else if stringing.is_active {
+  } else if modes.is_stringing {
     <MastPicker/>
   } else {
     <SiteForm site={work.plan.site}/>

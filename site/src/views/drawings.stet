@@ -2,6 +2,7 @@
 import extra/panes { Pane, Panes }
 import widgets/tabs
 import ../state/dragging
+import ../state/modes
 import ../state/plan_pointer
 import ../state/stringing
 import ./add_buttons { AddButtons }
@@ -25,15 +26,14 @@ var angle = Angle.above
 
 // A line can only be drawn on the plan, and a mast only pointed at there.
 task show_plan_for_pointing {
-  run while dragging.is_ruling or stringing.is_active
+  run while modes.is_pointing
 
   @angle = :above
 }
 
 fn show(chosen: Angle) {
   @angle = chosen
-  dragging.set_ruling(false)
-  stringing.stop()
+  modes.call_off()
   plan_pointer.let_go_of_all()
 }
 

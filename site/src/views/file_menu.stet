@@ -9,6 +9,7 @@ import ../report
 import ../rules/example
 import ../rules/projects { Project }
 import ../state/editing
+import ../state/modes
 import ../state/plan_pointer
 import ../state/stringing
 import ../state/work
@@ -41,8 +42,7 @@ action switch_to(project: Project) {
   }
 
   work.save(project)
-  editing.select(none)
-  stringing.stop()
+  modes.forget_pieces()
   plan_pointer.show_all()
 }
 

@@ -7,6 +7,7 @@ import ../rules/plans { Site }
 import ../state/dragging
 import ../state/editing
 import ../state/keyboard
+import ../state/modes
 import ../state/plan_pointer
 import ../state/probe
 import ../state/stringing
@@ -28,7 +29,7 @@ pub view PlanView() {
     <svg
       id="plan"
       class="drawing"
-      class.ruling={dragging.is_ruling or stringing.is_active}
+      class.ruling={modes.is_pointing}
       viewBox="0 0 {@size.x} {@size.y}"
       role="group"
       aria-label="Site plan"
@@ -49,8 +50,8 @@ pub view PlanView() {
         <Scales site={work.plan.site} pixel={@pixel}/>
       </g>
     </svg>
-    if dragging.is_ruling { <p class="prompt">"Drag across the plan, from A to B."</p> }
-    if stringing.is_active { <p class="prompt">{stringing.prompt}</p> }
+    if modes.is_ruling { <p class="prompt">"Drag across the plan, from A to B."</p> }
+    if modes.is_stringing { <p class="prompt">{stringing.prompt}</p> }
   </Frame>
   <Legend>
     <div class="zoom">

@@ -3,6 +3,7 @@ import icons { Icon }
 import ../rules/projects { Line, Project, Spot }
 import ../state/dragging
 import ../state/editing
+import ../state/modes
 import ../state/probe
 import ../state/work
 import ./icon_button { IconButton }
@@ -32,8 +33,8 @@ pub view SectionBar() {
     <button
       class="small"
       aria-label="Draw a line"
-      aria-pressed={dragging.is_ruling}
-      on.click={dragging.set_ruling(not dragging.is_ruling)}
+      aria-pressed={modes.is_ruling}
+      on.click={if modes.is_ruling { modes.stop_ruling() } else { modes.start_ruling() }}
     >
       <Icon name={icons.pen_line}/>
       <span class="wide-only">"Draw a line"</span>

@@ -4,6 +4,7 @@ import ../geometry/segments { segment_of }
 import ../rules/pieces { heights }
 import ../rules/wires { Wire }
 import ../state/editing { put_wire }
+import ../state/modes
 import ../state/stringing
 import ../state/work
 import ../wording
@@ -14,7 +15,12 @@ pub view MastPicker() {
   <section id="picker" class="panel">
     <div class="row">
       <h2>"New wire"</h2>
-      <IconButton class="end" label="Cancel the wire" icon={icons.x} on.click={stringing.stop()}/>
+      <IconButton
+        class="end"
+        label="Cancel the wire"
+        icon={icons.x}
+        on.click={modes.stop_stringing()}
+      />
     </div>
     <p role="status">{stringing.prompt}</p>
     <div class="row">
