@@ -2,7 +2,7 @@
 // Segment, and distances are in metres from its start.
 import ../rules/findings { Finding }
 import ../rules/metres { to_float }
-import ../rules/pieces { Piece }
+import ../rules/pieces { Piece, mast_footing }
 import ../rules/projects { Line, Spot }
 import ./canopy { Canopy }
 import ./rolling { rounding_error }
@@ -16,9 +16,11 @@ const profile_steps = 240
 const profile_tolerance = 0.01
 const least_step = 0.0001
 
-// A wire runs along the line while it's within a footing's reach of it, unless it veers from the
-// line by more than this much in each metre.
-const along_reach = 1.0
+// How far a mast's footing reaches from its centre. Whatever is this near the line counts as on it.
+pub const footing_reach = to_float(mast_footing) / 2.0
+
+// A wire runs along the line while it's within that reach, unless it veers from the line by more
+// than this much in each metre.
 const most_veer = 0.1
 
 // An item that the line crosses, and the stretches of its top that are exposed there.
@@ -34,7 +36,7 @@ pub fn meeting(cut: Segment, wire: Segment) -> Stretch? {
   line = Segment(cut.start, cut.end())
   (start, veer) = (line.aside(wire.start), wire.veer_from(cut))
   near = if veer.abs() <= most_veer {
-    try while_between(-along_reach, along_reach, start, veer)
+    try while_between(-footing_reach, footing_reach, start, veer)
   } else {
     Stretch { from: -start / veer, to: -start / veer }
   }

@@ -7,18 +7,12 @@
 .canopy { fill: none; stroke: var(--shelter); stroke-width: 2; stroke-linejoin: round; }
 .pole path { fill: var(--ink); stroke: var(--ink); stroke-linejoin: round; }
 .beyond path { opacity: 0.3; }
-.beyond text { fill: var(--faint-ink); }
 .body { fill: var(--steel); fill-opacity: 0.9; stroke: var(--ink); }
 .exposed .body { stroke: var(--exposed); }
-.exposed text { fill: var(--exposed); }
 .struck { stroke: var(--exposed); stroke-width: 5; }
 .name { font-weight: 700; }
 text.tick { fill: var(--faint-ink); stroke: var(--sky); font-size: 10px; }
 .probe { fill: var(--sphere); stroke: var(--sphere); }
 path.probe { stroke-dasharray: 2 3; }
-.legend { flex-wrap: nowrap; padding-top: 0; }
-input { flex: 0 0 7rem; min-height: 0; height: 18px; }
-#readout { flex: 1; font-variant-numeric: tabular-nums; }
-#readout b { white-space: nowrap; }
 .wire-mark circle.wire { fill: var(--bolt); }
 .wire-mark circle.ignored { fill: none; }

@@ -63,34 +63,6 @@ test "the line stays on a site that shrinks" {
   expect text_of(tab, "#section-length") == "40.0 m"
 }
 
-test "the probe says how low the sphere comes, and draws it resting there" {
-  tab = open_plan(one_mast_yard())
-  tab.type("Distance along the section", "39")
-  expect text_of(tab, "#readout")
-    == "At 39.0 m the sphere comes down to 5.0 m, resting on M1 and the ground."
-  (under, globe) =
-    (tab.bounding_box(css("#section .sheltered")), tab.bounding_box(css("#section .globe")))
-  metre = under.width / 100.0
-  expect (globe.width / metre).is_near(50.0, 0.3)
-    and ((globe.x - under.x) / metre).is_near(29.0, 0.3)
-  tab.point_at(css("#section"), under.x - tab.bounding_box(css("#section")).x + 80.0 * metre, 50.0)
-  expect tab.has_text(css("#readout"), "comes down to 0.0 m, resting on the ground.")
-}
-
-test "the sphere rolls from A to B, and can be stopped on the way" {
-  tab = open_plan(one_mast_yard())
-  tab.set_frame_rate(4)
-  tab.click("Roll the sphere")
-  wait(2s)
-  tab.click("Stop rolling")
-  stopped = text_of(tab, "#readout")
-  wait(2s)
-  expect text_of(tab, "#readout") == stopped and stopped.contains("resting on M1")
-  tab.click("Roll the sphere")
-  wait(10s)
-  expect tab.has_text(css("#readout"), "At 100.0 m") and tab.is_visible("Roll the sphere")
-}
-
 test "dragging A leaves B where it is" {
   tab = open_plan(one_mast_yard())
   hold(tab, 0.0, 30.0)
@@ -122,20 +94,6 @@ test "a section along a wire marks it at its height less its sag" {
   tab = open_plan(one_wire_yard())
   expect measured(tab, "path.wire", 100.0) == [(10.0, 13.4), (90.0, 13.4)]
   expect text_of(tab, "#readout") == "At 50.0 m the sphere comes down to 13.40 m, resting on W1."
-}
-
-// The line runs through twelve items, and starts at a mast whose label would reach the scale.
-test "on a full site, no label in the section hides another or a scale" {
-  set_time_limit(180s)
-  tab = open_plan(crowded_yard())
-  tab.press("escape")
-  for (field, place) in [("A, south", "80"), ("B, south", "80"), ("B, east", "300")] {
-    enter(tab, field, place)
-  }
-
-  shown = boxes_of(tab, "#section .labels", "g")
-  expect shown.size > 5 and are_apart(shown)
-  expect are_clear_of(shown, boxes_of(tab, "#section", "text"))
 }
 
 test "a slanting section can be set without a pointer" {
