@@ -11,6 +11,7 @@ import ../rules/outcomes
 import ../rules/pieces { Piece }
 import ../rules/plans { Plan }
 import ../rules/projects { Project }
+import ../rules/wires { Wire }
 
 // No step is ever forgotten, since the oldest may be the only copy of a plan that was replaced.
 fn new_history() -> undo.History<Project> { undo.History<Project>.new(max_steps: Size.max_items()) }
@@ -59,6 +60,9 @@ task report_unreadable_plan {
 }
 
 pub fn finding_for(piece: Piece) -> Finding? { @found.first_where(it => it.item.id == piece.id) }
+
+// Whether the wire counts for nothing, which each drawing and panel has to show.
+pub fn is_ignored(wire: Wire) -> Bool { not wire.counts_under(@radius) }
 
 // Undo would erase the other tab's work, so this tab's history ends here.
 fn follow_other_tab() {

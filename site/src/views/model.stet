@@ -188,7 +188,7 @@ view Hanging(wire: Wire) {
 
   <path
     class="wire"
-    class.ignored={not wire.counts_under(work.plan.radius)}
+    class.ignored={work.is_ignored(wire)}
     class.selected={editing.selected_id == wire.id}
     d={line_path(points)}
   />

@@ -17,7 +17,7 @@ import ./frame { Frame }
 import ./globe { Globe }
 import ./icon_button { IconButton }
 import ./plan_labels { PlanLabels }
-import ./symbols { Label, handle_radius }
+import ./symbols { Label, handle_radius, north_arrow }
 import ./zone { Legend, Zone }
 
 pub view PlanView() {
@@ -132,7 +132,7 @@ view Ground(site: Site, pixel: F64) {
   for x in camera.ticks(size.x, 40.0 * pixel) { <path class="grid" d="M{x} 0V{size.y}"/> }
   for y in camera.ticks(size.y, 40.0 * pixel) { <path class="grid" d="M0 {y}H{size.x}"/> }
   <rect class="fence" width={size.x} height={size.y}/>
-  <Label at={Vector { x: size.x }} pixel={pixel} x="17" y="8">"N↑"</Label>
+  <Label at={Vector { x: size.x }} pixel={pixel} x={north_arrow.x} y={north_arrow.y}>"N↑"</Label>
 }
 
 // They're drawn last, and far enough out to clear an end of the section that's on the fence.

@@ -10,10 +10,14 @@ import ../rules/wires { Wire }
 import ../state/editing
 import ../state/plan_pointer
 import ../state/work
-import ./symbols { Label, handle_radius, mast_radius }
+import ./symbols { Label, handle_radius, mast_radius, north_arrow }
 
 // An item that's this many pixels each way can have a label on it, if there's no other place.
 const roomy = 150.0
+
+// In pixels a metre. A height adds about 35 pixels to a label, and at this scale that's nearly 8 m
+// of the site, which is longer than a breaker. On a smaller drawing, a label has just its name.
+const least_scale_for_heights = 1.0 / 0.22
 
 live scale = plan_pointer.lens.scale
 live site = camera.size_of(work.plan.site) * @scale
@@ -34,7 +38,7 @@ live bounds = Rectangle {
 live fixtures = [
   work.cut.start * @scale,
   work.cut.end() * @scale,
-  Vector { x: @site.x + 17.0, y: 8.0 },
+  Vector { x: @site.x } + north_arrow,
 ].map(at => box_around(at, Vector { x: 2.0, y: 2.0 } * handle_radius))
 
 // What's wrong is named first.
@@ -67,13 +71,12 @@ fn fit(box: Rectangle) -> Fit {
   }
 }
 
-// The height is left out when the drawing is too small to have room for it.
 fn height_of(piece: Piece) -> Text {
-  if @scale > 1.0 / 0.22 { " {piece.height} m" } else { "" }
+  if @scale > least_scale_for_heights { " {piece.height} m" } else { "" }
 }
 
 fn warning_for(wire: Wire) -> Text {
-  if wire.counts_under(work.plan.radius) { "" } else { " counts for nothing" }
+  if work.is_ignored(wire) { " counts for nothing" } else { "" }
 }
 
 // The label goes beside a slim item, since bays are tightly packed from north to south.
@@ -118,7 +121,7 @@ pub view PlanLabels() {
         id={wire.id}
         name={wire.name}
         detail={warning_for(wire)}
-        class.ignored={not wire.counts_under(work.plan.radius)}
+        class.ignored={work.is_ignored(wire)}
       />
     }
   </g>

@@ -84,25 +84,14 @@ view Pole(mast: Piece) {
 
 // A wire is marked at the level where it's judged to be.
 view WireMark(met: Met) {
-  (wire, stretch) = (met.wire, met.stretch)
-  ends = ends_of(stretch, to_float(wire.level()))
-  middle = (ends[0] + ends[1]) / 2.0
+  ends = ends_of(met.stretch, to_float(met.wire.level()))
+  (middle, is_ignored) = (layout.middle_of(met), work.is_ignored(met.wire))
 
   <g class="wire-mark">
-    if stretch.from < stretch.to {
-      <path
-        class="wire"
-        class.ignored={not wire.counts_under(work.plan.radius)}
-        d={line_path(ends)}
-      />
+    if met.stretch.from < met.stretch.to {
+      <path class="wire" class.ignored={is_ignored} d={line_path(ends)}/>
     } else {
-      <circle
-        class="wire"
-        class.ignored={not wire.counts_under(work.plan.radius)}
-        cx={middle.x}
-        cy={middle.y}
-        r="3"
-      />
+      <circle class="wire" class.ignored={is_ignored} cx={middle.x} cy={middle.y} r="3"/>
     }
   </g>
 }

@@ -15,6 +15,9 @@ const phases = [-0.33, 0.0, 0.33]
 // In pixels, for the ends of the section's line.
 pub const handle_radius = 9.0
 
+// In pixels, from the site's north-east corner.
+pub const north_arrow = Vector { x: 17.0, y: 8.0 }
+
 // Text that stays the same size at any zoom. Its own x and y shift it by that many pixels.
 pub view Label(at: Vector, pixel: F64, children: view(), ...text) {
   <text transform="translate({at.x} {at.y}) scale({pixel})" ...>children()</text>
@@ -85,7 +88,7 @@ pub view ShieldWire(wire: Wire) {
 
   <path
     class="wire"
-    class.ignored={not wire.counts_under(work.plan.radius)}
+    class.ignored={work.is_ignored(wire)}
     class.selected={editing.selected_id == wire.id}
     d={line_path([segment.start, segment.end()])}
   />

@@ -1,10 +1,10 @@
 // The verdict on the whole site.
-import browser
 import icons { Icon }
 import ../rules/outcomes { Outcome }
 import ../state/plan_pointer
 import ../state/work
 import ../wording
+import ./measured { Measured }
 
 live outcome = outcomes.outcome(work.found)
 
@@ -21,11 +21,6 @@ pub view Verdict() {
   var height = 0.0
   var room = 0.0
 
-  fn watch(element: HTMLElement) {
-    @height = element.get_bounding_client_rect().height
-    ResizeObserver(_ => @height = element.get_bounding_client_rect().height).observe(element)
-  }
-
   task make_room {
     run while not plan_pointer.is_pressed
     restart on @height
@@ -34,7 +29,7 @@ pub view Verdict() {
   }
 
   <div class="room" class.measured={@room > 0.0} style.--height="{@room}px">
-    <div class="banner" on.mount={watch(element)}><Headline/></div>
+    <Measured class="banner" on.resize={@height = value.y}><Headline/></Measured>
   </div>
 }
 

@@ -73,12 +73,12 @@ pub view WireForm(wire: Wire) {
       <b>"{segment_of(work.plan, wire).length.to_fixed(1)} m"</b>
       ", from {from.name} to {to.name}."
     </p>
-    if wire.counts_under(work.plan.radius) {
-      <p class="muted">"It's judged as straight and level, at {wire.level()} m."</p>
-    } else {
+    if work.is_ignored(wire) {
       <p class="alert warning">
         "{wording.ignored([wire.name], work.plan.radius)} The sphere could get beneath it."
       </p>
+    } else {
+      <p class="muted">"It's judged as straight and level, at {wire.level()} m."</p>
     }
     if work.taut_wires.has(wire) {
       fresh = Wire(wire.id, wire.name, from, to, work.plan.radius)
