@@ -2,7 +2,7 @@ import math { tau }
 import random
 import ../rules/metres { Metres, millimetres, snap }
 import ../rules/pieces { Height, Id, Position }
-import ../rules/plans { Plan, Site }
+import ../rules/plans { Plan }
 import ../rules/space { Area, Span }
 import ../rules/strike { Top }
 import ../rules/wires { Wire }

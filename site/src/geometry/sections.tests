@@ -1,7 +1,7 @@
 import random
 import ../rules/findings { assess }
 import ../rules/metres { Metres }
-import ../rules/plans { Plan, Radius, Site }
+import ../rules/plans { Radius }
 import ../rules/yards { largest_yard, mast, one_mast_yard, strung }
 import ./cables
 

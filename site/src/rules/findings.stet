@@ -121,6 +121,7 @@ fn safe_height(shield: Shield, item: Piece) -> Height? {
   var safe: Height? = none
   var low = 0, high = max_height.units
   while low <= high {
+    // The heights from `low` to `high` are those that no trial has settled yet.
     invariant 0 <= low <= high + 1 <= max_height.units + 1
     invariant if safe is some(most) { most.units == low - 1 } else { low == 0 }
     invariant every height: Height {

@@ -2,9 +2,7 @@ import random
 import ./findings
 import ./pieces { max_height }
 import ./wires { Wire }
-import ./yards {
-  high_wire_yard, item, mast, one_mast_yard, one_wire_yard, strung, uneven_yard, yard,
-}
+import ./yards { item, mast, one_mast_yard, strung, uneven_yard, yard }
 
 // T3's far corner is 10 m away and 5 m high, so the sphere has to be kept more than 10 + 15 m from
 // the mast. That's its whole radius, and no mast can do better. At 9.5 m, √(h(50 − h)) has to

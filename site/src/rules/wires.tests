@@ -4,7 +4,7 @@ import ./findings { assess }
 import ./outcomes { exposed_items }
 import ./pieces { Position }
 import ./plans { Plan, Refusal }
-import ./yards { mast, one_wire_yard, strung, two_wire_yard, uneven_yard, wide_yard, yard }
+import ./yards { mast, one_wire_yard, strung, two_wire_yard, wide_yard, yard }
 
 fn verdict(plan: Plan) -> (Bool, Metres?) {
   [finding] = assess(plan) else panic("there's one item")

@@ -1,7 +1,7 @@
 import test_tabs { css }
 import ../rules/pieces { Piece }
 import ../rules/yards { mast, one_mast_yard, uneven_yard }
-import ../steps { enter, hold, let_go, open_plan, pick, point, saved, saved_place, text_of }
+import ../steps { hold, let_go, open_plan, pick, point, saved, saved_place, text_of }
 
 with test_tabs
 

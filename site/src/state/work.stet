@@ -9,7 +9,7 @@ import ../rules/example
 import ../rules/findings { Finding, assess }
 import ../rules/outcomes
 import ../rules/pieces { Piece }
-import ../rules/plans { Plan }
+import ../rules/plans
 import ../rules/projects { Project }
 import ../rules/wires { Wire }
 

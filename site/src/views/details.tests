@@ -1,4 +1,4 @@
-import test_tabs { css, role }
+import test_tabs { role }
 import ../rules/yards { coarsely_sampled_yard, item, one_mast_yard, yard }
 import ../steps { enter, open_plan, pick, saved, saved_place, schedule_rows, text_of }
 

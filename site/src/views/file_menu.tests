@@ -1,6 +1,6 @@
 import csv
 import test_tabs { BrowserTab, css, role }
-import ../rules/yards { coarsely_sampled_yard, one_mast_yard, one_wire_yard, uneven_yard }
+import ../rules/yards { one_mast_yard, one_wire_yard, uneven_yard }
 import ../steps { open_plan, saved, saved_place, schedule_rows, text_of }
 
 with test_tabs

@@ -1,7 +1,7 @@
 // The names on the plan. They're laid out in pixels from the site's north-west corner, so that
 // panning doesn't move them about.
 import ../geometry/camera
-import ../geometry/labels { Fit, Place, Side, Wish }
+import ../geometry/labels { Fit, Side, Wish }
 import ../geometry/segments { Segment, segment_of }
 import ../geometry/shapes { Rectangle, box_around, outline }
 import ../geometry/vector { Vector, centre_of }

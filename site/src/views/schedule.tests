@@ -1,7 +1,7 @@
-import test_tabs { css, role }
+import test_tabs { css }
 import ../rules/pieces { Piece }
-import ../rules/yards { coarsely_sampled_yard, item, largest_yard, mast, one_mast_yard, yard }
-import ../steps { enter, open_plan, schedule_rows, text_of }
+import ../rules/yards { item, one_mast_yard, yard }
+import ../steps { open_plan, schedule_rows, text_of }
 
 with test_tabs
 

@@ -1,9 +1,6 @@
-import test_tabs { BrowserTab, css, role, wait }
-import ../rules/yards { crowded_yard, mast, one_mast_yard, one_wire_yard, two_wire_yard, yard }
-import ../steps {
-  are_apart, are_clear_of, boxes_of, corners_of, enter, hold, let_go, open_plan, pick, saved_place,
-  text_of,
-}
+import test_tabs { BrowserTab, css, role }
+import ../rules/yards { mast, one_mast_yard, one_wire_yard, two_wire_yard, yard }
+import ../steps { corners_of, enter, hold, let_go, open_plan, pick, saved_place, text_of }
 
 with test_tabs
 

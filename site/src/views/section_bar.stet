@@ -14,7 +14,7 @@ live subject = editing.selected?.name else "the middle"
 live pivot =
   editing.selected.map(it => Spot { x: it.x, y: it.y }) else projects.middle(work.plan.site)
 
-fn cut_along(line: Line) { work.save(Project(work.plan, line)) }
+fn move_line(line: Line) { work.save(Project(work.plan, line)) }
 
 pub view SectionBar() {
   <div class="bar">
@@ -42,12 +42,12 @@ pub view SectionBar() {
     <IconButton
       label="Cut west to east through {@subject}"
       icon={icons.move_horizontal}
-      on.click={cut_along(projects.west_to_east(work.plan.site, @pivot))}
+      on.click={move_line(projects.west_to_east(work.plan.site, @pivot))}
     />
     <IconButton
       label="Cut north to south through {@subject}"
       icon={icons.move_vertical}
-      on.click={cut_along(projects.north_to_south(work.plan.site, @pivot))}
+      on.click={move_line(projects.north_to_south(work.plan.site, @pivot))}
     />
   </div>
 }

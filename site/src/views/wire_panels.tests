@@ -1,7 +1,7 @@
 import test_tabs { BrowserTab, css, open_tab, role }
 import ../rules/pieces { Piece }
-import ../rules/yards { mast, one_wire_yard, two_wire_yard, wide_yard, yard }
-import ../steps { enter, hold, let_go, open_plan, pick, saved, schedule_rows, string_wire, text_of }
+import ../rules/yards { mast, one_wire_yard, two_wire_yard, wide_yard }
+import ../steps { enter, open_plan, pick, saved, schedule_rows, string_wire, text_of }
 
 with test_tabs
 

@@ -23,6 +23,7 @@ pub proof fn taking_the_advice_protects_all(plan: Plan, support: Support, height
   }
 }
 
+// Raise lowers nothing, and brings no new item onto the site.
 proof fn raise_only_rises(plan: Plan, support: Support, height: Height) {
   require can_go_to(plan, support, height)
   claim plans.only_rises(plan, raised(plan, support, height))
