@@ -48,7 +48,7 @@ A wire has one fixing height, which is no higher than either mast, and a sag fro
 A wire is judged as straight and level at its height less its sag, from one mast's centre to the other's. All along, it holds the sphere off as a mast's tip does. The page has two warnings about wires.
 
 - **A wire that's fixed higher than the radius counts for nothing.**
-- **A wire that counts, and sags less than 1% of its span, may protect less than is shown.** It's named under the headline however that came about, and its panel gives the sag that a new wire would start with there. The sag and the verdicts are left alone, since only you know the true sag. A sag of 1% or more gets no warning, though it may still be less than the real one.
+- **A wire that counts, and sags less than 1% of its span, may protect less than is shown.** It's named under the headline however that came about, and its panel warns too, giving the sag that a new wire would start with there. The sag and the verdicts are left alone, since only you know the true sag. A sag of 1% or more gets no warning, though it may still be less than the real one.
 
 ### When a wire's mast changes
 
@@ -95,6 +95,7 @@ This is a planning aid. The ground is level, and equipment shelters nothing. Cle
 - Verdicts and increases go by samples. With samples 5 m apart, a top with the \* mark can be over half a metre too tall. An increase that's said to "cover all that's exposed" can leave that mark.
 - The sphere has no tolerance, since a real mast is thicker than 1 mm. Its centre is only tried on whole millimetres, so a gap that it fits by less than that can count as closed. A top below is then "Protected" while the section shows the sphere on the ground. For example, take Level I, masts of 40 m at (69.5, 25.5), (37.5, 45.5) and (38.5, 13.5), and a 2 m square top, 3 m high, at (50, 30).
 - The 3D view draws each piece whole, after those behind it. Where items cross there may be no right order, and one can then hide a piece that's in front of it.
+- If a slanting section passes exactly through a mast's centre, rounding can leave out the dot for a wire that ends there.
 - The 3D net runs straight between its knots, so on a large site it can be several metres too high beside a mast.
 
 ### Speed
@@ -117,26 +118,26 @@ The proofs go by the formulas for *exposed* in [sphere.stet](site/src/rules/sphe
 
 **The plan**
 
-- Adding a mast or a wire never exposes a point that was protected. Nor does raising a mast, with the wires that follow it, and that's never refused up to the greatest height.
+- Adding a mast or a wire never exposes a point that was protected. Nor does raising a mast, with the wires that follow it, and a mast can always be raised as far as 60 m.
 - No change breaks the rules for the fence, the section's ends, a mast's footing, or a wire's masts, height and sag. A wire is refused only for breaking those, or for having a piece's id.
 - A new piece or wire never takes another's id, and there's an id for it until the plan is full.
 - A wire starts, counts and holds the sphere off as [Wires](#wires) says, and just the right wires are found to sag too little.
-- A wire follows a mast that's moved, raised, lowered or deleted as described, and no other wire or mast changes. Lowering a mast is refused only for the two reasons given.
+- Moving, raising, lowering or deleting a mast changes its wires as [When a wire's mast changes](#when-a-wires-mast-changes) says, and changes no other wire or mast. Lowering it is refused only for the two reasons given there.
 
 **The verdicts**
 
 - Every item gets exactly one verdict, and passes just when all its samples are protected. Samples reach the top's edges, and no point of it is more than half the sampling distance from one, either west to east or north to south.
 - An item's count of exposed samples is exact, and the patches to shade take in just those samples.
-- The \* mark, the safe height behind a margin, and a margin of "none" mean just what's said above.
+- The \* mark, the safe height behind a margin, and a margin of "none" mean just what [Reading the results](#reading-the-results) says.
 - The site's verdict is "Everything is protected" just when it has equipment and no point of any top is exposed. The items that it counts as exposed are just those that fail.
 
 **The advice**
 
 - Raising a mast or a wire to the height that's found covers the item and exposes no point, and no smaller increase covers it. If none is found, no allowed increase does.
-- Raise moves what it's said to, and what the advice lists as going up too is exactly what else changes.
+- Raise moves only what [Advice and Raise](#advice-and-raise) says. What the advice lists as going up too is exactly what else changes, with the right heights.
 - The figure at the top is the least for all the listed items. If those are all that's exposed, every item on the site then passes.
 - A wire that's above the radius is offered there just when fixing it there is allowed and covers the item. If any fixing height would cover an exposed item, the wire's advice and the item's both offer one.
-- The lists are in the order given. A mast's or a wire's advice leaves out no exposed item, and an item's leaves out nothing that could cover it by being raised.
+- A mast's or a wire's advice leaves out no exposed item, and an item's leaves out nothing that could cover it by being raised. Both put their increases in the right order.
 
 The proofs cover points and spheres' centres on whole millimetres, and heights in steps of 0.1 m. They're about calls that return, so they don't rule out a panic or a slow search. They end at the values that rules/ gives the page, and don't cover what the page passes in or does with the answers.
 
